@@ -1,0 +1,26 @@
+# Notes
+
+## Open questions
+The brief is silent on these. Each says what the app does for now.
+- **What does accepting do to the clashes that a proposal draws?** They become agreed differences, since both players have seen them and said yes. A player who would rather match reworks the proposal, so that their part follows.
+- **Does retyping note lengths need the others' agreement?** No. The lengths are the composer's, so a player corrects their own freely, even if that turns later strokes round. Any clashes that result are shown as clashes.
+- **Who answers for an empty seat?** Nobody. A proposal that needs that seat waits until it's filled, or until the leader takes the seat out of the passage.
+
+## Rules that must always hold
+1. Strokes alternate down and up, starting down. A slur keeps its notes in one stroke, and a mark sets a stroke's direction.
+2. A change is traced through every later stroke that it reverses.
+3. Two notes are compared only if they start on exactly the same fraction of a beat, in a passage that both players share.
+4. Nobody's part changes without their consent.
+5. A change of bowing is made only when every player whose shared passage it affects has accepted it.
+6. Nobody accepts for someone else, and an acceptance counts only for the consequences that the player was shown.
+7. A difference is agreed only by both of its players, and stays agreed until one of them reopens it.
+8. An agreed difference is never reported as a clash.
+9. Only the leader marks passages.
+10. Only a quartet's players can see or change its music.
+
+## Who may see and do what
+- **A visitor** may create an account and sign in.
+- **Anyone who is signed in** may start a quartet, which they then lead, or take a seat by its invitation link. They may play in several quartets, with one seat in each.
+- **A player** sees all of their quartet's music. They add pieces, type their own part, propose slurs and marks in any part, answer the proposals that need them, withdraw their own, and may leave.
+- **The leader** is a player who also marks passages, edits and shelves pieces, sees the invitation links, renames the quartet, frees a seat and hands over the lead. The leader has no more say over a bowing than anyone else.
+- **Staff and admins** look after accounts. That shows them no quartet's music.
