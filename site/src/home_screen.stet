@@ -1,0 +1,65 @@
+// The first screen: the user's quartets.
+import icons { Icon }
+import widgets/dialog
+import ../../share/seats { Seat }
+import ../../src/quartets { Membership }
+import ./layout { Field, Shell }
+
+view HomeScreen() at "/" in Shell {
+  live memberships = await Server.quartets.mine()
+  var is_starting = false
+
+  <title>"Your quartets"</title>
+  <main class="flow">
+    <header>
+      <h1>"Your quartets"</h1>
+      <button class.primary={@memberships.is_empty()} on.click={@is_starting = true}>
+        <Icon name={icons.plus}/>"Start a quartet"
+      </button>
+    </header>
+    if @memberships.is_empty() {
+      <p class="empty">
+        "You aren't in a quartet yet. Start one, or ask your leader for the link to your seat."
+      </p>
+    }
+    <div class="tiles">
+      for membership in @memberships { <QuartetTile membership={membership}/> }
+    </div>
+    if @is_starting { <StartDialog on.close={@is_starting = false}/> }
+  </main>
+}
+
+view QuartetTile(membership: Membership) {
+  <a class="card tile" href="/quartets/{membership.id}" aria-label={membership.name}>
+    <h2>{membership.name}</h2>
+    <p class="muted">
+      "You play {membership.seat.title}"
+      if membership.is_leader { ", and lead" }
+    </p>
+  </a>
+}
+
+view StartDialog(on.close) {
+  <dialog.Dialog aria-label="Start a quartet" on.close={on.close()}>
+    <h2>"Start a quartet"</h2>
+    <form
+      on.submit={
+        _ = await Server.quartets.start(form)
+        await on.close()
+      }
+    >
+      <Field label="Quartet's name" name="name" required autofocus autocomplete="off"/>
+      <label>
+        "Your seat"
+        <select name="seat">
+          for seat in Seat.all { <option value={seat.name}>{seat.title}</option> }
+        </select>
+      </label>
+      <p class="muted">"You'll be its leader, with a link to send to each of the other three."</p>
+      <footer>
+        <button type="button" on.click={on.close()}>"Cancel"</button>
+        <button class="primary">"Start"</button>
+      </footer>
+    </form>
+  </dialog.Dialog>
+}
