@@ -1,7 +1,9 @@
 // Who may see and do what. Queries and mutations get their rows from these functions, and don't
 // test the user themselves.
+import calls
 import server/backend { User }
 import server/private_rows { Reader }
+import ../share/seats { Seat }
 import ./quartet { Player, Quartet }
 import ./state { State }
 
@@ -30,3 +32,33 @@ pub fn viewers(db: State, user: User) -> List<Viewer> {
 
 pub fn Viewer.quartet_id(self) -> Str { @reader.owner }
 pub fn Viewer.is_leader(self) -> Bool { @player.seat == @quartet.leader }
+
+// A stranger gets the same answer whether or not the quartet exists.
+pub fn viewer(db: State, user: User, quartet_id: Str) -> Viewer {
+  find_viewer(db, user, quartet_id) else fail calls.not_found("That isn't one of your quartets.")
+}
+
+pub fn Viewer.check_leads(self) {
+  if not @is_leader() {
+    fail calls.forbidden("Only the quartet's leader can do that.")
+  }
+}
+
+// Only the leader sees the codes, since each gives a seat to whoever has it.
+pub fn Viewer.invitation(self, seat: Seat) -> Text? {
+  if @is_leader() and @quartet.chairs[Int(seat)] is :empty(code) { code } else { none }
+}
+
+// The quartet and the seat that an invitation is to. This is the only way in for someone who isn't
+// a player, and it doesn't reach the music.
+pub fn invited_to(db: State, quartet_id: Str, code: Text) -> (Quartet, Seat) {
+  claim if succeeds { result.0.chairs[Int(result.1)] == :empty(code) }
+
+  if db.quartets.get(quartet_id) is some(row)
+      and row.read(private_rows.read_as(quartet_id)) is some(quartet)
+      and Seat.all.first_where(it => quartet.chairs[Int(it)] == :empty(code)) is some(seat) {
+    return (quartet, seat)
+  }
+
+  fail calls.not_found("This link has been used or replaced. Ask the leader for a new one.")
+}

@@ -17,8 +17,12 @@ import ./people
 import ./routes
 import ./state { database }
 
-// Only these can look inside a quartet's rows, and each claims whom it does that for.
-claim never uses private_rows.read_as except [access.find_viewer]
+// Only a player, someone with an invitation, and the rules can look inside a quartet's rows.
+claim never uses private_rows.read_as except [
+  access.find_viewer,
+  access.invited_to,
+  state.State.rules,
+]
 
 fn main() {
   system.private_file_modes()  // so that this machine's other users can't read what it saves

@@ -11,6 +11,7 @@ pub type Chair = empty(invitation: Text) | taken(user_id: Text)
 pub data Player { seat: Seat, user_id: Text }
 
 pub data Quartet { name: QuartetName, leader: Seat, chairs: [Chair; 4] }
+  where chairs[Int(leader)] is :taken(_)
 
 pub fn Quartet.occupant(self, seat: Seat) -> Text? {
   if @chairs[Int(seat)] is :taken(user_id) { user_id } else { none }

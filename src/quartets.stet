@@ -1,9 +1,10 @@
-// Starting a quartet, and listing one's own.
+// Starting a quartet, and what its players see of it.
+import calls { Edit }
 import server/backend { Tx, User }
-import server/private_rows { Private }
 import ../share/seats { Seat }
 import ./access
 import ./quartet { Chair, Quartet }
+import ./seating { ShownSeat }
 import ./state { State }
 
 pub type QuartetName = quartet.QuartetName
@@ -27,11 +28,45 @@ export mutation start(
   name: QuartetName,
   seat: Seat,
 ) -> Text {
-  var chairs: [Chair; 4] = [
-    :empty(tx.new_id()), :empty(tx.new_id()), :empty(tx.new_id()), :empty(tx.new_id()),
-  ]
-  chairs[Int(seat)] = :taken(user.id)
+  var chairs: [Chair; 4] = [:taken(user.id); 4]
+  for other in Seat.all {
+    if other != seat { chairs[Int(other)] = :empty(tx.new_id()) }
+  }
+
   id = tx.new_id()
-  db.quartets.insert(id, Private(id, Quartet { name, leader: seat, chairs }))
+  db.save_quartet(id, Quartet { name, leader: seat, chairs })
   id
+}
+
+// `invitations` has a code for each seat that's empty, if the leader is asking.
+pub data Roster {
+  name: QuartetName,
+  my_seat: Seat,
+  is_leader: Bool,
+  seats: List<ShownSeat>,
+  invitations: List<Text?>,
+}
+
+export query roster(user: User, db: State, id: Text) -> Roster {
+  viewer = access.viewer(db, user, id)
+  Roster {
+    name: viewer.quartet.name,
+    my_seat: viewer.player.seat,
+    is_leader: viewer.is_leader(),
+    seats: seating.shown_seats(db, viewer),
+    invitations: Seat.all.map(seat => viewer.invitation(seat)),
+  }
+}
+
+export mutation rename(
+  user: User,
+  edit db: State,
+  id: Text,
+  name: Edit<QuartetName>,
+) -> QuartetName {
+  viewer = access.viewer(db, user, id)
+  viewer.check_leads()
+  new_name = name.over(viewer.quartet.name)
+  db.save_quartet(id, Quartet { ..viewer.quartet, name: new_name })
+  new_name
 }

@@ -1,12 +1,13 @@
 // What the server saves, and the rules that it follows. Rows are held in memory, and each change is
 // synced to a log on disk before the reply is sent.
 import server/members
-import server/private_rows { Private }
+import server/private_rows { Private, Reader }
 import server/saved_state
 import server/store
 import ../share/seats { Seat }
 import ./quartet { Quartet }
 import ./roles { Role }
+import ./rules
 
 // A form shows the message that follows each `where`.
 pub type UserName = Text
@@ -53,12 +54,32 @@ pub State is saved_state.Stored {
   // This runs after every change, whichever mutation, job or sign-up made it. If a rule is broken,
   // nothing is saved. state.tests breaks each rule on purpose.
   fn rules(before: State, after: State, edit tx: saved_state.Tx) {
-    State { names, quartets: _ } = after
+    State { names, quartets } = after
 
     only_own_name = names.all_changes(before.names, (member_id, _, _) => member_id == tx.user_id)
     tx.guard_rule(
       "only staff can set someone else's name",
       only_own_name or tx.role >= Role.staff.rank(),
     )
+
+    fair_seats = quartets.all_changes(before.quartets, (id, was, now) => {
+      reader = private_rows.read_as(id)
+      rules.seats_change_fairly(opened(was, reader), opened(now, reader), tx.user_id)
+    })
+
+    tx.guard_rule("a seat is only taken by its player, and freed by them or the leader", fair_seats)
+
+    leader_directs = quartets.all_changes(before.quartets, (id, was, now) => {
+      reader = private_rows.read_as(id)
+      rules.only_leader_directs(opened(was, reader), opened(now, reader), tx.user_id)
+    })
+
+    tx.guard_rule("only the leader renames the quartet or hands over the lead", leader_directs)
   }
+}
+
+pub fn opened<T: Copy>(row: Private<T>?, reader: Reader) -> T? { (try row).read(reader) }
+
+pub fn State.save_quartet(edit self, id: Str, take quartet: Quartet) {
+  @quartets.put(id, Private(id, quartet))
 }

@@ -1,9 +1,24 @@
 // These tests break each rule in `State.rules` on purpose. The mutations never do, so nothing else
 // would notice if a rule were weakened or removed.
 
+import ./quartet { Chair }
+
+// Ann leads, Bo and Cy play with her, and the cello's seat is empty.
+const trio = Quartet {
+  name: "Meridian",
+  leader: :first_violin,
+  chairs: [:taken("ann"), :taken("bo"), :taken("cy"), :empty("code")],
+}
+
+fn sample_state() -> State {
+  var sample = State {}
+  sample.save_quartet("q", trio)
+  sample
+}
+
 // Returns whether the rules let `user_id` make this edit.
 fn is_allowed(user_id: Str, role: Int = 0, make_edit: fn(edit State)) -> Bool {
-  before = State {}
+  before = sample_state()
   var after = copy before, tx = saved_state.fake_tx(user_id, Moment.epoch(), role)
   make_edit(edit after)
   saved_state.run_rules(before, after, edit tx)
@@ -14,4 +29,24 @@ test "only staff can set someone else's name" {
   expect is_allowed("ann", current => current.names.put("ann", "Ann"))
   expect not is_allowed("bo", current => current.names.put("ann", "Ann"))
   expect is_allowed("bo", Role.staff.rank(), current => current.names.put("ann", "Ann"))
+}
+
+fn may_set_chair(user_id: Str, seat: Seat, chair: Chair) -> Bool {
+  var quartet = trio
+  quartet.chairs[Int(seat)] = chair
+  is_allowed(user_id, current => current.save_quartet("q", quartet))
+}
+
+test "a seat is only taken by its player, and only freed by them or the leader" {
+  expect may_set_chair("di", :cello, :taken("di"))
+  expect not may_set_chair("ann", :cello, :taken("di"))
+  expect not may_set_chair("di", :viola, :taken("di"))
+  expect may_set_chair(each("ann", "cy"), :viola, :empty("new"))
+  expect not may_set_chair("bo", :viola, :empty("new"))
+}
+
+test "only the leader renames the quartet or hands over the lead" {
+  changed = each(Quartet { ..trio, name: "Other" }, Quartet { ..trio, leader: :second_violin })
+  expect is_allowed("ann", current => current.save_quartet("q", changed))
+  expect not is_allowed("bo", current => current.save_quartet("q", changed))
 }

@@ -1,0 +1,33 @@
+// The quartet that the scenes share.
+import calls { Seen }
+import server/scenarios { TestClient }
+import ../share/seats { Seat }
+import ./account { joined }
+import ./quartets
+import ./seating
+
+// Ann leads from Violin I. Bo plays Violin II, Cy the viola and Di the cello.
+pub data Ensemble { id: Text, ann: TestClient, bo: TestClient, cy: TestClient, di: TestClient }
+
+pub fn gathered() -> Ensemble {
+  ann = joined("Ann")
+  id = ann.send(Server.quartets.start("Meridian Quartet", :first_violin))
+  bo = seated(ann, id, "Bo", :second_violin)
+  cy = seated(ann, id, "Cy", :viola)
+  di = seated(ann, id, "Di", :cello)
+  Ensemble { id, ann, bo, cy, di }
+}
+
+pub fn seated(leader: TestClient, quartet_id: Str, name: Str, seat: Seat) -> TestClient {
+  player = joined(name)
+  player.send(Server.seating.take_seat(quartet_id, code_for(leader, quartet_id, seat)))
+  player
+}
+
+pub fn code_for(leader: TestClient, quartet_id: Str, seat: Seat) -> Text {
+  leader.send(Server.quartets.roster(quartet_id)).invitations[Int(seat)] else panic("it's taken")
+}
+
+pub fn Ensemble.seen_seat(self, seat: Seat) -> Seen<seating.ShownSeat> {
+  Seen.of(@ann.send(Server.quartets.roster(@id)).seats[Int(seat)])
+}
