@@ -18,3 +18,9 @@ fieldset[name=code] { display: contents }
 .tile { display: grid; gap: .5rem; align-content: start; color: inherit; text-decoration: none; overflow-wrap: anywhere }
 .tile > * { margin: 0 }
 a.tile:hover { border-color: var(--primary) }
+
+.seats { display: grid; gap: 1rem; grid-template-columns: repeat(auto-fit, minmax(min(100%, 14rem), 1fr)); padding: 0; list-style: none }
+.seat { display: grid; gap: .75rem; align-content: start; margin: 0; overflow-wrap: anywhere }
+.seat > header { display: flex; align-items: center; justify-content: space-between; min-height: 2rem }
+.seat :is(h3, p) { margin: 0 }
+.seat.vacant { border-style: dashed; background: none; box-shadow: none }

@@ -5,7 +5,9 @@ import site
 import ./layout { Layout }
 import ./account_screen
 import ./home_screen
+import ./join_screen
 import ./people_screen
+import ./quartet_screen
 import ./reset_screens
 import ./sign_in { SignInForm }
 

@@ -1,9 +1,10 @@
 // The first screen: the user's quartets.
 import icons { Icon }
+import router
 import widgets/dialog
 import ../../share/seats { Seat }
 import ../../src/quartets { Membership }
-import ./layout { Field, Shell }
+import ./layout { Field, FormButtons, Shell }
 
 view HomeScreen() at "/" in Shell {
   live memberships = await Server.quartets.mine()
@@ -44,8 +45,8 @@ view StartDialog(on.close) {
     <h2>"Start a quartet"</h2>
     <form
       on.submit={
-        _ = await Server.quartets.start(form)
-        await on.close()
+        id = await Server.quartets.start(form)
+        router.push("/quartets/{id}")
       }
     >
       <Field label="Quartet's name" name="name" required autofocus autocomplete="off"/>
@@ -56,10 +57,7 @@ view StartDialog(on.close) {
         </select>
       </label>
       <p class="muted">"You'll be its leader, with a link to send to each of the other three."</p>
-      <footer>
-        <button type="button" on.click={on.close()}>"Cancel"</button>
-        <button class="primary">"Start"</button>
-      </footer>
+      <FormButtons label="Start" on.cancel={on.close()}/>
     </form>
   </dialog.Dialog>
 }

@@ -49,3 +49,11 @@ pub view Public(children: view()) in Layout { <main class="flow narrow">children
 // An input and its label. If what's typed is refused, Stet puts the reason after the label, inside
 // the div.
 pub view Field(label: Str, ...input) {<div><label>{label} <input .../></label></div>}
+
+// The buttons that end a dialog's form.
+pub view FormButtons(label: Str, on.cancel) {
+  <footer>
+    <button type="button" on.click={on.cancel()}>"Cancel"</button>
+    <button class="primary">{label}</button>
+  </footer>
+}
