@@ -1,0 +1,86 @@
+// A player's part, and which way the bow moves on each of its notes.
+import ./rhythm { Length }
+
+pub type Direction = down | up
+
+pub fn Direction.opposite(self) -> Direction {
+  if self is :down { :up } else { :down }
+}
+
+// What's written on a note. A slurred note goes on with the stroke before it, so it can't also have
+// a mark.
+pub type Bow = alternating | slurred | marked(Direction)
+
+// Tied lengths make one note, since the bow can't change between them.
+pub data Note { start: Int, lengths: List<Length>, bow: Bow = :alternating }
+pub data Rest { start: Int, length: Length }
+
+// `typed` is what the player entered, from which the notes and the rests were read.
+pub data Part { typed: Text = "", notes: List<Note> = [], rests: List<Rest> = [] }
+
+pub fn Note.end(self) -> Int { @start + @lengths.sum(length => length.ticks()) }
+
+pub fn Part.end(self) -> Int {
+  last_rest = @rests.last().map(rest => rest.start + rest.length.ticks())
+  max(@notes.last()?.end() else 0, last_rest else 0)
+}
+
+pub fn Part.index_at(self, start: Int) -> Int? { @notes.find_where(note => note.start == start) }
+
+// A note as it's played.
+pub data Played { start: Int, direction: Direction }
+
+// Follows the bow through the part. A rest doesn't change whose turn it is.
+pub fn Part.played(self) -> List<Played> {
+  claim result.size == @notes.size
+  claim every i in 0..result.size { result[i].start == @notes[i].start }
+  claim every i in 0..result.size {
+    match @notes[i].bow {
+      :marked(direction) => result[i].direction == direction
+      :slurred => result[i].direction == if i == 0 { :down } else { result[i - 1].direction }
+      :alternating => if i == 0 {
+        result[i].direction == :down
+      } else {
+        result[i].direction != result[i - 1].direction
+      }
+    }
+  }
+
+  var played = List<Played>()
+  for note in @notes {
+    played.push(Played { start: note.start, direction: note.bow.after(played.last()?.direction) })
+  }
+
+  played
+}
+
+// The direction of a note with this bowing, given that of the note before it.
+pub fn Bow.after(self, previous: Direction?) -> Direction {
+  match self {
+    :marked(direction) => direction
+    :slurred => previous else :down
+    :alternating => previous?.opposite() else :down
+  }
+}
+
+// The first and the last note of the stroke that a note is in.
+pub fn Part.stroke_around(self, index: Int) -> (Int, Int) {
+  var first = index, last = index
+  while first > 0 and @notes[first].bow is :slurred { first -= 1 }
+  while @notes.get(last + 1)?.bow == :slurred { last += 1 }
+  (first, last)
+}
+
+// Gives a retyped part the bowings of the notes that still start where they did. A slur is only
+// kept if it joins the same two notes.
+pub fn Part.with_bowings_of(self, earlier: Part) -> Part {
+  var part = copy self
+  for i, note in @notes {
+    j = earlier.index_at(note.start) else continue
+    bow = earlier.notes[j].bow
+    has_same_neighbor = i > 0 and j > 0 and @notes[i - 1].start == earlier.notes[j - 1].start
+    if bow is not :slurred or has_same_neighbor { part.notes[i].bow = bow }
+  }
+
+  part
+}

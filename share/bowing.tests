@@ -1,0 +1,38 @@
+// A part with a note at each of these ticks.
+fn part_at(starts: [Int], bows: [Bow]) -> Part {
+  var part = Part {}
+  for i, start in starts {
+    bow = bows.get(i) else :alternating
+    part.notes.push(Note { start, lengths: [Length { value: :quarter }], bow })
+  }
+
+  part
+}
+
+// Such as "dudu".
+pub fn directions(part: Part) -> Text {
+  part.played().map(note => note.direction.name.first_bytes(1)).join("")
+}
+
+const six = [0, 1, 2, 3, 4, 5]
+
+test "strokes alternate, unless a slur joins them or a mark sets them" {
+  expect directions(Part {}) == ""
+  expect directions(part_at(six, [])) == "dududu"
+  expect directions(part_at(six, [:alternating, :slurred])) == "ddudud"
+  expect directions(part_at(six, [:alternating, :slurred, :slurred])) == "dddudu"
+  expect directions(part_at(six, [:marked(:up), :slurred, :marked(:up)])) == "uuudud"
+}
+
+test "a stroke runs from the note that starts a slur to the last that's under it" {
+  part = part_at(six, [:alternating, :marked(:down), :slurred, :slurred])
+  expect part.stroke_around(each(1, 2, 3)) == (1, 3)
+  expect part.stroke_around(0) == (0, 0) and part.stroke_around(5) == (5, 5)
+}
+
+test "retyping keeps the marks on notes that haven't moved, and the slurs between them" {
+  earlier = part_at([0, 2, 4, 6], [:marked(:up), :slurred, :marked(:up), :slurred])
+  retyped = part_at([0, 1, 2, 4, 6], []).with_bowings_of(earlier)
+  expect retyped.notes.map(note => note.bow)
+    == [:marked(:up), :alternating, :alternating, :marked(:up), :slurred]
+}
