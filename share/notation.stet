@@ -1,0 +1,125 @@
+// Reads a part that's typed as note lengths, such as "4. 8 8t*3 r4 | 2~8 8 4".
+import ./bowing { Note, Part, Rest }
+import ./rhythm { Bars, Dots, Length, Tuplet, Value, max_bars }
+
+pub const max_notes = 400
+
+pub type TypedPart = Text where it.size <= 8_000, "That's too long. Type in a shorter excerpt."
+
+// If there's a `mistake`, `part` has what came before it, so that the page can draw that much.
+pub data Reading { part: Part, mistake: Text? }
+
+type Mistake { message: Text }
+
+// `is_tied` is true after a tie, until the length that it leads to.
+type Reader { bars: Bars, part: Part, tick: Int = 0, is_tied: Bool = false }
+
+pub fn read_part(typed: TypedPart, bars: Bars) -> Reading {
+  var reader = Reader { bars, part: Part { typed } }
+  reader.read_all(typed) catch mistake {
+    return Reading { part: reader.part, mistake: mistake.message }
+  }
+
+  Reading { part: reader.part, mistake: none }
+}
+
+fn Reader.read_all(edit self, typed: Str) {
+  spaced = typed.replace("|", " | ").replace("~", " ~ ")
+  for word in spaced.words() {
+    match word {
+      "|" => @check_bar_line()
+      "~" => @tie()
+      else => @read_word(word)
+    }
+  }
+
+  if @is_tied {
+    fail Mistake { message: "The last tie needs a note after it." }
+  }
+}
+
+fn Reader.check_bar_line(self) {
+  meter = @bars.meter
+  filled = @tick % meter.bar_ticks()
+  if filled == 0 { return }
+  bar = @bars.number_at(@tick)
+  fail Mistake { message: "Bar {bar} has {meter.count_beats(filled)} of its {meter.beats} beats." }
+}
+
+fn Reader.tie(edit self) {
+  if @is_tied or @part.notes.last()?.end() != @tick {
+    fail Mistake { message: "The tie at {@bars.place(@tick)} needs a note before it." }
+  }
+
+  @is_tied = true
+}
+
+fn Reader.read_word(edit self, word: Str) {
+  (written, times) = word.cut('*')
+  after_rest_sign = written.strip_prefix("r")
+  length = read_length(after_rest_sign else written) else fail @not_understood(word)
+  count = (times else "1").parse_digits(10) else fail @not_understood(word)
+  if count == 0 { fail @not_understood(word) }
+  for _ in 0..count {
+    @check_room(length)
+    if after_rest_sign is none { @add_note(length) } else { @add_rest(length) }
+    @tick += length.ticks()
+  }
+}
+
+fn Reader.not_understood(self, word: Str) -> Mistake {
+  shown = word.first_bytes(20)
+  Mistake { message: "“{shown}” in bar {@bars.number_at(@tick)} isn't a note length." }
+}
+
+// A note that runs over a bar line is usually a slip, so a real one has to be written with a tie.
+fn Reader.check_room(self, length: Length) {
+  bar_ticks = @bars.meter.bar_ticks()
+  if @tick >= max_bars * bar_ticks {
+    fail Mistake { message: "A part can have up to {max_bars} bars." }
+  }
+
+  if @tick % bar_ticks + length.ticks() > bar_ticks {
+    fail Mistake {
+      message: "The length at {@bars.place(@tick)} runs over the bar line. Shorten it, or tie it across with ~.",
+    }
+  }
+}
+
+fn Reader.add_note(edit self, length: Length) {
+  if @is_tied {
+    @part.notes[@part.notes.size - 1].lengths.push(length)
+    @is_tied = false
+  } else if @part.notes.size < max_notes {
+    @part.notes.push(Note { start: @tick, lengths: [length] })
+  } else {
+    fail Mistake { message: "A part can have up to {max_notes} notes." }
+  }
+}
+
+fn Reader.add_rest(edit self, length: Length) {
+  if @is_tied {
+    fail Mistake { message: "The tie at {@bars.place(@tick)} leads to a rest." }
+  }
+
+  if @part.rests.size >= max_notes {
+    fail Mistake { message: "A part can have up to {max_notes} rests." }
+  }
+
+  @part.rests.push(Rest { start: @tick, length })
+}
+
+fn read_length(written: Str) -> Length? {
+  digits_end = written.bytes.find_where(c => not c.is_digit()) else written.size
+  number = try written[..digits_end].to_int()
+  value = try Value.all.first_where(it => it.per_whole == number)
+  for dots in Dots.all {
+    for tuplet in Tuplet.all {
+      if written[digits_end..] == "{".".repeat(dots.count)}{tuplet.suffix}" {
+        return Length { value, dots, tuplet }
+      }
+    }
+  }
+
+  none
+}
