@@ -1,0 +1,65 @@
+// The four parts together, and where they clash.
+import ./bowing { Part, Played }
+import ./seats { Seat }
+
+pub type PassageName = Text
+  where not it.is_blank() and it.char_count() <= 40, "Enter a name of up to 40 characters."
+
+// Where some of the players should match. It has the notes that start from `start` until just
+// before `end`.
+pub data Passage { key id: Text, name: PassageName, start: Int, end: Int, seats: List<Seat> }
+
+pub fn Passage.covers(self, seat: Seat, tick: Int) -> Bool {
+  claim result == (@seats.has(seat) and tick >= @start and not (tick >= @end))
+
+  @start <= tick < @end and @seats.has(seat)
+}
+
+// Two players, and a tick at which their bows go opposite ways. `upper` comes first in the score.
+pub data Difference { tick: Int, upper: Seat, lower: Seat }
+
+pub fn Difference.involves(self, seat: Seat) -> Bool { seat == @upper or seat == @lower }
+
+pub fn Passage.holds(self, difference: Difference) -> Bool {
+  @covers(difference.upper, difference.tick) and @covers(difference.lower, difference.tick)
+}
+
+pub data Score {
+  parts: [Part; 4] = [Part {}; 4],
+  passages: List<Passage> = [],
+  agreed: Set<Difference> = Set(),
+}
+
+pub fn Score.part(self, seat: Seat) -> read Part { @parts[Int(seat)] }
+
+pub fn Score.end(self) -> Int { @parts.map(part => part.end()).max() else 0 }
+
+// Every place where two players who should match don't, whether or not they've agreed to it.
+pub fn Score.differences(self) -> List<Difference> {
+  var found = List<Difference>()
+  for upper in Seat.all {
+    for lower in Seat.all {
+      if Int(upper) < Int(lower) { found.append(@differences_between(upper, lower)) }
+    }
+  }
+
+  found.sorted_by(difference => difference.tick)
+}
+
+fn Score.differences_between(self, upper: Seat, lower: Seat) -> List<Difference> {
+  lower_notes = Set.of(@part(lower).played())
+  @part(upper)
+    .played()
+    .filter(note => lower_notes.has(Played { ..note, direction: note.direction.opposite() }))
+    .map(note => Difference { tick: note.start, upper, lower })
+    .filter(difference => @passages.any(passage => passage.holds(difference)))
+}
+
+pub fn Score.clashes(self) -> List<Difference> {
+  @differences().filter(difference => not @agreed.has(difference))
+}
+
+// An agreement is kept while its two players happen to match, but there's nothing to show for it.
+pub fn Score.agreed_differences(self) -> List<Difference> {
+  @differences().filter(difference => @agreed.has(difference))
+}
