@@ -15,8 +15,10 @@ pub type Bow = alternating | slurred | marked(Direction)
 pub data Note { start: Int, lengths: List<Length>, bow: Bow = :alternating }
 pub data Rest { start: Int, length: Length }
 
+pub type TypedPart = Text where it.size <= 8_000, "That's too long. Type in a shorter excerpt."
+
 // `typed` is what the player entered, from which the notes and the rests were read.
-pub data Part { typed: Text = "", notes: List<Note> = [], rests: List<Rest> = [] }
+pub data Part { typed: TypedPart = "", notes: List<Note> = [], rests: List<Rest> = [] }
 
 pub fn Note.end(self) -> Int { @start + @lengths.sum(length => length.ticks()) }
 

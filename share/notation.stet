@@ -1,10 +1,8 @@
 // Reads a part that's typed as note lengths, such as "4. 8 8t*3 r4 | 2~8 8 4".
-import ./bowing { Note, Part, Rest }
+import ./bowing { Note, Part, Rest, TypedPart }
 import ./rhythm { Bars, Dots, Length, Tuplet, Value, max_bars }
 
 pub const max_notes = 400
-
-pub type TypedPart = Text where it.size <= 8_000, "That's too long. Type in a shorter excerpt."
 
 // If there's a `mistake`, `part` has what came before it, so that the page can draw that much.
 pub data Reading { part: Part, mistake: Text? }

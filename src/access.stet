@@ -4,6 +4,7 @@ import calls
 import server/backend { User }
 import server/private_rows { Reader }
 import ../share/seats { Seat }
+import ./piece { Piece }
 import ./quartet { Player, Quartet }
 import ./state { State }
 
@@ -61,4 +62,30 @@ pub fn invited_to(db: State, quartet_id: Str, code: Text) -> (Quartet, Seat) {
   }
 
   fail calls.not_found("This link has been used or replaced. Ask the leader for a new one.")
+}
+
+// The quartet's pieces with their ids, oldest first.
+pub fn Viewer.pieces(self, db: State) -> List<(Text, Piece)> {
+  ids = db.pieces.all_with_key(it => it.quartet, @quartet_id()).keys()
+  ids.filter_map(id => some((id, try state.opened(db.pieces.get(id), @reader))))
+}
+
+pub fn piece(db: State, user: User, id: Str) -> (Viewer, Piece) {
+  if db.pieces.get(id) is some(row)
+      and find_viewer(db, user, row.owner) is some(found)
+      and row.read(found.reader) is some(saved) {
+    return (found, saved)
+  }
+
+  fail calls.not_found("That isn't one of your quartets' pieces.")
+}
+
+// The same, for a mutation that changes the music.
+pub fn piece_in_use(db: State, user: User, id: Str) -> (Viewer, Piece) {
+  (found, saved) = piece(db, user, id)
+  if saved.is_shelved {
+    fail calls.invalid("This piece has been shelved. The leader can bring it back.")
+  }
+
+  (found, saved)
 }

@@ -1,8 +1,11 @@
 // The quartet that the scenes share.
-import calls { Seen }
+import calls { Edit, Seen }
 import server/scenarios { TestClient }
+import ../share/bowing { TypedPart }
+import ../share/score { Score }
 import ../share/seats { Seat }
 import ./account { joined }
+import ./pieces { Details }
 import ./quartets
 import ./seating
 
@@ -30,4 +33,22 @@ pub fn code_for(leader: TestClient, quartet_id: Str, seat: Seat) -> Text {
 
 pub fn Ensemble.seen_seat(self, seat: Seat) -> Seen<seating.ShownSeat> {
   Seen.of(@ann.send(Server.quartets.roster(@id)).seats[Int(seat)])
+}
+
+// Adds a piece in 4/4, has the players type these parts in score order, and returns its id.
+pub fn Ensemble.add_piece(self, parts: [TypedPart]) -> Text {
+  id = @ann.send(Server.pieces.add(@id, Details { title: "Haydn" }))
+  players = [@ann, @bo, @cy, @di]
+  for i, typed in parts { type_in(players[i], id, typed) }
+  id
+}
+
+pub fn type_in(player: TestClient, piece_id: Str, typed: TypedPart) {
+  sheet = player.send(Server.pieces.sheet(piece_id))
+  earlier = sheet.score.part(sheet.my_seat).typed
+  _ = player.send(Server.pieces.type_part(piece_id, Edit.of(earlier, typed)))
+}
+
+pub fn Ensemble.score(self, piece_id: Str) -> Score {
+  @ann.send(Server.pieces.sheet(piece_id)).score
 }

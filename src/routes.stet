@@ -4,6 +4,7 @@ import server/http
 import ./account
 import ./account_mail
 import ./people
+import ./pieces
 import ./quartets
 import ./reset
 import ./seating
@@ -20,6 +21,7 @@ pub fn config() -> http.Config {
 pub fn add(edit router: backend.Router) {
   account.add_routes(edit router)
   people.add_routes(edit router)
+  pieces.add_routes(edit router)
   quartets.add_routes(edit router)
   reset.add_routes(edit router)
   seating.add_routes(edit router)

@@ -5,6 +5,7 @@ import server/private_rows { Private, Reader }
 import server/saved_state
 import server/store
 import ../share/seats { Seat }
+import ./piece { Piece }
 import ./quartet { Quartet }
 import ./roles { Role }
 import ./rules
@@ -24,11 +25,18 @@ pub QuartetIndexes is store.Indexes<Text, Private<Quartet>> {
   }
 }
 
+pub data PieceIndexes { quartet: store.Index<Text> }
+
+pub PieceIndexes is store.Indexes<Text, Private<Piece>> {
+  fn add_keys(edit self, _id: Text, row: Private<Piece>) { @quartet.add(row.owner) }
+}
+
 // The owner of each private row is its quartet's id.
 pub type State {
   // By user id. Show these to others, and not email addresses.
   pub names: store.Table<Text, UserName> = store.Table(),
   pub quartets: store.Table<Text, Private<Quartet>, store.InMemory, QuartetIndexes> = store.Table(),
+  pub pieces: store.Table<Text, Private<Piece>, store.InMemory, PieceIndexes> = store.Table(),
 }
 
 pub State is store.Tables
@@ -54,7 +62,7 @@ pub State is saved_state.Stored {
   // This runs after every change, whichever mutation, job or sign-up made it. If a rule is broken,
   // nothing is saved. state.tests breaks each rule on purpose.
   fn rules(before: State, after: State, edit tx: saved_state.Tx) {
-    State { names, quartets } = after
+    State { names, quartets, pieces } = after
 
     only_own_name = names.all_changes(before.names, (member_id, _, _) => member_id == tx.user_id)
     tx.guard_rule(
@@ -75,6 +83,35 @@ pub State is saved_state.Stored {
     })
 
     tx.guard_rule("only the leader renames the quartet or hands over the lead", leader_directs)
+
+    stays_put = pieces.all_changes(before.pieces, (_, was, now) => {
+      was is none or now?.owner == was?.owner
+    })
+
+    tx.guard_rule("a piece is never deleted, or moved to another quartet", stays_put)
+
+    // The rules may look inside every quartet's pieces, which no query may do.
+    var updates = List<rules.Update>()
+    only_players = pieces.all_changes(before.pieces, (_, was, now) => {
+      reader = private_rows.read_as(now?.owner else "")
+      quartet = opened(before.quartets.get(reader.owner), reader) else return false
+      seat = quartet.seat_of(tx.user_id) else return false
+      piece = opened(now, reader) else return false
+      earlier = opened(was, reader) else Piece { title: piece.title, bars: piece.bars }
+      updates.push(rules.Update { quartet, seat, was: earlier, now: piece })
+      true
+    })
+
+    tx.guard_rule("only a quartet's players change its music", only_players)
+
+    tx.guard_rule(
+      "nobody's part changes without their consent",
+      updates.all(update => update.has_consent_for_parts()),
+    )
+    tx.guard_rule(
+      "only the leader marks passages, and edits or shelves a piece",
+      updates.all(update => update.leaves_the_rest_to_the_leader()),
+    )
   }
 }
 
@@ -82,4 +119,8 @@ pub fn opened<T: Copy>(row: Private<T>?, reader: Reader) -> T? { (try row).read(
 
 pub fn State.save_quartet(edit self, id: Str, take quartet: Quartet) {
   @quartets.put(id, Private(id, quartet))
+}
+
+pub fn State.save_piece(edit self, quartet_id: Str, id: Str, take piece: Piece) {
+  @pieces.put(id, Private(quartet_id, piece))
 }

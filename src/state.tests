@@ -1,6 +1,9 @@
 // These tests break each rule in `State.rules` on purpose. The mutations never do, so nothing else
 // would notice if a rule were weakened or removed.
 
+import ../share/notation { part_of }
+import ../share/rhythm { Bars }
+import ../share/score { passage, score_of, violins }
 import ./quartet { Chair }
 
 // Ann leads, Bo and Cy play with her, and the cello's seat is empty.
@@ -10,9 +13,16 @@ const trio = Quartet {
   chairs: [:taken("ann"), :taken("bo"), :taken("cy"), :empty("code")],
 }
 
+// The violins share a passage, in which they clash on the third beat.
+fn duet() -> Piece {
+  score = score_of(["4*4", "2 4 r4", "4*4"], [passage(0, 4, violins)])
+  Piece { title: "Duet", bars: Bars {}, score }
+}
+
 fn sample_state() -> State {
   var sample = State {}
   sample.save_quartet("q", trio)
+  sample.save_piece("q", "p", duet())
   sample
 }
 
@@ -49,4 +59,34 @@ test "only the leader renames the quartet or hands over the lead" {
   changed = each(Quartet { ..trio, name: "Other" }, Quartet { ..trio, leader: :second_violin })
   expect is_allowed("ann", current => current.save_quartet("q", changed))
   expect not is_allowed("bo", current => current.save_quartet("q", changed))
+}
+
+fn may_edit_piece(user_id: Str, make_edit: fn(edit Piece)) -> Bool {
+  var piece = duet()
+  make_edit(edit piece)
+  is_allowed(user_id, current => current.save_piece("q", "p", piece))
+}
+
+test "a piece is never deleted, or moved to another quartet" {
+  expect not is_allowed("ann", current => current.pieces.remove("p"))
+  expect not is_allowed("ann", current => current.save_piece("other", "p", duet()))
+}
+
+test "only a quartet's players change its music" {
+  empty = Piece { title: "New", bars: Bars {} }
+  expect is_allowed("bo", current => current.save_piece("q", "new", empty))
+  expect not is_allowed(each("di", ""), current => current.save_piece("q", "new", empty))
+}
+
+test "nobody's part changes without their consent" {
+  expect may_edit_piece("cy", piece => piece.score.parts[2] = part_of("1"))
+  expect not may_edit_piece(each("ann", "bo"), piece => piece.score.parts[2] = part_of("1"))
+  expect not is_allowed("ann", current => current.save_piece("q", "new", duet()))
+}
+
+test "only the leader marks passages, and edits or shelves a piece" {
+  user_id = each("ann", "bo")
+  expect may_edit_piece(user_id, piece => piece.score.passages.clear()) == (user_id == "ann")
+  expect may_edit_piece(user_id, piece => piece.title = "Trio") == (user_id == "ann")
+  expect may_edit_piece(user_id, piece => piece.is_shelved = true) == (user_id == "ann")
 }
