@@ -1,0 +1,112 @@
+// Breaks a score into lines, and places each moment along its line. Notes share a column exactly
+// when they start together, so what's drawn one above the other is what's compared.
+import /share/bowing { Part }
+import /share/rhythm { Length, Meter, whole_note }
+
+// Where the first bar begins, to the right of the players' names.
+pub const margin = 46.0
+
+const bar_padding = 20.0
+const narrowest_column = 24.0
+
+// A note's head or a rest. A tied note has a head for each of its lengths.
+pub data Symbol { tick: Int, length: Length, is_rest: Bool }
+
+pub fn Symbol.end(self) -> Int { @tick + @length.ticks() }
+
+pub fn symbols_of(part: Part) -> List<Symbol> {
+  var symbols =
+    part.rests.map(rest => Symbol { tick: rest.start, length: rest.length, is_rest: true })
+  for note in part.notes {
+    var tick = note.start
+    for length in note.lengths {
+      symbols.push(Symbol { tick, length, is_rest: false })
+      tick += length.ticks()
+    }
+  }
+
+  symbols.sorted_by(symbol => symbol.tick)
+}
+
+pub data Column { tick: Int, x: F64 }
+
+// One line of the score, from `start` until just before `end`. It's `width` wide, and its last bar
+// ends at `right`.
+pub data System {
+  key start: Int,
+  end: Int,
+  bar_lines: List<Column> = [],
+  columns: List<Column> = [],
+  right: F64,
+  width: F64,
+}
+
+pub fn System.has(self, tick: Int) -> Bool { @start <= tick < @end }
+
+// A moment on another line is at this one's edge, so a slur that goes on runs up to it.
+pub fn System.x_of(self, tick: Int) -> F64 {
+  if tick < @start { return margin }
+  @columns.get(@columns.partition_point(column => column.tick < tick))?.x else @right
+}
+
+// Where a passage that begins or ends at this moment has its edge.
+pub fn System.edge_at(self, tick: Int) -> F64 {
+  if tick <= @start { return margin }
+  if @bar_lines.first_where(line => line.tick == tick) is some(line) { return line.x }
+  if @columns.all(column => column.tick < tick) {
+    @right
+  } else {
+    @x_of(tick) - narrowest_column / 2.0
+  }
+}
+
+// `ticks` begins with the bar's own start, and `gaps` has the room that follows each.
+data Bar { ticks: List<Int>, gaps: List<F64> }
+
+fn Bar.width(self) -> F64 { bar_padding + @gaps.sum() }
+
+pub fn systems(parts: [Part], meter: Meter, bar_count: Int, width: F64) -> List<System> {
+  onsets = Set.of(parts.flat_map(part => symbols_of(part).map(it => it.tick))).into_list().sorted()
+  var systems = List<System>(), line = List<Bar>()
+  for number in 0..bar_count {
+    bar = measure(onsets, number * meter.bar_ticks(), (number + 1) * meter.bar_ticks())
+    if not line.is_empty() and margin + line.sum(it => it.width()) + bar.width() > width {
+      systems.push(lay_out(line, meter, width, most_stretch: 4.0))
+      line.clear()
+    }
+
+    line.push(bar)
+  }
+
+  if not line.is_empty() { systems.push(lay_out(line, meter, width, most_stretch: 1.4)) }
+  systems
+}
+
+// As in print, a note that's twice as long gets less than twice the room.
+fn measure(onsets: [Int], start: Int, end: Int) -> Bar {
+  ticks = [start] + onsets.filter(tick => start < tick < end)
+  gaps = List.filled_by(ticks.size, i => {
+    wholes = F64((ticks.get(i + 1) else end) - ticks[i]) / F64(whole_note)
+    max(narrowest_column, 76.0 * wholes.sqrt())
+  })
+
+  Bar { ticks, gaps }
+}
+
+fn lay_out(bars: [Bar], meter: Meter, width: F64, most_stretch: F64 = 1.0) -> System {
+  room = width - margin - 1.0 - bar_padding * F64(bars.size)
+  stretch = (room / bars.sum(bar => bar.gaps.sum())).clamp(1.0, most_stretch)
+  start = bars[0].ticks[0]
+  var system = System { start, end: start + bars.size * meter.bar_ticks(), right: margin, width }
+  for bar in bars {
+    system.bar_lines.push(Column { tick: bar.ticks[0], x: system.right })
+    system.right += bar_padding
+    for i, tick in bar.ticks {
+      system.columns.push(Column { tick, x: system.right })
+      system.right += bar.gaps[i] * stretch
+    }
+  }
+
+  if system.right > width { system.width = system.right + 1.0 }
+  system
+}
