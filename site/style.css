@@ -24,3 +24,58 @@ a.tile:hover { border-color: var(--primary) }
 .seat > header { display: flex; align-items: center; justify-content: space-between; min-height: 2rem }
 .seat :is(h3, p) { margin: 0 }
 .seat.vacant { border-style: dashed; background: none; box-shadow: none }
+
+.pair { display: grid; gap: 1rem; grid-template-columns: 1fr 1fr }
+
+/* The piece's screen. window_width.stet follows these widths. */
+.workbench { display: grid; gap: 1.25rem; grid-template-columns: minmax(0, 1fr) 24rem; align-content: start; align-items: start; width: 100%; max-width: 1600px; margin-inline: auto; padding: 1.5rem }
+.piece-header { grid-column: 1 / -1; display: flex; flex-wrap: wrap; align-items: center; gap: .5rem }
+.piece-header hgroup { flex: 1 1 16rem; overflow-wrap: anywhere }
+.piece-header :is(h1, p) { margin: 0 }
+.paper { padding: 1rem; border: 1px solid var(--border); border-radius: var(--radius); background: var(--paper) }
+
+@media (max-width: 1000px) {
+  .workbench { grid-template-columns: minmax(0, 1fr); padding: 1rem .75rem }
+  .paper { padding: .5rem }
+}
+
+/* The music. */
+:root {
+  --paper: light-dark(#fffdf7, #1c1b19);
+  --ink: light-dark(#23211d, #ece8df);
+  --pencil: light-dark(#837d70, #969084);
+  --rule: light-dark(#d3ccbc, #4a463f);
+  --shared: light-dark(#3b62a8, #9db8ea);
+  --changed: light-dark(#a85500, #ffb84d);
+  --ribbon: light-dark(#ffe3a3, #5a4010);
+  --clash: light-dark(#cf2436, #ff7580);
+  --agreed: light-dark(#1d7f54, #62cf9b);
+}
+.score { display: grid; gap: 1rem; overflow-x: auto }
+.score svg { display: block; width: 100%; height: auto; max-width: none; break-inside: avoid; user-select: none }
+.score text { fill: var(--pencil); font-size: 11px }
+.score .seat-name { fill: var(--ink); font: italic 14px var(--font-heading) }
+.score .tuplet { fill: var(--ink); font: italic 11px var(--font-heading); text-anchor: middle }
+.score .bars path { stroke: var(--rule) }
+.score .passage rect { fill: var(--shared); opacity: .07 }
+.score .passage path { fill: none; stroke: var(--shared) }
+.score .passage text { fill: var(--shared); font-weight: 600 }
+.score .solid { fill: var(--ink); stroke: var(--ink); stroke-width: .9; stroke-linejoin: round }
+.score .hollow { fill: var(--paper); stroke: var(--ink); stroke-width: 1.5 }
+.score .lines { fill: none; stroke: var(--ink) }
+.score .slur { fill: var(--ink); stroke: var(--ink); stroke-width: .6 }
+.score .slur.edited { fill: var(--changed); stroke: var(--changed); stroke-width: 1.4 }
+.score .ribbon { fill: var(--ribbon) }
+.score .sign { fill: none; stroke: var(--pencil); stroke-width: 1.1 }
+.score .sign.marked { stroke: var(--ink); stroke-width: 2.3 }
+.score .sign:is(.reversed, .edited) { stroke: var(--changed) }
+.score .sign.within-slur { opacity: .6; stroke-dasharray: 2 1 }
+.score .target { fill: transparent }
+.score :is(.ring, .link-line) { fill: none; stroke: var(--clash); stroke-width: 1.2 }
+.score .is-new_clash { stroke-width: 2.2 }
+.score .is-agreed { stroke: var(--agreed); stroke-dasharray: 3 2.5 }
+.score .is-to_agree { stroke: var(--agreed); stroke-width: 2.2 }
+.score .note { outline: none }
+.score.editable .note { cursor: pointer }
+.score.editable .note:hover .target { fill: color-mix(in srgb, var(--shared) 12%, transparent) }
+.score .note.selected .target { fill: color-mix(in srgb, var(--shared) 16%, transparent); stroke: var(--shared); stroke-width: 1.5 }

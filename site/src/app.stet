@@ -7,6 +7,7 @@ import ./account_screen
 import ./home_screen
 import ./join_screen
 import ./people_screen
+import ./piece_screen
 import ./quartet_screen
 import ./reset_screens
 import ./sign_in { SignInForm }

@@ -3,13 +3,16 @@ import editing { Draft }
 import icons { Icon }
 import router
 import widgets/dialog
+import ../../src/pieces
 import ../../src/quartets { QuartetName }
 import ../../src/seating
 import ./layout { Field, FormButtons, Shell }
+import ./piece_list { PieceList }
 import ./seat_card { SeatCard }
 
 view QuartetScreen(id: Text) at "/quartets/{id}" in Shell {
   live roster = await Server.quartets.roster(id)
+  live pieces = await Server.pieces.list(id)
   var is_renaming = false
 
   <title>{@roster.name}</title>
@@ -27,6 +30,7 @@ view QuartetScreen(id: Text) at "/quartets/{id}" in Shell {
         <button class="ghost" on.click={await leave(id, @roster.name)}>"Leave"</button>
       }
     </header>
+    <PieceList quartet_id={id} pieces={@pieces}/>
     <section>
       <h2>"Players"</h2>
       <ul class="seats">

@@ -73,7 +73,9 @@ pub view SeatCard(
 }
 
 view InvitationLink(title: Str, path: Text) {
-  var origin = window.location.origin
+  var origin = ""
+
+  task find_origin { @origin = window.location.origin }
 
   fn copy_link() {
     if await Clipboard.write("{@origin}{path}") {

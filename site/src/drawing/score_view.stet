@@ -1,0 +1,123 @@
+// Draws a score, a line at a time.
+import /share/score { Passage }
+import /share/seats { Seat }
+import ./glyphs { line_y, sign_y, staff_height }
+import ./picture { Link, Picture, Spot }
+import ./spacing { System, margin }
+import ./staff_view { StaffView }
+
+const lane_height = 19.0
+
+// `width` is about how many pixels it has, and the drawing is scaled to fit those that it gets.
+pub view ScoreView(
+  picture: Picture,
+  width: F64,
+  seats: List<Seat> = Seat.all,
+  selected: Spot? = none,
+  is_editable: Bool = false,
+  on.pick: Spot,
+) {
+  live meter = picture.bars.meter
+  live parts = seats.map(seat => copy picture.score.part(seat))
+  live end = max(picture.score.end(), picture.score.passages.map(it => it.end).max() else 0)
+  live systems = spacing.systems(@parts, @meter, @end.ceil_div(@meter.bar_ticks()), width)
+  live notes = seats.map(seat => picture.notes(seat))
+  live passages =
+    picture.score.passages.filter(passage => seats.any(seat => passage.seats.has(seat)))
+
+  <div class="score" class.editable={is_editable}>
+    for system in @systems {
+      labels = place_labels(@passages, system)
+      top = lane_height * F64((labels.map(it => it.lane).max() else -1) + 1) + 14.0
+      <svg
+        role="group"
+        aria-label="From bar {picture.bars.number_at(system.start)}"
+        viewBox="0 {-top} {system.width} {top + staff_height * F64(seats.size)}"
+        style.min-width="{system.width * 0.7}px"
+      >
+        for label in labels key label.passage.id { <PassageBand label={label} seats={seats}/> }
+        <BarLines system={system} picture={picture} staff_count={seats.size}/>
+        for link in picture.links if system.has(link.difference.tick) {
+          <LinkLine link={link} x={system.x_of(link.difference.tick)} seats={seats}/>
+        }
+        for row, seat in seats key seat {
+          <StaffView
+            seat={seat}
+            part={@parts[row]}
+            notes={@notes[row]}
+            bars={picture.bars}
+            system={system}
+            top={staff_height * F64(row)}
+            selected={selected}
+            is_editable={is_editable}
+            on.pick={on.pick(value)}
+          />
+        }
+      </svg>
+    }
+  </div>
+}
+
+// Lanes are counted upward from the top staff.
+data Label { passage: Passage, from: F64, to: F64, lane: Int }
+
+fn Label.right(self) -> F64 {
+  max(@to, @from + 12.0 + 6.2 * F64(@passage.name.char_count()))
+}
+
+fn place_labels(passages: [Passage], system: System) -> List<Label> {
+  var labels = List<Label>()
+  for passage in passages.sorted_by(it => it.start) {
+    if passage.end <= system.start or passage.start >= system.end { continue }
+    from = system.edge_at(passage.start)
+    var lane = 0
+    while labels.any(other => other.lane == lane and other.right() > from) { lane += 1 }
+    labels.push(Label { passage, from, to: system.edge_at(passage.end), lane })
+  }
+
+  labels
+}
+
+view PassageBand(label: Label, seats: List<Seat>) {
+  live y = -17.0 - lane_height * F64(label.lane)
+
+  <g class="passage">
+    <path d="M{label.from + 1.0} {@y + 4.0}v-4H{label.to - 1.0}v4"/>
+    <text x={label.from + 2.0} y={@y - 4.0}>{label.passage.name}</text>
+    for row, seat in seats if label.passage.seats.has(seat) key seat {
+      <rect
+        x={label.from}
+        y={staff_height * F64(row) + 1.0}
+        width={label.to - label.from}
+        height={staff_height - 2.0}
+        rx="5"
+      />
+    }
+  </g>
+}
+
+view BarLines(system: System, picture: Picture, staff_count: Int) {
+  live top = line_y - 14.0
+  live bottom = staff_height * F64(staff_count - 1) + line_y + 14.0
+
+  <g class="bars">
+    for line in system.bar_lines key line.tick {
+      <path d="M{line.x} {@top}V{@bottom}"/>
+      <text x={line.x + 2.0} y="-3">"{picture.bars.number_at(line.tick)}"</text>
+    }
+    <path d="M{system.right} {@top}V{@bottom}"/>
+    for row in 0..staff_count {
+      <path d="M{margin} {staff_height * F64(row) + line_y}H{system.right}"/>
+    }
+  </g>
+}
+
+// It runs beside the column, so that it doesn't seem to join the notes that it passes.
+view LinkLine(link: Link, x: F64, seats: List<Seat>) {
+  upper = seats.find(link.difference.upper) else return
+  lower = seats.find(link.difference.lower) else return
+  top = staff_height * F64(upper) + sign_y
+  drop = staff_height * F64(lower - upper) - 20.0
+
+  <path class="link-line is-{link.kind.name}" d="M{x + 7.0} {top + 7.0}l4 3v{drop}l-4 3"/>
+}

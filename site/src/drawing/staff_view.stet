@@ -1,0 +1,98 @@
+// Draws one part along one line of the score.
+import /share/bowing { Part }
+import /share/rhythm { Bars }
+import /share/seats { Seat }
+import ./engraving
+import ./glyphs { line_y, sign_y, staff_height, tuplet_y }
+import ./picture { DrawnNote, Spot, runs }
+import ./spacing { System }
+
+pub view StaffView(
+  seat: Seat,
+  part: Part,
+  notes: List<DrawnNote>,
+  bars: Bars,
+  system: System,
+  top: F64,
+  selected: Spot?,
+  is_editable: Bool,
+  on.pick: Spot,
+) {
+  live engraved = engraving.engrave(part, bars.meter, system)
+
+  <g class="staff {seat.name}" transform="translate(0 {top})">
+    <text class="seat-name" x="0" y={line_y + 4.0}>{seat.short}</text>
+    for (first, last) in runs(notes, note => note.is_reversed) key first {
+      <Ribbon system={system} from={notes[first].spot.start} to={notes[last].spot.start}/>
+    }
+    <path class="solid" d={@engraved.solid}/>
+    <path class="lines" d={@engraved.lines}/>
+    <path class="hollow" d={@engraved.hollow}/>
+    for i, tuplet in @engraved.tuplets key i {
+      <text class="tuplet" x={tuplet.x} y={tuplet_y + 4.0}>"{tuplet.notes}"</text>
+    }
+    for (first, last) in runs(notes, note => note.bow is :slurred) key first {
+      <Slur
+        system={system}
+        from={notes[max(0, first - 1)].spot.start}
+        to={notes[last].spot.start}
+        is_edited={notes[first..=last].any(note => note.is_edited)}
+      />
+    }
+    for i, note in notes if system.has(note.spot.start) {
+      <NoteView
+        note={note}
+        x={system.x_of(note.spot.start)}
+        class.selected={selected == note.spot}
+        aria-label={note.describe(bars)}
+        role={if is_editable { "button" } else { "img" }}
+        // Tab stops once in each part, and the arrow keys go on from there.
+        tabindex={
+          if is_editable {
+            if i == 0 or selected == note.spot { 0 } else { -1 }
+          }
+        }
+        on.focus={on.pick(note.spot)}
+        on.click={on.pick(note.spot)}
+      />
+    }
+  </g>
+}
+
+// Marks the strokes that a change reverses.
+view Ribbon(system: System, from: Int, to: Int) {
+  if to < system.start or from >= system.end { return }
+
+  left = max(spacing.margin, system.x_of(from) - 12.0)
+  right = min(system.right, system.x_of(to) + 12.0)
+
+  <rect class="ribbon" x={left} y={sign_y - 11.0} width={right - left} height="22" rx="11"/>
+}
+
+view Slur(system: System, from: Int, to: Int, is_edited: Bool) {
+  if to < system.start or from >= system.end { return }
+
+  curve = glyphs.arc(system.x_of(from), system.x_of(to), line_y - 8.0, 10.0)
+
+  <path class="slur" class.edited={is_edited} d={curve}/>
+}
+
+// A slurred note has no sign of its own, unless there's something to show about its direction.
+view NoteView(note: DrawnNote, x: F64, ...g) {
+  <g class="note" id="note-{note.spot.seat.name}-{note.spot.start}" ...>
+    <rect class="target" x={x - 12.0} y="1" width="24" height={staff_height - 12.0} rx="6"/>
+    if note.ring() is some(kind) {
+      <circle class="ring is-{kind.name}" cx={x} cy={sign_y} r="10"/>
+    }
+    if note.bow is not :slurred or note.is_reversed or note.ring() is not none {
+      <path
+        class="sign"
+        class.marked={note.bow is :marked(_)}
+        class.within-slur={note.bow is :slurred}
+        class.reversed={note.is_reversed}
+        class.edited={note.is_edited}
+        d={glyphs.bow_sign(note.direction, x)}
+      />
+    }
+  </g>
+}

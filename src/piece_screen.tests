@@ -1,0 +1,73 @@
+// What the piece's screen shows, read back from the page.
+import test_tabs { BrowserTab, css }
+import server/scenarios
+import ../share/seats { Seat }
+import ./ensemble { gathered }
+import ./main { play }
+import ./pieces { Sheet }
+
+with scenarios, test_tabs
+
+// The direction that's drawn for each of a part's notes, such as "dudu". It checks that the sign
+// has that direction's shape, where there is one.
+pub fn drawn_directions(tab: BrowserTab, piece: Sheet, seat: Seat) -> Text {
+  var directions = ""
+  for note in piece.score.part(seat).notes {
+    id = "#note-{seat.name}-{note.start}"
+    is_down = (tab.attribute(css(id), "aria-label") else "").contains(": down-bow")
+    if tab.count(css("{id} .sign")) > 0 {
+      expect (tab.attribute(css("{id} .sign"), "d") else "").contains("h9") == is_down
+    }
+
+    directions += if is_down { "d" } else { "u" }
+  }
+
+  directions
+}
+
+test "a player adds a piece, and the leader renames it, shelves it and brings it back" {
+  play(() => {
+    four = gathered()
+    bo = four.bo.open_tab("/quartets/{four.id}")
+    bo.click("Add a piece")
+    bo.type("Title", "Minuet")
+    bo.type("Meter", "3/4")
+    bo.click("Add")
+    expect bo.is_visible("Meridian Quartet · 3/4 · You play Violin II")
+      and not bo.is_visible("More")
+
+    ann = four.ann.open_tab(bo.address())
+    ann.click("More")
+    ann.click("Edit details")
+    ann.type("Title", "Witches' Minuet")
+    ann.click("Save")
+    ann.click("More")
+    ann.click("Shelve this piece")
+    bo.click("Meridian Quartet")
+    expect bo.is_visible("Shelved (1)")
+    ann.click("More")
+    ann.click("Bring it back")
+    bo.reload()
+    expect bo.texts(css(".tile h3")) == ["Witches' Minuet"] and not bo.is_visible("Shelved (1)")
+  })
+}
+
+test "each part is drawn with its strokes, and notes line up only if they start together" {
+  play(() => {
+    four = gathered()
+    id = four.add_piece(["8*4 r4 4", "8t*6 2"])
+    (tab, sheet) = (four.cy.open_tab("/pieces/{id}"), four.cy.send(Server.pieces.sheet(id)))
+    expect drawn_directions(tab, sheet, :first_violin) == "dudud"
+    expect drawn_directions(tab, sheet, :second_violin) == "dududud"
+
+    [first, second] = [Seat.first_violin, Seat.second_violin].map(seat => {
+      sheet.score.part(seat).notes
+        .map(note => tab.attribute(css("#note-{seat.name}-{note.start} rect"), "x"))
+    }) else panic("two parts")
+
+    expect first.map(x => second.find(x)) == [0, none, 3, none, none]
+
+    tab.click("Meridian Quartet")
+    expect tab.texts(css(".tile .badge")) == ["To be typed: Va, Vc"]
+  })
+}
