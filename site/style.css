@@ -33,6 +33,11 @@ a.tile:hover { border-color: var(--primary) }
 .piece-header hgroup { flex: 1 1 16rem; overflow-wrap: anywhere }
 .piece-header :is(h1, p) { margin: 0 }
 .paper { padding: 1rem; border: 1px solid var(--border); border-radius: var(--radius); background: var(--paper) }
+.lengths { min-height: 6rem; font: 1rem/1.7 ui-monospace, "DejaVu Sans Mono", monospace; word-spacing: .15em }
+.notation-help { display: grid; gap: .5rem 1rem; grid-template-columns: auto 1fr; margin: 0 }
+.notation-help > * { margin: 0 }
+.notation-help code { white-space: nowrap }
+.shell:has(.workbench) > header { padding-inline: max(1.5rem, (100% - 1600px) / 2 + 1.5rem) }
 
 @media (max-width: 1000px) {
   .workbench { grid-template-columns: minmax(0, 1fr); padding: 1rem .75rem }

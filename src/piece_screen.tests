@@ -71,3 +71,25 @@ test "each part is drawn with its strokes, and notes line up only if they start 
     expect tab.texts(css(".tile .badge")) == ["To be typed: Va, Vc"]
   })
 }
+
+test "a player types a part, is told of a slip as they go, and sees it in the score" {
+  play(() => {
+    four = gathered()
+    id = four.add_piece(["4*4 | 1"])
+    tab = four.di.open_tab("/pieces/{id}")
+    tab.click("Type my part")
+    tab.click("Start from Violin I")
+    expect tab.value("Note lengths") == "4*4 | 1"
+
+    tab.type("Note lengths", "2 4 | 1")
+    expect tab.texts(css("form > p[role=status]")) == ["Bar 1 has 3 of its 4 beats."]
+    expect tab.count(css(".cello .note")) == 2
+    tab.click("Save my part")
+    expect tab.address() == "/pieces/{id}/my-part" and four.score(id).part(:cello).notes == []
+
+    tab.type("Note lengths", "2 4 4~ | 2 2")
+    expect tab.is_visible("4 notes in 2 bars.")
+    tab.click("Save my part")
+    expect tab.is_visible("Edit my notes") and tab.count(css(".cello .note")) == 4
+  })
+}

@@ -6,6 +6,7 @@ import ./layout { Layout }
 import ./account_screen
 import ./home_screen
 import ./join_screen
+import ./part_screen
 import ./people_screen
 import ./piece_screen
 import ./quartet_screen

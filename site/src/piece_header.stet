@@ -18,7 +18,15 @@ pub view PieceHeader(sheet: Sheet) {
         " · {sheet.bars.meter.title()} · You play {sheet.my_seat.title}"
       </p>
     </hgroup>
-    if sheet.is_shelved { <span class="badge warning">"Shelved"</span> }
+    if sheet.is_shelved {
+      <span class="badge warning">"Shelved"</span>
+    } else {
+      is_typed = sheet.score.part(sheet.my_seat).end() > 0
+      <a class="button" class.primary={not is_typed} href="/pieces/{sheet.id}/my-part">
+        <Icon name={icons.keyboard}/>
+        if is_typed { "Edit my notes" } else { "Type my part" }
+      </a>
+    }
     if sheet.is_leader {
       <menus.Menu class="ghost icon" aria-label="More">
         view label() { <Icon name={icons.ellipsis}/> }
