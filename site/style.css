@@ -84,3 +84,15 @@ a.tile:hover { border-color: var(--primary) }
 .score.editable .note { cursor: pointer }
 .score.editable .note:hover .target { fill: color-mix(in srgb, var(--shared) 12%, transparent) }
 .score .note.selected .target { fill: color-mix(in srgb, var(--shared) 16%, transparent); stroke: var(--shared); stroke-width: 1.5 }
+
+/* The panel beside the score. */
+.panel { display: grid; gap: 1.5rem; align-content: start; overflow-wrap: anywhere }
+.panel :is(h2, h3, p, ul) { margin: 0 }
+.panel .stack { --gap: .625rem }
+.panel .card { padding: .875rem 1rem }
+.facts { display: grid; gap: .375rem; padding: 0; list-style: none }
+.facts:empty { display: none }
+.facts li { margin: 0; padding-inline-start: .625rem; border-inline-start: 3px solid var(--rule) }
+.facts .is-clash { border-color: var(--clash) }
+.facts .is-agreed { border-color: var(--agreed) }
+.facts .is-reversed { border-color: var(--changed) }

@@ -4,7 +4,9 @@ import server/scenarios { TestClient }
 import ../share/bowing { TypedPart }
 import ../share/score { Score }
 import ../share/seats { Seat }
+import ../share/span { Span }
 import ./account { joined }
+import ./passages
 import ./pieces { Details }
 import ./quartets
 import ./seating
@@ -51,4 +53,10 @@ pub fn type_in(player: TestClient, piece_id: Str, typed: TypedPart) {
 
 pub fn Ensemble.score(self, piece_id: Str) -> Score {
   @ann.send(Server.pieces.sheet(piece_id)).score
+}
+
+// Has the leader mark these bars as a passage.
+pub fn Ensemble.mark(self, piece_id: Str, first_bar: Int, last_bar: Int, seats: List<Seat>) {
+  span = Span { name: "Theme", first_bar, first_beat: 1, last_bar, last_beat: 4, seats }
+  @ann.send(Server.passages.add(piece_id, span))
 }

@@ -55,7 +55,9 @@ view PartScreen(id: Text) at "/pieces/{id}/my-part" in Shell {
         <p role="status" class={if @reading.mistake is none { "muted" } else { "danger" }}>
           {@reading.mistake else summary(@sheet, @score)}
         </p>
-        if @draft.text().is_blank() { <CopyButtons sheet={@sheet} on.choose={@draft.set(value)}/> }
+        if @draft.text().is_blank() {
+          <CopyButtons sheet={@sheet} on.choose={@draft.set(value)}/>
+        }
         <FormButtons label="Save my part" on.cancel={router.push("/pieces/{id}")}/>
       </form>
       if @score.end() > 0 {
@@ -80,11 +82,16 @@ fn summary(sheet: Sheet, score: Score) -> Text {
   bars = part.end().ceil_div(sheet.bars.meter.bar_ticks())
   var text = "{part.notes.size.with_noun("note", "notes")} in {bars.with_noun("bar", "bars")}."
   lost = bowed_notes(earlier) - bowed_notes(part)
-  if lost > 0 { text += " {lost.with_noun("note loses its", "notes lose their")} slur or mark." }
+  if lost > 0 {
+    text += " {lost.with_noun("note loses its", "notes lose their")} slur or mark."
+  }
 
   known = Set.of(sheet.score.clashes())
   clashes = score.clashes().count(clash => not known.has(clash))
-  if clashes > 0 { text += " This makes {clashes.with_noun("new clash", "new clashes")}." }
+  if clashes > 0 {
+    text += " This makes {clashes.with_noun("new clash", "new clashes")}."
+  }
+
   text
 }
 
@@ -127,6 +134,8 @@ view NotationHelp() {
       }
     </dl>
     <p class="muted">"For an upbeat, fill the start of the first bar with rests."</p>
-    <p class="muted">"Slurs and marks come afterward, in the score, where the others can agree to them."</p>
+    <p class="muted">
+      "Slurs and marks come afterward, in the score, where the others can agree to them."
+    </p>
   </aside>
 }

@@ -3,6 +3,7 @@ import ../../src/pieces
 import ./drawing/picture { Picture }
 import ./drawing/score_view { ScoreView }
 import ./layout { Shell }
+import ./passage_list { PassageList }
 import ./piece_header { PieceHeader }
 import ./window_width
 
@@ -19,5 +20,6 @@ view PieceScreen(id: Text) at "/pieces/{id}" in Shell {
       }
       <ScoreView picture={@picture} width={window_width.beside_panel}/>
     </section>
+    <aside class="panel"><PassageList sheet={@sheet} score={@picture.score}/></aside>
   </main>
 }

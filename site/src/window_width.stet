@@ -15,4 +15,3 @@ fn in_units(pixels: Int) -> F64 { max(360.0, F64(pixels) / 1.12) }
 // This follows the widths in style.css.
 pub live beside_panel =
   in_units(if @window_width > 1000 { min(@window_width, 1600) - 490 } else { @window_width - 60 })
-
