@@ -3,8 +3,9 @@
 import calls
 import server/backend { User }
 import server/private_rows { Reader }
+import ../share/change { Trace }
 import ../share/seats { Seat }
-import ./piece { Piece }
+import ./piece { Piece, Proposal }
 import ./quartet { Player, Quartet }
 import ./state { State }
 
@@ -88,4 +89,25 @@ pub fn piece_in_use(db: State, user: User, id: Str) -> (Viewer, Piece) {
   }
 
   (found, saved)
+}
+
+// Returns why this player can't accept or decline a proposal that would now do `trace`, or none if
+// they can. The list asks this too, so the page offers only what the server would allow.
+pub fn Viewer.answer_refusal(self, proposal: Proposal, trace: Trace) -> Str? {
+  if proposal.decline is not none { return "This proposal has been declined already." }
+  if trace.is_empty() { return "This proposal no longer changes anything." }
+  if not trace.asked.has(@player.seat) {
+    return "This doesn't affect you, so it isn't yours to answer."
+  }
+
+  none
+}
+
+pub fn Viewer.check_may_answer(self, proposal: Proposal, trace: Trace) {
+  if @answer_refusal(proposal, trace) is some(reason) { fail calls.forbidden(reason) }
+}
+
+// Anyone may clear away what a player has left behind.
+pub fn Viewer.may_withdraw(self, proposal: Proposal) -> Bool {
+  proposal.by == @player or not @quartet.seats(proposal.by)
 }

@@ -2,12 +2,15 @@
 import calls { Edit, Seen }
 import server/scenarios { TestClient }
 import ../share/bowing { TypedPart }
+import ../share/change { Change }
 import ../share/score { Score }
 import ../share/seats { Seat }
 import ../share/span { Span }
 import ./account { joined }
 import ./passages
+import ./piece { Outcome }
 import ./pieces { Details }
+import ./proposals { ShownProposal }
 import ./quartets
 import ./seating
 
@@ -59,4 +62,17 @@ pub fn Ensemble.score(self, piece_id: Str) -> Score {
 pub fn Ensemble.mark(self, piece_id: Str, first_bar: Int, last_bar: Int, seats: List<Seat>) {
   span = Span { name: "Theme", first_bar, first_beat: 1, last_bar, last_beat: 4, seats }
   @ann.send(Server.passages.add(piece_id, span))
+}
+
+pub fn propose(player: TestClient, piece_id: Str, change: Change) -> Outcome {
+  trace = change.trace(player.send(Server.pieces.sheet(piece_id)).score)
+  player.send(Server.proposals.propose(piece_id, change, Seen.of(trace), ""))
+}
+
+pub fn oldest_proposal(player: TestClient, piece_id: Str) -> ShownProposal {
+  copy player.send(Server.proposals.list(piece_id))[0]
+}
+
+pub fn accept_oldest(player: TestClient, piece_id: Str) -> Outcome {
+  player.send(Server.proposals.accept(piece_id, Seen.of(oldest_proposal(player, piece_id).terms)))
 }

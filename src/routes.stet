@@ -6,6 +6,7 @@ import ./account_mail
 import ./passages
 import ./people
 import ./pieces
+import ./proposals
 import ./quartets
 import ./reset
 import ./seating
@@ -24,6 +25,7 @@ pub fn add(edit router: backend.Router) {
   passages.add_routes(edit router)
   people.add_routes(edit router)
   pieces.add_routes(edit router)
+  proposals.add_routes(edit router)
   quartets.add_routes(edit router)
   reset.add_routes(edit router)
   seating.add_routes(edit router)

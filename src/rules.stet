@@ -1,8 +1,10 @@
 // What `State.rules` asks of each change. These are written from NOTES.md, apart from the
 // mutations that they check, so that one slip can't break both.
+import ../share/bowing { Part, Played }
+import ../share/score { Passage }
 import ../share/seats { Seat }
 import ./piece { Piece }
-import ./quartet { Quartet }
+import ./quartet { Player, Quartet }
 
 // People take an empty seat by themselves, and lose one only by leaving or to the leader.
 pub fn seats_change_fairly(was: Quartet?, now: Quartet?, user_id: Str) -> Bool {
@@ -23,8 +25,60 @@ pub fn only_leader_directs(was: Quartet?, now: Quartet?, user_id: Str) -> Bool {
 // A piece before and after a change that the player in `seat` made. A new piece was an empty one.
 pub data Update { quartet: Quartet, seat: Seat, was: Piece, now: Piece }
 
+// A player consents by making the change, or by having accepted a proposal that gives exactly this
+// score, with the consequences that they were shown.
+fn Update.has_consent_of(self, seat: Seat) -> Bool {
+  if seat == @seat { return true }
+  user_id = @quartet.occupant(seat) else return false
+  @was.proposals.any(proposal => {
+    proposal.decline is none
+      and proposal.accepted_by.has(Player { seat, user_id })
+      and proposal.trace == proposal.change.trace(@was.score)
+      and @now.score == proposal.change.adopted(@was.score)
+  })
+}
+
 pub fn Update.has_consent_for_parts(self) -> Bool {
-  Seat.all.all(seat => seat == @seat or @now.score.part(seat) == @was.score.part(seat))
+  Seat.all.all(seat => @now.score.part(seat) == @was.score.part(seat) or @has_consent_of(seat))
+}
+
+pub fn Update.has_consent_for_passages(self) -> Bool {
+  affected =
+    @was.score.passages.filter(passage => passage.seats.any(seat => @reverses(seat, passage)))
+  Seat.all.all(seat => {
+    notes = @was.score.part(seat).notes
+    is_affected = affected.any(passage => notes.any(note => passage.covers(seat, note.start)))
+    not is_affected or @has_consent_of(seat)
+  })
+}
+
+// Retyping a part's lengths isn't a change of bowing.
+fn Update.reverses(self, seat: Seat, passage: Passage) -> Bool {
+  (was, now) = (@was.score.part(seat), @now.score.part(seat))
+  was.typed == now.typed and strokes_in(passage, was) != strokes_in(passage, now)
+}
+
+fn strokes_in(passage: Passage, part: Part) -> List<Played> {
+  part.played().filter(note => passage.start <= note.start < passage.end)
+}
+
+pub fn Update.keeps_agreements_mutual(self) -> Bool {
+  (was, now) = (@was.score.agreed, @now.score.agreed)
+  parties = Seat.all.filter(seat => now.any(it => it.involves(seat) and not was.has(it)))
+  parties.all(seat => @has_consent_of(seat)) and was.all(it => now.has(it) or it.involves(@seat))
+}
+
+// Another player's acceptance can only be carried over, and only to the very same terms.
+pub fn Update.forges_no_acceptance(self) -> Bool {
+  @now.proposals.all(proposal => proposal.accepted_by.all(player => {
+    (player.seat == @seat and @quartet.seats(player)) or @was.proposals.any(earlier => {
+      earlier.id == proposal.id
+        and (earlier.decline is none or proposal.decline is not none)
+        and earlier.change == proposal.change
+        and earlier.trace == proposal.trace
+        and earlier.accepted_by.has(player)
+    })
+  }))
 }
 
 pub fn Update.leaves_the_rest_to_the_leader(self) -> Bool {

@@ -109,6 +109,18 @@ pub State is saved_state.Stored {
       updates.all(update => update.has_consent_for_parts()),
     )
     tx.guard_rule(
+      "a bowing only changes with the consent of those whose shared passages it affects",
+      updates.all(update => update.has_consent_for_passages()),
+    )
+    tx.guard_rule(
+      "a difference is agreed by both of its players, and only reopened by one of them",
+      updates.all(update => update.keeps_agreements_mutual()),
+    )
+    tx.guard_rule(
+      "nobody accepts for someone else",
+      updates.all(update => update.forges_no_acceptance()),
+    )
+    tx.guard_rule(
       "only the leader marks passages, and edits or shelves a piece",
       updates.all(update => update.leaves_the_rest_to_the_leader()),
     )

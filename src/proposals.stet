@@ -1,0 +1,156 @@
+// Proposing a change of bowing, and answering one.
+import calls { Seen }
+import server/backend { Tx, User }
+import ../share/change { Change, Rebowing, Trace }
+import ../share/score { Difference }
+import ../share/seats { Seat }
+import ./access { Viewer }
+import ./account
+import ./piece { Comment, Decline, Outcome, Piece, Proposal }
+import ./state { State }
+
+const max_proposals_each = 5
+
+const score_moved = "The score has changed, and so has what this would do. Please look again."
+
+// What a player accepts: the proposal, and all that it would do as the score stood.
+pub data Terms { id: Text, trace: Trace }
+
+pub data ShownDecline { name: Text, reason: Text }
+
+// `was_retraced` says that earlier acceptances have lapsed, because the score changed.
+pub data ShownProposal {
+  terms: Terms,
+  name: Text,
+  made_at: Moment,
+  comment: Text,
+  change: Change,
+  waiting_for: List<Seat>,
+  was_retraced: Bool,
+  decline: ShownDecline?,
+  may_accept: Bool,
+  may_decline: Bool,
+  may_withdraw: Bool,
+}
+
+fn shown(db: State, viewer: Viewer, piece: Piece, proposal: Proposal) -> ShownProposal {
+  trace = proposal.change.trace(piece.score)
+  waiting_for = proposal.waiting_for(trace, viewer.quartet)
+  may_answer = not piece.is_shelved and viewer.answer_refusal(proposal, trace) is none
+  may_withdraw = not piece.is_shelved and viewer.may_withdraw(proposal)
+  ShownProposal {
+    name: account.name_of(db, proposal.by.user_id),
+    made_at: proposal.made_at,
+    comment: proposal.comment,
+    change: proposal.change,
+    was_retraced: trace != proposal.trace,
+    decline: proposal.decline.map(it => ShownDecline {
+      name: account.name_of(db, it.by.user_id),
+      reason: it.reason,
+    }),
+    may_accept: may_answer and waiting_for.has(viewer.player.seat),
+    may_decline: may_answer,
+    may_withdraw,
+    waiting_for,
+    terms: Terms { id: proposal.id, trace },
+  }
+}
+
+// The oldest comes first.
+export query list(user: User, db: State, piece_id: Text) -> List<ShownProposal> {
+  (viewer, piece) = access.piece(db, user, piece_id)
+  piece.proposals.map(proposal => shown(db, viewer, piece, proposal))
+}
+
+// Proposing a change accepts it, so one that needs nobody else is adopted at once.
+export mutation propose(
+  user: User,
+  edit db: State,
+  edit tx: Tx,
+  piece_id: Text,
+  draft: Change,
+  seen: Seen<Trace>,
+  comment: Comment,
+) -> Outcome {
+  (viewer, saved) = access.piece_in_use(db, user, piece_id)
+  trace = draft.trace(saved.score)
+  seen.check_unchanged(trace, message: score_moved)
+  if trace.is_empty() { fail calls.invalid("That wouldn't change anything.") }
+
+  // Only what takes effect is saved, so nothing that the others weren't shown can do so later.
+  change = Change {
+    rebowings: trace.edits.map(it => Rebowing { seat: it.seat, start: it.start, bow: it.now }),
+    differences: trace.kept_clashes,
+  }
+
+  var piece = saved
+  piece.proposals.push(Proposal {
+    id: tx.new_id(),
+    by: viewer.player,
+    made_at: tx.now,
+    comment,
+    change,
+    trace,
+  })
+
+  outcome = piece.accept(piece.proposals.size - 1, viewer.player, viewer.quartet)
+  if piece.proposals.count(it => it.by == viewer.player) > max_proposals_each {
+    fail calls.invalid("You have {max_proposals_each} proposals here already. Withdraw one first.")
+  }
+
+  db.save_piece(viewer.quartet_id(), piece_id, piece)
+  outcome
+}
+
+export mutation accept(user: User, edit db: State, piece_id: Text, seen: Seen<Terms>) -> Outcome {
+  (viewer, saved) = access.piece_in_use(db, user, piece_id)
+  index = index_of(saved, seen.value.id)
+  trace = saved.proposals[index].change.trace(saved.score)
+  viewer.check_may_answer(saved.proposals[index], trace)
+  seen.check_unchanged(Terms { id: seen.value.id, trace }, message: score_moved)
+
+  var piece = saved
+  outcome = piece.accept(index, viewer.player, viewer.quartet)
+  db.save_piece(viewer.quartet_id(), piece_id, piece)
+  outcome
+}
+
+// A player who has accepted may still decline, until the last of the others accepts.
+export mutation decline(user: User, edit db: State, piece_id: Text, id: Text, reason: Comment) {
+  (viewer, saved) = access.piece_in_use(db, user, piece_id)
+  index = index_of(saved, id)
+  viewer.check_may_answer(saved.proposals[index], saved.proposals[index].change.trace(saved.score))
+
+  var piece = saved
+  piece.proposals[index].decline = Decline { by: viewer.player, reason }
+  db.save_piece(viewer.quartet_id(), piece_id, piece)
+}
+
+// This also clears away a proposal that was declined.
+export mutation withdraw(user: User, edit db: State, piece_id: Text, id: Text) {
+  (viewer, saved) = access.piece_in_use(db, user, piece_id)
+  var piece = saved
+  proposal = piece.proposals.remove(index_of(piece, id))
+  if not viewer.may_withdraw(proposal) {
+    fail calls.forbidden("Only the player who proposed it can withdraw it.")
+  }
+
+  db.save_piece(viewer.quartet_id(), piece_id, piece)
+}
+
+// An agreement takes two players, so either of them can end it. The differences are clashes again.
+export mutation reopen(user: User, edit db: State, piece_id: Text, differences: List<Difference>) {
+  (viewer, saved) = access.piece_in_use(db, user, piece_id)
+  if not differences.all(it => it.involves(viewer.player.seat)) {
+    fail calls.forbidden("Only the two players who agreed to a difference can reopen it.")
+  }
+
+  var piece = saved
+  piece.score.agreed.remove_all(Set.of(differences))
+  db.save_piece(viewer.quartet_id(), piece_id, piece)
+}
+
+fn index_of(piece: Piece, id: Str) -> Int {
+  piece.proposals.find_where(it => it.id == id)
+    else fail calls.not_found("That proposal has just been adopted or withdrawn.")
+}
