@@ -1,10 +1,12 @@
 // These tests break each rule in `State.rules` on purpose. The mutations never do, so nothing else
 // would notice if a rule were weakened or removed.
 
+import ../share/change { Change, rebowing }
 import ../share/notation { part_of }
 import ../share/rhythm { Bars }
-import ../share/score { passage, score_of, violins }
-import ./quartet { Chair }
+import ../share/score { between_violins, passage, score_of, violins }
+import ./piece { Decline, Proposal }
+import ./quartet { Chair, Player }
 
 // Ann leads, Bo and Cy play with her, and the cello's seat is empty.
 const trio = Quartet {
@@ -89,4 +91,84 @@ test "only the leader marks passages, and edits or shelves a piece" {
   expect may_edit_piece(user_id, piece => piece.score.passages.clear()) == (user_id == "ann")
   expect may_edit_piece(user_id, piece => piece.title = "Trio") == (user_id == "ann")
   expect may_edit_piece(user_id, piece => piece.is_shelved = true) == (user_id == "ann")
+}
+
+// ## Consent
+
+const ann = Player { seat: :first_violin, user_id: "ann" }
+const bo = Player { seat: :second_violin, user_id: "bo" }
+
+fn proposed(change: Change, accepted_by: List<Player>) -> Piece {
+  var piece = duet()
+  trace = change.trace(piece.score)
+  piece.proposals = [
+    Proposal { id: "1", by: ann, made_at: Moment.epoch(), comment: "", change, trace, accepted_by },
+  ]
+  piece
+}
+
+// The name of the rule that `user_id` would break by this change to a piece, or else "".
+fn broken_by(user_id: Str, was: Piece, now: Piece) -> Text {
+  var before = sample_state()
+  before.save_piece("q", "p", was)
+  var after = copy before, tx = saved_state.fake_tx(user_id, Moment.epoch())
+  after.save_piece("q", "p", now)
+  saved_state.run_rules(before, after, edit tx)
+  tx.broken_rule.map(rule => "{rule.text()}") else ""
+}
+
+fn broken_by_adopting(user_id: Str, was: Piece) -> Text {
+  broken_by(user_id, was, Piece {
+    ..was,
+    score: was.proposals[0].change.adopted(was.score),
+    proposals: [],
+  })
+}
+
+const anns_mark = rebowing(:first_violin, 0, :marked(:up))
+
+test "a part changes by its player's acceptance only while that stands" {
+  expect broken_by_adopting("bo", proposed(anns_mark, [ann])) == ""
+
+  var piece = proposed(anns_mark, [ann])
+  match each(0..4) {
+    0 => piece.proposals[0].accepted_by = []
+    1 => piece.proposals[0].accepted_by = [Player { ..ann, user_id: "the last player" }]
+    2 => piece.proposals[0].decline = Decline { by: ann, reason: "" }
+    else => piece.score.parts[0] = part_of("4*8")
+  }
+
+  expect broken_by_adopting("bo", piece).contains("nobody's part changes without their consent")
+}
+
+test "an acceptance doesn't cover more than was proposed" {
+  was = proposed(anns_mark, [ann])
+  score = rebowing(:first_violin, 3, :slurred).adopted(anns_mark.adopted(was.score))
+  expect broken_by("bo", was, Piece { ..was, score }).contains("nobody's part changes")
+}
+
+test "a bowing only changes with the consent of those whose shared passages it affects" {
+  expect broken_by_adopting("ann", proposed(anns_mark, [bo])) == ""
+  rebowed = Piece { ..duet(), score: anns_mark.rebow(duet().score) }
+  expect broken_by("ann", duet(), rebowed).contains("whose shared passages it affects")
+}
+
+test "a difference is agreed by both of its players, and only reopened by one of them" {
+  change = Change { differences: [between_violins(2)] }
+  expect broken_by_adopting("bo", proposed(change, [ann])) == ""
+  expect broken_by_adopting(each("ann", "cy"), proposed(change, [ann]))
+    .contains("by both of its players")
+
+  agreed = Piece { ..duet(), score: change.adopted(duet().score) }
+  expect broken_by("bo", agreed, duet()) == ""
+  expect broken_by("cy", agreed, duet()).contains("only reopened by one of them")
+}
+
+test "nobody accepts for someone else" {
+  was = proposed(anns_mark, [ann])
+  expect broken_by("bo", was, proposed(anns_mark, [ann, bo])) == ""
+  expect broken_by("ann", was, proposed(anns_mark, [ann, bo])).contains("accepts for someone else")
+
+  other_terms = proposed(rebowing(:first_violin, 1, :slurred), [ann])
+  expect broken_by("bo", was, other_terms).contains("accepts for someone else")
 }
