@@ -18,6 +18,14 @@ pub fn Passage.covers(self, seat: Seat, tick: Int) -> Bool {
 // Two players, and a tick at which their bows go opposite ways. `upper` comes first in the score.
 pub data Difference { tick: Int, upper: Seat, lower: Seat }
 
+pub fn Difference.between(a: Seat, b: Seat, tick: Int) -> Difference {
+  if Int(a) < Int(b) {
+    Difference { tick, upper: a, lower: b }
+  } else {
+    Difference { tick, upper: b, lower: a }
+  }
+}
+
 pub fn Difference.involves(self, seat: Seat) -> Bool { seat == @upper or seat == @lower }
 
 pub fn Passage.holds(self, difference: Difference) -> Bool {

@@ -1,5 +1,8 @@
-// How the app puts lists and places into words.
+// How the app puts places, changes and clashes into words.
+import ./bowing { Bow, Part }
+import ./change { Edit, Trace }
 import ./rhythm { Bars }
+import ./score { Difference, Score }
 import ./seats { Seat }
 
 // Such as "Ann, Bo and Cy".
@@ -20,4 +23,80 @@ pub fn extent(ticks: [Int], bars: Bars) -> Text {
   } else {
     "from {bars.place(first)} to {bars.place(last)}"
   }
+}
+
+// A sentence for each two players, such as "Viola and Cello clash on 1 note, at bar 2, beat 1."
+pub fn differences(all: [Difference], verb: Str, bars: Bars) -> List<Text> {
+  var ticks_by_pair = Map<(Seat, Seat), List<Int>>()
+  for it in all.sorted_by(it => (Int(it.upper), Int(it.lower), it.tick)) {
+    ticks_by_pair.get_or_insert((it.upper, it.lower), []).push(it.tick)
+  }
+
+  ticks_by_pair.map((pair, ticks) => {
+    count = ticks.size.with_noun("note", "notes")
+    "{pair.0.title} and {pair.1.title} {verb} on {count}, {extent(ticks, bars)}."
+  })
+}
+
+// A sentence for each part that has strokes reversed.
+pub fn reversals(trace: Trace, bars: Bars) -> List<Text> {
+  Seat.all.filter_map(seat => {
+    ticks = trace.reversals.filter(it => it.seat == seat).map(it => it.start)
+    count = ticks.size.with_noun("note", "notes")
+    if ticks.is_empty() { none } else { "Reverses {count} in {seat.title}, {extent(ticks, bars)}." }
+  })
+}
+
+const most_edits_spelled_out = 3
+
+// What a change writes in each part, given the score before it.
+pub fn edits(trace: Trace, score: Score, bars: Bars) -> List<Text> {
+  Seat.all.flat_map(seat => {
+    steps = steps_in(score.part(seat), trace.edits.filter(it => it.seat == seat))
+    if steps.size > most_edits_spelled_out {
+      place = extent([steps[0].from, steps[steps.size - 1].to], bars)
+      return ["{seat.title}: {steps.size} changes to slurs and marks, {place}"]
+    }
+
+    steps.map(step => "{seat.title}: {step.kind.phrase} {extent([step.from, step.to], bars)}")
+  })
+}
+
+table StepKind | phrase: Str {
+  slur         | "slur"
+  unslur       | "no slur"
+  down_bow     | "down-bow"
+  up_bow       | "up-bow"
+  unmark       | "no mark"
+}
+
+// One slur or mark, as a player would count them.
+data Step { kind: StepKind, from: Int, to: Int }
+
+table kind_of(was: Bow, now: Bow) -> StepKind {
+  _        | :slurred       => :slur
+  _        | :marked(:down) => :down_bow
+  _        | :marked(:up)   => :up_bow
+  :slurred | :alternating   => :unslur
+  _        | :alternating   => :unmark
+}
+
+fn steps_in(part: Part, edited: [Edit]) -> List<Step> {
+  var steps = List<Step>()
+  for it in edited {
+    kind = kind_of(it.was, it.now)
+    if kind is not :slur | :unslur {
+      steps.push(Step { kind, from: it.start, to: it.start })
+      continue
+    }
+
+    from = part.notes.last_where(note => note.start < it.start)?.start else it.start
+    if steps.last() is some(last) and last.kind == kind and last.to == from {
+      steps[steps.size - 1].to = it.start
+    } else {
+      steps.push(Step { kind, from, to: it.start })
+    }
+  }
+
+  steps
 }

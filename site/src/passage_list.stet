@@ -76,31 +76,15 @@ view PassageCard(
       "{wording.seat_titles(passage.seats)}, {Span.of(passage, sheet.bars).describe(sheet.bars)}"
     </p>
     <ul class="facts">
-      for group in by_pair(clashes) key (group[0].upper, group[0].lower) {
-        <li class="is-clash">{describe(group, "clash", sheet)}</li>
+      for fact in wording.differences(clashes, "clash", sheet.bars) {
+        <li class="is-clash">{fact}</li>
       }
-      for group in by_pair(agreed) key (group[0].upper, group[0].lower) {
-        <li class="is-agreed">{describe(group, "agreed to differ", sheet)}</li>
+      for fact in wording.differences(agreed, "agreed to differ", sheet.bars) {
+        <li class="is-agreed">{fact}</li>
       }
     </ul>
   </article>
   if @is_editing {
     <PassageDialog sheet={sheet} passage={passage} on.close={@is_editing = false}/>
   }
-}
-
-// Groups the differences by their two players, in the order of the score.
-pub fn by_pair(differences: [Difference]) -> List<List<Difference>> {
-  var groups = Map<(Int, Int), List<Difference>>()
-  for it in differences.sorted_by(it => (Int(it.upper), Int(it.lower))) {
-    groups.get_or_insert((Int(it.upper), Int(it.lower)), []).push(it)
-  }
-
-  groups.values()
-}
-
-pub fn describe(group: [Difference], verb: Str, sheet: Sheet) -> Text {
-  players = wording.seat_titles([group[0].upper, group[0].lower])
-  place = wording.extent(group.map(it => it.tick), sheet.bars)
-  "{players} {verb} on {group.size.with_noun("note", "notes")}, {place}."
 }
