@@ -96,3 +96,13 @@ a.tile:hover { border-color: var(--primary) }
 .facts .is-clash { border-color: var(--clash) }
 .facts .is-agreed { border-color: var(--agreed) }
 .facts .is-reversed { border-color: var(--changed) }
+.edits { display: grid; gap: .25rem; padding: 0; list-style: none; font-weight: 600 }
+.edits li { margin: 0 }
+.remedies { --gap: .375rem }
+.remedies:not(:has(button)) { display: none }
+.draft { gap: .75rem; border-color: var(--changed) }
+
+/* The tools above the score. */
+.toolbar { position: sticky; top: var(--look-bars); z-index: 1; display: flex; flex-wrap: wrap; align-items: center; gap: .375rem; margin-block: -.5rem .75rem; padding-block: .5rem; border-bottom: 1px solid var(--border); background: var(--paper) }
+.toolbar > p { flex: 1 1 14rem; margin: 0; text-align: end }
+.tool-sign { width: 1.125rem; height: 1.125rem; fill: none; stroke: currentColor; stroke-width: 1.5 }

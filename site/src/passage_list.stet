@@ -1,27 +1,27 @@
-// The shared passages, each with its clashes and its agreed differences.
+// The shared passages, each with its clashes and the ways to settle them.
 import icons { Icon }
-import ../../share/score { Difference, Passage, Score }
+import widgets/dialog
+import ../../share/score { Difference, Passage }
+import ../../share/seats { Seat }
 import ../../share/span { Span }
 import ../../share/wording
 import ../../src/pieces { Sheet }
+import ../../src/proposals
+import ./bowing_editor { Pencil }
+import ./drafting
 import ./passage_dialog { NewPassageDialog, PassageDialog }
 
-pub view PassageList(sheet: Sheet, score: Score) {
-  live clashes = score.clashes()
-  live agreed = score.agreed_differences()
+// It counts the clashes that there would be with the player's draft, as the drawing does.
+pub view PassageList(sheet: Sheet, edit pencil: Pencil) {
+  live drafted = @pencil.change.rebow(sheet.score)
+  live to_agree = Set.of(@pencil.change.trace(sheet.score).kept_clashes)
+  live clashes = @drafted.clashes().filter(clash => not @to_agree.has(clash))
+  live agreed = @drafted.agreed_differences()
   live may_mark = sheet.is_leader and not sheet.is_shelved
   var is_adding = false
 
   <section class="stack" aria-label="Shared passages">
-    <header class="row">
-      <h2>"Shared passages"</h2>
-      if @may_mark {
-        <button class="small end" on.click={@is_adding = true}>
-          <Icon name={icons.plus}/>"Mark a passage"
-        </button>
-      }
-    </header>
-    if score.passages.is_empty() {
+    if sheet.score.passages.is_empty() {
       <p class="muted">
         if @may_mark {
           "Mark where players should match, and their clashes will be drawn."
@@ -29,15 +29,27 @@ pub view PassageList(sheet: Sheet, score: Score) {
           "The leader hasn't marked where players should match, so nothing is compared yet."
         }
       </p>
+    } else if not @pencil.is_blank() {
+      <p class="muted">"With your draft:"</p>
     }
-    for passage in score.passages.sorted_by(it => it.start) {
+    for passage in sheet.score.passages.sorted_by(it => it.start) {
+      clashes_here = @clashes.filter(it => passage.holds(it))
+      agreed_here = @agreed.filter(it => passage.holds(it))
       <PassageCard
         sheet={sheet}
         passage={passage}
-        clashes={@clashes.filter(it => passage.holds(it))}
-        agreed={@agreed.filter(it => passage.holds(it))}
+        clashes={clashes_here}
+        agreed={agreed_here}
         may_mark={@may_mark}
-      />
+      >
+        if not sheet.is_shelved {
+          <Remedies sheet={sheet} passage={passage} clashes={clashes_here} pencil={edit @pencil}/>
+          <ReopenButtons sheet={sheet} passage={passage} agreed={agreed_here}/>
+        }
+      </PassageCard>
+    }
+    if @may_mark {
+      <button on.click={@is_adding = true}><Icon name={icons.plus}/>"Mark a passage"</button>
     }
   </section>
   if @is_adding {
@@ -51,6 +63,7 @@ view PassageCard(
   clashes: List<Difference>,
   agreed: List<Difference>,
   may_mark: Bool,
+  children: view(),
 ) {
   var is_editing = false
 
@@ -83,8 +96,66 @@ view PassageCard(
         <li class="is-agreed">{fact}</li>
       }
     </ul>
+    children()
   </article>
   if @is_editing {
     <PassageDialog sheet={sheet} passage={passage} on.close={@is_editing = false}/>
   }
+}
+
+// Each of these only adds to the draft, which the others still have to accept.
+view Remedies(sheet: Sheet, passage: Passage, clashes: List<Difference>, edit pencil: Pencil) {
+  // A clash that the draft itself makes is agreed by accepting the draft.
+  live standing = Set.of(sheet.score.clashes())
+  live to_agree = clashes.filter(clash => @standing.has(clash))
+
+  <div class="row remedies">
+    for model in Seat.all if clashes.any(clash => clash.involves(model)) {
+      <button
+        class="small"
+        aria-label="Match {model.title} in {passage.name}"
+        data-tip="Draft the bowings that make the others match {model.title} here"
+        on.click={@pencil.write(draft => drafting.follow(edit draft, sheet.score, passage, model))}
+      >
+        "Match {model.title}"
+      </button>
+    }
+    if not @to_agree.is_empty() {
+      <button
+        class="small"
+        aria-label="Agree to differ in {passage.name}"
+        data-tip="Draft an agreement to keep these as they are"
+        on.click={@pencil.write(draft => drafting.agree_to_differ(edit draft, @to_agree))}
+      >
+        "Agree to differ"
+      </button>
+    }
+  </div>
+}
+
+view ReopenButtons(sheet: Sheet, passage: Passage, agreed: List<Difference>) {
+  fn reopen(other: Seat, differences: List<Difference>) {
+    detail = "{differences.size.with_noun("note", "notes")} in {passage.name} will count as clashing again."
+    if await dialog.confirm(
+      "Reopen what you agreed with {other.title}?",
+      detail: detail,
+      accept: "Reopen",
+    ) {
+      await Server.proposals.reopen(sheet.id, differences)
+    }
+  }
+
+  <div class="row remedies">
+    for other in Seat.all if other != sheet.my_seat {
+      differences = agreed.filter(it => it.involves(sheet.my_seat) and it.involves(other))
+      if differences.is_empty() { continue }
+      <button
+        class="small ghost"
+        aria-label="Reopen with {other.title} in {passage.name}"
+        on.click={await reopen(other, differences)}
+      >
+        "Reopen with {other.title}"
+      </button>
+    }
+  </div>
 }

@@ -1,0 +1,61 @@
+// What the player's draft would do, and the button that proposes it.
+import calls { Seen }
+import widgets/toasts
+import ../../share/seats { Seat }
+import ../../share/wording
+import ../../src/piece { Comment }
+import ../../src/pieces { Sheet }
+import ../../src/proposals
+import ./bowing_editor { Pencil }
+import ./layout { Field }
+import ./trace_summary { Consequences, Edits }
+
+pub view DraftCard(sheet: Sheet, edit pencil: Pencil) {
+  live trace = @pencil.change.trace(sheet.score)
+  live others = @trace.asked.filter(seat => seat != sheet.my_seat)
+
+  fn propose(comment: Comment?) {
+    outcome =
+      await Server.proposals.propose(sheet.id, @pencil.change, Seen.of(@trace), comment else "")
+    toasts.show(
+      if outcome is :adopted {
+        "It's in your part."
+      } else {
+        "Your proposal is waiting for answers."
+      },
+      kind: :success,
+    )
+    @pencil = Pencil {}
+  }
+
+  <form class="card draft" aria-label="Your draft" on.submit={await propose(form)}>
+    <h2>"Your draft"</h2>
+    <Edits trace={@trace} score={sheet.score} bars={sheet.bars}/>
+    <Consequences trace={@trace} bars={sheet.bars}/>
+    <p class="asked">
+      if @trace.is_empty() {
+        "As the score stands, this changes nothing."
+      } else if @others.is_empty() {
+        "This affects nobody else."
+      } else {
+        "This needs {wording.listed(@others.map(seat => player_in(sheet, seat)))} to accept."
+        if not @trace.new_clashes.is_empty() {
+          " The new clashes would then be agreed differences."
+        }
+      }
+    </p>
+    <div hidden={@others.is_empty()}>
+      <Field label="Say why (optional)" name="comment" autocomplete="off"/>
+    </div>
+    <footer>
+      <button type="button" class="ghost" on.click={@pencil = Pencil {}}>"Discard"</button>
+      <button class="primary" disabled={@trace.is_empty()}>
+        if @others.is_empty() { "Put it in my part" } else { "Propose" }
+      </button>
+    </footer>
+  </form>
+}
+
+pub fn player_in(sheet: Sheet, seat: Seat) -> Text {
+  sheet.seats[Int(seat)].name else "a player for {seat.title}"
+}

@@ -1,0 +1,104 @@
+// Drafting a change in the page, and reading back what it would do.
+import test_tabs { BrowserTab, css }
+import server/scenarios
+import ../share/score { beat, between_violins, violins }
+import ../share/seats { Seat }
+import ./ensemble { accept_oldest, gathered }
+import ./main { play }
+import ./piece_screen { drawn_directions }
+import ./proposals { strokes, unison }
+import ./pieces
+
+with scenarios, test_tabs
+
+// Beats are counted from 0.
+pub fn note(seat: Seat, beats: Int) -> Text { css("#note-{seat.name}-{beats * beat}") }
+
+pub fn slur_from(tab: BrowserTab, seat: Seat, beats: Int) {
+  tab.click(note(seat, beats))
+  tab.click("Slur to next")
+}
+
+test "a drafted slur is traced to the end of the part, with its clashes and who has to accept" {
+  play(() => {
+    four = gathered()
+    id = unison(four)
+    (tab, sheet) = (four.ann.open_tab("/pieces/{id}"), four.ann.send(Server.pieces.sheet(id)))
+    expect tab.is_disabled("Slur to next")
+    slur_from(tab, :first_violin, 1)
+    expect drawn_directions(tab, sheet, :first_violin) == "duududud"
+    expect tab.texts(css(".draft li")) == [
+      "Violin I: slur from bar 1, beat 2 to bar 1, beat 3",
+      "Reverses 6 notes in Violin I, from bar 1, beat 3 to bar 2, beat 4.",
+      "Violin I and Violin II would clash on 2 notes, from bar 1, beat 3 to bar 1, beat 4.",
+      "Violin I and Viola would clash on 4 notes, from bar 2, beat 1 to bar 2, beat 4.",
+    ]
+    expect tab.has_text(css(".asked"), "This needs Bo and Cy to accept.")
+    expect tab.count(css(".link-line.is-new_clash")) == 6 and tab.count(css(".ring")) == 12
+    expect tab.count(css(".slur")) == 1 and tab.count(css(".sign.reversed")) == 6
+
+    // A retake at the bar line stops the change before it reaches Cy.
+    tab.click(note(:first_violin, 4))
+    tab.click("Down-bow")
+    expect drawn_directions(tab, sheet, :first_violin) == "duuddudu"
+    expect tab.has_text(css(".asked"), "This needs Bo to accept.")
+    tab.click("Undo")
+    expect tab.has_text(css(".asked"), "This needs Bo and Cy to accept.")
+    tab.click("Discard")
+    expect drawn_directions(tab, sheet, :first_violin) == "dudududu"
+    expect four.ann.send(Server.proposals.list(id)).is_empty()
+  })
+}
+
+test "a player bows their own unshared notes by keyboard, and that's saved at once" {
+  play(() => {
+    four = gathered()
+    id = unison(four)
+    tab = four.di.open_tab("/pieces/{id}")
+    tab.click(note(:viola, 1))
+    for key in ["down", "left", "u", "right", "right", "s", "s"] { tab.press(key) }
+    expect tab.is_visible("This affects nobody else.")
+    tab.click("Put it in my part")
+    expect strokes(four, id, :cello) == "uduuudud" and not tab.is_visible("Your draft")
+  })
+}
+
+test "the others are drafted to match, and the proposal then makes no clash" {
+  play(() => {
+    four = gathered()
+    id = four.add_piece(["4*4", "4*4", "2 2"])
+    four.mark(id, 1, 1, Seat.all)
+    tab = four.ann.open_tab("/pieces/{id}")
+    slur_from(tab, :first_violin, 0)
+    tab.click("Match Violin I in Theme")
+    expect tab.texts(css(".draft .edits li")) == [
+      "Violin I: slur from bar 1, beat 1 to bar 1, beat 2",
+      "Violin II: slur from bar 1, beat 1 to bar 1, beat 2",
+    ]
+    expect tab.is_visible("Makes no new clash.") and tab.is_visible("Clears 2 clashes.")
+    tab.click("Propose")
+    _ = accept_oldest(four.bo, id)
+    expect accept_oldest(four.cy, id) is :adopted and four.score(id).differences() == []
+  })
+}
+
+test "a clash that's agreed is drawn as a difference, until one of its players reopens it" {
+  play(() => {
+    four = gathered()
+    id = four.add_piece(["4*3", "2 4"])
+    four.mark(id, 1, 1, violins)
+    tab = four.ann.open_tab("/pieces/{id}")
+    tab.click("Agree to differ in Theme")
+    tab.click("Propose")
+    _ = accept_oldest(four.bo, id)
+    tab.reload()
+    expect tab.is_visible("No clashes") and tab.count(css(".is-clash")) == 0
+    expect tab.is_visible("Violin I and Violin II agreed to differ on 1 note, at bar 1, beat 3.")
+    expect tab.is_visible("Violin II, bar 1, beat 3: up-bow, agreed to differ from Violin I")
+    expect not four.cy.open_tab("/pieces/{id}").is_visible("Reopen with Violin II in Theme")
+
+    tab.click("Reopen with Violin II in Theme")
+    tab.click("Reopen")
+    expect tab.is_visible("1 clash") and four.score(id).clashes() == [between_violins(2)]
+  })
+}
