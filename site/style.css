@@ -106,3 +106,32 @@ a.tile:hover { border-color: var(--primary) }
 .toolbar { position: sticky; top: var(--look-bars); z-index: 1; display: flex; flex-wrap: wrap; align-items: center; gap: .375rem; margin-block: -.5rem .75rem; padding-block: .5rem; border-bottom: 1px solid var(--border); background: var(--paper) }
 .toolbar > p { flex: 1 1 14rem; margin: 0; text-align: end }
 .tool-sign { width: 1.125rem; height: 1.125rem; fill: none; stroke: currentColor; stroke-width: 1.5 }
+
+.score.legend { display: flex; flex-wrap: wrap; gap: .25rem 1rem; margin: 1rem 0 0; padding: .75rem 0 0; border-top: 1px solid var(--border); color: var(--muted-foreground); font-size: .8125rem; list-style: none }
+.legend li { display: flex; align-items: center; gap: .25rem; margin: 0 }
+.score.legend svg { width: 1.375rem }
+.key-reversed { fill: none; stroke: var(--changed) }
+.key-clash { fill: none; stroke: var(--clash) }
+.key-agreed { fill: none; stroke: var(--agreed); stroke-dasharray: 3 2.5 }
+
+.proposal.drawn { border-color: var(--changed) }
+.proposal time { font-size: .8125rem }
+.comment { font: italic 1rem var(--font-heading) }
+.voters, .answers { --gap: .375rem }
+.meaning, .asked { padding: .5rem .625rem; border-radius: var(--radius); background: var(--muted) }
+
+@media screen and (min-width: 1001px) {
+  .panel { position: sticky; top: calc(var(--look-bars) + 1rem); max-height: calc(100dvh - var(--look-bars) - 2rem); overflow-y: auto }
+}
+
+/* On a narrow screen, the proposals come between the title and the score. */
+@media (max-width: 1000px) {
+  .panel { display: contents }
+  .piece-header, .proposals { order: -1 }
+}
+
+@media print {
+  .workbench { display: block; padding: 0 }
+  .panel, .toolbar, .shell > header, .piece-header > :not(hgroup) { display: none }
+  .paper { padding: 1rem 0; border: 0; background: none }
+}

@@ -12,7 +12,7 @@ import ./drafting
 import ./passage_dialog { NewPassageDialog, PassageDialog }
 
 // It counts the clashes that there would be with the player's draft, as the drawing does.
-pub view PassageList(sheet: Sheet, edit pencil: Pencil) {
+pub view PassageList(sheet: Sheet, edit pencil: Pencil, on.draft) {
   live drafted = @pencil.change.rebow(sheet.score)
   live to_agree = Set.of(@pencil.change.trace(sheet.score).kept_clashes)
   live clashes = @drafted.clashes().filter(clash => not @to_agree.has(clash))
@@ -43,7 +43,13 @@ pub view PassageList(sheet: Sheet, edit pencil: Pencil) {
         may_mark={@may_mark}
       >
         if not sheet.is_shelved {
-          <Remedies sheet={sheet} passage={passage} clashes={clashes_here} pencil={edit @pencil}/>
+          <Remedies
+            sheet={sheet}
+            passage={passage}
+            clashes={clashes_here}
+            pencil={edit @pencil}
+            on.draft={on.draft()}
+          />
           <ReopenButtons sheet={sheet} passage={passage} agreed={agreed_here}/>
         }
       </PassageCard>
@@ -104,7 +110,13 @@ view PassageCard(
 }
 
 // Each of these only adds to the draft, which the others still have to accept.
-view Remedies(sheet: Sheet, passage: Passage, clashes: List<Difference>, edit pencil: Pencil) {
+view Remedies(
+  sheet: Sheet,
+  passage: Passage,
+  clashes: List<Difference>,
+  edit pencil: Pencil,
+  on.draft,
+) {
   // A clash that the draft itself makes is agreed by accepting the draft.
   live standing = Set.of(sheet.score.clashes())
   live to_agree = clashes.filter(clash => @standing.has(clash))
@@ -115,7 +127,10 @@ view Remedies(sheet: Sheet, passage: Passage, clashes: List<Difference>, edit pe
         class="small"
         aria-label="Match {model.title} in {passage.name}"
         data-tip="Draft the bowings that make the others match {model.title} here"
-        on.click={@pencil.write(draft => drafting.follow(edit draft, sheet.score, passage, model))}
+        on.click={
+          @pencil.write(draft => drafting.follow(edit draft, sheet.score, passage, model))
+          on.draft()
+        }
       >
         "Match {model.title}"
       </button>
@@ -125,7 +140,10 @@ view Remedies(sheet: Sheet, passage: Passage, clashes: List<Difference>, edit pe
         class="small"
         aria-label="Agree to differ in {passage.name}"
         data-tip="Draft an agreement to keep these as they are"
-        on.click={@pencil.write(draft => drafting.agree_to_differ(edit draft, @to_agree))}
+        on.click={
+          @pencil.write(draft => drafting.agree_to_differ(edit draft, @to_agree))
+          on.draft()
+        }
       >
         "Agree to differ"
       </button>

@@ -7,7 +7,7 @@ import ../../share/rhythm { Meter }
 import ../../src/pieces { Details, Sheet }
 import ./layout { Field, FormButtons }
 
-pub view PieceHeader(sheet: Sheet) {
+pub view PieceHeader(sheet: Sheet, edit is_solo: Bool) {
   var is_editing = false
 
   <header class="piece-header">
@@ -18,6 +18,18 @@ pub view PieceHeader(sheet: Sheet) {
         " · {sheet.bars.meter.title()} · You play {sheet.my_seat.title}"
       </p>
     </hgroup>
+    <div class="segmented" role="group" aria-label="Parts to show">
+      <button aria-pressed={not @is_solo} on.click={@is_solo = false}>"Score"</button>
+      <button aria-pressed={@is_solo} on.click={@is_solo = true}>"My part"</button>
+    </div>
+    <button
+      class="ghost icon wide-only"
+      aria-label="Print"
+      data-tip="Print"
+      on.click={Window.print()}
+    >
+      <Icon name={icons.printer}/>
+    </button>
     if sheet.is_shelved {
       <span class="badge warning">"Shelved"</span>
     } else {

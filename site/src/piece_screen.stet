@@ -1,20 +1,31 @@
 // One piece: its four parts in score, with a panel for agreeing on their bowings.
+import icons { Icon }
 import router
 import widgets/tooltips
+import ../../share/change { Change }
 import ../../share/seats { Seat }
-import ../../src/pieces
+import ../../src/pieces { Sheet }
+import ../../src/proposals { ShownProposal }
 import ./bowing_editor { BowingEditor, Pencil }
 import ./draft_card { DraftCard }
+import ./drawing/legend { Legend }
 import ./drawing/picture { Picture }
 import ./drawing/score_view { ScoreView }
 import ./layout { Shell }
 import ./passage_list { PassageList }
 import ./piece_header { PieceHeader }
+import ./proposal_card { ProposalCard }
 import ./window_width
 
-view PieceScreen(id: Text) at "/pieces/{id}" in Shell {
+// `proposal` is the id of one to draw, as a link from the first screen has.
+view PieceScreen(id: Text, proposal: Text? = none) at "/pieces/{id}" in Shell {
   live sheet = await Server.pieces.sheet(id)
+  live proposals = await Server.proposals.list(id)
   var pencil = Pencil {}
+  var focus: Focus = if proposal is some(chosen) { :proposal(chosen) } else { :whatever_needs_me }
+  var is_solo = false
+  live drawn = to_draw(@proposals, @focus, @pencil)
+  live seats: List<Seat> = if @is_solo and @drawn is none { [@sheet.my_seat] } else { Seat.all }
 
   task keep_draft {
     run while not @pencil.is_blank()
@@ -22,31 +33,80 @@ view PieceScreen(id: Text) at "/pieces/{id}" in Shell {
     await router.ask_before_leaving("Leave without proposing your draft?")
   }
 
+  fn rework(change: Change) {
+    @pencil.write(draft => draft = change)
+    @focus = :score
+  }
+
   <title>{@sheet.details.title}</title>
   <main class="workbench">
-    <PieceHeader sheet={@sheet}/>
+    <PieceHeader sheet={@sheet} is_solo={edit @is_solo}/>
     <section class="paper" aria-label="Score">
       if @sheet.score.end() == 0 {
         <p class="empty">"Nobody has typed a part yet. The score is drawn here as they come in."</p>
+      } else if @drawn is some(shown) {
+        <ProposedScore sheet={@sheet} proposal={shown} on.close={@focus = :score}/>
       } else if @sheet.is_shelved {
         <ScoreView
           picture={Picture.of(@sheet.score, @sheet.bars)}
+          seats={@seats}
           width={window_width.beside_panel}
         />
       } else {
         <BowingEditor
           score={@sheet.score}
           bars={@sheet.bars}
-          seats={Seat.all}
+          seats={@seats}
           width={window_width.beside_panel}
           pencil={edit @pencil}
         />
       }
+      if @sheet.score.end() > 0 { <Legend/> }
     </section>
     <aside class="panel">
-      if not @pencil.is_blank() { <DraftCard sheet={@sheet} pencil={edit @pencil}/> }
-      <PassageList sheet={@sheet} pencil={edit @pencil}/>
+      if @drawn is none and not @pencil.is_blank() {
+        <DraftCard sheet={@sheet} pencil={edit @pencil}/>
+      }
+      if not @proposals.is_empty() {
+        <section class="stack proposals" aria-label="Proposals">
+          for listed in @proposals key listed.terms.id {
+            <ProposalCard
+              sheet={@sheet}
+              proposal={listed}
+              is_drawn={@drawn?.terms.id == listed.terms.id}
+              on.draw={@focus = :proposal(listed.terms.id)}
+              on.rework={rework(listed.change)}
+            />
+          }
+        </section>
+      }
+      <PassageList sheet={@sheet} pencil={edit @pencil} on.draft={@focus = :score}/>
     </aside>
     <tooltips.Tooltips/>
   </main>
+}
+
+// What the player has asked to see on the score.
+type Focus = whatever_needs_me | score | proposal(id: Text)
+
+// A proposal that needs the player is drawn as it arrives, unless they're busy with their own.
+fn to_draw(proposals: [ShownProposal], focus: Focus, pencil: Pencil) -> ShownProposal? {
+  match focus {
+    :proposal(id) =>
+      proposals.first_where(it => it.terms.id == id and not it.terms.trace.is_empty())
+    :whatever_needs_me if pencil.is_blank() and pencil.selected is none =>
+      proposals.first_where(it => it.may_accept)
+    else => none
+  }
+}
+
+view ProposedScore(sheet: Sheet, proposal: ShownProposal, on.close) {
+  <div class="toolbar">
+    <strong class="warning">"As it would be with {proposal.name}'s proposal"</strong>
+    <button class="end" on.click={on.close()}><Icon name={icons.x}/>"Back to the score"</button>
+  </div>
+  <ScoreView
+    picture={Picture.of(sheet.score, sheet.bars, proposal.change)}
+    width={window_width.beside_panel}
+  />
 }

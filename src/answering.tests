@@ -1,0 +1,127 @@
+// Answering a proposal in the page, with a tab for each player.
+import test_tabs { becomes_true, css, wait }
+import server/scenarios
+import ../share/change { rebowing }
+import ./drafting { slur_from }
+import ./ensemble { accept_oldest, gathered, propose }
+import ./main { play }
+import ./piece_screen { drawn_directions }
+import ./pieces
+import ./proposals { anns_slur, strokes, unison }
+
+with scenarios, test_tabs
+
+test "a proposal is drawn for the affected players as it arrives, and adopted when they accept" {
+  play(() => {
+    four = gathered()
+    id = unison(four)
+    sheet = four.ann.send(Server.pieces.sheet(id))
+    [ann, bo, cy, di] = [four.ann, four.bo, four.cy, four.di].map(it => it.open_tab("/pieces/{id}"))
+      else panic("four")
+    slur_from(ann, :first_violin, 0)
+    ann.type("Say why (optional)", "It sings")
+    ann.click("Propose")
+    wait(5s)
+
+    expect bo.is_visible("As it would be with Ann's proposal") and bo.is_visible("“It sings”")
+    expect drawn_directions(bo, sheet, :first_violin) == "ddududud"
+    expect bo.count(css(".link-line.is-new_clash")) == 7
+    expect bo.texts(css(".meaning")) == [
+      "Your part stays as it is. It affects you in Theme. By accepting, you agree to differ on 3 notes. To match instead, rework it.",
+    ]
+    bo.click("Accept")
+    expect bo.texts(css(".voters .badge")) == ["Ann accepted", "Bo accepted", "Cy to answer"]
+
+    // Di isn't affected, so she may look but not answer.
+    expect drawn_directions(di, sheet, :first_violin) == "dudududu"
+    di.click("Show it")
+    expect not di.is_visible("Accept")
+      and not di.is_visible("Decline")
+      and not di.is_visible("Withdraw")
+
+    wait(2s)
+    cy.click("Accept")
+    expect becomes_true(5s, () => ann.count(css(".proposal")) == 0)
+    expect drawn_directions(ann, sheet, :first_violin) == "ddududud"
+    expect ann.count(css(".link-line.is-agreed")) == 7 and ann.count(css(".link-line")) == 7
+  })
+}
+
+test "the proposer reads why it was declined, and dismisses it" {
+  play(() => {
+    four = gathered()
+    id = unison(four)
+    _ = propose(four.ann, id, anns_slur)
+    cy = four.cy.open_tab("/pieces/{id}")
+    cy.click("Decline")
+    cy.type("Tell them why (optional)", "I run out of bow")
+    cy.click("Decline it")
+
+    ann = four.ann.open_tab("/pieces/{id}")
+    expect ann.is_visible("Cy declined: “I run out of bow”")
+    ann.click("Dismiss")
+    expect ann.count(css(".proposal")) == 0 and strokes(four, id, :first_violin) == "dudududu"
+  })
+}
+
+test "a player who would rather match reworks the proposal" {
+  play(() => {
+    four = gathered()
+    id = four.add_piece(["4*4", "4*4"])
+    four.mark(id, 1, 1, [:first_violin, :second_violin])
+    _ = propose(four.ann, id, anns_slur)
+    bo = four.bo.open_tab("/pieces/{id}")
+    bo.click("Rework")
+    bo.click("Match Violin I in Theme")
+    bo.click("Propose")
+
+    ann = four.ann.open_tab("/pieces/{id}")
+    expect ann.texts(css(".meaning")) == ["This changes your part. It affects you in Theme."]
+    ann.click("Accept")
+    expect strokes(four, id, :first_violin) == "ddud"
+      and strokes(four, id, :second_violin) == "ddud"
+    expect ann.is_visible("The score has moved on, and this no longer changes anything.")
+  })
+}
+
+test "Accept is stopped if what the proposal does has changed since the player looked" {
+  play(() => {
+    four = gathered()
+    id = unison(four)
+    _ = propose(four.ann, id, anns_slur)
+    bo = four.bo.open_tab("/pieces/{id}")
+    bo.hide()
+    _ = propose(four.ann, id, rebowing(:first_violin, 4, :marked(:down)))
+    bo.show()
+    wait(2s)
+    bo.click("Accept")
+    expect bo.has_text(css("body"), "has changed since")
+    expect bo.is_visible("The score has changed what this would do, so everyone is asked again.")
+    expect bo.texts(css(".voters .badge")) == ["Ann to answer", "Bo to answer"]
+
+    bo.click("Accept")
+    expect accept_oldest(four.ann, id) is :adopted
+  })
+}
+
+test "a proposal is made once, whatever the network does" {
+  play(() => {
+    four = gathered()
+    id = unison(four)
+    tab = four.ann.open_tab("/pieces/{id}")
+    slur_from(tab, :first_violin, 0)
+    tab.set_network(each(:lost_request(1), :lost_reply(1), :repeat(5s)))
+    tab.click("Propose")
+    wait(45s)
+    expect tab.count(css(".proposal")) == 1 and not tab.is_visible("Your draft")
+  })
+}
+
+test "a player can look at their own part alone" {
+  play(() => {
+    four = gathered()
+    tab = four.cy.open_tab("/pieces/{unison(four)}")
+    tab.click("My part")
+    expect tab.count(css(".note")) == 8 and tab.count(css(".viola .note")) == 8
+  })
+}
