@@ -2,8 +2,9 @@
 import ./bowing { Bow, Part }
 import ./change { Edit, Trace }
 import ./rhythm { Bars }
-import ./score { Difference, Score }
+import ./score { Difference, Passage, Score }
 import ./seats { Seat }
+import ./span { Span }
 
 // Such as "Ann, Bo and Cy".
 pub fn listed(items: [Text]) -> Text {
@@ -11,12 +12,17 @@ pub fn listed(items: [Text]) -> Text {
   if items.size == 1 { last } else { "{items[..items.size - 1].join(", ")} and {last}" }
 }
 
-pub fn seat_titles(seats: [Seat]) -> Text {
+fn seat_titles(seats: [Seat]) -> Text {
   if seats.size == Seat.all.size { "All four" } else { listed(seats.map(seat => Text(seat.title))) }
 }
 
+// Such as "Viola and Cello, bars 3–4".
+pub fn passage(marked: Passage, bars: Bars) -> Text {
+  "{seat_titles(marked.seats)}, {Span.of(marked, bars).describe(bars)}"
+}
+
 // Says where some notes are, given their starts in order.
-pub fn extent(ticks: [Int], bars: Bars) -> Text {
+fn extent(ticks: [Int], bars: Bars) -> Text {
   (some(first), some(last)) = (ticks.first(), ticks.last()) else return ""
   if first == last {
     "at {bars.place(first)}"

@@ -114,6 +114,10 @@ a.tile:hover { border-color: var(--primary) }
 .key-clash { fill: none; stroke: var(--clash) }
 .key-agreed { fill: none; stroke: var(--agreed); stroke-dasharray: 3 2.5 }
 
+.history { display: grid; gap: .875rem; margin: 0; padding: 0; list-style: none }
+.history li { margin: 0; padding-inline-start: .75rem; border-inline-start: 2px solid var(--rule) }
+.history :is(time, .muted) { font-size: .8125rem }
+
 .proposal.drawn { border-color: var(--changed) }
 .proposal time { font-size: .8125rem }
 .comment { font: italic 1rem var(--font-heading) }

@@ -7,7 +7,7 @@ import ../share/change { Trace }
 import ../share/seats { Seat }
 import ./piece { Piece, Proposal }
 import ./quartet { Player, Quartet }
-import ./state { State }
+import ./state { Event, State }
 
 // One of a quartet's players. Only this module can make one, so a query can't skip the check.
 pub check Viewer { reader: Reader, pub readonly quartet: Quartet, pub readonly player: Player }
@@ -69,6 +69,11 @@ pub fn invited_to(db: State, quartet_id: Str, code: Text) -> (Quartet, Seat) {
 pub fn Viewer.pieces(self, db: State) -> List<(Text, Piece)> {
   ids = db.pieces.all_with_key(it => it.quartet, @quartet_id()).keys()
   ids.filter_map(id => some((id, try state.opened(db.pieces.get(id), @reader))))
+}
+
+pub fn Viewer.latest_events(self, db: State, piece_id: Str, most: Size) -> List<Event> {
+  rows = db.events.all().under(piece_id).reversed().limit(most).values()
+  rows.filter_map(row => state.opened(row, @reader))
 }
 
 pub fn piece(db: State, user: User, id: Str) -> (Viewer, Piece) {

@@ -1,9 +1,12 @@
 // The leader marks the passages in which players should match.
 import calls { Edit, Seen }
 import server/backend { Tx, User }
+import ../share/rhythm { Bars }
 import ../share/score { Passage }
 import ../share/span { Span }
-import ./access
+import ../share/wording
+import ./access { Viewer }
+import ./history
 import ./piece { Piece }
 import ./state { State }
 
@@ -17,13 +20,16 @@ export mutation add(user: User, edit db: State, edit tx: Tx, piece_id: Text, spa
   }
 
   var piece = saved
-  piece.score.passages.push(fitted(span, tx.new_id(), piece))
+  passage = fitted(span, tx.new_id(), piece)
+  record(edit db, edit tx, viewer, piece_id, "marked", passage, piece.bars)
+  piece.score.passages.push(passage)
   db.save_piece(viewer.quartet_id(), piece_id, piece)
 }
 
 export mutation update(
   user: User,
   edit db: State,
+  edit tx: Tx,
   piece_id: Text,
   id: Text,
   change: Edit<Span>,
@@ -34,17 +40,25 @@ export mutation update(
   index = index_of(piece, id)
   passage = fitted(change.over(Span.of(piece.score.passages[index], piece.bars)), id, piece)
   span = Span.of(passage, piece.bars)
+  record(edit db, edit tx, viewer, piece_id, "changed", passage, piece.bars)
   piece.score.passages[index] = passage
   db.save_piece(viewer.quartet_id(), piece_id, piece)
   span
 }
 
-export mutation remove(user: User, edit db: State, piece_id: Text, seen: Seen<Passage>) {
+export mutation remove(
+  user: User,
+  edit db: State,
+  edit tx: Tx,
+  piece_id: Text,
+  seen: Seen<Passage>,
+) {
   (viewer, saved) = access.piece_in_use(db, user, piece_id)
   viewer.check_leads()
   var piece = saved
   passage = piece.score.passages.remove(index_of(piece, seen.value.id))
   seen.check_unchanged(passage)
+  record(edit db, edit tx, viewer, piece_id, "removed", passage, piece.bars)
   db.save_piece(viewer.quartet_id(), piece_id, piece)
 }
 
@@ -57,4 +71,19 @@ fn fitted(span: Span, id: Str, piece: Piece) -> Passage {
   span.passage(id, piece.bars) catch misfit {
     fail calls.invalid(misfit.message, field: misfit.field)
   }
+}
+
+fn record(
+  edit db: State,
+  edit tx: Tx,
+  viewer: Viewer,
+  piece_id: Str,
+  verb: Str,
+  passage: Passage,
+  bars: Bars,
+) {
+  deed = "{verb} the passage {passage.name}"
+  history.record(edit db, edit tx, viewer, piece_id, deed, details: [
+    wording.passage(passage, bars),
+  ])
 }

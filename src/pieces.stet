@@ -7,6 +7,7 @@ import ../share/rhythm { BarNumber, Bars, Meter }
 import ../share/score { Score }
 import ../share/seats { Seat }
 import ./access
+import ./history
 import ./piece { Piece, Title }
 import ./seating { ShownSeat }
 import ./state { State }
@@ -83,6 +84,7 @@ export mutation add(
   viewer = access.viewer(db, user, quartet_id)
   id = tx.new_id()
   db.save_piece(viewer.quartet_id(), id, Piece { title: details.title, bars: details.bars() })
+  history.record(edit db, edit tx, viewer, id, "added the piece")
   id
 }
 
@@ -114,6 +116,7 @@ export mutation set_shelved(user: User, edit db: State, id: Text, is_shelved: Bo
 export mutation type_part(
   user: User,
   edit db: State,
+  edit tx: Tx,
   id: Text,
   change: Edit<TypedPart>,
 ) -> TypedPart {
@@ -122,9 +125,12 @@ export mutation type_part(
   typed = change.over(earlier.typed)
   reading = notation.read_part(typed, saved.bars)
   if reading.mistake is some(mistake) { fail calls.invalid(mistake) }
+  if typed == earlier.typed { return typed }
 
   var piece = copy saved
   piece.score.parts[Int(viewer.player.seat)] = reading.part.with_bowings_of(earlier)
   db.save_piece(viewer.quartet_id(), id, piece)
+  verb = if earlier.end() == 0 { "typed" } else { "retyped" }
+  history.record(edit db, edit tx, viewer, id, "{verb} the {viewer.player.seat.title} part")
   typed
 }

@@ -4,8 +4,10 @@ import server/backend { Tx, User }
 import ../share/change { Change, Rebowing, Trace }
 import ../share/score { Difference }
 import ../share/seats { Seat }
+import ../share/wording
 import ./access { Viewer }
 import ./account
+import ./history
 import ./piece { Comment, Decline, Outcome, Piece, Proposal }
 import ./state { State }
 
@@ -83,7 +85,7 @@ export mutation propose(
     differences: trace.kept_clashes,
   }
 
-  var piece = saved
+  var piece = copy saved
   piece.proposals.push(Proposal {
     id: tx.new_id(),
     by: viewer.player,
@@ -98,59 +100,120 @@ export mutation propose(
     fail calls.invalid("You have {max_proposals_each} proposals here already. Withdraw one first.")
   }
 
+  deed = if outcome is :adopted { "changed their own bowing" } else { "proposed a change" }
+  asked_to_differ = wording.differences(trace.kept_clashes, "to differ", saved.bars)
+  details = wording.edits(trace, saved.score, saved.bars) + asked_to_differ
+  history.record(edit db, edit tx, viewer, piece_id, deed, details: details)
   db.save_piece(viewer.quartet_id(), piece_id, piece)
   outcome
 }
 
-export mutation accept(user: User, edit db: State, piece_id: Text, seen: Seen<Terms>) -> Outcome {
+export mutation accept(
+  user: User,
+  edit db: State,
+  edit tx: Tx,
+  piece_id: Text,
+  seen: Seen<Terms>,
+) -> Outcome {
   (viewer, saved) = access.piece_in_use(db, user, piece_id)
   index = index_of(saved, seen.value.id)
   trace = saved.proposals[index].change.trace(saved.score)
   viewer.check_may_answer(saved.proposals[index], trace)
   seen.check_unchanged(Terms { id: seen.value.id, trace }, message: score_moved)
 
-  var piece = saved
+  var piece = copy saved
   outcome = piece.accept(index, viewer.player, viewer.quartet)
+  deed = "accepted {naming(db, saved.proposals[index])}"
+  if outcome is :adopted {
+    agreed = wording.differences(trace.agreements(), "agreed to differ", saved.bars)
+    details = wording.edits(trace, saved.score, saved.bars) + agreed
+    history.record(
+      edit db,
+      edit tx,
+      viewer,
+      piece_id,
+      "{deed}, and it was adopted",
+      details: details,
+    )
+  } else if piece != saved {
+    history.record(edit db, edit tx, viewer, piece_id, deed)
+  }
+
   db.save_piece(viewer.quartet_id(), piece_id, piece)
   outcome
 }
 
 // A player who has accepted may still decline, until the last of the others accepts.
-export mutation decline(user: User, edit db: State, piece_id: Text, id: Text, reason: Comment) {
+export mutation decline(
+  user: User,
+  edit db: State,
+  edit tx: Tx,
+  piece_id: Text,
+  id: Text,
+  reason: Comment,
+) {
   (viewer, saved) = access.piece_in_use(db, user, piece_id)
   index = index_of(saved, id)
   viewer.check_may_answer(saved.proposals[index], saved.proposals[index].change.trace(saved.score))
 
-  var piece = saved
+  var piece = copy saved
   piece.proposals[index].decline = Decline { by: viewer.player, reason }
+  details: List<Text> = if reason.is_blank() { [] } else { ["“{reason}”"] }
+  history.record(
+    edit db,
+    edit tx,
+    viewer,
+    piece_id,
+    "declined {naming(db, saved.proposals[index])}",
+    details: details,
+  )
   db.save_piece(viewer.quartet_id(), piece_id, piece)
 }
 
 // This also clears away a proposal that was declined.
-export mutation withdraw(user: User, edit db: State, piece_id: Text, id: Text) {
+export mutation withdraw(user: User, edit db: State, edit tx: Tx, piece_id: Text, id: Text) {
   (viewer, saved) = access.piece_in_use(db, user, piece_id)
-  var piece = saved
+  var piece = copy saved
   proposal = piece.proposals.remove(index_of(piece, id))
   if not viewer.may_withdraw(proposal) {
     fail calls.forbidden("Only the player who proposed it can withdraw it.")
+  }
+
+  if proposal.decline is none {
+    history.record(edit db, edit tx, viewer, piece_id, "withdrew {naming(db, proposal)}")
   }
 
   db.save_piece(viewer.quartet_id(), piece_id, piece)
 }
 
 // An agreement takes two players, so either of them can end it. The differences are clashes again.
-export mutation reopen(user: User, edit db: State, piece_id: Text, differences: List<Difference>) {
+export mutation reopen(
+  user: User,
+  edit db: State,
+  edit tx: Tx,
+  piece_id: Text,
+  differences: List<Difference>,
+) {
   (viewer, saved) = access.piece_in_use(db, user, piece_id)
   if not differences.all(it => it.involves(viewer.player.seat)) {
     fail calls.forbidden("Only the two players who agreed to a difference can reopen it.")
   }
 
-  var piece = saved
-  piece.score.agreed.remove_all(Set.of(differences))
+  reopened = Set.of(differences).intersection(saved.score.agreed)
+  if reopened.is_empty() { return }
+
+  var piece = copy saved
+  piece.score.agreed.remove_all(reopened)
+  details = wording.differences(reopened.keys(), "had agreed to differ", saved.bars)
+  history.record(edit db, edit tx, viewer, piece_id, "reopened an agreement", details: details)
   db.save_piece(viewer.quartet_id(), piece_id, piece)
 }
 
 fn index_of(piece: Piece, id: Str) -> Int {
   piece.proposals.find_where(it => it.id == id)
     else fail calls.not_found("That proposal has just been adopted or withdrawn.")
+}
+
+fn naming(db: State, proposal: Proposal) -> Text {
+  "{account.name_of(db, proposal.by.user_id)}'s proposal"
 }

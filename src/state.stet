@@ -31,12 +31,16 @@ pub PieceIndexes is store.Indexes<Text, Private<Piece>> {
   fn add_keys(edit self, _id: Text, row: Private<Piece>) { @quartet.add(row.owner) }
 }
 
+// One line of a piece's history, worded as things stood at the time.
+pub data Event { at: Moment, user_id: Text, deed: Text, details: List<Text> }
+
 // The owner of each private row is its quartet's id.
 pub type State {
   // By user id. Show these to others, and not email addresses.
   pub names: store.Table<Text, UserName> = store.Table(),
   pub quartets: store.Table<Text, Private<Quartet>, store.InMemory, QuartetIndexes> = store.Table(),
   pub pieces: store.Table<Text, Private<Piece>, store.InMemory, PieceIndexes> = store.Table(),
+  pub events: store.Table<(Text, Text), Private<Event>> = store.Table(),  // by piece and id
 }
 
 pub State is store.Tables
@@ -62,7 +66,7 @@ pub State is saved_state.Stored {
   // This runs after every change, whichever mutation, job or sign-up made it. If a rule is broken,
   // nothing is saved. state.tests breaks each rule on purpose.
   fn rules(before: State, after: State, edit tx: saved_state.Tx) {
-    State { names, quartets, pieces } = after
+    State { names, quartets, pieces, events } = after
 
     only_own_name = names.all_changes(before.names, (member_id, _, _) => member_id == tx.user_id)
     tx.guard_rule(
@@ -89,6 +93,8 @@ pub State is saved_state.Stored {
     })
 
     tx.guard_rule("a piece is never deleted, or moved to another quartet", stays_put)
+
+    tx.guard_rule("the history is never rewritten", events.all_old_rows(before.events, _ => false))
 
     // The rules may look inside every quartet's pieces, which no query may do.
     var updates = List<rules.Update>()

@@ -93,6 +93,16 @@ test "only the leader marks passages, and edits or shelves a piece" {
   expect may_edit_piece(user_id, piece => piece.is_shelved = true) == (user_id == "ann")
 }
 
+test "the history is never rewritten" {
+  var before = sample_state()
+  event = Event { at: Moment.epoch(), user_id: "ann", deed: "added the piece", details: [] }
+  before.events.insert(("p", "1"), Private("q", event))
+  var after = copy before, tx = saved_state.fake_tx("ann", Moment.epoch())
+  after.events.remove(("p", "1"))
+  saved_state.run_rules(before, after, edit tx)
+  expect tx.broken_rule is not none
+}
+
 // ## Consent
 
 const ann = Player { seat: :first_violin, user_id: "ann" }

@@ -3,7 +3,6 @@ import icons { Icon }
 import widgets/dialog
 import ../../share/score { Difference, Passage }
 import ../../share/seats { Seat }
-import ../../share/span { Span }
 import ../../share/wording
 import ../../src/pieces { Sheet }
 import ../../src/proposals
@@ -91,9 +90,7 @@ view PassageCard(
         </button>
       }
     </header>
-    <p class="muted">
-      "{wording.seat_titles(passage.seats)}, {Span.of(passage, sheet.bars).describe(sheet.bars)}"
-    </p>
+    <p class="muted">{wording.passage(passage, sheet.bars)}</p>
     <ul class="facts">
       for fact in wording.differences(clashes, "clash", sheet.bars) {
         <li class="is-clash">{fact}</li>

@@ -1,6 +1,7 @@
 // One piece: its four parts in score, with a panel for agreeing on their bowings.
 import icons { Icon }
 import router
+import widgets/tabs
 import widgets/tooltips
 import ../../share/change { Change }
 import ../../share/seats { Seat }
@@ -11,6 +12,7 @@ import ./draft_card { DraftCard }
 import ./drawing/legend { Legend }
 import ./drawing/picture { Picture }
 import ./drawing/score_view { ScoreView }
+import ./history_list { HistoryList }
 import ./layout { Shell }
 import ./passage_list { PassageList }
 import ./piece_header { PieceHeader }
@@ -24,6 +26,7 @@ view PieceScreen(id: Text, proposal: Text? = none) at "/pieces/{id}" in Shell {
   var pencil = Pencil {}
   var focus: Focus = if proposal is some(chosen) { :proposal(chosen) } else { :whatever_needs_me }
   var is_solo = false
+  var tab = Tab.passages
   live drawn = to_draw(@proposals, @focus, @pencil)
   live seats: List<Seat> = if @is_solo and @drawn is none { [@sheet.my_seat] } else { Seat.all }
 
@@ -80,10 +83,35 @@ view PieceScreen(id: Text, proposal: Text? = none) at "/pieces/{id}" in Shell {
           }
         </section>
       }
-      <PassageList sheet={@sheet} pencil={edit @pencil} on.draft={@focus = :score}/>
+      <div>
+        <tabs.Tabs
+          id="about"
+          aria-label="About the piece"
+          items={Tab.all}
+          selected={@tab}
+          on.select={@tab = value}
+        >
+          view label(item) { {item.title} }
+        </tabs.Tabs>
+        <tabs.Panel id="about">
+          match @tab {
+            :passages => <PassageList
+              sheet={@sheet}
+              pencil={edit @pencil}
+              on.draft={@focus = :score}
+            />
+            :history => <HistoryList piece_id={id}/>
+          }
+        </tabs.Panel>
+      </div>
     </aside>
     <tooltips.Tooltips/>
   </main>
+}
+
+table Tab  | title: Str {
+  passages | "Shared passages"
+  history  | "History"
 }
 
 // What the player has asked to see on the score.

@@ -1,0 +1,44 @@
+import test_tabs { css }
+import server/scenarios
+import ../share/change { rebowing }
+import ../share/score { between_violins, violins }
+import ./ensemble { accept_oldest, gathered, oldest_proposal, propose }
+import ./main { play }
+import ./proposals { anns_slur }
+
+with scenarios, test_tabs
+
+test "the history tells a player who was away what happened, newest first" {
+  play(() => {
+    four = gathered()
+    id = four.add_piece(["4*4", "4*4"])
+    four.mark(id, 1, 1, violins)
+    _ = propose(four.ann, id, anns_slur)
+    four.bo.send(Server.proposals.decline(id, oldest_proposal(four.bo, id).terms.id, "Too smooth"))
+    four.ann.send(Server.proposals.withdraw(id, oldest_proposal(four.ann, id).terms.id))
+    _ = propose(four.ann, id, rebowing(:first_violin, 3, :slurred))
+    _ = accept_oldest(four.bo, id)
+    four.bo.send(Server.proposals.reopen(id, [between_violins(3)]))
+
+    tab = four.di.open_tab("/pieces/{id}")
+    tab.click("History")
+    expect tab.texts(css(".history p")) == [
+      "Bo reopened an agreement",
+      "Violin I and Violin II had agreed to differ on 1 note, at bar 1, beat 4.",
+      "Bo accepted Ann's proposal, and it was adopted",
+      "Violin I: slur from bar 1, beat 3 to bar 1, beat 4",
+      "Violin I and Violin II agreed to differ on 1 note, at bar 1, beat 4.",
+      "Ann proposed a change",
+      "Violin I: slur from bar 1, beat 3 to bar 1, beat 4",
+      "Bo declined Ann's proposal",
+      "“Too smooth”",
+      "Ann proposed a change",
+      "Violin I: slur from bar 1, beat 1 to bar 1, beat 2",
+      "Ann marked the passage Theme",
+      "Violin I and Violin II, bar 1",
+      "Bo typed the Violin II part",
+      "Ann typed the Violin I part",
+      "Ann added the piece",
+    ]
+  })
+}
