@@ -53,6 +53,11 @@ pub fn reversals(trace: Trace, bars: Bars) -> List<Text> {
   })
 }
 
+// All that a change asks for, given the score before it.
+pub fn change(trace: Trace, score: Score, bars: Bars) -> List<Text> {
+  edits(trace, score, bars) + differences(trace.kept_clashes, "agree to differ", bars)
+}
+
 const most_edits_spelled_out = 3
 
 // What a change writes in each part, given the score before it.

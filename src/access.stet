@@ -112,6 +112,13 @@ pub fn Viewer.check_may_answer(self, proposal: Proposal, trace: Trace) {
   if @answer_refusal(proposal, trace) is some(reason) { fail calls.forbidden(reason) }
 }
 
+// Whether a proposal is waiting for this player's answer.
+pub fn Viewer.is_awaited(self, saved: Piece, proposal: Proposal, trace: Trace) -> Bool {
+  not saved.is_shelved
+    and @answer_refusal(proposal, trace) is none
+    and proposal.waiting_for(trace, @quartet).has(@player.seat)
+}
+
 // Anyone may clear away what a player has left behind.
 pub fn Viewer.may_withdraw(self, proposal: Proposal) -> Bool {
   proposal.by == @player or not @quartet.seats(proposal.by)

@@ -50,7 +50,7 @@ fn shown(db: State, viewer: Viewer, piece: Piece, proposal: Proposal) -> ShownPr
       name: account.name_of(db, it.by.user_id),
       reason: it.reason,
     }),
-    may_accept: may_answer and waiting_for.has(viewer.player.seat),
+    may_accept: viewer.is_awaited(piece, proposal, trace),
     may_decline: may_answer,
     may_withdraw,
     waiting_for,
@@ -101,8 +101,7 @@ export mutation propose(
   }
 
   deed = if outcome is :adopted { "changed their own bowing" } else { "proposed a change" }
-  asked_to_differ = wording.differences(trace.kept_clashes, "to differ", saved.bars)
-  details = wording.edits(trace, saved.score, saved.bars) + asked_to_differ
+  details = wording.change(trace, saved.score, saved.bars)
   history.record(edit db, edit tx, viewer, piece_id, deed, details: details)
   db.save_piece(viewer.quartet_id(), piece_id, piece)
   outcome

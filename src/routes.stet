@@ -4,6 +4,7 @@ import server/http
 import ./account
 import ./account_mail
 import ./history
+import ./inbox
 import ./passages
 import ./people
 import ./pieces
@@ -24,6 +25,7 @@ pub fn config() -> http.Config {
 pub fn add(edit router: backend.Router) {
   account.add_routes(edit router)
   history.add_routes(edit router)
+  inbox.add_routes(edit router)
   passages.add_routes(edit router)
   people.add_routes(edit router)
   pieces.add_routes(edit router)

@@ -1,13 +1,16 @@
-// The first screen: the user's quartets.
+// The first screen: the proposals that need the user, and their quartets.
 import icons { Icon }
 import router
 import widgets/dialog
+import widgets/relative_time { RelativeTime }
 import ../../share/seats { Seat }
+import ../../src/inbox { Request }
 import ../../src/quartets { Membership }
 import ./layout { Field, FormButtons, Shell }
 
 view HomeScreen() at "/" in Shell {
   live memberships = await Server.quartets.mine()
+  live requests = await Server.inbox.waiting()
   var is_starting = false
 
   <title>"Your quartets"</title>
@@ -26,8 +29,34 @@ view HomeScreen() at "/" in Shell {
     <div class="tiles">
       for membership in @memberships { <QuartetTile membership={membership}/> }
     </div>
+    if not @memberships.is_empty() { <Inbox requests={@requests}/> }
     if @is_starting { <StartDialog on.close={@is_starting = false}/> }
   </main>
+}
+
+view Inbox(requests: List<Request>) {
+  <section>
+    <h2>"Waiting for your answer"</h2>
+    if requests.is_empty() { <p class="empty">"Nobody is waiting for you."</p> }
+    <ul class="list inbox">
+      for request in requests {
+        <li>
+          <div>
+            <strong>"{request.name} proposes a change to {request.piece_title}"</strong>
+            <small>{request.summary}</small>
+          </div>
+          <RelativeTime class="muted wide-only" at={request.made_at} is_past={true}/>
+          <a
+            class="button primary"
+            href="/pieces/{request.piece_id}?proposal={request.id}"
+            aria-label="Review {request.name}'s proposal in {request.piece_title}"
+          >
+            "Review"
+          </a>
+        </li>
+      }
+    </ul>
+  </section>
 }
 
 view QuartetTile(membership: Membership) {

@@ -6,10 +6,7 @@ import ../../share/wording
 
 pub view Edits(trace: Trace, score: Score, bars: Bars) {
   <ul class="edits">
-    for sentence in wording.edits(trace, score, bars) { <li>{sentence}</li> }
-    for sentence in wording.differences(trace.kept_clashes, "agree to differ", bars) {
-      <li>{sentence}</li>
-    }
+    for sentence in wording.change(trace, score, bars) { <li>{sentence}</li> }
   </ul>
 }
 
