@@ -21,7 +21,7 @@ a.tile:hover { border-color: var(--primary) }
 
 .seats { display: grid; gap: 1rem; grid-template-columns: repeat(auto-fit, minmax(min(100%, 14rem), 1fr)); padding: 0; list-style: none }
 .seat { display: grid; gap: .75rem; align-content: start; margin: 0; overflow-wrap: anywhere }
-.seat > header { display: flex; align-items: center; justify-content: space-between; min-height: 2rem }
+.seat > header { margin: 0; display: flex; align-items: center; justify-content: space-between; min-height: 2rem }
 .seat :is(h3, p) { margin: 0 }
 .seat.vacant { border-style: dashed; background: none; box-shadow: none }
 
@@ -62,7 +62,9 @@ a.tile:hover { border-color: var(--primary) }
 .score .seat-name { fill: var(--ink); font: italic 14px var(--font-heading) }
 .score .tuplet { fill: var(--ink); font: italic 11px var(--font-heading); text-anchor: middle }
 .score .bars path { stroke: var(--rule) }
-.score .passage rect { fill: var(--shared); opacity: .07 }
+.tint-1 { --shared: light-dark(#8145b5, #cba6f0) }
+.tint-2 { --shared: light-dark(#0b7686, #6fd0df) }
+.score .passage rect { fill: var(--shared); opacity: .085 }
 .score .passage path { fill: none; stroke: var(--shared) }
 .score .passage text { fill: var(--shared); font-weight: 600 }
 .score .solid { fill: var(--ink); stroke: var(--ink); stroke-width: .9; stroke-linejoin: round }
@@ -74,9 +76,10 @@ a.tile:hover { border-color: var(--primary) }
 .score .sign { fill: none; stroke: var(--pencil); stroke-width: 1.1 }
 .score .sign.marked { stroke: var(--ink); stroke-width: 2.3 }
 .score .sign:is(.reversed, .edited) { stroke: var(--changed) }
-.score .sign.within-slur { opacity: .6; stroke-dasharray: 2 1 }
+.score .sign.within-slur { opacity: .75 }
 .score .target { fill: transparent }
 .score :is(.ring, .link-line) { fill: none; stroke: var(--clash); stroke-width: 1.2 }
+.score .link-line { pointer-events: none }
 .score .is-new_clash { stroke-width: 2.2 }
 .score .is-agreed { stroke: var(--agreed); stroke-dasharray: 3 2.5 }
 .score .is-to_agree { stroke: var(--agreed); stroke-width: 2.2 }
@@ -90,6 +93,9 @@ a.tile:hover { border-color: var(--primary) }
 .panel :is(h2, h3, p, ul) { margin: 0 }
 .panel .stack { --gap: .625rem }
 .panel .card { padding: .875rem 1rem }
+.panel .card > header { margin: 0 }
+.panel [role=tabpanel] { padding-top: .75rem }
+.passage-card h3 { color: var(--shared) }
 .facts { display: grid; gap: .375rem; padding: 0; list-style: none }
 .facts:empty { display: none }
 .facts li { margin: 0; padding-inline-start: .625rem; border-inline-start: 3px solid var(--rule) }
@@ -126,16 +132,20 @@ a.tile:hover { border-color: var(--primary) }
 
 @media screen and (min-width: 1001px) {
   .panel { position: sticky; top: calc(var(--look-bars) + 1rem); max-height: calc(100dvh - var(--look-bars) - 2rem); overflow-y: auto }
+  .to-draft { display: none }
 }
 
-/* On a narrow screen, the proposals come between the title and the score. */
+/* On a narrow screen, the proposals come before the score, and the draft comes after it. */
 @media (max-width: 1000px) {
   .panel { display: contents }
   .piece-header, .proposals { order: -1 }
+  .to-draft { position: sticky; bottom: 1rem; display: flex; margin: .75rem auto 0; box-shadow: 0 2px 10px #0005 }
+  .draft { scroll-margin-block: 5rem }
+  .toolbar > p { text-align: start }
 }
 
 @media print {
   .workbench { display: block; padding: 0 }
-  .panel, .toolbar, .shell > header, .piece-header > :not(hgroup) { display: none }
+  .panel, .toolbar, .to-draft, .shell > header, .piece-header > :not(hgroup) { display: none }
   .paper { padding: 1rem 0; border: 0; background: none }
 }

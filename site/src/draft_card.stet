@@ -28,7 +28,7 @@ pub view DraftCard(sheet: Sheet, edit pencil: Pencil) {
     @pencil = Pencil {}
   }
 
-  <form class="card draft" aria-label="Your draft" on.submit={await propose(form)}>
+  <form id="draft" class="card draft" aria-label="Your draft" on.submit={await propose(form)}>
     <h2>"Your draft"</h2>
     <Edits trace={@trace} score={sheet.score} bars={sheet.bars}/>
     <Consequences trace={@trace} bars={sheet.bars}/>

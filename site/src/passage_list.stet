@@ -8,10 +8,11 @@ import ../../src/pieces { Sheet }
 import ../../src/proposals
 import ./bowing_editor { Pencil }
 import ./drafting
+import ./drawing/picture { tint_of }
 import ./passage_dialog { NewPassageDialog, PassageDialog }
 
 // It counts the clashes that there would be with the player's draft, as the drawing does.
-pub view PassageList(sheet: Sheet, edit pencil: Pencil, on.draft) {
+pub view PassageList(sheet: Sheet, edit pencil: Pencil, is_beside_proposal: Bool, on.draft) {
   live drafted = @pencil.change.rebow(sheet.score)
   live to_agree = Set.of(@pencil.change.trace(sheet.score).kept_clashes)
   live clashes = @drafted.clashes().filter(clash => not @to_agree.has(clash))
@@ -30,6 +31,8 @@ pub view PassageList(sheet: Sheet, edit pencil: Pencil, on.draft) {
       </p>
     } else if not @pencil.is_blank() {
       <p class="muted">"With your draft:"</p>
+    } else if is_beside_proposal {
+      <p class="muted">"As things stand, without the proposal:"</p>
     }
     for passage in sheet.score.passages.sorted_by(it => it.start) {
       clashes_here = @clashes.filter(it => passage.holds(it))
@@ -72,7 +75,7 @@ view PassageCard(
 ) {
   var is_editing = false
 
-  <article class="card stack passage-card">
+  <article class="card stack passage-card tint-{tint_of(passage, sheet.score)}">
     <header class="row">
       <h3>{passage.name}</h3>
       if clashes.is_empty() {

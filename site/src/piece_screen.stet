@@ -65,6 +65,9 @@ view PieceScreen(id: Text, proposal: Text? = none) at "/pieces/{id}" in Shell {
         />
       }
       if @sheet.score.end() > 0 { <Legend/> }
+      if @drawn is none and not @pencil.is_blank() {
+        <button class="primary to-draft" on.click={Window.scroll_into_view("draft")}>"Review your draft"</button>
+      }
     </section>
     <aside class="panel">
       if @drawn is none and not @pencil.is_blank() {
@@ -96,7 +99,7 @@ view PieceScreen(id: Text, proposal: Text? = none) at "/pieces/{id}" in Shell {
         <tabs.Panel id="about">
           match @tab {
             :passages => <PassageList
-              sheet={@sheet}
+              sheet={@sheet} is_beside_proposal={@drawn is not none}
               pencil={edit @pencil}
               on.draft={@focus = :score}
             />

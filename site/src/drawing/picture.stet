@@ -2,7 +2,7 @@
 import /share/bowing { Bow, Direction }
 import /share/change { Change }
 import /share/rhythm { Bars }
-import /share/score { Difference, Score }
+import /share/score { Difference, Passage, Score }
 import /share/seats { Seat }
 
 // One note of the score.
@@ -48,6 +48,11 @@ pub fn Picture.of(before: Score, bars: Bars, change: Change = Change {}) -> Pict
     edited: Set.of(trace.edits.map(it => Spot { seat: it.seat, start: it.start })),
     reversed: Set.of(trace.reversals.map(it => Spot { seat: it.seat, start: it.start })),
   }
+}
+
+// Passages take turns at three colors, so that those which overlap can be told apart.
+pub fn tint_of(passage: Passage, score: Score) -> Int {
+  (score.passages.sorted_by(it => it.start).find(passage) else 0) % 3
 }
 
 pub data DrawnNote {

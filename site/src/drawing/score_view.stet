@@ -2,7 +2,7 @@
 import /share/score { Passage }
 import /share/seats { Seat }
 import ./glyphs { line_y, sign_y, staff_height }
-import ./picture { Link, Picture, Spot }
+import ./picture { Link, Picture, Spot, tint_of }
 import ./spacing { System, margin }
 import ./staff_view { StaffView }
 
@@ -35,11 +35,8 @@ pub view ScoreView(
         viewBox="0 {-top} {system.width} {top + staff_height * F64(seats.size)}"
         style.min-width="{system.width * 0.7}px"
       >
-        for label in labels key label.passage.id { <PassageBand label={label} seats={seats}/> }
+        for label in labels key label.passage.id { <PassageBand label={label} seats={seats} tint={tint_of(label.passage, picture.score)}/> }
         <BarLines system={system} picture={picture} staff_count={seats.size}/>
-        for link in picture.links if system.has(link.difference.tick) {
-          <LinkLine link={link} x={system.x_of(link.difference.tick)} seats={seats}/>
-        }
         for row, seat in seats key seat {
           <StaffView
             seat={seat}
@@ -52,6 +49,9 @@ pub view ScoreView(
             is_editable={is_editable}
             on.pick={on.pick(value)}
           />
+        }
+        for link in picture.links if system.has(link.difference.tick) {
+          <LinkLine link={link} x={system.x_of(link.difference.tick)} seats={seats}/>
         }
       </svg>
     }
@@ -78,10 +78,10 @@ fn place_labels(passages: [Passage], system: System) -> List<Label> {
   labels
 }
 
-view PassageBand(label: Label, seats: List<Seat>) {
+view PassageBand(label: Label, seats: List<Seat>, tint: Int) {
   live y = -17.0 - lane_height * F64(label.lane)
 
-  <g class="passage">
+  <g class="passage tint-{tint}">
     <path d="M{label.from + 1.0} {@y + 4.0}v-4H{label.to - 1.0}v4"/>
     <text x={label.from + 2.0} y={@y - 4.0}>{label.passage.name}</text>
     for row, seat in seats if label.passage.seats.has(seat) key seat {
@@ -119,5 +119,5 @@ view LinkLine(link: Link, x: F64, seats: List<Seat>) {
   top = staff_height * F64(upper) + sign_y
   drop = staff_height * F64(lower - upper) - 20.0
 
-  <path class="link-line is-{link.kind.name}" d="M{x + 7.0} {top + 7.0}l4 3v{drop}l-4 3"/>
+  <path class="link-line is-{link.kind.name}" d="M{x - 7.0} {top + 7.0}l-4 3v{drop}l4 3"/>
 }
