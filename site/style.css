@@ -149,3 +149,17 @@ a.tile:hover { border-color: var(--primary) }
   .panel, .toolbar, .to-draft, .shell > header, .piece-header > :not(hgroup) { display: none }
   .paper { padding: 1rem 0; border: 0; background: none }
 }
+
+/* The visitor's screen. */
+.welcome { display: grid; gap: 1.5rem 3rem; grid-template-columns: minmax(0, 1fr) 22rem; align-content: center; max-width: 72rem; min-height: 100dvh; margin-inline: auto; padding: 2rem 1.5rem }
+.welcome h1 { display: flex; align-items: center; gap: .75rem; font-size: 2.75rem }
+.welcome h1 svg { width: 2.25rem; height: 2.25rem; color: var(--primary-text) }
+.welcome hgroup p { max-width: 36rem; font-size: 1.125rem }
+.welcome .toolbar { position: static }
+.welcome .facts { margin: 0 }
+.entrance { grid-area: 1 / 2 / span 2; align-self: center }
+
+@media (max-width: 1000px) {
+  .welcome { grid-template-columns: minmax(0, 1fr); padding-inline: .75rem }
+  .entrance { grid-area: auto }
+}

@@ -1,5 +1,5 @@
 // Drafting a change in the page, and reading back what it would do.
-import test_tabs { BrowserTab, css }
+import test_tabs { BrowserTab, css, open_tab }
 import server/scenarios
 import ../share/score { beat, between_violins, violins }
 import ../share/seats { Seat }
@@ -100,5 +100,15 @@ test "a clash that's agreed is drawn as a difference, until one of its players r
     tab.click("Reopen with Violin II in Theme")
     tab.click("Reopen")
     expect tab.is_visible("1 clash") and four.score(id).clashes() == [between_violins(2)]
+  })
+}
+
+test "a visitor can try the example, and mend its clashes with a mark" {
+  play(() => {
+    tab = open_tab("/")
+    expect tab.count(css(".link-line")) == 4
+    tab.click(note(:first_violin, 4))
+    tab.click("Down-bow")
+    expect tab.count(css(".link-line")) == 0 and tab.is_visible("Makes no new clash.")
   })
 }

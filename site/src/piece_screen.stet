@@ -66,7 +66,9 @@ view PieceScreen(id: Text, proposal: Text? = none) at "/pieces/{id}" in Shell {
       }
       if @sheet.score.end() > 0 { <Legend/> }
       if @drawn is none and not @pencil.is_blank() {
-        <button class="primary to-draft" on.click={Window.scroll_into_view("draft")}>"Review your draft"</button>
+        <button class="primary to-draft" on.click={Window.scroll_into_view("draft")}>
+          "Review your draft"
+        </button>
       }
     </section>
     <aside class="panel">
@@ -99,7 +101,8 @@ view PieceScreen(id: Text, proposal: Text? = none) at "/pieces/{id}" in Shell {
         <tabs.Panel id="about">
           match @tab {
             :passages => <PassageList
-              sheet={@sheet} is_beside_proposal={@drawn is not none}
+              sheet={@sheet}
+              is_beside_proposal={@drawn is not none}
               pencil={edit @pencil}
               on.draft={@focus = :score}
             />

@@ -35,7 +35,9 @@ pub view ScoreView(
         viewBox="0 {-top} {system.width} {top + staff_height * F64(seats.size)}"
         style.min-width="{system.width * 0.7}px"
       >
-        for label in labels key label.passage.id { <PassageBand label={label} seats={seats} tint={tint_of(label.passage, picture.score)}/> }
+        for label in labels key label.passage.id {
+          <PassageBand label={label} seats={seats} tint={tint_of(label.passage, picture.score)}/>
+        }
         <BarLines system={system} picture={picture} staff_count={seats.size}/>
         for row, seat in seats key seat {
           <StaffView
