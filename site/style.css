@@ -50,7 +50,7 @@ a.tile:hover { border-color: var(--primary) }
   --ink: light-dark(#23211d, #ece8df);
   --pencil: light-dark(#837d70, #969084);
   --rule: light-dark(#d3ccbc, #4a463f);
-  --shared: light-dark(#3b62a8, #9db8ea);
+  --shared: light-dark(#1b63d0, #9db8ea);
   --changed: light-dark(#a85500, #ffb84d);
   --ribbon: light-dark(#ffe3a3, #5a4010);
   --clash: light-dark(#cf2436, #ff7580);
@@ -110,7 +110,7 @@ a.tile:hover { border-color: var(--primary) }
 
 /* The tools above the score. */
 .toolbar { position: sticky; top: var(--look-bars); z-index: 1; display: flex; flex-wrap: wrap; align-items: center; gap: .375rem; margin-block: -.5rem .75rem; padding-block: .5rem; border-bottom: 1px solid var(--border); background: var(--paper) }
-.toolbar > p { flex: 1 1 14rem; margin: 0; text-align: end }
+.toolbar > p { flex: 1 1 11rem; margin: 0; text-align: end }
 .tool-sign { width: 1.125rem; height: 1.125rem; fill: none; stroke: currentColor; stroke-width: 1.5 }
 
 .score.legend { display: flex; flex-wrap: wrap; gap: .25rem 1rem; margin: 1rem 0 0; padding: .75rem 0 0; border-top: 1px solid var(--border); color: var(--muted-foreground); font-size: .8125rem; list-style: none }

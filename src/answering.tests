@@ -52,10 +52,14 @@ test "the proposer reads why it was declined, and dismisses it" {
     four = gathered()
     id = unison(four)
     _ = propose(four.ann, id, anns_slur)
-    cy = four.cy.open_tab("/pieces/{id}")
+    cy = four.cy.open_tab("/quartets/{four.id}")
+    expect cy.texts(css(".tile .badge")) == ["No clashes", "1 open proposal"]
+    cy.click("Haydn")
     cy.click("Decline")
     cy.type("Tell them why (optional)", "I run out of bow")
     cy.click("Decline it")
+    cy.click("Meridian Quartet")
+    expect cy.texts(css(".tile .badge")) == ["No clashes"]
 
     ann = four.ann.open_tab("/pieces/{id}")
     expect ann.is_visible("Cy declined: “I run out of bow”")

@@ -27,6 +27,7 @@ pub data ListedPiece {
   typed_seats: List<Seat>,
   passage_count: Int,
   clash_count: Int,
+  proposal_count: Int,
   is_shelved: Bool,
 }
 
@@ -39,6 +40,7 @@ export query list(user: User, db: State, quartet_id: Text) -> List<ListedPiece> 
     typed_seats: Seat.all.filter(seat => piece.score.part(seat).end() > 0),
     passage_count: piece.score.passages.size,
     clash_count: piece.score.clashes().size,
+    proposal_count: piece.proposals.count(it => it.decline is none),
     is_shelved: piece.is_shelved,
   })
 }

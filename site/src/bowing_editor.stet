@@ -48,7 +48,13 @@ pub view BowingEditor(
   edit pencil: Pencil,
 ) {
   live picture = Picture.of(score, bars, @pencil.change)
-  live stroke = stroke_at(@picture.score, @pencil.selected)
+  live spot_in_view = if @pencil.selected is some(spot) and seats.has(spot.seat) {
+    spot
+  } else {
+    none
+  }
+
+  live stroke = stroke_at(@picture.score, @spot_in_view)
   var listener = shortcuts.Listener()
 
   fn select(found: Spot?) {
@@ -59,7 +65,7 @@ pub view BowingEditor(
 
   fn use_tool(tool: Tool) {
     if tool is :undo { return @pencil.undo() }
-    spot = copy (@pencil.selected else return)
+    spot = copy (@spot_in_view else return)
     match tool {
       :down_bow => @pencil.write(draft => drafting.toggle_mark(edit draft, score, spot, :down))
       :up_bow => @pencil.write(draft => drafting.toggle_mark(edit draft, score, spot, :up))
@@ -111,10 +117,10 @@ pub view BowingEditor(
         <Icon name={icons.undo_2}/>
       </button>
       <p class="muted">
-        if @pencil.selected is some(spot) and @stroke is not none {
+        if @spot_in_view is some(spot) and @stroke is not none {
           "{spot.seat.title}, {bars.place(spot.start)}"
         } else {
-          "Pick a note in any part to try a bowing."
+          "Pick a note to try a bowing."
         }
       </p>
     </div>

@@ -56,6 +56,11 @@ view PieceTile(piece: ListedPiece) {
       } else if piece.passage_count > 0 and @missing.is_empty() {
         <span class="badge success">"No clashes"</span>
       }
+      if piece.proposal_count > 0 {
+        <span class="badge warning">
+          {piece.proposal_count.with_noun("open proposal", "open proposals")}
+        </span>
+      }
       if not @missing.is_empty() {
         <span class="badge">"To be typed: {@missing.map(seat => seat.short).join(", ")}"</span>
       }

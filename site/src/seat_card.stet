@@ -91,4 +91,5 @@ view InvitationLink(title: Str, path: Text) {
       "Copy link"
     </button>
   </div>
+  <small class="muted">"Send this link to the player who'll sit here."</small>
 }

@@ -8,11 +8,12 @@ import /share/seats { Seat }
 // One note of the score.
 pub data Spot { seat: Seat, start: Int }
 
-pub table LinkKind | phrase: Str {
-  clash            | "clashes with"
-  new_clash        | "would clash with"
-  to_agree         | "would agree to differ from"
-  agreed           | "agreed to differ from"
+// `offset` is how far beside the column its line runs, so that no kind can hide another.
+pub table LinkKind | phrase: Str                  | offset: F64 {
+  new_clash        | "would clash with"           | -11.0
+  clash            | "clashes with"               | -14.0
+  to_agree         | "would agree to differ from" | 14.0
+  agreed           | "agreed to differ from"      | 11.0
 }
 
 // A line between two notes that go opposite ways.

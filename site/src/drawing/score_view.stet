@@ -118,8 +118,11 @@ view BarLines(system: System, picture: Picture, staff_count: Int) {
 view LinkLine(link: Link, x: F64, seats: List<Seat>) {
   upper = seats.find(link.difference.upper) else return
   lower = seats.find(link.difference.lower) else return
-  top = staff_height * F64(upper) + sign_y
-  drop = staff_height * F64(lower - upper) - 20.0
+  (top, bottom) = (staff_height * F64(upper) + sign_y, staff_height * F64(lower) + sign_y)
+  (ring_x, line_x) = (x + link.kind.offset.clamp(-7.0, 7.0), x + link.kind.offset)
 
-  <path class="link-line is-{link.kind.name}" d="M{x - 7.0} {top + 7.0}l-4 3v{drop}l4 3"/>
+  <path
+    class="link-line is-{link.kind.name}"
+    d="M{ring_x} {top + 7.0}L{line_x} {top + 11.0}V{bottom - 11.0}L{ring_x} {bottom - 7.0}"
+  />
 }
