@@ -1,9 +1,22 @@
+import calls { Edit, Seen }
 import server/access_test { Customer }
-import server/scenarios { anonymous }
+import server/scenarios { TestClient, anonymous }
 import server/two_worlds
+import ../share/change { Change, rebowing }
+import ../share/rhythm { Bars }
+import ../share/score { between_violins, violins }
+import ../share/span { Span }
 import ./account { joined, signed_in }
+import ./ensemble { accept_oldest, code_for, gathered, oldest_proposal, propose, seated, type_in }
 import ./main { play }
 import ./people { invited }
+import ./piece { Title }
+import ./proposals { anns_slur, unison }
+import ./quartet { QuartetName }
+import ./pieces { Details }
+import ./seating
+import ./quartets
+import ./passages
 
 // This fails if a user can see or change what's another's, or use what's only for staff. It finds
 // each export by itself.
@@ -12,10 +25,24 @@ test "each route keeps users apart" with scenarios {
   access_test.run(play, set_up_users, [
     :shared("/_calls/account/join"),
     :shared("/_calls/reset/*"),
+    // An invitation works for whoever has it.
+    :shared("/_calls/seating/invitation"),
+    :shared("/_calls/seating/take_seat"),
   ])
 }
 
-// The test above lets a `:shared` route send anything. This one plays a scene twice, changing only
+// This has no staff, who would disable the leader's account before it could remove anyone.
+test "a player who is removed keeps no way in" with scenarios {
+  set_time_limit(5m)
+  access_test.run(play, set_up_players, [
+    :shared("/_calls/account/join"),
+    :shared("/_calls/seating/invitation"),
+    :shared("/_calls/seating/take_seat"),
+    :untested("/_calls/people/* /_calls/reset/*"),  // The test above covers these.
+  ])
+}
+
+// The tests above let a `:shared` route send anything. This one plays a scene twice, changing only
 // a secret, and fails if any route then sends an outsider something different.
 test "only staff can tell what a member's email address is" with scenarios {
   set_time_limit(5m)
@@ -30,24 +57,114 @@ test "only staff can tell what a member's email address is" with scenarios {
   })
 }
 
+test "nobody outside a quartet can tell what's in its parts, not even an admin" with scenarios {
+  set_time_limit(5m)
+  two_worlds.run(play, worlds => {
+    four = gathered()
+    id = four.add_piece(["", "2 4 4"])
+    four.mark(id, 1, 1, violins)
+    four.di.send(Server.seating.leave(four.id))
+    _ = worlds.secretly_either(
+      owner: four.ann,
+      outsiders: [copy four.di, signed_in("admin"), anonymous()],
+      () => four.ann.post_call(Server.pieces.type_part(id, Edit.of("", "4*4"))),
+      () => four.ann.post_call(Server.pieces.type_part(id, Edit.of("", "2 2"))),
+    )
+  })
+}
+
+// `two_worlds` can't make these calls up, so an outsider sends them here with the real ids.
+test "an outsider can't answer or make a proposal, or touch a passage" with scenarios {
+  play(() => {
+    four = gathered()
+    id = unison(four)
+    _ = propose(four.ann, id, anns_slur)
+    (terms, passage) = (oldest_proposal(four.bo, id).terms, four.score(id).passages[0])
+    span = Span.of(passage, Bars {})
+    four.bo.send(Server.seating.leave(four.id))
+    outsider = if each(true, false) { copy four.bo } else { signed_in("admin") }
+    replies = [
+      outsider.post_call(Server.proposals.propose(id, anns_slur, Seen.of(terms.trace), "")),
+      outsider.post_call(Server.proposals.accept(id, Seen.of(terms))),
+      outsider.post_call(Server.proposals.decline(id, terms.id, "")),
+      outsider.post_call(Server.proposals.withdraw(id, terms.id)),
+      outsider.post_call(Server.passages.add(id, span)),
+      outsider.post_call(Server.passages.update(id, passage.id, Edit.of(span, span))),
+      outsider.post_call(Server.passages.remove(id, Seen.of(passage))),
+    ]
+
+    expect replies.all(reply => reply.status() == 404 and reply.contains("isn't one of your"))
+  })
+}
+
 // List what a lower role may use after `except`, so that a route that's added later is refused too.
 const only_for_admins = """
   /_calls/people/* except /_calls/people/list /_calls/people/invite /_calls/people/withdraw
   /_calls/people/set_disabled
   """
 
-// This is called for each of two users, on one server. If the test can't make an export work, it
+// This is called for each of two quartets, on one server. If the test can't make an export work, it
 // prints a line to add here, and a release waits for that.
 fn set_up_users(name: Str) -> Customer {
-  (user, signed_out, admin) = (joined(name), joined("old-{name}"), signed_in("admin"))
+  (players, signed_out, admin) = (set_up_players(name), joined("old-{name}"), signed_in("admin"))
   expect signed_out.post("/_calls/sign_out", "").status() == 204
   ((clerk, _), (leaver, leaver_id)) =
     (invited("clerk-{name}", :staff), invited("left-{name}", :staff))
+  id = players.people[0].send(Server.quartets.mine())[0].id
+  leaver.send(Server.seating.take_seat(id, code_for(players.people[0], id, :cello)))
   Customer {
-    people: [user],
-    staff: [copy admin, copy clerk],  // They may see every user's data.
+    people: players.people,
+    staff: [copy admin, copy clerk],  // They may see every user's account.
     staff_only: ["/_calls/people/*"],
     refused: [(signed_out, "/_calls/account/my_name"), (clerk, only_for_admins)],
     leavers: [(leaver, admin.new_call(Server.people.set_disabled(leaver_id, true)))],
   }
+}
+
+fn set_up_players(name: Str) -> Customer {
+  leader = joined(name)
+  id = leader.send(
+    Server.quartets.start(QuartetName.of("{name} quartet") else "Quartet", :first_violin)
+  )
+  seen_empty = Seen.of(leader.send(Server.quartets.roster(id)).seats[3])
+  leader.send(Server.seating.free_seat(id, seen_empty))
+  _ = leader.send(Server.seating.invitation(id, code_for(leader, id, :cello)))
+  second = seated(leader, id, "second-{name}", :second_violin)
+  violist = seated(leader, id, "viola-{name}", :viola)
+  rehearse(leader, second, id, name)
+  seen_violist = Seen.of(leader.send(Server.quartets.roster(id)).seats[2])
+  Customer {
+    people: [copy leader, second],
+    leavers: [(violist, leader.new_call(Server.seating.free_seat(id, seen_violist)))],
+  }
+}
+
+// Leaves a piece with a passage, an agreed difference, and a proposal waiting for each violin.
+fn rehearse(leader: TestClient, second: TestClient, quartet_id: Str, name: Str) {
+  id = leader.send(Server.pieces.add(quartet_id, Details {
+    title: Title.of("{name} sonata") else "Sonata",
+  }))
+
+  type_in(leader, id, "4*4")
+  type_in(second, id, "2 4 4")
+  span = Span {
+    name: "Theme",
+    first_bar: 1,
+    first_beat: 1,
+    last_bar: 1,
+    last_beat: 4,
+    seats: violins,
+  }
+
+  leader.send(Server.passages.add(id, span))
+  passage_id = leader.send(Server.pieces.sheet(id)).score.passages[0].id
+  _ = leader.send(Server.passages.update(id, passage_id, Edit.of(span, Span {
+    ..span,
+    name: "Opening",
+  })))
+
+  _ = propose(second, id, Change { differences: [between_violins(2)] })
+  _ = accept_oldest(leader, id)
+  _ = propose(second, id, rebowing(:first_violin, 1, :slurred))
+  _ = propose(leader, id, rebowing(:second_violin, 2, :slurred))
 }
