@@ -31,6 +31,9 @@ pub fn Trace.is_empty(self) -> Bool { @edits.is_empty() and @kept_clashes.is_emp
 pub fn Trace.agreements(self) -> List<Difference> { @new_clashes + @kept_clashes }
 
 pub fn Change.rebow_part(self, seat: Seat, part: Part) -> Part {
+  // A bowing never alters the rhythm.
+  claim has_same_rhythm(part, result)
+
   own = @rebowings.filter(it => it.seat == seat)
   notes = part.notes.map(note => {
     bow = own.first_where(it => it.start == note.start)?.bow else note.bow
@@ -43,6 +46,9 @@ pub fn Change.rebow_part(self, seat: Seat, part: Part) -> Part {
 
 // The score with the new slurs and marks, before any difference has been agreed.
 pub fn Change.rebow(self, score: Score) -> Score {
+  claim every seat: Seat { result.part(seat) == @rebow_part(seat, score.part(seat)) }
+  claim result.passages == score.passages and identical(result.agreed, score.agreed)
+
   var rebowed = copy score
   for seat in Seat.all {
     rebowed.parts[Int(seat)] = @rebow_part(seat, score.part(seat))
@@ -52,24 +58,79 @@ pub fn Change.rebow(self, score: Score) -> Score {
 }
 
 pub fn Change.trace(self, before: Score) -> Trace {
+  spec rebowed = @rebow(before)
+
+  // It lists each note whose direction changes, however far on that is, and no other.
+  claim every it: Reversal {
+    result.reversals.has(it) == is_reversal(it, before.part(it.seat), rebowed.part(it.seat))
+  }
+
+  claim every place: Difference {
+    result.new_clashes.has(place)
+      == (rebowed.clashes().has(place) and not before.clashes().has(place))
+  }
+
+  // It asks whoever's part it changes, both players of each difference that it would agree, and
+  // everyone who has a note in a passage where it reverses a stroke.
+  claim every seat: Seat {
+    if rebowed.part(seat) != before.part(seat) { result.asked.has(seat) }
+  }
+
+  claim every place in result.agreements() {
+    result.asked.has(place.upper) and result.asked.has(place.lower)
+  }
+
+  claim includes_sharers(result.asked, result.reversals, before)
+
   after = @rebow(before)
   (clashes_before, clashes_after) = (before.clashes(), after.clashes())
   (had, has) = (Set.of(clashes_before), Set.of(clashes_after))
   wanted = Set.of(@differences)
-  var trace = Trace {
-    edits: Seat.all.flat_map(seat => edits_in(seat, before.part(seat), after.part(seat))),
-    reversals: Seat.all.flat_map(seat => reversals_in(seat, before.part(seat), after.part(seat))),
+  trace = Trace {
+    edits: edits_between(before, after),
+    reversals: reversals_between(before, after),
     new_clashes: clashes_after.filter(clash => not had.has(clash)),
     kept_clashes: clashes_after.filter(clash => had.has(clash) and wanted.has(clash)),
     cleared_clashes: clashes_before.filter(clash => not has.has(clash)),
     asked: [],
   }
 
-  trace.asked = Seat.all.filter(seat => trace.concerns(before, seat))
-  trace
+  Trace { ..trace, asked: trace.concerned(before) }
+}
+
+spec fn is_reversal(reversal: Reversal, before: Part, after: Part) -> Bool {
+  any i, note in after.played() {
+    note.start == reversal.start
+      and note.direction == reversal.direction
+      and before.played().get(i)?.direction != note.direction
+  }
+}
+
+spec fn has_same_rhythm(before: Part, after: Part) -> Bool {
+  after.typed == before.typed
+    and after.rests == before.rests
+    and after.notes.size == before.notes.size
+    and every i, note in before.notes { after.notes[i] == Note { ..note, bow: after.notes[i].bow } }
+}
+
+fn edits_between(before: Score, after: Score) -> List<Edit> {
+  proved require every seat: Seat { has_same_rhythm(before.part(seat), after.part(seat)) }
+  claim every seat: Seat {
+    if after.part(seat) != before.part(seat) { result.any(it => it.seat == seat) }
+  }
+
+  var edits = List<Edit>()
+  for seat in Seat.all {
+    edits.append(edits_in(seat, before.part(seat), after.part(seat)))
+  }
+
+  edits
 }
 
 fn edits_in(seat: Seat, before: Part, after: Part) -> List<Edit> {
+  proved require has_same_rhythm(before, after)
+  claim if after != before { result.any(it => it.seat == seat) }
+
   var edits = List<Edit>()
   for i, note in before.notes {
     now = after.notes[i].bow
@@ -81,7 +142,26 @@ fn edits_in(seat: Seat, before: Part, after: Part) -> List<Edit> {
   edits
 }
 
+fn reversals_between(before: Score, after: Score) -> List<Reversal> {
+  proved require every seat: Seat { has_same_rhythm(before.part(seat), after.part(seat)) }
+  claim every it: Reversal {
+    result.has(it) == is_reversal(it, before.part(it.seat), after.part(it.seat))
+  }
+
+  var reversals = List<Reversal>()
+  for seat in Seat.all {
+    reversals.append(reversals_in(seat, before.part(seat), after.part(seat)))
+  }
+
+  reversals
+}
+
 fn reversals_in(seat: Seat, before: Part, after: Part) -> List<Reversal> {
+  proved require before.notes.size == after.notes.size
+  claim every it: Reversal {
+    result.has(it) == (it.seat == seat and is_reversal(it, before, after))
+  }
+
   was = before.played()
   var reversals = List<Reversal>()
   for i, note in after.played() {
@@ -93,10 +173,30 @@ fn reversals_in(seat: Seat, before: Part, after: Part) -> List<Reversal> {
   reversals
 }
 
-fn Trace.concerns(self, score: Score, seat: Seat) -> Bool {
-  @edits_part_of(seat)
-    or @agreements().any(difference => difference.involves(seat))
-    or not @passages_affected_for(score, seat).is_empty()
+fn Trace.concerned(self, score: Score) -> List<Seat> {
+  claim every seat: Seat {
+    if @edits_part_of(seat) { result.has(seat) }
+  }
+
+  claim every place in @agreements() { result.has(place.upper) and result.has(place.lower) }
+  claim includes_sharers(result, @reversals, score)
+
+  Seat.all.filter(seat => {
+    @edits_part_of(seat)
+      or @agreements().any(difference => difference.involves(seat))
+      or not @passages_affected_for(score, seat).is_empty()
+  })
+}
+
+// `asked` has everyone with a note in a passage where a stroke is reversed.
+spec fn includes_sharers(asked: [Seat], reversals: [Reversal], score: Score) -> Bool {
+  every seat: Seat {
+    every passage in score.passages {
+      plays_in_it = any note in score.part(seat).notes { passage.covers(seat, note.start) }
+      is_affected = any it in reversals { passage.covers(it.seat, it.start) }
+      if plays_in_it and is_affected { asked.has(seat) }
+    }
+  }
 }
 
 pub fn Trace.edits_part_of(self, seat: Seat) -> Bool { @edits.any(it => it.seat == seat) }
@@ -111,6 +211,14 @@ pub fn Trace.passages_affected_for(self, score: Score, seat: Seat) -> List<Passa
 
 // The score once everyone who is asked has accepted.
 pub fn Change.adopted(self, score: Score) -> Score {
+  claim every seat: Seat { result.part(seat) == @rebow(score).part(seat) }
+  claim every place: Difference {
+    result.agreed.has(place) == (score.agreed.has(place) or @trace(score).agreements().has(place))
+  }
+
+  // Nobody finds a clash afterward that wasn't there before.
+  claim every place in result.clashes() { score.clashes().has(place) }
+
   var adopted = @rebow(score)
   adopted.agreed.extend(@trace(score).agreements())
   adopted

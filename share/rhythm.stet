@@ -106,5 +106,7 @@ table fraction_sign(top: Int, bottom: Int) -> Str? {
 }
 
 fn greatest_common_divisor(a: Int, b: Int) -> Int {
-  if b == 0 { a } else { greatest_common_divisor(b, a % b) }
+  var divisor = a, rest = b
+  while rest != 0 { (divisor, rest) = (rest, divisor % rest) }
+  divisor
 }

@@ -42,8 +42,24 @@ pub fn Score.part(self, seat: Seat) -> read Part { @parts[Int(seat)] }
 
 pub fn Score.end(self) -> Int { @parts.map(part => part.end()).max() else 0 }
 
+// Both players have a note that starts on this very tick, in a passage that they share, and the two
+// notes go opposite ways.
+pub spec fn Score.differs_at(self, place: Difference) -> Bool {
+  (upper, lower) = (@part(place.upper).played(), @part(place.lower).played())
+  is_shared = any passage in @passages { passage.holds(place) }
+  is_opposed = any a in upper {
+    any b in lower {
+      a.start == place.tick and b.start == place.tick and a.direction != b.direction
+    }
+  }
+
+  Int(place.upper) < Int(place.lower) and is_shared and is_opposed
+}
+
 // Every place where two players who should match don't, whether or not they've agreed to it.
 pub fn Score.differences(self) -> List<Difference> {
+  claim every place: Difference { result.has(place) == @differs_at(place) }
+
   var found = List<Difference>()
   for upper in Seat.all {
     for lower in Seat.all {
@@ -55,6 +71,11 @@ pub fn Score.differences(self) -> List<Difference> {
 }
 
 fn Score.differences_between(self, upper: Seat, lower: Seat) -> List<Difference> {
+  require Int(upper) < Int(lower)
+  claim every place: Difference {
+    result.has(place) == (place.upper == upper and place.lower == lower and @differs_at(place))
+  }
+
   lower_notes = Set.of(@part(lower).played())
   @part(upper)
     .played()
@@ -64,6 +85,10 @@ fn Score.differences_between(self, upper: Seat, lower: Seat) -> List<Difference>
 }
 
 pub fn Score.clashes(self) -> List<Difference> {
+  claim every place: Difference {
+    result.has(place) == (@differs_at(place) and not @agreed.has(place))
+  }
+
   @differences().filter(difference => not @agreed.has(difference))
 }
 

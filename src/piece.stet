@@ -40,8 +40,19 @@ fn Proposal.consenting(self, trace: Trace, quartet: Quartet) -> List<Player> {
 }
 
 pub fn Proposal.waiting_for(self, trace: Trace, quartet: Quartet) -> List<Seat> {
+  claim every seat: Seat {
+    result.has(seat) == (trace.asked.has(seat) and not has_accepted(seat, self, trace, quartet))
+  }
+
   consenting = @consenting(trace, quartet)
   trace.asked.filter(seat => not consenting.any(player => player.seat == seat))
+}
+
+// The seat's player has accepted these very terms, and still sits there.
+spec fn has_accepted(seat: Seat, proposal: Proposal, terms: Trace, quartet: Quartet) -> Bool {
+  proposal.trace == terms and any it in proposal.accepted_by {
+    it.seat == seat and quartet.chairs[Int(seat)] == :taken(it.user_id)
+  }
 }
 
 pub type Outcome = adopted | waiting
@@ -49,11 +60,37 @@ pub type Outcome = adopted | waiting
 // Records a player's acceptance, and adopts the change if theirs was the last that it needed. This
 // is the only way that a slur or a mark gets into a part.
 pub fn Piece.accept(edit self, index: Int, player: Player, quartet: Quartet) -> Outcome {
+  require quartet.seats(player)
+  spec offer = old @proposals[index]
+  spec terms = offer.change.trace(old @score)
+
+  // It's adopted exactly when everyone who is asked consents, and until then the score is as it
+  // was.
+  claim (result is :adopted) == every seat in terms.asked {
+    seat == player.seat or has_accepted(seat, offer, terms, quartet)
+  }
+
+  claim @score == if result is :adopted { offer.change.adopted(old @score) } else { old @score }
+
+  // Nobody's part changes without their consent.
+  claim every seat: Seat {
+    @score.part(seat) == (old @score).part(seat)
+      or seat == player.seat
+      or has_accepted(seat, offer, terms, quartet)
+  }
+
   var proposal = copy @proposals[index]
   trace = proposal.change.trace(@score)
   proposal.accepted_by = proposal.consenting(trace, quartet).filter(it => it != player) + [player]
   proposal.trace = trace
+  prove every seat: Seat {
+    has_accepted(seat, proposal, trace, quartet)
+      == (seat == player.seat or has_accepted(seat, offer, trace, quartet))
+  }
+
   if not proposal.waiting_for(trace, quartet).is_empty() {
+    spec missing = proposal.waiting_for(trace, quartet)[0]
+    prove trace.asked.has(missing) and not has_accepted(missing, proposal, trace, quartet)
     @proposals[index] = proposal
     return :waiting
   }

@@ -4,7 +4,6 @@ import calls { Seen }
 import server/scenarios { TestClient }
 import ../share/bowing { Bow, TypedPart }
 import ../share/change { Change, rebowing }
-import ../share/score { Score }
 import ../share/seats { Seat }
 import ./ensemble { Ensemble, accept_oldest, gathered, oldest_proposal, propose, type_in }
 import ./main { play }

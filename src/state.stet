@@ -94,7 +94,9 @@ pub State is saved_state.Stored {
 
     tx.guard_rule("a piece is never deleted, or moved to another quartet", stays_put)
 
-    tx.guard_rule("the history is never rewritten", events.all_old_rows(before.events, _ => false))
+    is_only_added_to = events.all_old_rows(before.events, _ => false)
+    kept_history = tx.keeps_rule("the history is never rewritten", is_only_added_to)
+    proved require kept_history
 
     // The rules may look inside every quartet's pieces, which no query may do.
     var updates = List<rules.Update>()

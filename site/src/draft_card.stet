@@ -1,5 +1,5 @@
 // What the player's draft would do, and the button that proposes it.
-import calls { Seen }
+import calls
 import widgets/toasts
 import ../../share/seats { Seat }
 import ../../share/wording
@@ -12,11 +12,12 @@ import ./trace_summary { Consequences, Edits }
 
 pub view DraftCard(sheet: Sheet, edit pencil: Pencil) {
   live trace = @pencil.change.trace(sheet.score)
+  live decision = calls.deciding_on(@trace)
   live others = @trace.asked.filter(seat => seat != sheet.my_seat)
 
   fn propose(comment: Comment?) {
     outcome =
-      await Server.proposals.propose(sheet.id, @pencil.change, Seen.of(@trace), comment else "")
+      await Server.proposals.propose(sheet.id, @pencil.change, @decision.seen, comment else "")
     toasts.show(
       if outcome is :adopted {
         "It's in your part."

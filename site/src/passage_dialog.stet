@@ -10,7 +10,7 @@ import ../../src/pieces { Sheet }
 import ./layout { Field, FormButtons }
 
 pub view NewPassageDialog(sheet: Sheet, on.close) {
-  var draft = Draft.of(whole_piece(sheet))
+  var draft = Draft<Span>.blank().preset((edit new) => new.set(whole_piece(sheet)))
 
   <dialog.Dialog aria-label="Mark a passage" on.close={on.close()}>
     <h2>"Mark a passage"</h2>

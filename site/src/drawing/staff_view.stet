@@ -54,6 +54,7 @@ pub view StaffView(
         }
         on.focus={on.pick(note.spot)}
         on.click={on.pick(note.spot)}
+        on.keydown.enter={on.pick(note.spot)}
       />
     }
   </g>
