@@ -112,3 +112,17 @@ test "a visitor can try the example, and mend its clashes with a mark" {
     expect tab.count(css(".link-line")) == 0 and tab.is_visible("Makes no new clash.")
   })
 }
+
+test "the largest score is drawn, and a slur is traced to its last note" {
+  set_time_limit(2m)
+  play(() => {
+    four = gathered()
+    id = four.add_piece(["16*400", "16*400", "16*400", "16*400"])
+    four.mark(id, 1, 25, Seat.all)
+    tab = four.ann.open_tab("/pieces/{id}")
+    slur_from(tab, :first_violin, 0)
+    expect tab.count(css(".note")) == 1_600 and tab.count(css(".link-line")) == 3 * 399
+    expect tab.texts(css(".draft .is-reversed"))
+      == ["Reverses 399 notes in Violin I, from bar 1, beat 1¼ to bar 25, beat 4¾."]
+  })
+}

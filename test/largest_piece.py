@@ -1,0 +1,120 @@
+#!/usr/bin/env python3
+"""Takes the largest piece that's allowed through the built server, and then restarts it.
+
+Four parts of 400 notes share 30 passages, and 20 proposals each reverse a whole part. The server
+prints its mail, which is where the codes to join come from.
+"""
+import json
+import os
+import re
+import subprocess
+import time
+import urllib.error
+import urllib.request
+import uuid
+
+SEATS = ["first_violin", "second_violin", "viola", "cello"]
+SIXTEENTH = 26880 // 16
+URL = os.environ["URL"]
+slowest = {}
+
+
+def wait_for(attempt):
+    for _ in range(300):
+        try:
+            if found := attempt():
+                return found
+        except OSError:
+            pass
+        time.sleep(0.1)
+    raise SystemExit("the server didn't answer in time")
+
+
+def start():
+    log = open("server.log", "a")
+    return subprocess.Popen([os.environ["PROGRAM"]], stdout=log, stderr=log, env={**os.environ, "SMTP": "log"})
+
+
+class Player:
+    def __init__(self, name):
+        self.cookie = ""
+        account = dict(name=name, email=f"{name}@example.com", password="a-long-password")
+        printed = os.path.getsize("server.log")
+        self.call("account/join", **account)
+        code = wait_for(lambda: re.search(r"\b\w{4}-\w{4}-\w{4}\b", open("server.log").read()[printed:]))
+        self.call("account/join", **account, code=code[0])
+
+    def call(self, route, **arguments):
+        headers = {"content-type": "application/json", "cookie": self.cookie, "origin": URL,
+                   "idempotency-key": str(uuid.uuid4())}
+        request = urllib.request.Request(f"{URL}/_calls/{route}", json.dumps(arguments).encode(), headers)
+        began = time.monotonic()
+        try:
+            reply = urllib.request.urlopen(request, timeout=60)
+        except urllib.error.HTTPError as refusal:
+            raise SystemExit(f"{route}: {refusal.code} {refusal.read()[:300]}")
+        self.cookie = reply.headers.get("set-cookie", self.cookie).split(";")[0]
+        result = json.load(reply)
+        slowest[route] = max(slowest.get(route, 0), time.monotonic() - began)
+        return result
+
+
+def slur(seat, index):
+    """A slur onto one note of a plain part, and its trace as worked out by hand."""
+    later = range(index, 400)
+    pairs = [(a, b) for i, a in enumerate(SEATS) for b in SEATS[i + 1:] if seat in (a, b)]
+    draft = dict(rebowings=[dict(seat=seat, start=index * SIXTEENTH, bow="slurred")], differences=[])
+    trace = dict(
+        edits=[dict(seat=seat, start=index * SIXTEENTH, was="alternating", now="slurred")],
+        reversals=[dict(seat=seat, start=i * SIXTEENTH, direction=["up", "down"][i % 2]) for i in later],
+        new_clashes=[dict(tick=i * SIXTEENTH, upper=a, lower=b) for i in later for a, b in pairs],
+        kept_clashes=[], cleared_clashes=[], asked=SEATS)
+    return dict(draft=draft, seen=trace, comment="")
+
+
+def rehearse():
+    players = [Player(name) for name in ["ann", "bo", "cy", "di"]]
+    leader = players[0]
+    quartet = leader.call("quartets/start", name="Meridian", seat=SEATS[0])
+    for player, code in list(zip(players, leader.call("quartets/roster", id=quartet)["invitations"]))[1:]:
+        player.call("seating/take_seat", quartet_id=quartet, code=code)
+
+    piece = leader.call("pieces/add", quartet_id=quartet, details=dict(title="Moto perpetuo"))
+    for player in players:
+        player.call("pieces/type_part", id=piece, change=dict(was="", now="16*400"))
+    for number in range(30):
+        bar = number % 25 + 1
+        span = dict(name=f"Bar {bar}", first_bar=bar, first_beat=1, last_bar=bar, last_beat=4, seats=SEATS)
+        leader.call("passages/add", piece_id=piece, span=span)
+    for player, seat in zip(players, SEATS):
+        for index in range(1, 6):
+            assert player.call("proposals/propose", piece_id=piece, **slur(seat, index)) == "waiting"
+
+    assert len(leader.call("inbox/waiting")) == 15
+    terms = leader.call("proposals/list", piece_id=piece)[0]["terms"]
+    outcomes = [player.call("proposals/accept", piece_id=piece, seen=terms) for player in players[1:]]
+    assert outcomes == ["waiting", "waiting", "adopted"], outcomes
+    return leader, quartet, piece
+
+
+def main():
+    server = start()
+    try:
+        wait_for(lambda: urllib.request.urlopen(f"{URL}/healthz"))
+        leader, quartet, piece = rehearse()
+        server.kill()
+        server.wait()
+        server = start()
+        wait_for(lambda: urllib.request.urlopen(f"{URL}/healthz"))
+        assert len(leader.call("pieces/sheet", id=piece)["score"]["agreed"]) == 399 * 3
+        [listed] = leader.call("pieces/list", quartet_id=quartet)
+        assert (listed["clash_count"], listed["proposal_count"]) == (0, 19), listed
+    finally:
+        server.kill()
+        server.wait()
+
+    for route, seconds in slowest.items():
+        print(f"{route}: {seconds * 1000:.0f} ms at most")
+
+
+main()
