@@ -2,7 +2,7 @@
 import calls { Edit }
 import server/backend { Tx, User }
 import ../share/seats { Seat }
-import ./access
+import ./access { Viewer }
 import ./quartet { Chair, Quartet }
 import ./seating { ShownSeat }
 import ./state { State }
@@ -43,6 +43,7 @@ pub data Roster {
   name: QuartetName,
   my_seat: Seat,
   is_leader: Bool,
+  may_delete: Bool,
   seats: List<ShownSeat>,
   invitations: List<Text?>,
 }
@@ -53,6 +54,7 @@ export query roster(user: User, db: State, id: Text) -> Roster {
     name: viewer.quartet.name,
     my_seat: viewer.player.seat,
     is_leader: viewer.is_leader(),
+    may_delete: is_unused(db, viewer),
     seats: seating.shown_seats(db, viewer),
     invitations: Seat.all.map(seat => viewer.invitation(seat)),
   }
@@ -69,4 +71,20 @@ export mutation rename(
   new_name = name.over(viewer.quartet.name)
   db.save_quartet(id, Quartet { ..viewer.quartet, name: new_name })
   new_name
+}
+
+// For a quartet that was started by mistake. One that has other players, or any music, stays.
+export mutation delete(user: User, edit db: State, id: Text) {
+  viewer = access.viewer(db, user, id)
+  viewer.check_leads()
+  if not is_unused(db, viewer) {
+    fail calls.invalid("This quartet has other players or pieces, so it can't be deleted.")
+  }
+
+  db.quartets.remove(id)
+}
+
+fn is_unused(db: State, viewer: Viewer) -> Bool {
+  player_count = Seat.all.count(seat => viewer.quartet.occupant(seat) is not none)
+  player_count == 1 and db.pieces.count_by(it => it.quartet, viewer.quartet_id()) == 0
 }

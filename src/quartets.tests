@@ -1,8 +1,9 @@
 import test_tabs { becomes_true, css, open_tab }
 import server/scenarios
 import ./account { join_by_form, joined }
-import ./ensemble { gathered }
+import ./ensemble { gathered, seated }
 import ./main { play }
+import ./pieces { Details }
 
 with scenarios
 
@@ -59,5 +60,25 @@ test "the leader renames the quartet, removes a player, hands over and leaves" w
     roster = four.cy.send(Server.quartets.roster(four.id))
     expect roster.name == "Solstice" and roster.is_leader
     expect roster.seats.map(seat => seat.name else "") == ["", "Bo", "Cy", ""]
+  })
+}
+
+test "a quartet can be deleted only while it has no other player and no piece" with test_tabs {
+  play(() => {
+    ann = joined("Ann")
+    [unused, with_player, with_piece] =
+      [1, 2, 3].map(_ => ann.send(Server.quartets.start("Q", :viola))) else panic("three")
+    _ = seated(ann, with_player, "Bo", :cello)
+    _ = ann.send(Server.pieces.add(with_piece, Details { title: "Haydn" }))
+    for id in [with_player, with_piece] {
+      expect not ann.open_tab("/quartets/{id}").is_visible("Delete")
+      expect ann.send(Server.quartets.delete(id)) fails e
+        and e.message.ends_with("can't be deleted.")
+    }
+
+    tab = ann.open_tab("/quartets/{unused}")
+    tab.click("Delete")
+    tab.click("Delete the quartet")
+    expect tab.count(css(".tile")) == 2
   })
 }

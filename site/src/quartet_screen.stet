@@ -22,6 +22,9 @@ view QuartetScreen(id: Text) at "/quartets/{id}" in Shell {
         <h1>{@roster.name}</h1>
         <p><a href="/">"All your quartets"</a></p>
       </hgroup>
+      if @roster.may_delete {
+        <button class="ghost" on.click={await delete(id, @roster.name)}>"Delete"</button>
+      }
       if @roster.is_leader {
         <button class="ghost" on.click={@is_renaming = true}>
           <Icon name={icons.pencil}/>"Rename"
@@ -60,6 +63,19 @@ fn leave(id: Text, name: Text) {
     is_destructive: true,
   ) {
     await Server.seating.leave(id)
+    router.push("/")
+  }
+}
+
+fn delete(id: Text, name: Text) {
+  detail = "Any links that you've sent will stop working."
+  if await dialog.confirm(
+    "Delete {name}?",
+    detail: detail,
+    accept: "Delete the quartet",
+    is_destructive: true,
+  ) {
+    await Server.quartets.delete(id)
     router.push("/")
   }
 }
