@@ -40,6 +40,10 @@ test "the leader marks a passage, everyone sees its clashes, and it can be narro
 
     ann.click("Edit Theme")
     ann.click("Violin II")
+    ann.click("Viola")
+    ann.click("Save")
+    expect ann.has_text(css("dialog"), "Choose at least two players.")
+    ann.click("Viola")
     ann.click("Save")
     expect ann.is_visible("No clashes") and ann.count(css(".link-line")) == 0
     ann.click("Edit Theme")

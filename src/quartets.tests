@@ -1,7 +1,7 @@
 import test_tabs { becomes_true, css, open_tab }
 import server/scenarios
 import ./account { join_by_form, joined }
-import ./ensemble { gathered, seated }
+import ./ensemble { code_for, gathered, seated }
 import ./main { play }
 import ./pieces { Details }
 
@@ -80,5 +80,19 @@ test "a quartet can be deleted only while it has no other player and no piece" w
     tab.click("Delete")
     tab.click("Delete the quartet")
     expect tab.count(css(".tile")) == 2
+  })
+}
+
+test "a link that's been replaced no longer works, and says so" with test_tabs {
+  play(() => {
+    ann = joined("Ann")
+    id = ann.send(Server.quartets.start("Meridian", :viola))
+    old_link = "/join/{id}/{code_for(ann, id, :cello)}"
+    tab = ann.open_tab("/quartets/{id}")
+    tab.click("Manage Cello")
+    tab.click("Replace the link")
+    expect joined("Di")
+      .open_tab(old_link)
+      .is_visible("This link has been used or replaced. Ask the leader for a new one.")
   })
 }

@@ -1,0 +1,53 @@
+// Reads back where things are drawn, against the places of the notes that they belong to.
+import test_tabs { BrowserTab, css }
+import server/scenarios
+import ../share/score { beat }
+import ./drafting { note, slur_from }
+import ./ensemble { gathered }
+import ./main { play }
+
+with scenarios, test_tabs
+
+// The numbers in an attribute, such as a path's.
+fn numbers(tab: BrowserTab, selector: Str, attribute: Str) -> List<F64> {
+  var text = tab.attribute(css(selector), attribute) else panic("it isn't drawn")
+  for letter in ["M", "L", "V", "c", "z"] { text = text.replace(letter, " ") }
+  text.words().list().filter_map(word => word.to_float())
+}
+
+// A note's target is 24 wide, with the note in its middle.
+fn x_of(tab: BrowserTab, beats: Int) -> F64 {
+  numbers(tab, "#note-first_violin-{beats * beat} rect", "x")[0] + 12.0
+}
+
+fn is_near(a: F64, b: F64) -> Bool { (a - b).abs() < 0.2 }
+
+test "a slur, its reversed strokes, a passage and a clash are each drawn at their own notes" {
+  play(() => {
+    four = gathered()
+    id = four.add_piece(["4*12", "4*12", "4*12", "r1 4 r2. | 1"])
+    four.mark(id, 2, 2, [:first_violin, :cello])
+    tab = four.ann.open_tab("/pieces/{id}")
+    slur_from(tab, :first_violin, 1)
+    tab.click(note(:first_violin, 6))
+    tab.click("Down-bow")
+
+    slur = numbers(tab, ".slur", "d")
+    expect is_near(slur[0], x_of(tab, 1)) and is_near(slur[0] + slur[6], x_of(tab, 2))
+
+    // The mark keeps beat 6 as it was, so beats 2 to 5 are reversed.
+    (left, width) =
+      (numbers(tab, ".staff .ribbon", "x")[0], numbers(tab, ".staff .ribbon", "width")[0])
+    expect is_near(left, x_of(tab, 2) - 12.0) and is_near(left + width, x_of(tab, 5) + 12.0)
+
+    band = ".passage rect:last-of-type"
+    (from, to) =
+      (numbers(tab, band, "x")[0], numbers(tab, band, "x")[0] + numbers(tab, band, "width")[0])
+    expect x_of(tab, 3) < from < x_of(tab, 4) and x_of(tab, 7) < to < x_of(tab, 8)
+
+    // Staves are 84 apart. The line runs from ring to ring, past the two staves between them.
+    expect numbers(tab, band, "y") == [3.0 * 84.0 + 1.0]
+    line = numbers(tab, ".link-line", "d")
+    expect is_near(line[0], x_of(tab, 4) - 7.0) and (line[1], line[6]) == (21.0, 3.0 * 84.0 + 7.0)
+  })
+}
