@@ -44,9 +44,8 @@ pub view ProposalCard(sheet: Sheet, proposal: ShownProposal, is_drawn: Bool, on.
       if is_drawn and proposal.may_accept {
         <button class="primary" on.click={await accept()}>"Accept"</button>
       }
-      if is_drawn
-          and proposal.may_decline
-          and not (proposal.may_withdraw and not proposal.may_accept) {
+      // A proposer who changes their mind withdraws instead.
+      if is_drawn and proposal.may_decline and (proposal.may_accept or not proposal.may_withdraw) {
         <button on.click={@is_declining = true}>"Decline"</button>
       }
       if is_drawn and not sheet.is_shelved {
