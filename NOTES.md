@@ -24,3 +24,17 @@ The brief is silent on these. Each says what the app does for now.
 - **A player** sees all of their quartet's music. They add pieces, type their own part, propose slurs and marks in any part, answer the proposals that need them, withdraw their own, and may leave.
 - **The leader** is a player who also marks passages, edits and shelves pieces, sees the invitation links, renames the quartet, frees a seat and hands over the lead. The leader has no more say over a bowing than anyone else.
 - **Staff and admins** look after accounts. That shows them no quartet's music.
+
+## Other rules that a player would notice
+- A rest doesn't change whose turn it is, and a slur may cross one. Tied lengths are one note, and a note inside a slur is compared like any other.
+- A mark belongs to the first note of its stroke. Slurring onto a marked note takes the mark off.
+- A change affects a player if it reverses a note in a passage that they have a note in, even if it makes no clash for them. One that affects nobody else, in one's own part, is made at once.
+- Proposing counts as accepting. One decline ends a proposal, and a player may decline after accepting, until the last of the others accepts.
+- If the score changes what a proposal would do, every acceptance lapses, the proposer's too. So does the acceptance of a player who has left.
+- A declined proposal stays until its proposer dismisses it. Anyone may clear away the proposals of a player who has left.
+- An agreement is between two seats at one moment. It lasts through later changes, retyping and a change of player, and shows whenever those two differ there in a shared passage.
+- Retyping keeps a mark if its note still starts at the same moment, and a slur if both of its notes do.
+- A passage is whole beats, and has the notes that start in it. The leader changes passages without asking, and the history shows it.
+- A part stays with its seat when a player leaves. The leader can't leave without handing over, which replaces any unused links.
+- A piece is shelved, and never deleted. Its meter is fixed while it has notes or passages. A quartet can be deleted only while it has one player and no pieces.
+- A part has up to 64 bars, 400 notes and 400 rests. A piece has up to 30 passages, and 5 proposals from each player. Its history shows the latest 100 entries.
