@@ -70,6 +70,17 @@ pub fn Change.trace(self, before: Score) -> Trace {
       == (rebowed.clashes().has(place) and not before.clashes().has(place))
   }
 
+  // It keeps an old clash only if the change asks for that, and it would still be a clash.
+  claim every place: Difference {
+    result.kept_clashes.has(place)
+      == (@differences.has(place) and before.clashes().has(place) and rebowed.clashes().has(place))
+  }
+
+  claim every place: Difference {
+    result.cleared_clashes.has(place)
+      == (before.clashes().has(place) and not rebowed.clashes().has(place))
+  }
+
   // It asks whoever's part it changes, both players of each difference that it would agree, and
   // everyone who has a note in a passage where it reverses a stroke.
   claim every seat: Seat {
@@ -218,6 +229,15 @@ pub fn Change.adopted(self, score: Score) -> Score {
 
   // Nobody finds a clash afterward that wasn't there before.
   claim every place in result.clashes() { score.clashes().has(place) }
+
+  // A clash is never hidden unless the change asked to keep it. It stays, or the bows now match.
+  claim every place in score.clashes() {
+    result.clashes().has(place) or @differences.has(place) or not result.differs_at(place)
+  }
+
+  // Nothing is agreed in advance, where the two players don't differ.
+  claim every place in result.agreed { score.agreed.has(place) or result.differs_at(place) }
+  claim result.passages == score.passages
 
   var adopted = @rebow(score)
   adopted.agreed.extend(@trace(score).agreements())

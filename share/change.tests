@@ -65,6 +65,13 @@ test "only a real clash can be agreed, and that takes both of its players" {
   expect change.adopted(score).clashes() == [between_violins(3)]
 }
 
+test "a clash isn't kept if the same change clears it" {
+  score = score_of(["4*4", "2 4 4"], [passage(0, 4, violins)])
+  change = Change { ..opening_slur, differences: [between_violins(2)] }
+  expect change.trace(score).cleared_clashes == [between_violins(2), between_violins(3)]
+  expect change.adopted(score).agreed.is_empty()
+}
+
 test "an agreed difference isn't a new clash when it comes back" {
   var score = score_of(["4*3", "4*3"], [passage(0, 4, violins)])
   score.agreed.add(between_violins(1))
