@@ -82,16 +82,13 @@ pub fn Change.trace(self, before: Score) -> Trace {
   }
 
   // It asks whoever's part it changes, both players of each difference that it would agree, and
-  // everyone who has a note in a passage where it reverses a stroke.
+  // everyone who has a note in a passage where it reverses a stroke. It asks nobody else.
   claim every seat: Seat {
-    if rebowed.part(seat) != before.part(seat) { result.asked.has(seat) }
+    result.asked.has(seat)
+      == (rebowed.part(seat) != before.part(seat)
+        or is_party_to(seat, result.agreements())
+        or shares_a_reversal(seat, result.reversals, before))
   }
-
-  claim every place in result.agreements() {
-    result.asked.has(place.upper) and result.asked.has(place.lower)
-  }
-
-  claim includes_sharers(result.asked, result.reversals, before)
 
   after = @rebow(before)
   (clashes_before, clashes_after) = (before.clashes(), after.clashes())
@@ -127,7 +124,7 @@ spec fn has_same_rhythm(before: Part, after: Part) -> Bool {
 fn edits_between(before: Score, after: Score) -> List<Edit> {
   proved require every seat: Seat { has_same_rhythm(before.part(seat), after.part(seat)) }
   claim every seat: Seat {
-    if after.part(seat) != before.part(seat) { result.any(it => it.seat == seat) }
+    result.any(it => it.seat == seat) == (after.part(seat) != before.part(seat))
   }
 
   var edits = List<Edit>()
@@ -140,7 +137,8 @@ fn edits_between(before: Score, after: Score) -> List<Edit> {
 
 fn edits_in(seat: Seat, before: Part, after: Part) -> List<Edit> {
   proved require has_same_rhythm(before, after)
-  claim if after != before { result.any(it => it.seat == seat) }
+  claim result.is_empty() == (after == before)
+  claim every it in result { it.seat == seat }
 
   var edits = List<Edit>()
   for i, note in before.notes {
@@ -186,11 +184,11 @@ fn reversals_in(seat: Seat, before: Part, after: Part) -> List<Reversal> {
 
 fn Trace.concerned(self, score: Score) -> List<Seat> {
   claim every seat: Seat {
-    if @edits_part_of(seat) { result.has(seat) }
+    result.has(seat)
+      == (@edits_part_of(seat)
+        or is_party_to(seat, @agreements())
+        or shares_a_reversal(seat, @reversals, score))
   }
-
-  claim every place in @agreements() { result.has(place.upper) and result.has(place.lower) }
-  claim includes_sharers(result, @reversals, score)
 
   Seat.all.filter(seat => {
     @edits_part_of(seat)
@@ -199,14 +197,15 @@ fn Trace.concerned(self, score: Score) -> List<Seat> {
   })
 }
 
-// `asked` has everyone with a note in a passage where a stroke is reversed.
-spec fn includes_sharers(asked: [Seat], reversals: [Reversal], score: Score) -> Bool {
-  every seat: Seat {
-    every passage in score.passages {
-      plays_in_it = any note in score.part(seat).notes { passage.covers(seat, note.start) }
-      is_affected = any it in reversals { passage.covers(it.seat, it.start) }
-      if plays_in_it and is_affected { asked.has(seat) }
-    }
+pub spec fn is_party_to(seat: Seat, differences: [Difference]) -> Bool {
+  any place in differences { place.upper == seat or place.lower == seat }
+}
+
+// The player has a note in a passage where someone's stroke is reversed.
+pub spec fn shares_a_reversal(seat: Seat, reversals: [Reversal], score: Score) -> Bool {
+  any passage in score.passages {
+    plays_in_it = any note in score.part(seat).notes { passage.covers(seat, note.start) }
+    plays_in_it and any it in reversals { passage.covers(it.seat, it.start) }
   }
 }
 
