@@ -1,4 +1,6 @@
 // A player's part, and which way the bow moves on each of its notes.
+import bytes { Bytes }
+import json { Json }
 import ./rhythm { Length }
 
 pub type Direction = down | up
@@ -18,7 +20,33 @@ pub data Rest { start: Int, length: Length }
 pub type TypedPart = Text where it.size <= 8_000, "That's too long. Type in a shorter excerpt."
 
 // `typed` is what the player entered, from which the notes and the rests were read.
-pub data Part { typed: TypedPart = "", notes: List<Note> = [], rests: List<Rest> = [] }
+pub type Part {
+  pub readonly typed: TypedPart = "",
+  pub readonly notes: List<Note> = [],
+  pub readonly rests: List<Rest> = [],
+}
+  // A note is known by its start, so no two may have the same one.
+  claim every i in 1..@notes.size { @notes[i - 1].start < @notes[i].start }
+  // The first note has no stroke to go on with.
+  claim @notes.first()?.bow != :slurred
+
+pub Part is Bytes<bytes.InStore>
+pub Part is Json
+
+pub const empty_part = Part {}
+
+pub fn Part.new(take typed: TypedPart, take notes: List<Note>, take rests: List<Rest>) -> Part {
+  proved require every i in 1..notes.size { notes[i - 1].start < notes[i].start }
+  proved require notes.first()?.bow != :slurred
+
+  Part { typed, notes, rests }
+}
+
+pub fn Part.set_bow(edit self, index: Int, bow: Bow) {
+  require index > 0 or bow is not :slurred
+
+  @notes[index].bow = bow
+}
 
 pub fn Note.end(self) -> Int { @start + @lengths.sum(length => length.ticks()) }
 

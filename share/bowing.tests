@@ -1,12 +1,12 @@
 // A part with a note at each of these ticks.
 fn part_at(starts: [Int], bows: [Bow]) -> Part {
-  var part = Part {}
+  var notes = List<Note>()
   for i, start in starts {
     bow = bows.get(i) else :alternating
-    part.notes.push(Note { start, lengths: [Length { value: :quarter }], bow })
+    notes.push(Note { start, lengths: [Length { value: :quarter }], bow })
   }
 
-  part
+  Part("", notes, [])
 }
 
 // Such as "dudu".
@@ -35,4 +35,12 @@ test "retyping keeps the marks on notes that haven't moved, and the slurs betwee
   retyped = part_at([0, 1, 2, 4, 6], []).with_bowings_of(earlier)
   expect retyped.notes.map(note => note.bow)
     == [:marked(:up), :alternating, :alternating, :marked(:up), :slurred]
+}
+
+test "a part can't be read back with two notes at one moment, or with a slur onto its first" {
+  saved = json.encode(part_at([0, 7], [:marked(:up), :slurred]))
+  expect json.try_decode<Part>(saved) is not none
+  expect json.try_decode<Part>(saved.replace("7", "0")) is none
+  expect json.try_decode<Part>(json.encode(part_at([0], [])).replace("alternating", "slurred"))
+    is none
 }

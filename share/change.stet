@@ -41,7 +41,7 @@ pub fn Change.rebow_part(self, seat: Seat, part: Part) -> Part {
     Note { ..note, bow: if bow is :slurred and not has_note_before { note.bow } else { bow } }
   })
 
-  Part { ..part, notes }
+  Part(part.typed, notes, part.rests)
 }
 
 // The score with the new slurs and marks, before any difference has been agreed.

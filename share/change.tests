@@ -12,7 +12,7 @@ fn reversed_beats(trace: Trace) -> List<Int> { trace.reversals.map(it => it.star
 test "a slur reverses every later stroke, through rests, until a mark stops it" {
   var score = score_of(["4*3 r4 4*4"], [])
   expect reversed_beats(opening_slur.trace(score)) == [1, 2, 4, 5, 6, 7]
-  score.parts[0].notes[5].bow = :marked(:up)
+  score.parts[0].set_bow(5, :marked(:up))
   expect reversed_beats(opening_slur.trace(score)) == [1, 2, 4, 5]
 }
 
@@ -47,8 +47,8 @@ test "a mark that reverses nothing needs only the part's own player" {
 
 test "a change tells the clashes that it makes from those that it clears or leaves" {
   var score = score_of(["4*6", "4*6"], [passage(0, 6, violins)])
-  score.parts[0].notes[5].bow = :marked(:down)
-  score.parts[1].notes[3].bow = :slurred
+  score.parts[0].set_bow(5, :marked(:down))
+  score.parts[1].set_bow(3, :slurred)
   expect score.clashes() == [between_violins(3), between_violins(4)]
 
   trace = opening_slur.trace(score)

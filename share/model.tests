@@ -86,7 +86,7 @@ fn real_score(sample: Sample) -> Score {
   var score = Score { passages: sample.stretches.map(it => passage(it.from, it.until, it.seats)) }
   for row, notes in model_parts(sample, []) {
     score.parts[row] = part_of(sample.beats[row].map(pattern => copy patterns[pattern].0).join(" "))
-    for i, note in notes { score.parts[row].notes[i].bow = note.bow }
+    for i, note in notes { score.parts[row].set_bow(i, note.bow) }
   }
 
   score

@@ -10,15 +10,26 @@ pub data Reading { part: Part, mistake: Text? }
 type Mistake { message: Text }
 
 // `is_tied` is true after a tie, until the length that it leads to.
-type Reader { bars: Bars, part: Part, tick: Int = 0, is_tied: Bool = false }
+type Reader {
+  bars: Bars,
+  notes: List<Note> = [],
+  rests: List<Rest> = [],
+  tick: Int = 0,
+  is_tied: Bool = false,
+}
+  claim every i in 1..@notes.size { @notes[i - 1].start < @notes[i].start }
+  claim every note in @notes { note.start < @tick and note.bow is :alternating }
 
 pub fn read_part(typed: TypedPart, bars: Bars) -> Reading {
-  var reader = Reader { bars, part: Part { typed } }
+  claim result.part.typed == typed
+  claim every note in result.part.notes { note.bow is :alternating }
+
+  var reader = Reader { bars }
   reader.read_all(typed) catch mistake {
-    return Reading { part: reader.part, mistake: mistake.message }
+    return Reading { part: Part(typed, reader.notes, reader.rests), mistake: mistake.message }
   }
 
-  Reading { part: reader.part, mistake: none }
+  Reading { part: Part(typed, reader.notes, reader.rests), mistake: none }
 }
 
 fn Reader.read_all(edit self, typed: Str) {
@@ -45,7 +56,7 @@ fn Reader.check_bar_line(self) {
 }
 
 fn Reader.tie(edit self) {
-  if @is_tied or @part.notes.last()?.end() != @tick {
+  if @is_tied or @notes.last()?.end() != @tick {
     fail Mistake { message: "The tie at {@bars.place(@tick)} needs a note before it." }
   }
 
@@ -61,7 +72,6 @@ fn Reader.read_word(edit self, word: Str) {
   for _ in 0..count {
     @check_room(length)
     if after_rest_sign is none { @add_note(length) } else { @add_rest(length) }
-    @tick += length.ticks()
   }
 }
 
@@ -86,13 +96,15 @@ fn Reader.check_room(self, length: Length) {
 
 fn Reader.add_note(edit self, length: Length) {
   if @is_tied {
-    @part.notes[@part.notes.size - 1].lengths.push(length)
+    @notes[@notes.size - 1].lengths.push(length)
     @is_tied = false
-  } else if @part.notes.size < max_notes {
-    @part.notes.push(Note { start: @tick, lengths: [length] })
+  } else if @notes.size < max_notes {
+    @notes.push(Note { start: @tick, lengths: [length] })
   } else {
     fail Mistake { message: "A part can have up to {max_notes} notes." }
   }
+
+  @tick += length.ticks()
 }
 
 fn Reader.add_rest(edit self, length: Length) {
@@ -100,11 +112,12 @@ fn Reader.add_rest(edit self, length: Length) {
     fail Mistake { message: "The tie at {@bars.place(@tick)} leads to a rest." }
   }
 
-  if @part.rests.size >= max_notes {
+  if @rests.size >= max_notes {
     fail Mistake { message: "A part can have up to {max_notes} rests." }
   }
 
-  @part.rests.push(Rest { start: @tick, length })
+  @rests.push(Rest { start: @tick, length })
+  @tick += length.ticks()
 }
 
 fn read_length(written: Str) -> Length? {

@@ -1,5 +1,5 @@
 // The four parts together, and where they clash.
-import ./bowing { Part, Played }
+import ./bowing { Part, Played, empty_part }
 import ./seats { Seat }
 
 pub type PassageName = Text
@@ -33,7 +33,7 @@ pub fn Passage.holds(self, difference: Difference) -> Bool {
 }
 
 pub data Score {
-  parts: [Part; 4] = [Part {}; 4],
+  parts: [Part; 4] = [empty_part; 4],
   passages: List<Passage> = [],
   agreed: Set<Difference> = Set(),
 }

@@ -27,7 +27,7 @@ test "notes are compared only if they start on exactly the same fraction of a be
 
   // The second notes go opposite ways, and start 1/56 of a beat apart.
   var near_miss = score_of(["16t7 4", "32 4"], [passage(0, 4, violins)])
-  near_miss.parts[1].notes[1].bow = :marked(:down)
+  near_miss.parts[1].set_bow(1, :marked(:down))
   expect near_miss.clashes() == []
 }
 

@@ -4,8 +4,8 @@ import ./score { beat, score_of }
 
 fn described(rebowings: [(Int, Bow)]) -> List<Text> {
   var score = score_of(["4*16"], [])
-  score.parts[0].notes[9].bow = :slurred
-  score.parts[0].notes[12].bow = :marked(:up)
+  score.parts[0].set_bow(9, :slurred)
+  score.parts[0].set_bow(12, :marked(:up))
   change = Change {
     rebowings: rebowings.map(((beats, bow)) => Rebowing {
       seat: :first_violin,

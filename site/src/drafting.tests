@@ -1,4 +1,4 @@
-import ../../share/bowing { directions }
+import ../../share/bowing { directions, empty_part }
 import ../../share/change { rebowing }
 import ../../share/notation { part_of }
 import ../../share/score { beat, between_violins, passage, score_of, violins }
@@ -45,7 +45,7 @@ type Pattern = Int where 0 <= it < 5
 fn part_from(beats: [(Pattern, Bow)]) -> Part {
   patterns = ["4", "8 8", "8t*3", "r8 8", "r4"]
   var part = part_of(beats[..min(beats.size, 40)].map(it => patterns[it.0]).join(" "))
-  for i in 1..part.notes.size { part.notes[i].bow = beats[i % beats.size].1 }
+  for i in 1..part.notes.size { part.set_bow(i, beats[i % beats.size].1) }
   part
 }
 
@@ -55,7 +55,7 @@ test "following leaves no clash with the model, and changes no bowing outside th
 ) {
   shared = passage(2, 12, violins)
   score = Score {
-    parts: [part_from(upper), part_from(lower), Part {}, Part {}],
+    parts: [part_from(upper), part_from(lower), empty_part, empty_part],
     passages: [shared],
   }
 

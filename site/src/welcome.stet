@@ -1,7 +1,7 @@
 // What a visitor sees: the sign-in form, beside a score that they can try without an account.
 import icons { Icon }
 import router
-import ../../share/bowing { Part, TypedPart }
+import ../../share/bowing { Part, TypedPart, empty_part }
 import ../../share/change { Change, Rebowing }
 import ../../share/notation
 import ../../share/rhythm { Bars, whole_note }
@@ -18,7 +18,7 @@ fn part(typed: TypedPart) -> Part { notation.read_part(typed, Bars {}).part }
 
 fn example() -> Score {
   Score {
-    parts: [part("8*4 4 4 | 4 8 8 2"), part("2 2 | 4 8 8 2"), Part {}, Part {}],
+    parts: [part("8*4 4 4 | 4 8 8 2"), part("2 2 | 4 8 8 2"), empty_part, empty_part],
     passages: [
       Passage { id: "1", name: "Together", start: whole_note, end: 2 * whole_note, seats: violins },
     ],
