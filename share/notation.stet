@@ -18,10 +18,36 @@ type Reader {
   is_tied: Bool = false,
 }
   claim every i in 1..@notes.size { @notes[i - 1].start < @notes[i].start }
-  claim every note in @notes { note.start < @tick and note.bow is :alternating }
+  claim every note in @notes {
+    note.start < end_of(note) <= @tick and note.bow is :alternating
+  }
+  claim every rest in @rests { rest.start + rest.length.ticks() <= @tick }
+  claim is_laid_end_to_end(@notes, @rests)
+  claim @tick == @notes.sum(ticks_of) + @rests.sum(rest => rest.length.ticks())
+  claim if @is_tied { @notes.last() is some(last) and end_of(last) == @tick }
+
+// Each note and rest starts at the sum of the lengths before it, so there's no gap or overlap.
+spec fn is_laid_end_to_end(notes: [Note], rests: [Rest]) -> Bool {
+  (every note in notes { note.start == ticks_before(note.start, notes, rests) })
+    and (every rest in rests { rest.start == ticks_before(rest.start, notes, rests) })
+    and every note in notes {
+      every rest in rests {
+        end_of(note) <= rest.start or rest.start + rest.length.ticks() <= note.start
+      }
+    }
+}
+
+spec fn ticks_before(tick: Int, notes: [Note], rests: [Rest]) -> Int {
+  notes.sum(note => if note.start < tick { ticks_of(note) } else { 0 })
+    + rests.sum(rest => if rest.start < tick { rest.length.ticks() } else { 0 })
+}
+
+spec fn ticks_of(note: Note) -> Int { note.lengths.sum(length => length.ticks()) }
+spec fn end_of(note: Note) -> Int { note.start + ticks_of(note) }
 
 pub fn read_part(typed: TypedPart, bars: Bars) -> Reading {
   claim result.part.typed == typed
+  claim is_laid_end_to_end(result.part.notes, result.part.rests)
   claim every note in result.part.notes { note.bow is :alternating }
 
   var reader = Reader { bars }

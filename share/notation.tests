@@ -65,3 +65,33 @@ test "whatever is typed, the notes and rests fill the time with no gap" (
 
   expect tick == part.end()
 }
+
+type Sound = note | tied | rest
+type Written = List<(Sound, Length)> where it.size <= 40
+
+// The claims say where notes start, given their lengths. This checks that they have the right ones.
+test "what's typed is read in order, however it's spaced" (written: Written, is_roomy: Bool) {
+  bars = Bars { meter: :twelve_eight }
+  var words = List<Text>(), notes = List<Note>(), rests = List<Rest>(), tick = 0
+  var can_tie = false
+  for (sound, length) in written {
+    if tick % bars.meter.bar_ticks() + length.ticks() > bars.meter.bar_ticks() { continue }
+    word = "{length.value.per_whole}{".".repeat(length.dots.count)}{length.tuplet.suffix}"
+    if sound is :rest {
+      words.push("r{word}")
+      rests.push(Rest { start: tick, length })
+    } else if sound is :tied and can_tie {
+      words.push("~{word}")
+      notes[notes.size - 1].lengths.push(length)
+    } else {
+      words.push(word)
+      notes.push(Note { start: tick, lengths: [length] })
+    }
+
+    can_tie = sound is not :rest
+    tick += length.ticks()
+  }
+
+  typed = TypedPart.of(words.join(if is_roomy { " \n\t" } else { " " })) else panic("too long")
+  expect read_part(typed, bars) == Reading { part: Part(typed, notes, rests), mistake: none }
+}
