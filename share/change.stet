@@ -34,6 +34,15 @@ pub fn Change.rebow_part(self, seat: Seat, part: Part) -> Part {
   // A bowing never alters the rhythm.
   claim has_same_rhythm(part, result)
 
+  // Each note gets the first bowing that names it, and the other notes are left alone. A slur onto
+  // the first note is ignored.
+  claim every i, note in part.notes {
+    match @rebowings.first_where(it => it.seat == seat and it.start == note.start) {
+      some(it) if i > 0 or it.bow is not :slurred => result.notes[i].bow == it.bow
+      else => result.notes[i].bow == note.bow
+    }
+  }
+
   own = @rebowings.filter(it => it.seat == seat)
   notes = part.notes.map(note => {
     bow = own.first_where(it => it.start == note.start)?.bow else note.bow
@@ -59,6 +68,11 @@ pub fn Change.rebow(self, score: Score) -> Score {
 
 pub fn Change.trace(self, before: Score) -> Trace {
   spec rebowed = @rebow(before)
+
+  // It lists each note whose slur or mark changes, and no other.
+  claim every it: Edit {
+    result.edits.has(it) == is_edit(it, before.part(it.seat), rebowed.part(it.seat))
+  }
 
   // It lists each note whose direction changes, however far on that is, and no other.
   claim every it: Reversal {
@@ -106,6 +120,12 @@ pub fn Change.trace(self, before: Score) -> Trace {
   Trace { ..trace, asked: trace.concerned(before) }
 }
 
+spec fn is_edit(it: Edit, before: Part, after: Part) -> Bool {
+  it.was != it.now and any i, note in before.notes {
+    note.start == it.start and note.bow == it.was and after.notes.get(i)?.bow == it.now
+  }
+}
+
 spec fn is_reversal(reversal: Reversal, before: Part, after: Part) -> Bool {
   any i, note in after.played() {
     note.start == reversal.start
@@ -123,6 +143,10 @@ spec fn has_same_rhythm(before: Part, after: Part) -> Bool {
 
 fn edits_between(before: Score, after: Score) -> List<Edit> {
   proved require every seat: Seat { has_same_rhythm(before.part(seat), after.part(seat)) }
+  claim every it: Edit {
+    result.has(it) == is_edit(it, before.part(it.seat), after.part(it.seat))
+  }
+
   claim every seat: Seat {
     result.any(it => it.seat == seat) == (after.part(seat) != before.part(seat))
   }
@@ -138,7 +162,9 @@ fn edits_between(before: Score, after: Score) -> List<Edit> {
 fn edits_in(seat: Seat, before: Part, after: Part) -> List<Edit> {
   proved require has_same_rhythm(before, after)
   claim result.is_empty() == (after == before)
-  claim every it in result { it.seat == seat }
+  claim every it: Edit {
+    result.has(it) == (it.seat == seat and is_edit(it, before, after))
+  }
 
   var edits = List<Edit>()
   for i, note in before.notes {
