@@ -1,5 +1,7 @@
 // A change of bowing, and everything that follows from it. The page traces a change as it's
 // drafted, and the server traces it again to decide whose consent it needs.
+part proofs/change
+
 import ./bowing { Bow, Direction, Note, Part }
 import ./score { Difference, Passage, Score }
 import ./seats { Seat }
@@ -29,6 +31,15 @@ pub data Trace {
 pub fn Trace.is_empty(self) -> Bool { @edits.is_empty() and @kept_clashes.is_empty() }
 
 pub fn Trace.agreements(self) -> List<Difference> { @new_clashes + @kept_clashes }
+
+// The change that was traced, without anything in it that had no effect. It's proved to have the
+// same trace, in proofs/change.stet.
+pub fn Trace.as_change(self) -> Change {
+  Change {
+    rebowings: @edits.map(it => Rebowing { seat: it.seat, start: it.start, bow: it.now }),
+    differences: @kept_clashes,
+  }
+}
 
 pub fn Change.rebow_part(self, seat: Seat, part: Part) -> Part {
   // A bowing never alters the rhythm.

@@ -80,10 +80,7 @@ export mutation propose(
   if trace.is_empty() { fail calls.invalid("That wouldn't change anything.") }
 
   // Only what takes effect is saved, so nothing that the others weren't shown can do so later.
-  change = Change {
-    rebowings: trace.edits.map(it => Rebowing { seat: it.seat, start: it.start, bow: it.now }),
-    differences: trace.kept_clashes,
-  }
+  change = trace.as_change()
 
   var piece = copy saved
   piece.proposals.push(Proposal {

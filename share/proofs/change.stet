@@ -1,0 +1,69 @@
+// Proves that a proposal is saved as it was drafted. Nothing here runs.
+part of change
+
+// A proposal is saved as `Trace.as_change` gives it, so it has to do just what its proposer was
+// shown.
+pub proof fn as_change_does_the_same(draft: Change, score: Score) {
+  claim draft.trace(score).as_change().trace(score) == draft.trace(score)
+
+  saved = draft.trace(score).as_change()
+  prove every seat: Seat {
+    saved.rebow_part(seat, score.part(seat)) == draft.rebow_part(seat, score.part(seat))
+  } by {
+    edits_make_the_part(
+      draft.trace(score),
+      seat,
+      score.part(seat),
+      draft.rebow_part(seat, score.part(seat)),
+    )
+  }
+
+  prove every i in 0..4 { saved.rebow(score).parts[i] == draft.rebow(score).parts[i] } by {
+    prove saved.rebow(score).part(Seat.all[i]) == draft.rebow(score).part(Seat.all[i])
+  }
+
+  prove identical(saved.rebow(score), draft.rebow(score))
+  same_effect_same_trace(saved, draft, score)
+}
+
+proof fn same_effect_same_trace(a: Change, b: Change, score: Score) {
+  require identical(a.rebow(score), b.rebow(score))
+  require every place in a.rebow(score).clashes() {
+    if score.clashes().has(place) { a.differences.has(place) == b.differences.has(place) }
+  }
+
+  claim a.trace(score) == b.trace(score)
+
+  clashes = a.rebow(score).clashes()
+  prove a.trace(score).kept_clashes
+    == clashes.filter(it => score.clashes().has(it) and a.differences.has(it))
+  prove b.trace(score).kept_clashes
+    == clashes.filter(it => score.clashes().has(it) and b.differences.has(it))
+  prove a.trace(score).kept_clashes == b.trace(score).kept_clashes
+}
+
+proof fn edits_make_the_part(trace: Trace, seat: Seat, before: Part, after: Part) {
+  require has_same_rhythm(before, after)
+  require every it: Edit {
+    if it.seat == seat { trace.edits.has(it) == is_edit(it, before, after) }
+  }
+
+  claim trace.as_change().rebow_part(seat, before) == after
+
+  change = trace.as_change()
+  prove every i in 0..before.notes.size {
+    every j in 0..i { before.notes[j].start < before.notes[i].start }
+  }
+
+  prove every i, note in before.notes {
+    change.rebow_part(seat, before).notes[i].bow == after.notes[i].bow
+  } by {
+    now = after.notes[i].bow
+    prove every it in change.rebowings {
+      if it.seat == seat and it.start == note.start { it.bow == now }
+    }
+
+    prove now == note.bow or trace.edits.has(Edit { seat, start: note.start, was: note.bow, now })
+    prove now == note.bow or change.rebowings.has(Rebowing { seat, start: note.start, bow: now })
+  }
+}
