@@ -33,7 +33,7 @@ The brief is silent on these. Each says what the app does for now.
 - If the score changes what a proposal would do, every acceptance lapses, the proposer's too. So does the acceptance of a player who has left.
 - A declined proposal stays until its proposer dismisses it. Anyone may clear away the proposals of a player who has left.
 - An agreement is between two seats at one moment. It lasts through later changes, retyping and a change of player, and shows whenever those two differ there in a shared passage.
-- Retyping keeps a mark if its note still starts at the same moment, and a slur if both of its notes do.
+- Retyping keeps a mark if its note still starts at the same moment, and a slur if both of its notes do and no new note comes between them.
 - A passage is whole beats, and has the notes that start in it. The leader changes passages without asking, and the history shows it.
 - A part stays with its seat when a player leaves. The leader can't leave without handing over, which replaces any unused links.
 - A piece is shelved, and never deleted. Its meter is fixed while it has notes or passages. A quartet can be deleted only while it has one player and no pieces.

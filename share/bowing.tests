@@ -37,6 +37,13 @@ test "retyping keeps the marks on notes that haven't moved, and the slurs betwee
     == [:marked(:up), :alternating, :alternating, :marked(:up), :slurred]
 }
 
+test "retyping doesn't stretch a slur over a note that's gone, or keep one from the start" {
+  earlier = part_at([0, 2, 4], [:alternating, :slurred, :slurred])
+  expect directions(part_at([0, 4], []).with_bowings_of(earlier)) == "du"
+  expect directions(part_at([2, 4], []).with_bowings_of(earlier)) == "dd"
+  expect part_at([], []).with_bowings_of(earlier) == Part {}
+}
+
 test "a part can't be read back with two notes at one moment, or with a slur onto its first" {
   saved = json.encode(part_at([0, 7], [:marked(:up), :slurred]))
   expect json.try_decode<Part>(saved) is not none

@@ -2,7 +2,7 @@
 // drafted, and the server traces it again to decide whose consent it needs.
 part proofs/change
 
-import ./bowing { Bow, Direction, Note, Part }
+import ./bowing { Bow, Direction, Note, Part, has_same_rhythm }
 import ./score { Difference, Passage, Score }
 import ./seats { Seat }
 
@@ -143,13 +143,6 @@ spec fn is_reversal(reversal: Reversal, before: Part, after: Part) -> Bool {
       and note.direction == reversal.direction
       and before.played().get(i)?.direction != note.direction
   }
-}
-
-spec fn has_same_rhythm(before: Part, after: Part) -> Bool {
-  after.typed == before.typed
-    and after.rests == before.rests
-    and after.notes.size == before.notes.size
-    and every i, note in before.notes { after.notes[i] == Note { ..note, bow: after.notes[i].bow } }
 }
 
 fn edits_between(before: Score, after: Score) -> List<Edit> {

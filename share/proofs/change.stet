@@ -51,10 +51,7 @@ proof fn edits_make_the_part(trace: Trace, seat: Seat, before: Part, after: Part
   claim trace.as_change().rebow_part(seat, before) == after
 
   change = trace.as_change()
-  prove every i in 0..before.notes.size {
-    every j in 0..i { before.notes[j].start < before.notes[i].start }
-  }
-
+  bowing.starts_rise(before)
   prove every i, note in before.notes {
     change.rebow_part(seat, before).notes[i].bow == after.notes[i].bow
   } by {
