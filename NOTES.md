@@ -17,6 +17,7 @@ The brief is silent on these. Each says what the app does for now.
 8. An agreed difference is never reported as a clash.
 9. Only the leader marks passages.
 10. Only a quartet's players can see or change its music.
+11. Retyping a part never adds or moves a slur or mark, and the same lengths typed another way lose none.
 
 ## Who may see and do what
 - **A visitor** may create an account and sign in.

@@ -142,12 +142,12 @@ pub fn Part.with_bowings_of(self, earlier: Part) -> Part {
 
 pub fn Part.starts(self) -> List<Int> { @notes.map(note => note.start) }
 
-pub spec fn Part.has_mark(self, start: Int, direction: Direction) -> Bool {
-  any note in @notes { note.start == start and note.bow == :marked(direction) }
+pub fn Part.has_mark(self, start: Int, direction: Direction) -> Bool {
+  @notes.any(note => note.start == start and note.bow == :marked(direction))
 }
 
 // A slur joins the note at `from` to the next one, which is at `to`.
-pub spec fn Part.has_slur(self, from: Int, to: Int) -> Bool {
+pub fn Part.has_slur(self, from: Int, to: Int) -> Bool {
   any i in 1..@notes.size {
     @notes[i - 1].start == from and @notes[i].start == to and @notes[i].bow is :slurred
   }

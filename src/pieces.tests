@@ -1,7 +1,9 @@
 import server/scenarios
+import ../share/score { violins }
 import ./account { joined }
-import ./ensemble { gathered, type_in }
+import ./ensemble { accept_oldest, gathered, propose, type_in }
 import ./main { play }
+import ./proposals { anns_slur, strokes }
 
 with scenarios
 
@@ -22,6 +24,22 @@ test "a part typed on an out-of-date screen doesn't replace a newer one" {
     id = four.add_piece(["4*4"])
     expect four.ann.send(Server.pieces.type_part(id, Edit.of("", "1"))) fails _
     expect four.score(id).parts[0].typed == "4*4"
+  })
+}
+
+test "retyping keeps the bowings that were agreed, and asks nobody" {
+  play(() => {
+    four = gathered()
+    id = four.add_piece(["4*4", "4*4"])
+    four.mark(id, 1, 1, violins)
+    _ = propose(four.ann, id, anns_slur)
+    _ = accept_oldest(four.bo, id)
+    type_in(four.ann, id, "4 4  4 4 |")
+    expect strokes(four, id, :first_violin) == "ddud"
+    type_in(four.ann, id, "4 4 8 8 4")
+    expect strokes(four, id, :first_violin) == "ddudu"
+    type_in(four.ann, id, "8 8 4 8 8 4")
+    expect strokes(four, id, :first_violin) == "dududu"
   })
 }
 

@@ -1,6 +1,6 @@
 // What `State.rules` asks of each change. These are written from NOTES.md, apart from the
 // mutations that they check, so that one slip can't break both.
-import ../share/bowing { Part, Played }
+import ../share/bowing { Direction, Part, Played }
 import ../share/score { Passage }
 import ../share/seats { Seat }
 import ./piece { Piece }
@@ -52,14 +52,34 @@ pub fn Update.has_consent_for_passages(self) -> Bool {
   })
 }
 
-// Retyping a part's lengths isn't a change of bowing.
+// Retyping a part so that its notes start at other moments isn't a change of bowing.
 fn Update.reverses(self, seat: Seat, passage: Passage) -> Bool {
   (was, now) = (@was.score.part(seat), @now.score.part(seat))
-  was.typed == now.typed and strokes_in(passage, was) != strokes_in(passage, now)
+  has_new_rhythm = was.typed != now.typed and was.starts() != now.starts()
+  not has_new_rhythm and strokes_in(passage, was) != strokes_in(passage, now)
 }
 
 fn strokes_in(passage: Passage, part: Part) -> List<Played> {
   part.played().filter(note => passage.start <= note.start < passage.end)
+}
+
+// Otherwise a new slur or mark could be slipped in with a retyping, which asks nobody.
+pub fn Update.retypes_only_lengths(self) -> Bool {
+  Seat.all.all(seat => {
+    (was, now) = (@was.score.part(seat), @now.score.part(seat))
+    was.typed == now.typed or carries_bowings(was, now)
+  })
+}
+
+fn carries_bowings(was: Part, now: Part) -> Bool {
+  (now.notes.all(note => {
+    Direction.all.all(direction => {
+      (note.bow == :marked(direction)) == was.has_mark(note.start, direction)
+    })
+  }))
+    and every i in 1..now.notes.size {
+      (now.notes[i].bow is :slurred) == was.has_slur(now.notes[i - 1].start, now.notes[i].start)
+    }
 }
 
 pub fn Update.keeps_agreements_mutual(self) -> Bool {

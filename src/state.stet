@@ -121,6 +121,10 @@ pub State is saved_state.Stored {
       updates.all(update => update.has_consent_for_passages()),
     )
     tx.guard_rule(
+      "retyping adds no slur or mark, and loses none whose notes haven't moved",
+      updates.all(update => update.retypes_only_lengths()),
+    )
+    tx.guard_rule(
       "a difference is agreed by both of its players, and only reopened by one of them",
       updates.all(update => update.keeps_agreements_mutual()),
     )

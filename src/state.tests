@@ -1,6 +1,7 @@
 // These tests break each rule in `State.rules` on purpose. The mutations never do, so nothing else
 // would notice if a rule were weakened or removed.
 
+import ../share/bowing { Bow }
 import ../share/change { Change, rebowing }
 import ../share/notation { part_of }
 import ../share/rhythm { Bars }
@@ -161,6 +162,38 @@ test "a bowing only changes with the consent of those whose shared passages it a
   expect broken_by_adopting("ann", proposed(anns_mark, [bo])) == ""
   rebowed = Piece { ..duet(), score: anns_mark.rebow(duet().score) }
   expect broken_by("ann", duet(), rebowed).contains("whose shared passages it affects")
+}
+
+// The duet, with the first violin's part replaced.
+fn with_first_violin(typed: Str, bows: [(Int, Bow)]) -> Piece {
+  var piece = duet()
+  piece.score.parts[0] = part_of(typed)
+  for (index, bow) in bows { piece.score.parts[0].set_bow(index, bow) }
+  piece
+}
+
+test "retyping the same lengths is no way round the other players" {
+  (plain, slurred) = (with_first_violin("4 4 4 4", []), with_first_violin("4*4", [(1, :slurred)]))
+  expect broken_by("ann", slurred, with_first_violin("4 4 4 4", [(1, :slurred)])) == ""
+  expect broken_by("ann", plain, slurred).contains("whose shared passages it affects")
+  expect broken_by("ann", slurred, plain).contains("whose shared passages it affects")
+}
+
+test "retyping neither adds, moves nor drops a slur or mark whose notes stay" {
+  was = with_first_violin("4*4", [(0, :marked(:up)), (1, :slurred)])
+  kept: List<(Int, Bow)> = [(0, :marked(:up)), (1, :slurred)]
+  expect broken_by("ann", was, with_first_violin("4 4 8*4", kept)) == ""
+  expect broken_by("ann", was, with_first_violin("8*8", kept[..1])) == ""
+
+  now = match each(0..5) {
+    0 => with_first_violin("4 4 8*4", kept + [(3, :slurred)])
+    1 => with_first_violin("4 4 8*4", kept + [(2, :marked(:down))])
+    2 => with_first_violin("4 4 8*4", kept[..1])
+    3 => with_first_violin("4 4 8*4", kept[1..])
+    else => with_first_violin("8*8", kept)
+  }
+
+  expect broken_by("ann", was, now).contains("retyping adds no slur or mark")
 }
 
 test "a difference is agreed by both of its players, and only reopened by one of them" {
