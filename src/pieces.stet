@@ -85,7 +85,7 @@ export mutation add(
 ) -> Text {
   viewer = access.viewer(db, user, quartet_id)
   id = tx.new_id()
-  db.save_piece(viewer.quartet_id(), id, Piece { title: details.title, bars: details.bars() })
+  db.add_piece(viewer.quartet_id(), id, Piece { title: details.title, bars: details.bars() })
   history.record(edit db, edit tx, viewer, id, "added the piece")
   id
 }

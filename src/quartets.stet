@@ -34,7 +34,7 @@ export mutation start(
   }
 
   id = tx.new_id()
-  db.save_quartet(id, Quartet { name, leader: seat, chairs })
+  db.add_quartet(id, Quartet { name, leader: seat, chairs })
   id
 }
 

@@ -82,6 +82,8 @@ export mutation hand_over(
 
   // The old leader has seen these codes, and could use one to come back after being removed.
   for seat in Seat.all {
+    invariant every other: Seat { quartet.occupant(other) == viewer.quartet.occupant(other) }
+
     if quartet.occupant(seat) is none { quartet.chairs[Int(seat)] = :empty(tx.new_id()) }
   }
 

@@ -69,74 +69,99 @@ pub State is saved_state.Stored {
     State { names, quartets, pieces, events } = after
 
     only_own_name = names.all_changes(before.names, (member_id, _, _) => member_id == tx.user_id)
-    tx.guard_rule(
+    kept_names = tx.keeps_rule(
       "only staff can set someone else's name",
       only_own_name or tx.role >= Role.staff.rank(),
     )
+    proved require kept_names
 
     fair_seats = quartets.all_changes(before.quartets, (id, was, now) => {
       reader = private_rows.read_as(id)
       rules.seats_change_fairly(opened(was, reader), opened(now, reader), tx.user_id)
     })
 
-    tx.guard_rule("a seat is only taken by its player, and freed by them or the leader", fair_seats)
+    kept_fair_seats = tx.keeps_rule(
+      "a seat is only taken by its player, and freed by them or the leader",
+      fair_seats,
+    )
+    proved require kept_fair_seats
 
     leader_directs = quartets.all_changes(before.quartets, (id, was, now) => {
       reader = private_rows.read_as(id)
       rules.only_leader_directs(opened(was, reader), opened(now, reader), tx.user_id)
     })
 
-    tx.guard_rule("only the leader renames the quartet or hands over the lead", leader_directs)
+    kept_leader_directs =
+      tx.keeps_rule("only the leader renames the quartet or hands over the lead", leader_directs)
+    proved require kept_leader_directs
 
     stays_put = pieces.all_changes(before.pieces, (_, was, now) => {
       was is none or now?.owner == was?.owner
     })
 
-    tx.guard_rule("a piece is never deleted, or moved to another quartet", stays_put)
+    kept_stays_put =
+      tx.keeps_rule("a piece is never deleted, or moved to another quartet", stays_put)
+    proved require kept_stays_put
 
     is_only_added_to = events.all_old_rows(before.events, _ => false)
     kept_history = tx.keeps_rule("the history is never rewritten", is_only_added_to)
     proved require kept_history
 
-    // The rules may look inside every quartet's pieces, which no query may do.
-    var updates = List<rules.Update>()
     only_players = pieces.all_changes(before.pieces, (_, was, now) => {
-      reader = private_rows.read_as(now?.owner else "")
-      quartet = opened(before.quartets.get(reader.owner), reader) else return false
-      seat = quartet.seat_of(tx.user_id) else return false
-      piece = opened(now, reader) else return false
-      earlier = opened(was, reader) else Piece { title: piece.title, bars: piece.bars }
-      updates.push(rules.Update { quartet, seat, was: earlier, now: piece })
-      true
+      before.update_by(tx.user_id, was, now) is not none
     })
 
-    tx.guard_rule("only a quartet's players change its music", only_players)
+    kept_only_players = tx.keeps_rule("only a quartet's players change its music", only_players)
+    proved require kept_only_players
 
     tx.guard_rule(
       "nobody's part changes without their consent",
-      updates.all(update => update.has_consent_for_parts()),
+      all_updates(before, after, tx.user_id, update => update.has_consent_for_parts()),
     )
     tx.guard_rule(
       "a bowing only changes with the consent of those whose shared passages it affects",
-      updates.all(update => update.has_consent_for_passages()),
+      all_updates(before, after, tx.user_id, update => update.has_consent_for_passages()),
     )
     tx.guard_rule(
       "retyping adds no slur or mark, and loses none whose notes haven't moved",
-      updates.all(update => update.retypes_only_lengths()),
+      all_updates(before, after, tx.user_id, update => update.retypes_only_lengths()),
     )
     tx.guard_rule(
       "a difference is agreed by both of its players, and only reopened by one of them",
-      updates.all(update => update.keeps_agreements_mutual()),
+      all_updates(before, after, tx.user_id, update => update.keeps_agreements_mutual()),
     )
     tx.guard_rule(
       "nobody accepts for someone else",
-      updates.all(update => update.forges_no_acceptance()),
+      all_updates(before, after, tx.user_id, update => update.forges_no_acceptance()),
     )
     tx.guard_rule(
       "only the leader marks passages, and edits or shelves a piece",
-      updates.all(update => update.leaves_the_rest_to_the_leader()),
+      all_updates(before, after, tx.user_id, update => update.leaves_the_rest_to_the_leader()),
     )
   }
+}
+
+// Whether `rule` holds of each piece that was added or edited.
+fn all_updates(before: State, after: State, user_id: Str, rule: fn(rules.Update) -> Bool) -> Bool {
+  after.pieces.all_changes(before.pieces, (_, was, now) => {
+    before.update_by(user_id, was, now) is some(update) and rule(update)
+  })
+}
+
+// The rules may look inside every quartet's pieces, which no query may do. This is none unless the
+// user is one of the piece's players.
+fn State.update_by(
+  self,
+  user_id: Str,
+  was: Private<Piece>?,
+  now: Private<Piece>?,
+) -> rules.Update? {
+  reader = private_rows.read_as((try now).owner)
+  quartet = try opened(@quartets.get(reader.owner), reader)
+  seat = try quartet.seat_of(user_id)
+  piece = try opened(now, reader)
+  earlier = opened(was, reader) else Piece { title: piece.title, bars: piece.bars }
+  rules.Update { quartet, seat, was: earlier, now: piece }
 }
 
 pub fn opened<T: Copy>(row: Private<T>?, reader: Reader) -> T? { (try row).read(reader) }
@@ -147,4 +172,12 @@ pub fn State.save_quartet(edit self, id: Str, take quartet: Quartet) {
 
 pub fn State.save_piece(edit self, quartet_id: Str, id: Str, take piece: Piece) {
   @pieces.put(id, Private(quartet_id, piece))
+}
+
+pub fn State.add_quartet(edit self, id: Str, take quartet: Quartet) {
+  @quartets.insert(id, Private(id, quartet))
+}
+
+pub fn State.add_piece(edit self, quartet_id: Str, id: Str, take piece: Piece) {
+  @pieces.insert(id, Private(quartet_id, piece))
 }
