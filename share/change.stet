@@ -137,7 +137,7 @@ spec fn is_edit(it: Edit, before: Part, after: Part) -> Bool {
   }
 }
 
-spec fn is_reversal(reversal: Reversal, before: Part, after: Part) -> Bool {
+pub spec fn is_reversal(reversal: Reversal, before: Part, after: Part) -> Bool {
   any i, note in after.played() {
     note.start == reversal.start
       and note.direction == reversal.direction

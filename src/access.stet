@@ -7,6 +7,7 @@ import ../share/change { Trace }
 import ../share/seats { Seat }
 import ./piece { Piece, Proposal }
 import ./quartet { Player, Quartet }
+import ./rules { Update }
 import ./state { Event, State }
 
 // One of a quartet's players. Only this module can make one, so a query can't skip the check.
@@ -34,6 +35,11 @@ pub fn viewers(db: State, user: User) -> List<Viewer> {
 
 pub fn Viewer.quartet_id(self) -> Str { @reader.owner }
 pub fn Viewer.is_leader(self) -> Bool { @player.seat == @quartet.leader }
+
+// How the rules will see this player's change to a piece.
+pub spec fn Viewer.updating(self, was: Piece, now: Piece) -> Update {
+  Update { quartet: @quartet, seat: @player.seat, was, now }
+}
 
 // A stranger gets the same answer whether or not the quartet exists.
 pub fn viewer(db: State, user: User, quartet_id: Str) -> Viewer {

@@ -4,6 +4,7 @@ import ../share/rhythm { Bars }
 import ../share/score { Score }
 import ../share/seats { Seat }
 import ./quartet { Player, Quartet }
+import ./rules { Update }
 
 pub type Title = Text
   where not it.is_blank() and it.char_count() <= 80, "Enter a title of up to 80 characters."
@@ -61,6 +62,7 @@ pub type Outcome = adopted | waiting
 // is the only way that a slur or a mark gets into a part.
 pub fn Piece.accept(edit self, index: Int, player: Player, quartet: Quartet) -> Outcome {
   require quartet.seats(player)
+  proved require @proposals[index].decline is none  // One decline ends a proposal.
   spec offer = old @proposals[index]
   spec terms = offer.change.trace(old @score)
 
@@ -70,7 +72,10 @@ pub fn Piece.accept(edit self, index: Int, player: Player, quartet: Quartet) -> 
     seat == player.seat or has_accepted(seat, offer, terms, quartet)
   }
 
-  claim @score == if result is :adopted { offer.change.adopted(old @score) } else { old @score }
+  claim identical(
+    @score,
+    if result is :adopted { offer.change.adopted(old @score) } else { old @score },
+  )
 
   // Nobody's part changes without their consent.
   claim every seat: Seat {
@@ -78,6 +83,9 @@ pub fn Piece.accept(edit self, index: Int, player: Player, quartet: Quartet) -> 
       or seat == player.seat
       or has_accepted(seat, offer, terms, quartet)
   }
+
+  // It keeps the rules about a piece, which are worded apart from this code.
+  claim Update { quartet, seat: player.seat, was: old self, now: self }.is_fair()
 
   var proposal = copy @proposals[index]
   trace = proposal.change.trace(@score)
@@ -92,10 +100,30 @@ pub fn Piece.accept(edit self, index: Int, player: Player, quartet: Quartet) -> 
     spec missing = proposal.waiting_for(trace, quartet)[0]
     prove trace.asked.has(missing) and not has_accepted(missing, proposal, trace, quartet)
     @proposals[index] = proposal
+    spec waited = Update { quartet, seat: player.seat, was: old self, now: self }
+    proof rules.same_score_needs_no_consent(waited)
+    prove waited.forges_no_acceptance()
     return :waiting
   }
 
   @score = proposal.change.adopted(@score)
   _ = @proposals.remove(index)
+  spec update = Update { quartet, seat: player.seat, was: old self, now: self }
+  prove every seat in trace.asked { update.consents(seat) }
+  proof rules.adopting_needs_only_those_asked(update, offer.change)
+  prove update.forges_no_acceptance()
   :adopted
+}
+
+// Proposing a change accepts it, so one that needs nobody else is adopted at once.
+pub fn Piece.propose(edit self, proposal: Proposal, quartet: Quartet) -> Outcome {
+  proved require proposal.accepted_by.is_empty() and proposal.decline is none
+  claim Update { quartet, seat: proposal.by.seat, was: old self, now: self }.is_fair()
+
+  @proposals.push(proposal)
+  spec offered = self
+  outcome = @accept(@proposals.size - 1, proposal.by, quartet)
+  spec update = Update { quartet, seat: proposal.by.seat, was: old self, now: self }
+  proof rules.new_proposal_gives_no_consent(update, offered, proposal)
+  outcome
 }

@@ -64,7 +64,6 @@ export query list(user: User, db: State, piece_id: Text) -> List<ShownProposal> 
   piece.proposals.map(proposal => shown(db, viewer, piece, proposal))
 }
 
-// Proposing a change accepts it, so one that needs nobody else is adopted at once.
 export mutation propose(
   user: User,
   edit db: State,
@@ -81,18 +80,17 @@ export mutation propose(
 
   // Only what takes effect is saved, so nothing that the others weren't shown can do so later.
   change = trace.as_change()
-
-  var piece = copy saved
-  piece.proposals.push(Proposal {
+  proposal = Proposal {
     id: tx.new_id(),
     by: viewer.player,
     made_at: tx.now,
     comment,
     change,
     trace,
-  })
+  }
 
-  outcome = piece.accept(piece.proposals.size - 1, viewer.player, viewer.quartet)
+  var piece = copy saved
+  outcome = piece.propose(proposal, viewer.quartet)
   if piece.proposals.count(it => it.by == viewer.player) > max_proposals_each {
     fail calls.invalid("You have {max_proposals_each} proposals here already. Withdraw one first.")
   }
@@ -154,6 +152,7 @@ export mutation decline(
 
   var piece = copy saved
   piece.proposals[index].decline = Decline { by: viewer.player, reason }
+  prove viewer.updating(saved, piece).forges_no_acceptance()
   details: List<Text> = if reason.is_blank() { [] } else { ["“{reason}”"] }
   history.record(
     edit db,
@@ -200,6 +199,8 @@ export mutation reopen(
 
   var piece = copy saved
   piece.score.agreed.remove_all(reopened)
+  prove every it in piece.score.agreed { saved.score.agreed.has(it) }
+  prove every it in saved.score.agreed { piece.score.agreed.has(it) or differences.has(it) }
   details = wording.differences(reopened.keys(), "had agreed to differ", saved.bars)
   history.record(edit db, edit tx, viewer, piece_id, "reopened an agreement", details: details)
   db.save_piece(viewer.quartet_id(), piece_id, piece)

@@ -1,9 +1,12 @@
 // What `State.rules` asks of each change. These are written from NOTES.md, apart from the
 // mutations that they check, so that one slip can't break both.
-import ../share/bowing { Direction, Part, Played }
+part proofs/rules
+
+import ../share/bowing { Direction, Part, Played, has_same_rhythm }
+import ../share/change { Change, Reversal, is_reversal }
 import ../share/score { Passage }
 import ../share/seats { Seat }
-import ./piece { Piece }
+import ./piece { Piece, Proposal }
 import ./quartet { Player, Quartet }
 
 // People take an empty seat by themselves, and lose one only by leaving or to the leader.
@@ -28,6 +31,8 @@ pub data Update { quartet: Quartet, seat: Seat, was: Piece, now: Piece }
 // A player consents by making the change, or by having accepted a proposal that gives exactly this
 // score, with the consequences that they were shown.
 fn Update.has_consent_of(self, seat: Seat) -> Bool {
+  claim result == @consents(seat)
+
   if seat == @seat { return true }
   user_id = @quartet.occupant(seat) else return false
   @was.proposals.any(proposal => {
@@ -39,10 +44,14 @@ fn Update.has_consent_of(self, seat: Seat) -> Bool {
 }
 
 pub fn Update.has_consent_for_parts(self) -> Bool {
+  claim result == @are_parts_consented()
+
   Seat.all.all(seat => @now.score.part(seat) == @was.score.part(seat) or @has_consent_of(seat))
 }
 
 pub fn Update.has_consent_for_passages(self) -> Bool {
+  claim result == @are_passages_consented()
+
   affected =
     @was.score.passages.filter(passage => passage.seats.any(seat => @reverses(seat, passage)))
   Seat.all.all(seat => {
@@ -83,6 +92,8 @@ fn carries_bowings(was: Part, now: Part) -> Bool {
 }
 
 pub fn Update.keeps_agreements_mutual(self) -> Bool {
+  claim result == @are_agreements_consented()
+
   (was, now) = (@was.score.agreed, @now.score.agreed)
   parties = Seat.all.filter(seat => now.any(it => it.involves(seat) and not was.has(it)))
   parties.all(seat => @has_consent_of(seat)) and was.all(it => now.has(it) or it.involves(@seat))
@@ -90,6 +101,8 @@ pub fn Update.keeps_agreements_mutual(self) -> Bool {
 
 // Another player's acceptance can only be carried over, and only to the very same terms.
 pub fn Update.forges_no_acceptance(self) -> Bool {
+  claim if @now.proposals == @was.proposals { result }
+
   @now.proposals.all(proposal => proposal.accepted_by.all(player => {
     (player.seat == @seat and @quartet.seats(player)) or @was.proposals.any(earlier => {
       earlier.id == proposal.id

@@ -64,7 +64,8 @@ pub State is saved_state.Stored {
   staff_role = Role.staff.rank()  // The lowest rank for an export that takes `Staff`.
 
   // This runs after every change, whichever mutation, job or sign-up made it. If a rule is broken,
-  // nothing is saved. state.tests breaks each rule on purpose.
+  // nothing is saved, and it's proved that no change breaks one. state.tests breaks each on
+  // purpose.
   fn rules(before: State, after: State, edit tx: saved_state.Tx) {
     State { names, quartets, pieces, events } = after
 
@@ -114,30 +115,41 @@ pub State is saved_state.Stored {
     kept_only_players = tx.keeps_rule("only a quartet's players change its music", only_players)
     proved require kept_only_players
 
-    tx.guard_rule(
+    kept_parts = tx.keeps_rule(
       "nobody's part changes without their consent",
       all_updates(before, after, tx.user_id, update => update.has_consent_for_parts()),
     )
-    tx.guard_rule(
+    proved require kept_parts
+
+    kept_passages = tx.keeps_rule(
       "a bowing only changes with the consent of those whose shared passages it affects",
       all_updates(before, after, tx.user_id, update => update.has_consent_for_passages()),
     )
-    tx.guard_rule(
+    proved require kept_passages
+
+    kept_bowings = tx.keeps_rule(
       "retyping adds no slur or mark, and loses none whose notes haven't moved",
       all_updates(before, after, tx.user_id, update => update.retypes_only_lengths()),
     )
-    tx.guard_rule(
+    proved require kept_bowings
+
+    kept_agreements = tx.keeps_rule(
       "a difference is agreed by both of its players, and only reopened by one of them",
       all_updates(before, after, tx.user_id, update => update.keeps_agreements_mutual()),
     )
-    tx.guard_rule(
+    proved require kept_agreements
+
+    kept_acceptances = tx.keeps_rule(
       "nobody accepts for someone else",
       all_updates(before, after, tx.user_id, update => update.forges_no_acceptance()),
     )
-    tx.guard_rule(
+    proved require kept_acceptances
+
+    kept_lead = tx.keeps_rule(
       "only the leader marks passages, and edits or shelves a piece",
       all_updates(before, after, tx.user_id, update => update.leaves_the_rest_to_the_leader()),
     )
+    proved require kept_lead
   }
 }
 

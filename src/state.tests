@@ -215,3 +215,13 @@ test "nobody accepts for someone else" {
   other_terms = proposed(rebowing(:first_violin, 1, :slurred), [ann])
   expect broken_by("bo", was, other_terms).contains("accepts for someone else")
 }
+
+test "a declined proposal isn't adopted or revived, even by the player who declined it" {
+  change = each(anns_mark, Change { differences: [between_violins(2)] })
+  (open, decline) = (proposed(change, [ann]), Decline { by: bo, reason: "" })
+  var declined = copy open
+  declined.proposals[0].decline = decline
+  expect broken_by("bo", open, declined) == "" and broken_by_adopting("bo", open) == ""
+  expect broken_by_adopting("bo", declined) != ""
+  expect broken_by("bo", declined, open).contains("accepts for someone else")
+}

@@ -1,0 +1,168 @@
+// What the rules about a piece mean, and why the ways of changing one keep them. Nothing here runs.
+part of rules
+
+// ## What the rules mean
+
+// All that `State.rules` asks of a change to a piece.
+pub spec fn Update.is_fair(self) -> Bool {
+  @is_score_consented() and @forges_no_acceptance() and @leaves_the_rest_to_the_leader()
+}
+
+pub spec fn Update.is_score_consented(self) -> Bool {
+  @are_parts_consented()
+    and @are_passages_consented()
+    and @are_agreements_consented()
+    and @retypes_only_lengths()
+}
+
+pub spec fn Update.consents(self, seat: Seat) -> Bool {
+  opaque
+
+  seat == @seat or any proposal in @was.proposals {
+    proposal.decline is none
+      and (any it in proposal.accepted_by {
+        it.seat == seat and @quartet.chairs[Int(seat)] == :taken(it.user_id)
+      })
+      and proposal.trace == proposal.change.trace(@was.score)
+      and @now.score == proposal.change.adopted(@was.score)
+  }
+}
+
+pub spec fn Update.are_parts_consented(self) -> Bool {
+  every seat: Seat {
+    @now.score.part(seat) == @was.score.part(seat) or @consents(seat)
+  }
+}
+
+pub spec fn Update.are_passages_consented(self) -> Bool {
+  every seat: Seat {
+    every passage in @was.score.passages {
+      plays_in_it = any note in @was.score.part(seat).notes { passage.covers(seat, note.start) }
+      is_affected = any other in passage.seats { @reverses(other, passage) }
+      if plays_in_it and is_affected { @consents(seat) }
+    }
+  }
+}
+
+pub spec fn Update.are_agreements_consented(self) -> Bool {
+  (was, now) = (@was.score.agreed, @now.score.agreed)
+  (every it in now { was.has(it) or (@consents(it.upper) and @consents(it.lower)) })
+    and every it in was { now.has(it) or it.upper == @seat or it.lower == @seat }
+}
+
+// ## Why they're kept
+
+pub proof fn same_score_needs_no_consent(update: Update) {
+  require identical(update.now.score, update.was.score)
+  claim update.is_score_consented()
+}
+
+// The players whom a trace asks are all the players whom the rules protect.
+pub proof fn adopting_needs_only_those_asked(update: Update, change: Change) {
+  require identical(update.now.score, change.adopted(update.was.score))
+  require every seat in change.trace(update.was.score).asked { update.consents(seat) }
+  claim update.is_score_consented()
+
+  trace = change.trace(update.was.score)
+  prove update.are_parts_consented()
+  prove update.retypes_only_lengths()
+  prove every it in trace.agreements() { trace.asked.has(it.upper) and trace.asked.has(it.lower) }
+  prove every it in update.now.score.agreed {
+    update.was.score.agreed.has(it) or trace.agreements().has(it)
+  }
+
+  prove every it in update.was.score.agreed { update.now.score.agreed.has(it) }
+  prove every it in trace.agreements() { update.consents(it.upper) and update.consents(it.lower) }
+  prove update.are_agreements_consented()
+  prove every passage in update.was.score.passages {
+    every seat in passage.seats {
+      if update.reverses(seat, passage) {
+        any it in trace.reversals { passage.covers(it.seat, it.start) }
+      }
+    }
+  } by {
+    reversal_is_listed(
+      passage,
+      seat,
+      update.was.score.part(seat),
+      update.now.score.part(seat),
+      trace.reversals,
+    )
+  }
+
+  prove update.are_passages_consented()
+}
+
+proof fn reversal_is_listed(
+  passage: Passage,
+  seat: Seat,
+  was: Part,
+  now: Part,
+  listed: [Reversal],
+) {
+  require passage.seats.has(seat) and has_same_rhythm(was, now)
+  require every it: Reversal {
+    if it.seat == seat { listed.has(it) == is_reversal(it, was, now) }
+  }
+
+  claim strokes_in(passage, was) == strokes_in(passage, now)
+    or any it in listed { passage.covers(it.seat, it.start) }
+
+  if not listed.any(it => passage.covers(it.seat, it.start)) {
+    prove every i, note in now.played() {
+      note == was.played()[i]
+        or listed.has(Reversal { seat, start: note.start, direction: note.direction })
+    }
+
+    same_strokes_within(passage, was.played(), now.played())
+  }
+}
+
+proof fn same_strokes_within(passage: Passage, was: [Played], now: [Played]) {
+  require was.size == now.size
+  require every i, note in now {
+    note.start == was[i].start
+      and (note == was[i] or not (passage.start <= note.start < passage.end))
+  }
+
+  claim was.filter(note => passage.start <= note.start < passage.end)
+    == now.filter(note => passage.start <= note.start < passage.end)
+
+  if was.size > 0 {
+    same_strokes_within(passage, was[..was.size - 1], now[..now.size - 1])
+  }
+}
+
+pub proof fn retyping_needs_no_consent(update: Update, typed: Part) {
+  require typed.typed != update.was.score.part(update.seat).typed
+  require update.now.score.part(update.seat)
+    == typed.with_bowings_of(update.was.score.part(update.seat))
+  require every seat: Seat {
+    seat == update.seat or update.now.score.part(seat) == update.was.score.part(seat)
+  }
+
+  claim update.are_passages_consented()
+
+  prove every seat: Seat {
+    every passage: Passage { not update.reverses(seat, passage) }
+  }
+}
+
+// A proposal that nobody has accepted gives no consent, so it may as well not have been there.
+pub proof fn new_proposal_gives_no_consent(update: Update, offered: Piece, proposal: Proposal) {
+  require proposal.accepted_by.is_empty()
+  require offered.proposals == update.was.proposals + [proposal]
+  require identical(offered, Piece { ..update.was, proposals: offered.proposals })
+  require Update { ..update, was: offered }.is_fair()
+  claim update.is_fair()
+
+  prove every seat: Seat {
+    if Update { ..update, was: offered }.consents(seat) { update.consents(seat) }
+  }
+
+  prove every seat: Seat {
+    every passage: Passage {
+      Update { ..update, was: offered }.reverses(seat, passage) == update.reverses(seat, passage)
+    }
+  }
+}
