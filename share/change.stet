@@ -30,7 +30,13 @@ pub data Trace {
 
 pub fn Trace.is_empty(self) -> Bool { @edits.is_empty() and @kept_clashes.is_empty() }
 
-pub fn Trace.agreements(self) -> List<Difference> { @new_clashes + @kept_clashes }
+pub fn Trace.agreements(self) -> List<Difference> {
+  claim every place: Difference {
+    result.has(place) == (@new_clashes.has(place) or @kept_clashes.has(place))
+  }
+
+  @new_clashes + @kept_clashes
+}
 
 // The change that was traced, without anything in it that had no effect. It's proved to have the
 // same trace, in proofs/change.stet.

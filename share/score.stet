@@ -29,6 +29,11 @@ pub fn Difference.between(a: Seat, b: Seat, tick: Int) -> Difference {
 pub fn Difference.involves(self, seat: Seat) -> Bool { seat == @upper or seat == @lower }
 
 pub fn Passage.holds(self, difference: Difference) -> Bool {
+  claim result
+    == (@seats.has(difference.upper)
+      and @seats.has(difference.lower)
+      and @start <= difference.tick < @end)
+
   @covers(difference.upper, difference.tick) and @covers(difference.lower, difference.tick)
 }
 

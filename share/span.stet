@@ -30,6 +30,19 @@ pub fn Span.of(passage: Passage, bars: Bars) -> Span {
 }
 
 pub fn Span.passage(self, id: Str, bars: Bars) -> Passage {
+  // It has every moment from the first beat through the last, and no other.
+  claim if succeeds {
+    every tick in 0..max_bars * bars.meter.bar_ticks() {
+      place = (bars.number_at(tick), bars.beat_at(tick))
+      (result.start <= tick < result.end)
+        == ((@first_bar, @first_beat) <= place <= (@last_bar, @last_beat))
+    }
+  }
+
+  claim if succeeds {
+    every seat: Seat { result.seats.has(seat) == @seats.has(seat) }
+  }
+
   check_bar(@first_bar, "first_bar", bars)
   check_beat(@first_beat, "first_beat", bars)
   check_bar(@last_bar, "last_bar", bars)

@@ -1,7 +1,7 @@
 // Proposing a change of bowing, and answering one.
 import calls { Seen }
 import server/backend { Tx, User }
-import ../share/change { Change, Rebowing, Trace }
+import ../share/change { Change, Trace, as_change_does_the_same }
 import ../share/score { Difference }
 import ../share/seats { Seat }
 import ../share/wording
@@ -73,6 +73,12 @@ export mutation propose(
   seen: Seen<Trace>,
   comment: Comment,
 ) -> Outcome {
+  // The proposer only accepts what they were shown, and only in their own name.
+  claim before Piece.propose(current, offer, _) {
+    offer.by.user_id == user.id
+      and if offer.change.trace(current.score) returns terms { terms == seen.value }
+  }
+
   (viewer, saved) = access.piece_in_use(db, user, piece_id)
   trace = draft.trace(saved.score)
   seen.check_unchanged(trace, message: score_moved)
@@ -80,6 +86,7 @@ export mutation propose(
 
   // Only what takes effect is saved, so nothing that the others weren't shown can do so later.
   change = trace.as_change()
+  proof as_change_does_the_same(draft, saved.score)
   proposal = Proposal {
     id: tx.new_id(),
     by: viewer.player,
@@ -109,6 +116,13 @@ export mutation accept(
   piece_id: Text,
   seen: Seen<Terms>,
 ) -> Outcome {
+  // A player only accepts what they were shown, and only in their own name.
+  claim before Piece.accept(current, at, player, _) {
+    current.proposals.get(at) is some(offer)
+      and Terms { id: offer.id, trace: offer.change.trace(current.score) } == seen.value
+      and player.user_id == user.id
+  }
+
   (viewer, saved) = access.piece_in_use(db, user, piece_id)
   index = index_of(saved, seen.value.id)
   trace = saved.proposals[index].change.trace(saved.score)

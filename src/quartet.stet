@@ -24,3 +24,13 @@ pub fn Quartet.seat_of(self, user_id: Str) -> Seat? {
 }
 
 pub fn Quartet.is_led_by(self, user_id: Str) -> Bool { @occupant(@leader) == user_id }
+
+// The rules and the mutations both call the functions above, so they'd share a slip in one.
+pub proof fn seats_are_read_from_chairs(quartet: Quartet, seat: Seat, user_id: Text) {
+  spec sits_there = quartet.chairs[Int(seat)] == :taken(user_id)
+  claim (quartet.occupant(seat) == user_id) == sits_there
+  claim quartet.seats(Player { seat, user_id }) == sits_there
+  claim if quartet.seat_of(user_id) == seat { sits_there }
+  claim if sits_there { quartet.seat_of(user_id) is not none }
+  claim if seat == quartet.leader { quartet.is_led_by(user_id) == sits_there }
+}
