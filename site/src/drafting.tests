@@ -65,3 +65,52 @@ test "following leaves no clash with the model, and changes no bowing outside th
   expect draft.rebow(score).clashes() == []
   expect draft.rebowings.all(it => it.seat != model and shared.covers(it.seat, it.start))
 }
+
+type Beat = Int where 0 <= it < 8
+
+// Four parts of eight beats. At each of `agreed_beats`, the two seats beside it agreed to differ.
+data Sample {
+  parts: [[(Pattern, Bow); 8]; 4],
+  left_out: Seat?,
+  agreed_beats: [(Beat, Seat, Seat); 12],
+  drafted: [(Seat, Beat, Bow); 2],
+}
+
+fn Sample.score(self) -> Score {
+  var score = Score {
+    passages: [passage(1, 6, Seat.all.filter(it => it != @left_out)), passage(4, 8, Seat.all)],
+  }
+
+  for row, beats in @parts { score.parts[row] = part_from(beats) }
+  for (at, a, b) in @agreed_beats {
+    if a != b { score.agreed.add(Difference.between(a, b, at * beat)) }
+  }
+
+  score
+}
+
+test "in a quartet, following settles the model's clashes, and keeps what was agreed with them" (
+  sample: Sample,
+  model: Seat,
+) {
+  score = sample.score()
+  shared = score.passages[0]
+  var draft = Change {
+    rebowings: sample.drafted.map(((seat, at, bow)) => Rebowing { seat, start: at * beat, bow }),
+  }
+
+  before = draft.rebow(score)
+  follow(edit draft, score, shared, model)
+  after = draft.rebow(score)
+  expect after.differences().filter(it => shared.holds(it) and it.involves(model))
+    == before.agreed_differences().filter(it => shared.holds(it) and it.involves(model))
+
+  // Only a player who clashed with the model is rebowed, and only in the passage.
+  clashes = before.clashes().filter(it => shared.holds(it) and it.involves(model))
+  for seat in Seat.all {
+    is_follower = seat != model and clashes.any(it => it.involves(seat))
+    for i, note in before.part(seat).notes {
+      expect after.part(seat).notes[i] == note or (is_follower and shared.covers(seat, note.start))
+    }
+  }
+}
