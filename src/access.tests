@@ -1,17 +1,21 @@
 import calls { Edit, Seen }
 import server/access_test { Customer }
-import server/scenarios { TestClient, anonymous }
+import server/scenarios { Reply, TestClient, anonymous }
 import server/two_worlds
 import ../share/change { Change, rebowing }
+import ../share/notation { part_of }
 import ../share/rhythm { Bars }
-import ../share/score { between_violins, violins }
+import ../share/score { Passage, Score, between_violins, violins }
+import ../share/seats { Seat }
 import ../share/span { Span }
 import ./account { joined, signed_in }
-import ./ensemble { accept_oldest, code_for, gathered, oldest_proposal, propose, seated, type_in }
+import ./ensemble {
+  Ensemble, accept_oldest, code_for, gathered, oldest_proposal, propose, seated, type_in,
+}
 import ./main { play }
 import ./people { invited }
-import ./piece { Title }
-import ./proposals { anns_slur, unison }
+import ./piece { Comment, Title }
+import ./proposals { Terms, anns_slur, unison }
 import ./quartet { QuartetName }
 import ./pieces { Details }
 import ./seating
@@ -64,35 +68,134 @@ test "nobody outside a quartet can tell what's in its parts, not even an admin" 
     id = four.add_piece(["", "2 4 4"])
     four.mark(id, 1, 1, violins)
     four.di.send(Server.seating.leave(four.id))
+    outsiders = [copy four.di, signed_in("admin"), anonymous()]
+    var guess = four.score(id)
     _ = worlds.secretly_either(
       owner: four.ann,
-      outsiders: [copy four.di, signed_in("admin"), anonymous()],
+      outsiders: outsiders,
       () => four.ann.post_call(Server.pieces.type_part(id, Edit.of("", "4*4"))),
       () => four.ann.post_call(Server.pieces.type_part(id, Edit.of("", "2 2"))),
     )
+
+    // A proposal is only taken with the right trace, so one would be a way to test a guess.
+    guess.parts[0] = part_of("4*4")
+    terms = Terms { id: "", trace: anns_slur.trace(guess) }
+    for outsider in outsiders { _ = meddle(outsider, four, id, terms, guess.passages[0]) }
   })
 }
 
-// `two_worlds` can't make these calls up, so an outsider sends them here with the real ids.
+// What's said in a rehearsal, of which an outsider should be able to tell nothing.
+data Talk { passage: Span, change: Change, comment: Comment, reason: Comment }
+
+const theme = Span {
+  name: "Theme",
+  first_bar: 1,
+  first_beat: 1,
+  last_bar: 1,
+  last_beat: 4,
+  seats: violins,
+}
+
+const guessed_talk = Talk {
+  passage: theme,
+  change: anns_slur,
+  comment: "Lighter",
+  reason: "Too soft",
+}
+
+const other_talk = Talk {
+  passage: Span { ..theme, name: "Recapitulation", last_bar: 2, seats: Seat.all },
+  change: rebowing(:second_violin, 3, :marked(:down)),
+  comment: "",
+  reason: "I'd run out of bow",
+}
+
+// Leaves a passage, a declined proposal and an open one. The reply lists the proposals.
+fn talk_over(four: Ensemble, id: Str, talk: Talk) -> Reply {
+  four.ann.send(Server.passages.add(id, talk.passage))
+  seen = Seen.of(talk.change.trace(four.score(id)))
+  for _ in 0..2 {
+    _ = four.ann.send(Server.proposals.propose(id, talk.change, seen, talk.comment))
+  }
+
+  four.bo.send(Server.proposals.decline(id, oldest_proposal(four.bo, id).terms.id, talk.reason))
+  four.ann.post_call(Server.proposals.list(id))
+}
+
+test "nobody outside a quartet can tell what's marked, proposed or said in it" with scenarios {
+  set_time_limit(5m)
+  two_worlds.run(play, worlds => {
+    four = gathered()
+    id = four.add_piece(["4*8", "4*8", "4*8"])
+    four.di.send(Server.seating.leave(four.id))
+    outsiders = [copy four.di, signed_in("admin"), anonymous()]
+    _ = worlds.secretly_either(
+      owner: four.ann,
+      outsiders: outsiders,
+      () => talk_over(four, id, guessed_talk),
+      () => talk_over(four, id, other_talk),
+    )
+
+    // The outsiders know the ids, and guess the rest. They're only right in the first world.
+    passage = theme.passage(four.score(id).passages[0].id, Bars {})
+    trace = anns_slur.trace(Score { ..four.score(id), passages: [passage] })
+    for proposal in four.ann.send(Server.proposals.list(id)) {
+      terms = Terms { id: proposal.terms.id, trace }
+      for outsider in outsiders { _ = meddle(outsider, four, id, terms, passage) }
+    }
+  })
+}
+
+test "nobody outside a quartet can tell whether it has any passages or proposals" with scenarios {
+  set_time_limit(5m)
+  two_worlds.run(play, worlds => {
+    four = gathered()
+    id = four.add_piece(["4*8", "4*8", "4*8"])
+    four.di.send(Server.seating.leave(four.id))
+    outsiders = [copy four.di, signed_in("admin"), anonymous()]
+    listed = worlds.secretly(
+      owner: four.ann,
+      outsiders: outsiders,
+      () => talk_over(four, id, guessed_talk),
+    )
+    passage = theme.passage("", Bars {})
+    trace = anns_slur.trace(Score { ..four.score(id), passages: [passage] })
+    terms = Terms { id: listed.text_at("1.terms.id"), trace }
+    for outsider in outsiders { _ = meddle(outsider, four, id, terms, passage) }
+  })
+}
+
+// `two_worlds` can't make these calls up, so an outsider sends them in the scene.
+fn meddle(
+  outsider: TestClient,
+  four: Ensemble,
+  id: Str,
+  terms: Terms,
+  passage: Passage,
+) -> List<Reply> {
+  span = Span.of(passage, Bars {})
+  [
+    outsider.post_call(Server.proposals.propose(id, anns_slur, Seen.of(terms.trace), "")),
+    outsider.post_call(Server.proposals.accept(id, Seen.of(terms))),
+    outsider.post_call(Server.proposals.decline(id, terms.id, "")),
+    outsider.post_call(Server.proposals.withdraw(id, terms.id)),
+    outsider.post_call(Server.passages.add(id, span)),
+    outsider.post_call(Server.passages.update(id, passage.id, Edit.of(span, span))),
+    outsider.post_call(Server.passages.remove(id, Seen.of(passage))),
+    outsider.post_call(Server.quartets.rename(four.id, Edit.of("Meridian Quartet", "Ours"))),
+    outsider.post_call(Server.seating.free_seat(four.id, four.seen_seat(:viola))),
+  ]
+}
+
 test "an outsider can't answer or make a proposal, or touch a passage" with scenarios {
   play(() => {
     four = gathered()
     id = unison(four)
     _ = propose(four.ann, id, anns_slur)
     (terms, passage) = (oldest_proposal(four.bo, id).terms, four.score(id).passages[0])
-    span = Span.of(passage, Bars {})
     four.bo.send(Server.seating.leave(four.id))
     outsider = if each(true, false) { copy four.bo } else { signed_in("admin") }
-    replies = [
-      outsider.post_call(Server.proposals.propose(id, anns_slur, Seen.of(terms.trace), "")),
-      outsider.post_call(Server.proposals.accept(id, Seen.of(terms))),
-      outsider.post_call(Server.proposals.decline(id, terms.id, "")),
-      outsider.post_call(Server.proposals.withdraw(id, terms.id)),
-      outsider.post_call(Server.passages.add(id, span)),
-      outsider.post_call(Server.passages.update(id, passage.id, Edit.of(span, span))),
-      outsider.post_call(Server.passages.remove(id, Seen.of(passage))),
-    ]
-
+    replies = meddle(outsider, four, id, terms, passage)
     expect replies.all(reply => reply.status() == 404 and reply.contains("isn't one of your"))
   })
 }
@@ -147,19 +250,10 @@ fn rehearse(leader: TestClient, second: TestClient, quartet_id: Str, name: Str) 
 
   type_in(leader, id, "4*4")
   type_in(second, id, "2 4 4")
-  span = Span {
-    name: "Theme",
-    first_bar: 1,
-    first_beat: 1,
-    last_bar: 1,
-    last_beat: 4,
-    seats: violins,
-  }
-
-  leader.send(Server.passages.add(id, span))
+  leader.send(Server.passages.add(id, theme))
   passage_id = leader.send(Server.pieces.sheet(id)).score.passages[0].id
-  _ = leader.send(Server.passages.update(id, passage_id, Edit.of(span, Span {
-    ..span,
+  _ = leader.send(Server.passages.update(id, passage_id, Edit.of(theme, Span {
+    ..theme,
     name: "Opening",
   })))
 
