@@ -3,7 +3,7 @@
 ## Open questions
 The brief is silent on these. Each says what the app does for now.
 - **What does accepting do to the clashes that a proposal draws?** They become agreed differences, since both players have seen them and said yes. A player who would rather match reworks the proposal, so that their part follows.
-- **Does retyping note lengths need the others' agreement?** No. The lengths are the composer's, so a player corrects their own freely, even if that turns later strokes round. Any clashes that result are shown as clashes.
+- **Does retyping note lengths need the others' agreement?** No. The lengths are the composer's, so a player corrects their own freely, even if that turns later strokes round. Any clashes that result are shown as clashes. So a player can also shed agreed slurs and marks unasked, by retyping to another rhythm and back. The history shows both steps.
 - **Who answers for an empty seat?** Nobody. A proposal that needs that seat waits until it's filled, or until the leader takes the seat out of the passage.
 
 ## Rules that must always hold
@@ -31,7 +31,7 @@ The brief is silent on these. Each says what the app does for now.
 - A mark belongs to the first note of its stroke. Slurring onto a marked note takes the mark off.
 - A change affects a player if it reverses a note in a passage that they have a note in, even if it makes no clash for them. One that affects nobody else, in one's own part, is made at once.
 - Proposing counts as accepting. One decline ends a proposal, and a player may decline after accepting, until the last of the others accepts.
-- If the score changes what a proposal would do, every acceptance lapses, the proposer's too. So does the acceptance of a player who has left.
+- If the score changes what a proposal would do, every acceptance lapses, the proposer's too. So does the acceptance of a player who has left. Either counts again if things go back to just as they were before anyone accepts anew.
 - A declined proposal stays until its proposer dismisses it. Anyone may clear away the proposals of a player who has left.
 - An agreement is between two seats at one moment. It lasts through later changes, retyping and a change of player, and shows whenever those two differ there in a shared passage.
 - Retyping keeps a mark if its note still starts at the same moment, and a slur if both of its notes do and no new note comes between them.

@@ -48,6 +48,21 @@ test "acceptances stand through a change that makes no difference to the proposa
   })
 }
 
+test "lapsed acceptances count again if the score goes back, unless someone has accepted anew" {
+  is_accepted_anew = each(false, true)
+  play(() => {
+    four = gathered()
+    id = unison(four)
+    _ = propose(four.ann, id, anns_slur)
+    _ = accept_oldest(four.bo, id)
+    type_in(four.cy, id, "4*6")
+    expect oldest_proposal(four.cy, id).waiting_for == violins + [:viola]
+    if is_accepted_anew { _ = accept_oldest(four.cy, id) }
+    type_in(four.cy, id, "4*8")
+    expect (accept_oldest(four.cy, id) is :adopted) != is_accepted_anew
+  })
+}
+
 test "a passage that's marked meanwhile brings its players in" {
   play(() => {
     four = gathered()
