@@ -17,28 +17,39 @@ NOTES.md has the rules, who may do what, and the questions that the brief left o
 
 ## How sure each rule is
 **Proved, for every score and change:**
-- Every length that can be written is a whole number of ticks, so nothing is rounded.
+- Every length that can be written is a whole number of ticks, so nothing is rounded. When a part is read, each note and rest starts at the sum of the lengths before it. In every part, each note starts later than the one before.
 - Strokes alternate from a down-bow, a slur keeps the direction, and a mark sets it.
+- A passage has exactly the moments from its first beat through its last, and the players who were chosen.
 - A clash is found exactly where two notes start on the same tick, in a passage that both players share, go opposite ways, and haven't been agreed. So an agreed difference is never found as a clash.
-- A change's trace has every note that it reverses, however far on, and no other. Its new clashes are exactly those that weren't there before.
-- A change asks everyone whose part it alters, both players of each difference that it would agree, and everyone with a note in a passage where it reverses a stroke. That it asks nobody else is only tested.
-- Accepting adopts a proposal exactly when every other player who is asked has accepted those very terms and still has their seat. So it changes nobody's part without their consent. Adopting alters no rhythm, and leaves no clash that wasn't there before.
-- No mutation rewrites a piece's history.
+- A change puts each slur or mark on the note that it names, except for a slur onto the first note. It leaves the other notes and the rhythm alone.
+- A change's trace lists exactly the slurs and marks that it alters, the notes that it reverses, however far on, and the clashes that it makes and clears.
+- Adopting a change agrees just the new clashes in its trace, and the old ones that it asked to keep. It hides no other clash, and leaves none that wasn't there before.
+- A change asks everyone whose part it alters, both players of each difference that it would agree, and everyone with a note in a passage where it reverses a stroke. It asks nobody else.
+- Proposing or accepting counts only in the player's own name, and for the trace that their page sent as the one it showed. A declined proposal can't be accepted.
+- Accepting adopts a proposal exactly when every other player who is asked has accepted those very terms and has their seat.
 
-**Checked on every save,** by `State.rules`, which refuses a change that breaks one. These aren't proved for each mutation:
-- Nobody's part changes, no shared passage is rebowed, and no difference is agreed, without the consent of the players concerned. Retyping one's own note lengths needs nobody else's.
+**Proved for every mutation,** including any that's added later. `State.rules` also checks these on every save. A player consents by making the change themselves, or by having accepted a proposal that nobody has declined and that gives exactly the new score.
+- Nobody's part changes, no stroke in a shared passage is reversed, and no difference is agreed, without the consent of the players concerned. The exception is retyping one's own part to a new rhythm, which may reverse its later strokes.
+- Retyping keeps exactly the marks whose notes haven't moved, and the slurs that still join the same two notes. So it adds and moves none, and the same lengths typed another way lose none.
 - Nobody accepts for someone else, and only one of its two players reopens an agreement.
 - Only a quartet's players change its music, only its leader marks passages, and nobody is put in a seat by someone else.
+- No piece is deleted or moved to another quartet, and no line of its history is altered or removed.
+
+**Proved of privacy:** what's in a piece makes no difference to what an outsider gets when they ask for a score, its proposals or its history, even as a refusal.
+
+The proofs take the store's word for how it keeps rows, and say nothing of a call that panics. Those about mutations cover this program's changes, and not rows that something else saved.
 
 **Only tested:**
-- Reading typed lengths and a passage's bars and beats, and that a draft's slurs and marks land on the right notes. The tracing is also compared with a plain model that keeps time in fractions.
-- That outsiders see nothing of a quartet. Its rows are private, and the compiler checks that only three functions can open them.
+- That a valid request is accepted, since a server that refused everything would keep the rules too.
+- That each typed word is read as the right length, rest or tie, and that the part which was read is the one that's saved. The tracing is also compared with a plain model that keeps time in fractions.
+- That no other route tells an outsider anything of a quartet's parts, passages, proposals, comments or reasons for declining. Its rows are private, and the compiler checks that only three of the server's functions can open them.
+- Who may decline or withdraw a proposal, and that a shelved piece can't be changed.
 - Stale screens, answers that cross, lost replies, restarts, and the largest piece.
-- Everything in the page, including the drawing, the wording and "Match".
+- Everything in the page, including "Match", the wording, and that it draws the trace that it sends.
 
 ## The code
 - share/ is the music, which the page and the server both run. Read rhythm, bowing, score and change.stet, in that order.
-- src/ is the server. state.stet and rules.stet have the saved data and its rules, access.stet says who may see what, and piece.stet has the consent.
+- src/ is the server. state.stet and rules.stet have the saved data and its rules, access.stet says who may see what, and piece.stet has the consent. privacy.stet, and the proofs/ folders in src/ and share/, only hold proofs.
 - site/ is the page, which starts in site/src/app.stet. site/src/drawing/ engraves the score as SVG.
 - The .tests files are the tests, and `stet test --scripts` also runs the built server. After changing a saved type, run `stet accept`.
 
