@@ -1,4 +1,5 @@
 // A piece as it's saved, with the proposals that are waiting for its players' consent.
+import ../share/bowing { Part }
 import ../share/change { Change, Trace }
 import ../share/rhythm { Bars }
 import ../share/score { Score }
@@ -126,4 +127,14 @@ pub fn Piece.propose(edit self, proposal: Proposal, quartet: Quartet) -> Outcome
   spec update = Update { quartet, seat: proposal.by.seat, was: old self, now: self }
   proof rules.new_proposal_gives_no_consent(update, offered, proposal)
   outcome
+}
+
+// Replaces a player's note lengths, and keeps the bowings that still fit.
+pub fn Piece.retype(edit self, typed: Part, player: Player, quartet: Quartet) {
+  proved require typed.typed != @score.part(player.seat).typed
+  claim Update { quartet, seat: player.seat, was: old self, now: self }.is_fair()
+
+  @score.parts[Int(player.seat)] = typed.with_bowings_of(@score.part(player.seat))
+  spec update = Update { quartet, seat: player.seat, was: old self, now: self }
+  proof rules.retyping_needs_no_consent(update, typed)
 }

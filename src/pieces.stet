@@ -9,7 +9,6 @@ import ../share/seats { Seat }
 import ./access
 import ./history
 import ./piece { Piece, Title }
-import ./rules
 import ./seating { ShownSeat }
 import ./state { State }
 
@@ -131,8 +130,7 @@ export mutation type_part(
   if typed == earlier.typed { return typed }
 
   var piece = copy saved
-  piece.score.parts[Int(viewer.player.seat)] = reading.part.with_bowings_of(earlier)
-  proof rules.retyping_needs_no_consent(viewer.updating(saved, piece), reading.part)
+  piece.retype(reading.part, viewer.player, viewer.quartet)
   db.save_piece(viewer.quartet_id(), id, piece)
   verb = if earlier.end() == 0 { "typed" } else { "retyped" }
   history.record(edit db, edit tx, viewer, id, "{verb} the {viewer.player.seat.title} part")

@@ -29,12 +29,16 @@ pub spec fn Update.consents(self, seat: Seat) -> Bool {
 }
 
 pub spec fn Update.are_parts_consented(self) -> Bool {
+  opaque
+
   every seat: Seat {
     @now.score.part(seat) == @was.score.part(seat) or @consents(seat)
   }
 }
 
 pub spec fn Update.are_passages_consented(self) -> Bool {
+  opaque
+
   every seat: Seat {
     every passage in @was.score.passages {
       plays_in_it = any note in @was.score.part(seat).notes { passage.covers(seat, note.start) }
@@ -45,6 +49,8 @@ pub spec fn Update.are_passages_consented(self) -> Bool {
 }
 
 pub spec fn Update.are_agreements_consented(self) -> Bool {
+  opaque
+
   (was, now) = (@was.score.agreed, @now.score.agreed)
   (every it in now { was.has(it) or (@consents(it.upper) and @consents(it.lower)) })
     and every it in was { now.has(it) or it.upper == @seat or it.lower == @seat }
@@ -141,8 +147,11 @@ pub proof fn retyping_needs_no_consent(update: Update, typed: Part) {
     seat == update.seat or update.now.score.part(seat) == update.was.score.part(seat)
   }
 
-  claim update.are_passages_consented()
+  require identical(update.now.score.agreed, update.was.score.agreed)
+  claim update.is_score_consented()
 
+  prove carries_bowings(update.was.score.part(update.seat), update.now.score.part(update.seat))
+  prove update.retypes_only_lengths()
   prove every seat: Seat {
     every passage: Passage { not update.reverses(seat, passage) }
   }
