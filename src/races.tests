@@ -2,7 +2,8 @@
 import calls { Seen }
 import tasks
 import server/scenarios { kill, start }
-import ../share/change { rebowing }
+import ../share/bowing { Bow }
+import ../share/change { Change, rebowing }
 import ../share/score { violins }
 import ../share/seats { Seat }
 import ./ensemble { accept_oldest, gathered, oldest_proposal, propose, seated, type_in }
@@ -48,7 +49,7 @@ test "acceptances stand through a change that makes no difference to the proposa
   })
 }
 
-test "lapsed acceptances count again if the score goes back, unless someone has accepted anew" {
+test "lapsed acceptances don't count again if the score goes back" {
   is_accepted_anew = each(false, true)
   play(() => {
     four = gathered()
@@ -59,7 +60,30 @@ test "lapsed acceptances count again if the score goes back, unless someone has 
     expect oldest_proposal(four.cy, id).waiting_for == violins + [:viola]
     if is_accepted_anew { _ = accept_oldest(four.cy, id) }
     type_in(four.cy, id, "4*8")
-    expect (accept_oldest(four.cy, id) is :adopted) != is_accepted_anew
+    expect oldest_proposal(four.cy, id).was_retraced
+    expect accept_oldest(four.cy, id) is :waiting
+    _ = accept_oldest(four.bo, id)
+    expect accept_oldest(four.ann, id) is :adopted
+  })
+}
+
+test "one player can't bring back a slur that both have since agreed to take off" {
+  play(() => {
+    four = gathered()
+    id = four.add_piece(["4*4", "4*4"])
+    four.mark(id, 1, 1, violins)
+    _ = propose(four.ann, id, anns_slur)
+
+    // Bo reworks it so that they both slur, and later they think better of it.
+    for bow in [Bow.slurred, Bow.alternating] {
+      rebowings = violins.flat_map(seat => rebowing(seat, 1, bow).rebowings)
+      _ = propose(four.bo, id, Change { rebowings })
+      terms = four.ann.send(Server.proposals.list(id))[1].terms
+      expect four.ann.send(Server.proposals.accept(id, Seen.of(terms))) is :adopted
+    }
+
+    expect accept_oldest(four.bo, id) is :waiting
+    expect strokes(four, id, :first_violin) == "dudu"
   })
 }
 
