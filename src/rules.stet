@@ -114,6 +114,14 @@ pub fn Update.forges_no_acceptance(self) -> Bool {
   }))
 }
 
+// A player whose acceptance has lapsed may have agreed to something else since. So an acceptance
+// only outlasts a change to the score if it stood until then.
+pub fn Update.revives_no_acceptance(self) -> Bool {
+  @now.score == @was.score or @now.proposals.all(proposal => {
+    proposal.accepted_by.is_empty() or proposal.trace == proposal.change.trace(@was.score)
+  })
+}
+
 pub fn Update.leaves_the_rest_to_the_leader(self) -> Bool {
   @seat == @quartet.leader
     or ((@now.title, @now.bars, @now.is_shelved) == (@was.title, @was.bars, @was.is_shelved)

@@ -145,6 +145,12 @@ pub State is saved_state.Stored {
     )
     proved require kept_acceptances
 
+    kept_lapses = tx.keeps_rule(
+      "an acceptance that has lapsed never counts again",
+      all_updates(before, after, tx.user_id, update => update.revives_no_acceptance()),
+    )
+    proved require kept_lapses
+
     kept_lead = tx.keeps_rule(
       "only the leader marks passages, and edits or shelves a piece",
       all_updates(before, after, tx.user_id, update => update.leaves_the_rest_to_the_leader()),

@@ -225,3 +225,12 @@ test "a declined proposal isn't adopted or revived, even by the player who decli
   expect broken_by_adopting("bo", declined) != ""
   expect broken_by("bo", declined, open).contains("accepts for someone else")
 }
+
+test "an acceptance that has lapsed never counts again" {
+  standing = proposed(anns_mark, [ann])
+  var lapsed = copy standing
+  lapsed.score.passages.clear()
+  expect broken_by("ann", standing, lapsed) == ""
+  expect broken_by("ann", lapsed, proposed(anns_mark, [])) == ""
+  expect broken_by("ann", lapsed, standing).contains("never counts again")
+}
