@@ -12,7 +12,7 @@ The brief is silent on these. Each says what the app does for now.
 3. Two notes are compared only if they start on exactly the same fraction of a beat, in a passage that both players share.
 4. Nobody's part changes without their consent.
 5. A change of bowing is made only when every player whose shared passage it affects has accepted it.
-6. Nobody accepts for someone else, and an acceptance counts only for the consequences that the player was shown.
+6. Nobody accepts for someone else, and an acceptance counts only for the consequences that the player was shown. Once those change, it has lapsed for good.
 7. A difference is agreed only by both of its players, and stays agreed until one of them reopens it.
 8. An agreed difference is never reported as a clash.
 9. Only the leader marks passages.
@@ -31,7 +31,7 @@ The brief is silent on these. Each says what the app does for now.
 - A mark belongs to the first note of its stroke. Slurring onto a marked note takes the mark off.
 - A change affects a player if it reverses a note in a passage that they have a note in, even if it makes no clash for them. One that affects nobody else, in one's own part, is made at once.
 - Proposing counts as accepting. One decline ends a proposal, and a player may decline after accepting, until the last of the others accepts.
-- If the score changes what a proposal would do, every acceptance lapses, the proposer's too. So does the acceptance of a player who has left. Either counts again if things go back to just as they were before anyone accepts anew.
+- If the score changes what a proposal would do, every acceptance lapses, the proposer's too. A player's acceptance doesn't count while they're out of their seat. It does if they're back in it before anyone else accepts.
 - A declined proposal stays until its proposer dismisses it. Anyone may clear away the proposals of a player who has left.
 - An agreement is between two seats at one moment. It lasts through later changes, retyping and a change of player, and shows whenever those two differ there in a shared passage.
 - Retyping keeps a mark if its note still starts at the same moment, and a slur if both of its notes do and no new note comes between them.

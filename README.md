@@ -31,6 +31,7 @@ NOTES.md has the rules, who may do what, and the questions that the brief left o
 **Proved for every mutation,** including any that's added later. `State.rules` also checks these on every save. A player consents by making the change themselves, or by having accepted a proposal that nobody has declined and that gives exactly the new score.
 - Nobody's part changes, no stroke in a shared passage is reversed, and no difference is agreed, without the consent of the players concerned. The exception is retyping one's own part to a new rhythm, which may reverse its later strokes.
 - Retyping keeps exactly the marks whose notes haven't moved, and the slurs that still join the same two notes. So it adds and moves none, and the same lengths typed another way lose none.
+- An acceptance that has lapsed never counts again, even if the score goes back to how it was.
 - Nobody accepts for someone else, and only one of its two players reopens an agreement.
 - Only a quartet's players change its music, only its leader marks passages, and nobody is put in a seat by someone else.
 - No piece is deleted or moved to another quartet, and no line of its history is altered or removed.

@@ -2,7 +2,7 @@
 import calls { Edit, Seen }
 import server/backend { Tx, User }
 import ../share/rhythm { Bars }
-import ../share/score { Passage }
+import ../share/score { Passage, Score }
 import ../share/span { Span }
 import ../share/wording
 import ./access { Viewer }
@@ -19,11 +19,10 @@ export mutation add(user: User, edit db: State, edit tx: Tx, piece_id: Text, spa
     fail calls.invalid("A piece can have up to {max_passages} passages.")
   }
 
-  var piece = saved
-  passage = fitted(span, tx.new_id(), piece)
-  record(edit db, edit tx, viewer, piece_id, "marked", passage, piece.bars)
-  piece.score.passages.push(passage)
-  db.save_piece(viewer.quartet_id(), piece_id, piece)
+  passage = fitted(span, tx.new_id(), saved)
+  record(edit db, edit tx, viewer, piece_id, "marked", passage, saved.bars)
+  passages = saved.score.passages + [passage]
+  db.save_piece(viewer.quartet_id(), piece_id, with_passages(saved, passages))
 }
 
 export mutation update(
@@ -36,13 +35,13 @@ export mutation update(
 ) -> Span {
   (viewer, saved) = access.piece_in_use(db, user, piece_id)
   viewer.check_leads()
-  var piece = saved
-  index = index_of(piece, id)
-  passage = fitted(change.over(Span.of(piece.score.passages[index], piece.bars)), id, piece)
-  span = Span.of(passage, piece.bars)
-  record(edit db, edit tx, viewer, piece_id, "changed", passage, piece.bars)
-  piece.score.passages[index] = passage
-  db.save_piece(viewer.quartet_id(), piece_id, piece)
+  var passages = copy saved.score.passages
+  index = index_of(saved, id)
+  passage = fitted(change.over(Span.of(passages[index], saved.bars)), id, saved)
+  span = Span.of(passage, saved.bars)
+  record(edit db, edit tx, viewer, piece_id, "changed", passage, saved.bars)
+  passages[index] = passage
+  db.save_piece(viewer.quartet_id(), piece_id, with_passages(saved, passages))
   span
 }
 
@@ -55,11 +54,17 @@ export mutation remove(
 ) {
   (viewer, saved) = access.piece_in_use(db, user, piece_id)
   viewer.check_leads()
-  var piece = saved
-  passage = piece.score.passages.remove(index_of(piece, seen.value.id))
+  var passages = copy saved.score.passages
+  passage = passages.remove(index_of(saved, seen.value.id))
   seen.check_unchanged(passage)
-  record(edit db, edit tx, viewer, piece_id, "removed", passage, piece.bars)
-  db.save_piece(viewer.quartet_id(), piece_id, piece)
+  record(edit db, edit tx, viewer, piece_id, "removed", passage, saved.bars)
+  db.save_piece(viewer.quartet_id(), piece_id, with_passages(saved, passages))
+}
+
+fn with_passages(saved: Piece, passages: List<Passage>) -> Piece {
+  var piece = copy saved
+  piece.set_score(Score { ..saved.score, passages })
+  piece
 }
 
 fn index_of(piece: Piece, id: Str) -> Int {

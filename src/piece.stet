@@ -57,6 +57,23 @@ spec fn has_accepted(seat: Seat, proposal: Proposal, terms: Trace, quartet: Quar
   }
 }
 
+// Every change to a score is made here. Acceptances that have lapsed are dropped first, since the
+// new score might fit them again.
+pub fn Piece.set_score(edit self, score: Score) {
+  claim identical(self, Piece { ..old self, score, proposals: @proposals })
+  claim every proposal in @proposals {
+    proposal.accepted_by.is_empty()
+      or ((old @proposals).has(proposal) and proposal.trace == proposal.change.trace(old @score))
+  }
+
+  @proposals = @proposals.map(proposal => {
+    is_current = proposal.trace == proposal.change.trace(@score)
+    Proposal { ..proposal, accepted_by: if is_current { proposal.accepted_by } else { [] } }
+  })
+
+  @score = score
+}
+
 pub type Outcome = adopted | waiting
 
 // Records a player's acceptance, and adopts the change if theirs was the last that it needed. This
@@ -107,8 +124,8 @@ pub fn Piece.accept(edit self, index: Int, player: Player, quartet: Quartet) -> 
     return :waiting
   }
 
-  @score = proposal.change.adopted(@score)
   _ = @proposals.remove(index)
+  @set_score(proposal.change.adopted(@score))
   spec update = Update { quartet, seat: player.seat, was: old self, now: self }
   prove every seat in trace.asked { update.consents(seat) }
   proof rules.adopting_needs_only_those_asked(update, offer.change)
@@ -134,7 +151,9 @@ pub fn Piece.retype(edit self, typed: Part, player: Player, quartet: Quartet) {
   proved require typed.typed != @score.part(player.seat).typed
   claim Update { quartet, seat: player.seat, was: old self, now: self }.is_fair()
 
-  @score.parts[Int(player.seat)] = typed.with_bowings_of(@score.part(player.seat))
+  var score = copy @score
+  score.parts[Int(player.seat)] = typed.with_bowings_of(@score.part(player.seat))
+  @set_score(score)
   spec update = Update { quartet, seat: player.seat, was: old self, now: self }
   proof rules.retyping_needs_no_consent(update, typed)
 }

@@ -45,7 +45,7 @@ fn shown(db: State, viewer: Viewer, piece: Piece, proposal: Proposal) -> ShownPr
     made_at: proposal.made_at,
     comment: proposal.comment,
     change: proposal.change,
-    was_retraced: trace != proposal.trace,
+    was_retraced: trace != proposal.trace or proposal.accepted_by.is_empty(),
     decline: proposal.decline.map(it => ShownDecline {
       name: account.name_of(db, it.by.user_id),
       reason: it.reason,
@@ -211,8 +211,9 @@ export mutation reopen(
   reopened = Set.of(differences).intersection(saved.score.agreed)
   if reopened.is_empty() { return }
 
-  var piece = copy saved
-  piece.score.agreed.remove_all(reopened)
+  var piece = copy saved, score = copy saved.score
+  score.agreed.remove_all(reopened)
+  piece.set_score(score)
   prove every it in piece.score.agreed { saved.score.agreed.has(it) }
   prove every it in saved.score.agreed { piece.score.agreed.has(it) or differences.has(it) }
   details = wording.differences(reopened.keys(), "had agreed to differ", saved.bars)

@@ -102,6 +102,7 @@ pub fn Update.keeps_agreements_mutual(self) -> Bool {
 // Another player's acceptance can only be carried over, and only to the very same terms.
 pub fn Update.forges_no_acceptance(self) -> Bool {
   claim if @now.proposals == @was.proposals { result }
+  claim if @now.proposals.all(it => it.accepted_by.is_empty() or @was.proposals.has(it)) { result }
 
   @now.proposals.all(proposal => proposal.accepted_by.all(player => {
     (player.seat == @seat and @quartet.seats(player)) or @was.proposals.any(earlier => {
@@ -117,6 +118,8 @@ pub fn Update.forges_no_acceptance(self) -> Bool {
 // A player whose acceptance has lapsed may have agreed to something else since. So an acceptance
 // only outlasts a change to the score if it stood until then.
 pub fn Update.revives_no_acceptance(self) -> Bool {
+  claim result == @do_lapses_last()
+
   @now.score == @was.score or @now.proposals.all(proposal => {
     proposal.accepted_by.is_empty() or proposal.trace == proposal.change.trace(@was.score)
   })

@@ -5,7 +5,10 @@ part of rules
 
 // All that `State.rules` asks of a change to a piece.
 pub spec fn Update.is_fair(self) -> Bool {
-  @is_score_consented() and @forges_no_acceptance() and @leaves_the_rest_to_the_leader()
+  @is_score_consented()
+    and @forges_no_acceptance()
+    and @do_lapses_last()
+    and @leaves_the_rest_to_the_leader()
 }
 
 pub spec fn Update.is_score_consented(self) -> Bool {
@@ -54,6 +57,12 @@ pub spec fn Update.are_agreements_consented(self) -> Bool {
   (was, now) = (@was.score.agreed, @now.score.agreed)
   (every it in now { was.has(it) or (@consents(it.upper) and @consents(it.lower)) })
     and every it in was { now.has(it) or it.upper == @seat or it.lower == @seat }
+}
+
+pub spec fn Update.do_lapses_last(self) -> Bool {
+  @now.score == @was.score or every proposal in @now.proposals {
+    proposal.accepted_by.is_empty() or proposal.trace == proposal.change.trace(@was.score)
+  }
 }
 
 // ## Why they're kept
