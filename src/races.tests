@@ -87,6 +87,20 @@ test "one player can't bring back a slur that both have since agreed to take off
   })
 }
 
+test "acceptances lapse if a retyping makes a proposed slur start from another note" {
+  play(() => {
+    four = gathered()
+    id = unison(four)
+    _ = propose(four.bo, id, anns_slur)
+    _ = accept_oldest(four.cy, id)
+
+    // Two more notes in the first beat leave every later stroke as it was.
+    type_in(four.ann, id, "8t*3 4*7")
+    expect accept_oldest(four.ann, id) is :waiting
+    expect oldest_proposal(four.ann, id).waiting_for == [:second_violin, :viola]
+  })
+}
+
 test "a passage that's marked meanwhile brings its players in" {
   play(() => {
     four = gathered()
