@@ -1,4 +1,5 @@
-// Proves that a proposal is saved as it was drafted. Nothing here runs.
+// Proves that a proposal is saved as it was drafted, and adopted as it was accepted. Nothing here
+// runs.
 part of change
 
 // A proposal is saved as `Trace.as_change` gives it, so it has to do just what its proposer was
@@ -62,5 +63,31 @@ proof fn edits_make_the_part(trace: Trace, seat: Seat, before: Part, after: Part
 
     prove now == note.bow or trace.edits.has(Edit { seat, start: note.start, was: note.bow, now })
     prove now == note.bow or change.rebowings.has(Rebowing { seat, start: note.start, bow: now })
+  }
+}
+
+// A player accepts a trace, and the score may have moved on by the time that it's adopted. If the
+// trace is still the same, so is every slur and mark that comes or goes.
+pub proof fn same_trace_same_bowings(change: Change, shown: Score, later: Score, seat: Seat) {
+  require change.trace(shown) == change.trace(later)
+
+  spec (a, b) = (shown.part(seat), later.part(seat))
+  spec (new_a, new_b) = (change.rebow(shown).part(seat), change.rebow(later).part(seat))
+  claim every from: Int {
+    every to: Int {
+      if a.has_slur(from, to) != new_a.has_slur(from, to) {
+        b.has_slur(from, to) == a.has_slur(from, to)
+          and new_b.has_slur(from, to) == new_a.has_slur(from, to)
+      }
+    }
+  }
+
+  claim every at: Int {
+    every direction: Direction {
+      if a.has_mark(at, direction) != new_a.has_mark(at, direction) {
+        b.has_mark(at, direction) == a.has_mark(at, direction)
+          and new_b.has_mark(at, direction) == new_a.has_mark(at, direction)
+      }
+    }
   }
 }
