@@ -23,6 +23,7 @@ NOTES.md has the rules, who may do what, and the questions that the brief left o
 - A clash is found exactly where two notes start on the same tick, in a passage that both players share, go opposite ways, and haven't been agreed. So an agreed difference is never found as a clash.
 - A change puts each slur or mark on the note that it names, except for a slur onto the first note. It leaves the other notes and the rhythm alone.
 - A change's trace lists exactly the slurs and marks that it alters, the notes that it reverses, however far on, and the clashes that it makes and clears.
+- If a change has the same trace in two scores, it adds and removes the same slurs and marks in both. So what a player accepts can't shift to other notes.
 - Adopting a change agrees just the new clashes in its trace, and the old ones that it asked to keep. It hides no other clash, and leaves none that wasn't there before.
 - A change asks everyone whose part it alters, both players of each difference that it would agree, and everyone with a note in a passage where it reverses a stroke. It asks nobody else.
 - Proposing or accepting counts only in the player's own name, and for the trace that their page sent as the one it showed. A declined proposal can't be accepted.

@@ -12,8 +12,9 @@ pub data Rebowing { seat: Seat, start: Int, bow: Bow }
 // `differences` are clashes that their players are asked to keep on purpose.
 pub data Change { rebowings: List<Rebowing> = [], differences: List<Difference> = [] }
 
-// A note whose slur or mark really changes.
-pub data Edit { seat: Seat, start: Int, was: Bow, now: Bow }
+// A note whose slur or mark really changes. If a slur comes or goes, `slur_from` is the start of
+// the note before, which is the slur's other end.
+pub data Edit { seat: Seat, start: Int, was: Bow, now: Bow, slur_from: Int? = none }
 
 // A note that's played the other way, with the direction that it gets.
 pub data Reversal { seat: Seat, start: Int, direction: Direction }
@@ -138,8 +139,12 @@ pub fn Change.trace(self, before: Score) -> Trace {
 }
 
 spec fn is_edit(it: Edit, before: Part, after: Part) -> Bool {
+  is_slur = it.was is :slurred or it.now is :slurred
   it.was != it.now and any i, note in before.notes {
-    note.start == it.start and note.bow == it.was and after.notes.get(i)?.bow == it.now
+    note.start == it.start
+      and note.bow == it.was
+      and after.notes.get(i)?.bow == it.now
+      and it.slur_from == if is_slur and i > 0 { some(before.notes[i - 1].start) } else { none }
   }
 }
 
@@ -179,12 +184,17 @@ fn edits_in(seat: Seat, before: Part, after: Part) -> List<Edit> {
   var edits = List<Edit>()
   for i, note in before.notes {
     now = after.notes[i].bow
-    if now != note.bow {
-      edits.push(Edit { seat, start: note.start, was: note.bow, now })
-    }
+    if now != note.bow { edits.push(edit_at(seat, before, i, now)) }
   }
 
   edits
+}
+
+fn edit_at(seat: Seat, part: Part, index: Int, now: Bow) -> Edit {
+  note = part.notes[index]
+  is_slur = note.bow is :slurred or now is :slurred
+  slur_from = if is_slur { part.notes.get(index - 1)?.start } else { none }
+  Edit { seat, start: note.start, was: note.bow, now, slur_from }
 }
 
 fn reversals_between(before: Score, after: Score) -> List<Reversal> {

@@ -1,8 +1,8 @@
 // How the app puts places, changes and clashes into words.
-import ./bowing { Bow, Part }
+import ./bowing { Bow }
 import ./change { Edit, Trace }
 import ./rhythm { Bars }
-import ./score { Difference, Passage, Score }
+import ./score { Difference, Passage }
 import ./seats { Seat }
 import ./span { Span }
 
@@ -53,17 +53,17 @@ pub fn reversals(trace: Trace, bars: Bars) -> List<Text> {
   })
 }
 
-// All that a change asks for, given the score before it.
-pub fn change(trace: Trace, score: Score, bars: Bars) -> List<Text> {
-  edits(trace, score, bars) + differences(trace.kept_clashes, "agree to differ", bars)
+// All that a change asks for. It's worded from the trace alone, since that's what a player accepts.
+pub fn change(trace: Trace, bars: Bars) -> List<Text> {
+  edits(trace, bars) + differences(trace.kept_clashes, "agree to differ", bars)
 }
 
 const most_edits_spelled_out = 3
 
-// What a change writes in each part, given the score before it.
-pub fn edits(trace: Trace, score: Score, bars: Bars) -> List<Text> {
+// What a change writes in each part.
+pub fn edits(trace: Trace, bars: Bars) -> List<Text> {
   Seat.all.flat_map(seat => {
-    steps = steps_in(score.part(seat), trace.edits.filter(it => it.seat == seat))
+    steps = steps_in(trace.edits.filter(it => it.seat == seat))
     if steps.size > most_edits_spelled_out {
       place = extent([steps[0].from, steps[steps.size - 1].to], bars)
       return ["{seat.title}: {steps.size} changes to slurs and marks, {place}"]
@@ -92,7 +92,7 @@ table kind_of(was: Bow, now: Bow) -> StepKind {
   _        | :alternating   => :unmark
 }
 
-fn steps_in(part: Part, edited: [Edit]) -> List<Step> {
+fn steps_in(edited: [Edit]) -> List<Step> {
   var steps = List<Step>()
   for it in edited {
     kind = kind_of(it.was, it.now)
@@ -101,7 +101,7 @@ fn steps_in(part: Part, edited: [Edit]) -> List<Step> {
       continue
     }
 
-    from = part.notes.last_where(note => note.start < it.start)?.start else it.start
+    from = it.slur_from else it.start
     if steps.last() is some(last) and last.kind == kind and last.to == from {
       steps[steps.size - 1].to = it.start
     } else {

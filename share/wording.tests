@@ -14,7 +14,7 @@ fn described(rebowings: [(Int, Bow)]) -> List<Text> {
     }),
   }
 
-  edits(change.trace(score), score, Bars {})
+  edits(change.trace(score), Bars {})
 }
 
 test "a list reads as a sentence" {

@@ -28,7 +28,7 @@ export query waiting(user: User, db: State) -> List<Request> {
           piece_title: piece.title,
           name: account.name_of(db, proposal.by.user_id),
           made_at: proposal.made_at,
-          summary: wording.change(trace, piece.score, piece.bars).join("; "),
+          summary: wording.change(trace, piece.bars).join("; "),
         })
       }
     }

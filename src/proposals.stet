@@ -103,7 +103,7 @@ export mutation propose(
   }
 
   deed = if outcome is :adopted { "changed their own bowing" } else { "proposed a change" }
-  details = wording.change(trace, saved.score, saved.bars)
+  details = wording.change(trace, saved.bars)
   history.record(edit db, edit tx, viewer, piece_id, deed, details: details)
   db.save_piece(viewer.quartet_id(), piece_id, piece)
   outcome
@@ -134,7 +134,7 @@ export mutation accept(
   deed = "accepted {naming(db, saved.proposals[index])}"
   if outcome is :adopted {
     agreed = wording.differences(trace.agreements(), "agreed to differ", saved.bars)
-    details = wording.edits(trace, saved.score, saved.bars) + agreed
+    details = wording.edits(trace, saved.bars) + agreed
     history.record(
       edit db,
       edit tx,

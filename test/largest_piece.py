@@ -65,7 +65,8 @@ def slur(seat, index):
     pairs = [(a, b) for i, a in enumerate(SEATS) for b in SEATS[i + 1:] if seat in (a, b)]
     draft = dict(rebowings=[dict(seat=seat, start=index * SIXTEENTH, bow="slurred")], differences=[])
     trace = dict(
-        edits=[dict(seat=seat, start=index * SIXTEENTH, was="alternating", now="slurred")],
+        edits=[dict(seat=seat, start=index * SIXTEENTH, was="alternating", now="slurred",
+                    slur_from=(index - 1) * SIXTEENTH)],
         reversals=[dict(seat=seat, start=i * SIXTEENTH, direction=["up", "down"][i % 2]) for i in later],
         new_clashes=[dict(tick=i * SIXTEENTH, upper=a, lower=b) for i in later for a, b in pairs],
         kept_clashes=[], cleared_clashes=[], asked=SEATS)

@@ -61,7 +61,7 @@ proof fn edits_make_the_part(trace: Trace, seat: Seat, before: Part, after: Part
       if it.seat == seat and it.start == note.start { it.bow == now }
     }
 
-    prove now == note.bow or trace.edits.has(Edit { seat, start: note.start, was: note.bow, now })
+    prove now == note.bow or trace.edits.has(edit_at(seat, before, i, now))
     prove now == note.bow or change.rebowings.has(Rebowing { seat, start: note.start, bow: now })
   }
 }
@@ -90,4 +90,18 @@ pub proof fn same_trace_same_bowings(change: Change, shown: Score, later: Score,
       }
     }
   }
+
+  prove every i, note in a.notes {
+    if note.bow != new_a.notes[i].bow { is_edit(edit_at(seat, a, i, new_a.notes[i].bow), b, new_b) }
+  } by {
+    it = edit_at(seat, a, i, new_a.notes[i].bow)
+    prove it.was == it.now or is_edit(it, a, new_a)
+    prove it.was == it.now or change.trace(shown).edits.has(it)
+    prove it.was == it.now or change.trace(later).edits.has(it)
+  }
+
+  bowing.starts_rise(a)
+  bowing.starts_rise(new_a)
+  bowing.starts_rise(b)
+  bowing.starts_rise(new_b)
 }

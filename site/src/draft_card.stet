@@ -31,7 +31,7 @@ pub view DraftCard(sheet: Sheet, edit pencil: Pencil) {
 
   <form id="draft" class="card draft" aria-label="Your draft" on.submit={await propose(form)}>
     <h2>"Your draft"</h2>
-    <Edits trace={@trace} score={sheet.score} bars={sheet.bars}/>
+    <Edits trace={@trace} bars={sheet.bars}/>
     <Consequences trace={@trace} bars={sheet.bars}/>
     <p class="asked">
       if @trace.is_empty() {

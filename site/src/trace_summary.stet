@@ -1,12 +1,11 @@
 // A change and its consequences in words, to go with the drawing.
 import ../../share/change { Trace }
 import ../../share/rhythm { Bars }
-import ../../share/score { Score }
 import ../../share/wording
 
-pub view Edits(trace: Trace, score: Score, bars: Bars) {
+pub view Edits(trace: Trace, bars: Bars) {
   <ul class="edits">
-    for sentence in wording.change(trace, score, bars) { <li>{sentence}</li> }
+    for sentence in wording.change(trace, bars) { <li>{sentence}</li> }
   </ul>
 }
 
