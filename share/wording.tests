@@ -32,6 +32,15 @@ test "a slur is described from the note that it starts on" {
   ]
 }
 
+test "a mark that breaks a slur says so, and so does a slur that takes a mark off" {
+  expect described([(9, :marked(:down))]) == [
+    "Violin I: no slur from bar 3, beat 1 to bar 3, beat 2",
+    "Violin I: down-bow at bar 3, beat 2",
+  ]
+  expect described([(12, :slurred)])
+    == ["Violin I: slur from bar 3, beat 4 to bar 4, beat 1", "Violin I: no mark at bar 4, beat 1"]
+}
+
 test "many edits to one part are summed up" {
   expect described([(1, :slurred), (3, :slurred), (5, :slurred), (7, :marked(:down))])
     == ["Violin I: 4 changes to slurs and marks, from bar 1, beat 1 to bar 2, beat 4"]
