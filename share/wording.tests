@@ -45,3 +45,38 @@ test "many edits to one part are summed up" {
   expect described([(1, :slurred), (3, :slurred), (5, :slurred), (7, :marked(:down))])
     == ["Violin I: 4 changes to slurs and marks, from bar 1, beat 1 to bar 2, beat 4"]
 }
+
+// Each slur is read back as the beats that it joins, and each mark as its beat.
+fn read_back(sentence: Str) -> List<(Text, Int)> {
+  words = sentence.replace(",", "").words().list()
+  beats = words.filter_map(word => word.to_int()).chunks(2).map(it => it[0] * 4 + it[1] - 5)
+  phrase = words[2..].join(" ").cut_text(if beats.size == 1 { " at " } else { " from " }).0
+  (from, to) = (beats[0], beats[beats.size - 1])
+  if from == to { [(phrase, to)] } else { List.filled_by(to - from, i => (phrase, from + i + 1)) }
+}
+
+test "the words name every slur and mark that comes or goes, and no other" (
+  was: [Bow; 3],
+  now: [Bow; 3],
+) {
+  var score = score_of(["4*8"], []), change = Change {}, expected = List<(Text, Int)>()
+  for i, at in [3, 4, 5] {
+    score.parts[0].set_bow(at, was[i])
+    change.rebowings.push(Rebowing { seat: :first_violin, start: at * beat, bow: now[i] })
+    if was[i] == now[i] { continue }
+    if now[i] is :slurred { expected.push(("slur", at)) }
+    if was[i] is :slurred { expected.push(("no slur", at)) }
+    if now[i] is :marked(direction) {
+      expected.push(("{direction.name}-bow", at))
+    } else if was[i] is :marked(_) {
+      expected.push(("no mark", at))
+    }
+  }
+
+  sentences = edits(change.trace(score), Bars {})
+  if sentences.any(it => it.contains("changes to slurs and marks")) {
+    expect expected.size > most_edits_spelled_out
+  } else {
+    expect sentences.flat_map(read_back).sorted() == expected.sorted()
+  }
+}
