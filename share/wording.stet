@@ -65,7 +65,7 @@ pub fn edits(trace: Trace, bars: Bars) -> List<Text> {
   Seat.all.flat_map(seat => {
     steps = steps_in(trace.edits.filter(it => it.seat == seat))
     if steps.size > most_edits_spelled_out {
-      place = extent([steps[0].from, steps[steps.size - 1].to], bars)
+      place = extent(steps.flat_map(step => [step.from, step.to]).sorted(), bars)
       return ["{seat.title}: {steps.size} changes to slurs and marks, {place}"]
     }
 
@@ -84,30 +84,30 @@ table StepKind | phrase: Str {
 // One slur or mark, as a player would count them.
 data Step { kind: StepKind, from: Int, to: Int }
 
-table kind_of(was: Bow, now: Bow) -> StepKind {
-  _        | :slurred       => :slur
-  _        | :marked(:down) => :down_bow
-  _        | :marked(:up)   => :up_bow
-  :slurred | :alternating   => :unslur
-  _        | :alternating   => :unmark
-}
-
+// An edit can be two steps, since a slur and a mark take each other's place.
 fn steps_in(edited: [Edit]) -> List<Step> {
   var steps = List<Step>()
   for it in edited {
-    kind = kind_of(it.was, it.now)
-    if kind is not :slur | :unslur {
-      steps.push(Step { kind, from: it.start, to: it.start })
-      continue
+    if it.slur_from is some(from) {
+      kind: StepKind = if it.now is :slurred { :slur } else { :unslur }
+      if steps.find_last_where(step => step.kind == kind and step.to == from) is some(index) {
+        steps[index].to = it.start
+      } else {
+        steps.push(Step { kind, from, to: it.start })
+      }
     }
 
-    from = it.slur_from else it.start
-    if steps.last() is some(last) and last.kind == kind and last.to == from {
-      steps[steps.size - 1].to = it.start
-    } else {
-      steps.push(Step { kind, from, to: it.start })
+    if mark_step(it.was, it.now) is some(kind) {
+      steps.push(Step { kind, from: it.start, to: it.start })
     }
   }
 
   steps
+}
+
+table mark_step(was: Bow, now: Bow) -> StepKind? {
+  _          | :marked(:down) => :down_bow
+  _          | :marked(:up)   => :up_bow
+  :marked(_) | _              => :unmark
+  _          | _              => none
 }
