@@ -3,7 +3,7 @@ import test_tabs { becomes_true, css, wait }
 import server/scenarios
 import ../share/change { rebowing }
 import ./drafting { slur_from }
-import ./ensemble { accept_oldest, gathered, propose }
+import ./ensemble { accept_oldest, gathered, oldest_proposal, propose }
 import ./main { play }
 import ./piece_screen { drawn_directions }
 import ./pieces
@@ -105,6 +105,26 @@ test "Accept is stopped if what the proposal does has changed since the player l
 
     bo.click("Accept")
     expect accept_oldest(four.ann, id) is :adopted
+  })
+}
+
+// This one would turn Bo's whole part round, and needs only him.
+const bos_up_bow = rebowing(:second_violin, 0, :marked(:up))
+
+test "another proposal's Accept doesn't take the place of one that's withdrawn" {
+  play(() => {
+    four = gathered()
+    id = unison(four)
+    for change in [anns_slur, bos_up_bow] { _ = propose(four.ann, id, change) }
+    bo = four.bo.open_tab("/pieces/{id}")
+    expect bo.texts(css(".drawn .edits")) == ["Violin I: slur from bar 1, beat 1 to bar 1, beat 2"]
+    four.ann.send(Server.proposals.withdraw(id, oldest_proposal(four.ann, id).terms.id))
+    wait(5s)
+    expect not bo.is_visible("Accept")
+
+    bo.click("Review it")
+    bo.click("Accept")
+    expect strokes(four, id, :second_violin) == "udududud"
   })
 }
 
