@@ -1,10 +1,12 @@
 // Answering a proposal in the page, with a tab for each player.
+import calls { Seen }
 import test_tabs { becomes_true, css, wait }
 import server/scenarios
 import ../share/change { rebowing }
 import ./drafting { slur_from }
-import ./ensemble { accept_oldest, gathered, oldest_proposal, propose }
+import ./ensemble { accept_oldest, gathered, oldest_proposal, propose, type_in }
 import ./main { play }
+import ./passages
 import ./piece_screen { drawn_directions }
 import ./pieces
 import ./proposals { anns_slur, strokes, unison }
@@ -125,6 +127,34 @@ test "another proposal's Accept doesn't take the place of one that's withdrawn" 
     bo.click("Review it")
     bo.click("Accept")
     expect strokes(four, id, :second_violin) == "udududud"
+  })
+}
+
+type Interruption = withdrawn | declined | declined_here | accepted_elsewhere | outdone | unshared
+
+test "whatever becomes of the proposal that's drawn, no other is drawn until the player asks" {
+  (interruption, is_open_first) = (each(Interruption.all), each(false, true))
+  play(() => {
+    four = gathered()
+    id = unison(four)
+    bo = four.bo.open_tab(if is_open_first { "/pieces/{id}" } else { "/" })
+    for change in [anns_slur, bos_up_bow] { _ = propose(four.ann, id, change) }
+    if is_open_first { wait(5s) } else { bo.visit("/pieces/{id}") }
+    expect bo.has_text(css(".drawn .edits"), "Violin I: slur")
+
+    first = oldest_proposal(four.ann, id).terms.id
+    match interruption {
+      :withdrawn => four.ann.send(Server.proposals.withdraw(id, first))
+      :declined => four.cy.send(Server.proposals.decline(id, first, ""))
+      :declined_here => for label in ["Decline", "Decline it"] { bo.click(label) }
+      :accepted_elsewhere => _ = accept_oldest(four.bo, id)
+      :outdone => type_in(four.ann, id, "1 1")
+      :unshared => four.ann.send(Server.passages.remove(id, Seen.of(four.score(id).passages[0])))
+    }
+
+    wait(5s)
+    expect bo.texts(css(".drawn .edits")).all(it => not it.contains("Violin II"))
+    expect not bo.is_visible("Accept") and bo.is_visible("Review it")
   })
 }
 
