@@ -32,6 +32,7 @@ The brief is silent on these. Each says what the app does for now.
 - A change affects a player if it reverses a note in a passage that they have a note in, even if it makes no clash for them. One that affects nobody else, in one's own part, is made at once.
 - Proposing counts as accepting. One decline ends a proposal, and a player may decline after accepting, until the last of the others accepts.
 - If the score changes what a proposal would do, every acceptance lapses, the proposer's too. A player's acceptance doesn't count while they're out of their seat. It does if they're back in it before anyone else accepts.
+- The first proposal that needs a player is drawn for them unasked. After that, each waits for "Review it", so that one never takes the place of another that they're reading.
 - A declined proposal stays until its proposer dismisses it. Anyone may clear away the proposals of a player who has left.
 - An agreement is between two seats at one moment. It lasts through later changes, retyping and a change of player, and shows whenever those two differ there in a shared passage.
 - Retyping keeps a mark if its note still starts at the same moment, and a slur if both of its notes do and no new note comes between them.

@@ -30,6 +30,13 @@ view PieceScreen(id: Text, proposal: Text? = none) at "/pieces/{id}" in Shell {
   live drawn = to_draw(@proposals, @focus, @pencil)
   live seats: List<Seat> = if @is_solo and @drawn is none { [@sheet.my_seat] } else { Seat.all }
 
+  // Otherwise the next proposal, and its Accept, could take this one's place under the pointer.
+  task stay_on_proposal {
+    restart on @drawn?.terms.id
+
+    if @drawn is some(shown) { @focus = :proposal(shown.terms.id) }
+  }
+
   task keep_draft {
     run while not @pencil.is_blank()
 
@@ -123,7 +130,7 @@ table Tab  | title: Str {
 // What the player has asked to see on the score.
 type Focus = whatever_needs_me | score | proposal(id: Text)
 
-// A proposal that needs the player is drawn as it arrives, unless they're busy with their own.
+// The first proposal that needs the player is drawn as it arrives, unless they're busy with their own.
 fn to_draw(proposals: [ShownProposal], focus: Focus, pencil: Pencil) -> ShownProposal? {
   match focus {
     :proposal(id) =>

@@ -18,7 +18,6 @@ pub view ProposalCard(sheet: Sheet, proposal: ShownProposal, is_drawn: Bool, on.
   var is_declining = false
 
   fn accept() {
-    on.draw()  // so that the next proposal doesn't take its place under the pointer
     if await Server.proposals.accept(sheet.id, @decision.seen) is :adopted {
       toasts.show("Everyone has accepted, so it's in the score.", kind: :success)
     }
