@@ -40,6 +40,14 @@ test "following keeps a difference that was agreed" {
   expect draft.rebow(score).differences() == [between_violins(2)]
 }
 
+test "following keeps a difference that the same draft asks to agree" {
+  score = score_of(["4*4", "2 4 4"], [passage(0, 4, violins)])
+  var draft = Change {}
+  agree_to_differ(edit draft, [between_violins(2)])
+  follow(edit draft, score, score.passages[0], :first_violin)
+  expect draft.adopted(score).differences() == [between_violins(2)]
+}
+
 type Pattern = Int where 0 <= it < 5
 
 fn part_from(beats: [(Pattern, Bow)]) -> Part {
