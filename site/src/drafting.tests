@@ -77,11 +77,13 @@ test "following leaves no clash with the model, and changes no bowing outside th
 type Beat = Int where 0 <= it < 8
 
 // Four parts of eight beats. At each of `agreed_beats`, the two seats beside it agreed to differ.
+// The draft asks to agree the clashes at `kept_beats`.
 data Sample {
   parts: [[(Pattern, Bow); 8]; 4],
   left_out: Seat?,
   agreed_beats: [(Beat, Seat, Seat); 12],
   drafted: [(Seat, Beat, Bow); 2],
+  kept_beats: List<Beat>,
 }
 
 fn Sample.score(self) -> Score {
@@ -97,7 +99,7 @@ fn Sample.score(self) -> Score {
   score
 }
 
-test "in a quartet, following settles the model's clashes, and keeps what was agreed with them" (
+test "in a quartet, following settles the model's clashes, and keeps each chosen difference" (
   sample: Sample,
   model: Seat,
 ) {
@@ -105,9 +107,11 @@ test "in a quartet, following settles the model's clashes, and keeps what was ag
   shared = score.passages[0]
   var draft = Change {
     rebowings: sample.drafted.map(((seat, at, bow)) => Rebowing { seat, start: at * beat, bow }),
+    differences: score.clashes().filter(it => sample.kept_beats.any(at => at * beat == it.tick)),
   }
 
-  before = draft.rebow(score)
+  var before = draft.rebow(score)
+  before.agreed.extend(draft.trace(score).kept_clashes)
   follow(edit draft, score, shared, model)
   after = draft.rebow(score)
   expect after.differences().filter(it => shared.holds(it) and it.involves(model))
