@@ -51,9 +51,11 @@ pub fn agree_to_differ(edit draft: Change, clashes: [Difference]) {
   draft.differences = Set.of(draft.differences + clashes).into_list()
 }
 
-// Everyone who clashes with `model` in this passage takes the model's bowing there.
+// Everyone who clashes with `model` in this passage takes the model's bowing there. A clash that
+// the draft asks to keep counts as agreed.
 pub fn follow(edit draft: Change, score: Score, passage: Passage, model: Seat) {
-  drafted = draft.rebow(score)
+  var drafted = draft.rebow(score)
+  drafted.agreed.extend(draft.trace(score).kept_clashes)
   clashes = drafted.clashes().filter(clash => passage.holds(clash) and clash.involves(model))
   for seat in Seat.all {
     if seat == model or not clashes.any(clash => clash.involves(seat)) { continue }
