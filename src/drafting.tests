@@ -1,9 +1,10 @@
 // Drafting a change in the page, and reading back what it would do.
-import test_tabs { BrowserTab, css, open_tab }
+import test_tabs { BrowserTab, css, open_tab, wait }
 import server/scenarios
+import ../share/change { rebowing }
 import ../share/score { beat, between_violins, violins }
 import ../share/seats { Seat }
-import ./ensemble { accept_oldest, gathered }
+import ./ensemble { accept_oldest, gathered, propose }
 import ./main { play }
 import ./piece_screen { drawn_directions }
 import ./proposals { strokes, unison }
@@ -100,6 +101,38 @@ test "a clash that's agreed is drawn as a difference, until one of its players r
     tab.click("Reopen with Violin II in Theme")
     tab.click("Reopen")
     expect tab.is_visible("1 clash") and four.score(id).clashes() == [between_violins(2)]
+  })
+}
+
+const reason = "Say why (optional)"
+
+test "a bowing that's added while the draft is being sent isn't lost" {
+  play(() => {
+    four = gathered()
+    tab = four.ann.open_tab("/pieces/{unison(four)}")
+    slur_from(tab, :first_violin, 0)
+    tab.set_network(:offline)
+    tab.click("Propose")
+    tab.click(note(:first_violin, 4))
+    tab.click("Down-bow")
+    tab.set_network(:ok)
+    wait(30s)
+    expect tab.count(css(".proposal")) == 1
+    expect tab.texts(css(".draft .edits li")).has("Violin I: down-bow at bar 2, beat 1")
+  })
+}
+
+test "a draft's reason is still there after a look at someone else's proposal" {
+  play(() => {
+    four = gathered()
+    id = unison(four)
+    _ = propose(four.di, id, rebowing(:viola, 7, :slurred))
+    tab = four.bo.open_tab("/pieces/{id}")
+    slur_from(tab, :second_violin, 0)
+    tab.type(reason, "It sings")
+    tab.click("Show it")
+    tab.click("Back to the score")
+    expect tab.value(reason) == "It sings"
   })
 }
 
