@@ -136,6 +136,44 @@ test "a draft's reason is still there after a look at someone else's proposal" {
   })
 }
 
+const detours: List<List<Text>> = [
+  [],
+  ["Show it", "Back to the score"],
+  ["History", "Shared passages"],
+  ["My part", "Score"],
+  ["Undo", note(:second_violin, 0), "Slur to next"],
+]
+
+test "a draft is whole after any detour, and goes only once it's been proposed as it stands" {
+  (clicks, is_sent, is_added_to) = (detours[each(0..5)], each(false, true), each(false, true))
+  play(() => {
+    four = gathered()
+    id = unison(four)
+    _ = propose(four.di, id, rebowing(:viola, 7, :slurred))
+    tab = four.bo.open_tab("/pieces/{id}")
+    slur_from(tab, :second_violin, 0)
+    tab.type(reason, "It sings")
+    tab.set_network(:offline)
+    if is_sent { tab.click("Propose") }
+    for target in clicks { tab.click(target) }
+    if is_added_to {
+      for target in [note(:second_violin, 4), "Down-bow"] { tab.click(target) }
+    }
+
+    drafted = tab.texts(css(".draft .edits li"))
+    tab.set_network(:ok)
+    wait(30s)
+    expect drafted.size == if is_added_to { 2 } else { 1 }
+    expect four.bo.send(Server.proposals.list(id)).count(it => it.comment == "It sings")
+      == if is_sent { 1 } else { 0 }
+    if is_sent and not is_added_to {
+      expect not tab.is_visible("Your draft")
+    } else {
+      expect tab.texts(css(".draft .edits li")) == drafted and tab.value(reason) == "It sings"
+    }
+  })
+}
+
 test "a visitor can try the example, and mend its clashes with a mark" {
   play(() => {
     tab = open_tab("/")
