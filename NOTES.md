@@ -30,6 +30,7 @@ The brief is silent on these. Each says what the app does for now.
 - A rest doesn't change whose turn it is, and a slur may cross one. Tied lengths are one note, and a note inside a slur is compared like any other.
 - A mark belongs to the first note of its stroke. Slurring onto a marked note takes the mark off.
 - A change affects a player if it reverses a note in a passage that they have a note in, even if it makes no clash for them. One that affects nobody else, in one's own part, is made at once.
+- A draft and its reason are kept only in their tab, which asks before it's left. A draft that's changed while it's being proposed stays open, with all that's in it. "Rework" replaces the draft, and Undo brings it back.
 - Proposing counts as accepting. One decline ends a proposal, and a player may decline after accepting, until the last of the others accepts.
 - If the score changes what a proposal would do, every acceptance lapses, the proposer's too. A player's acceptance doesn't count while they're out of their seat. It does if they're back in it before anyone else accepts.
 - The first proposal that needs a player is drawn for them unasked. After that, each waits for "Review it", so that one never takes the place of another that they're reading.

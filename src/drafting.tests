@@ -136,6 +136,21 @@ test "a draft's reason is still there after a look at someone else's proposal" {
   })
 }
 
+test "a reason that's too long is refused at its field, and the next draft starts with none" {
+  play(() => {
+    four = gathered()
+    tab = four.ann.open_tab("/pieces/{unison(four)}")
+    slur_from(tab, :first_violin, 0)
+    tab.type(reason, "la".repeat(151))
+    tab.click("Propose")
+    expect tab.is_visible("Keep it to 300 characters.")
+    tab.type(reason, "It sings")
+    tab.click(each("Propose", "Discard"))
+    slur_from(tab, :first_violin, 2)
+    expect tab.value(reason) == ""
+  })
+}
+
 const detours: List<List<Text>> = [
   [],
   ["Show it", "Back to the score"],

@@ -15,6 +15,7 @@ import ./drawing/score_view { ScoreView }
 // A change that's being drafted. Nobody else sees it until it's proposed.
 pub data Pencil {
   change: Change = Change {},
+  comment: Text = "",
   history: undo.History<Change> = undo.History(),
   selected: Spot? = none,
 }

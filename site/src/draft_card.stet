@@ -1,6 +1,7 @@
 // What the player's draft would do, and the button that proposes it.
 import calls
 import widgets/toasts
+import ../../share/change { Change }
 import ../../share/seats { Seat }
 import ../../share/wording
 import ../../src/piece { Comment }
@@ -10,14 +11,14 @@ import ./bowing_editor { Pencil }
 import ./layout { Field }
 import ./trace_summary { Consequences, Edits }
 
-pub view DraftCard(sheet: Sheet, edit pencil: Pencil) {
+pub view DraftCard(sheet: Sheet, edit pencil: Pencil, on.proposed: Change) {
   live trace = @pencil.change.trace(sheet.score)
   live decision = calls.deciding_on(@trace)
   live others = @trace.asked.filter(seat => seat != sheet.my_seat)
 
   fn propose(comment: Comment?) {
-    outcome =
-      await Server.proposals.propose(sheet.id, @pencil.change, @decision.seen, comment else "")
+    sent = copy @pencil.change
+    outcome = await Server.proposals.propose(sheet.id, sent, @decision.seen, comment else "")
     toasts.show(
       if outcome is :adopted {
         "It's in your part."
@@ -26,7 +27,7 @@ pub view DraftCard(sheet: Sheet, edit pencil: Pencil) {
       },
       kind: :success,
     )
-    @pencil = Pencil {}
+    await on.proposed(sent)
   }
 
   <form id="draft" class="card draft" aria-label="Your draft" on.submit={await propose(form)}>
@@ -46,7 +47,7 @@ pub view DraftCard(sheet: Sheet, edit pencil: Pencil) {
       }
     </p>
     <div hidden={@others.is_empty()}>
-      <Field label="Say why (optional)" name="comment" autocomplete="off"/>
+      <Field label="Say why (optional)" name="comment" value={edit @pencil.comment} autocomplete="off"/>
     </div>
     <footer>
       <button type="button" class="ghost" on.click={@pencil = Pencil {}}>"Discard"</button>

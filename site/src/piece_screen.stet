@@ -43,6 +43,11 @@ view PieceScreen(id: Text, proposal: Text? = none) at "/pieces/{id}" in Shell {
     await router.ask_before_leaving("Leave without proposing your draft?")
   }
 
+  // The player may have gone on drafting while it was being sent.
+  fn clear_draft(sent: Change) {
+    if @pencil.change == sent { @pencil = Pencil {} }
+  }
+
   fn rework(change: Change) {
     @pencil.write(draft => draft = change)
     @focus = :score
@@ -80,7 +85,7 @@ view PieceScreen(id: Text, proposal: Text? = none) at "/pieces/{id}" in Shell {
     </section>
     <aside class="panel">
       if @drawn is none and not @pencil.is_blank() {
-        <DraftCard sheet={@sheet} pencil={edit @pencil}/>
+        <DraftCard sheet={@sheet} pencil={edit @pencil} on.proposed={clear_draft(value)}/>
       }
       if not @proposals.is_empty() {
         <section class="stack proposals" aria-label="Proposals">
