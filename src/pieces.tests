@@ -1,8 +1,11 @@
+import calls { Seen }
 import server/scenarios
+import ../share/change { Change }
 import ../share/score { violins }
 import ./account { joined }
 import ./ensemble { accept_oldest, gathered, propose, type_in }
 import ./main { play }
+import ./passages
 import ./proposals { anns_slur, strokes }
 
 with scenarios
@@ -55,6 +58,21 @@ test "the leader edits a piece, but its meter is fixed once there are notes" {
     type_in(four.cy, id, "2. | 2.")
     expect four.ann.send(Server.pieces.update(id, Edit.of(waltz, was))) fails e
       and e.message.contains("move the bar lines")
+  })
+}
+
+test "the meter stays fixed while a difference is agreed, even with no notes left" {
+  play(() => {
+    four = gathered()
+    id = four.add_piece(["4*4", "2 4 4"])
+    four.mark(id, 1, 1, violins)
+    _ = propose(four.ann, id, Change { differences: four.score(id).clashes() })
+    _ = accept_oldest(four.bo, id)
+    for player in [four.ann, four.bo] { type_in(player, id, "") }
+    four.ann.send(Server.passages.remove(id, Seen.of(four.score(id).passages[0])))
+
+    to_waltz = Edit.of(Details { title: "Haydn" }, Details { title: "Haydn", meter: :three_four })
+    expect four.ann.send(Server.pieces.update(id, to_waltz)) fails e and e.kind is :invalid
   })
 }
 
