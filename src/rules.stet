@@ -4,7 +4,7 @@ part proofs/rules
 
 import ../share/bowing { Direction, Part, Played, has_same_rhythm }
 import ../share/change { Change, Reversal, is_reversal }
-import ../share/score { Passage }
+import ../share/score { Passage, Score }
 import ../share/seats { Seat }
 import ./piece { Piece, Proposal }
 import ./quartet { Player, Quartet }
@@ -129,4 +129,11 @@ pub fn Update.leaves_the_rest_to_the_leader(self) -> Bool {
   @seat == @quartet.leader
     or ((@now.title, @now.bars, @now.is_shelved) == (@was.title, @was.bars, @was.is_shelved)
       and @now.score.passages == @was.score.passages)
+}
+
+// All that's in a score is placed by its tick, which another meter would put in another bar.
+pub fn Update.moves_no_bar_line(self) -> Bool {
+  Score { parts, passages, agreed } = @was.score  // A new field won't compile until it's here.
+  is_blank = parts.all(part => part.end() <= 0) and passages.is_empty() and agreed.is_empty()
+  is_blank or @now.bars.meter == @was.bars.meter
 }

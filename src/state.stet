@@ -156,6 +156,12 @@ pub State is saved_state.Stored {
       all_updates(before, after, tx.user_id, update => update.leaves_the_rest_to_the_leader()),
     )
     proved require kept_lead
+
+    kept_bar_lines = tx.keeps_rule(
+      "the meter only changes while there's nothing in the score",
+      all_updates(before, after, tx.user_id, update => update.moves_no_bar_line()),
+    )
+    proved require kept_bar_lines
   }
 }
 

@@ -234,3 +234,17 @@ test "an acceptance that has lapsed never counts again" {
   expect broken_by("ann", lapsed, proposed(anns_mark, [])) == ""
   expect broken_by("ann", lapsed, standing).contains("never counts again")
 }
+
+test "the meter only changes while there's nothing in the score" {
+  var was = Piece { title: "Duet", bars: Bars {} }
+  waltz = Bars { meter: :three_four }
+  expect broken_by("ann", was, Piece { ..was, bars: waltz }) == ""
+
+  match each(0..3) {
+    0 => was.score.parts[3] = part_of("r4")
+    1 => was.score.passages = [passage(0, 4, violins)]
+    else => was.score.agreed.add(between_violins(3))
+  }
+
+  expect broken_by("ann", was, Piece { ..was, bars: waltz }).contains("the meter only changes")
+}
