@@ -39,5 +39,5 @@ The brief is silent on these. Each says what the app does for now.
 - Retyping keeps a mark if its note still starts at the same moment, and a slur if both of its notes do and no new note comes between them.
 - A passage is whole beats, and has the notes that start in it. The leader changes passages without asking, and the history shows it.
 - A part stays with its seat when a player leaves. The leader can't leave without handing over, which replaces any unused links.
-- A piece is shelved, and never deleted. Its meter is fixed while it has notes or passages. A quartet can be deleted only while it has one player and no pieces.
+- A piece is shelved, and never deleted. Its meter is fixed while it has notes, rests, passages or agreements, even ones that aren't showing. A quartet can be deleted only while it has one player and no pieces.
 - A part has up to 64 bars, 400 notes and 400 rests. A piece has up to 30 passages, and 5 proposals from each player. Its history shows the latest 100 entries.

@@ -35,6 +35,7 @@ NOTES.md has the rules, who may do what, and the questions that the brief left o
 - An acceptance that has lapsed never counts again, even if the score goes back to how it was.
 - Nobody accepts for someone else, and only one of its two players reopens an agreement.
 - Only a quartet's players change its music, only its leader marks passages, and nobody is put in a seat by someone else.
+- The meter only changes while the score is empty.
 - No piece is deleted or moved to another quartet, and no line of its history is altered or removed.
 
 **Proved of privacy:** what's in a piece makes no difference to what an outsider gets when they ask for a score, its proposals or its history, even as a refusal.
