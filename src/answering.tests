@@ -179,3 +179,15 @@ test "a player can look at their own part alone" {
     expect tab.count(css(".note")) == 8 and tab.count(css(".viola .note")) == 8
   })
 }
+
+test "a proposal that's printed says whose it is" {
+  play(() => {
+    four = gathered()
+    id = unison(four)
+    _ = propose(four.ann, id, anns_slur)
+    tab = four.bo.open_tab("/pieces/{id}")
+    tab.set_printing(true)
+    expect tab.is_visible("As it would be with Ann's proposal")
+    expect not tab.is_visible("Back to the score")
+  })
+}
