@@ -191,3 +191,24 @@ test "a proposal that's printed says whose it is" {
     expect not tab.is_visible("Back to the score")
   })
 }
+
+test "what's printed says so exactly when its bowings aren't the agreed ones" {
+  clicks = each<List<Text>>(
+    [],
+    ["Back to the score"],
+    ["Rework"],
+    ["Rework", "My part"],
+    ["Rework", "Discard"],
+  )
+
+  play(() => {
+    four = gathered()
+    id = unison(four)
+    _ = propose(four.ann, id, bos_up_bow)
+    (tab, sheet) = (four.bo.open_tab("/pieces/{id}"), four.bo.send(Server.pieces.sheet(id)))
+    for label in clicks { tab.click(label) }
+    tab.set_printing(true)
+    is_agreed = drawn_directions(tab, sheet, :second_violin) == strokes(four, id, :second_violin)
+    expect tab.screen().contains("As it would be with") != is_agreed
+  })
+}
