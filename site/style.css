@@ -144,9 +144,14 @@ a.tile:hover { border-color: var(--primary) }
   .toolbar > p { text-align: start }
 }
 
+@media screen {
+  .print-only { display: none }
+}
+
 @media print {
   .workbench { display: block; padding: 0 }
-  .panel, .toolbar, .to-draft, .shell > header, .piece-header > :not(hgroup) { display: none }
+  .caption { position: static }
+  .panel, .toolbar:not(.caption), .caption > button, .to-draft, .shell > header, .piece-header > :not(hgroup) { display: none }
   .paper { padding: 1rem 0; border: 0; background: none }
 }
 

@@ -68,6 +68,9 @@ view PieceScreen(id: Text, proposal: Text? = none) at "/pieces/{id}" in Shell {
           width={window_width.beside_panel}
         />
       } else {
+        if not @pencil.is_blank() {
+          <strong class="warning print-only">"As it would be with your draft"</strong>
+        }
         <BowingEditor
           score={@sheet.score}
           bars={@sheet.bars}
@@ -147,7 +150,7 @@ fn to_draw(proposals: [ShownProposal], focus: Focus, pencil: Pencil) -> ShownPro
 }
 
 view ProposedScore(sheet: Sheet, proposal: ShownProposal, on.close) {
-  <div class="toolbar">
+  <div class="toolbar caption">
     <strong class="warning">"As it would be with {proposal.name}'s proposal"</strong>
     <button class="end" on.click={on.close()}><Icon name={icons.x}/>"Back to the score"</button>
   </div>
