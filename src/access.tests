@@ -209,12 +209,13 @@ const only_for_admins = """
 // This is called for each of two quartets, on one server. If the test can't make an export work, it
 // prints a line to add here, and a release waits for that.
 fn set_up_users(name: Str) -> Customer {
-  (players, signed_out, admin) = (set_up_players(name), joined("old-{name}"), signed_in("admin"))
+  (players, signed_out, admin) = (seat_players(name), joined("old-{name}"), signed_in("admin"))
   expect signed_out.post("/_calls/sign_out", "").status() == 204
   ((clerk, _), (leaver, leaver_id)) =
     (invited("clerk-{name}", :staff), invited("left-{name}", :staff))
   id = players.people[0].send(Server.quartets.mine())[0].id
   leaver.send(Server.seating.take_seat(id, code_for(players.people[0], id, :cello)))
+  rehearse(players, name)
   Customer {
     people: players.people,
     staff: [copy admin, copy clerk],  // They may see every user's account.
@@ -225,6 +226,12 @@ fn set_up_users(name: Str) -> Customer {
 }
 
 fn set_up_players(name: Str) -> Customer {
+  players = seat_players(name)
+  rehearse(players, name)
+  players
+}
+
+fn seat_players(name: Str) -> Customer {
   leader = joined(name)
   id = leader.send(
     Server.quartets.start(QuartetName.of("{name} quartet") else "Quartet", :first_violin)
@@ -234,7 +241,6 @@ fn set_up_players(name: Str) -> Customer {
   _ = leader.send(Server.seating.invitation(id, code_for(leader, id, :cello)))
   second = seated(leader, id, "second-{name}", :second_violin)
   violist = seated(leader, id, "viola-{name}", :viola)
-  rehearse(leader, second, id, name)
   seen_violist = Seen.of(leader.send(Server.quartets.roster(id)).seats[2])
   Customer {
     people: [copy leader, second],
@@ -243,7 +249,9 @@ fn set_up_players(name: Str) -> Customer {
 }
 
 // Leaves a piece with a passage, an agreed difference, and a proposal waiting for each violin.
-fn rehearse(leader: TestClient, second: TestClient, quartet_id: Str, name: Str) {
+fn rehearse(players: Customer, name: Str) {
+  (leader, second) = (players.people[0], players.people[1])
+  quartet_id = leader.send(Server.quartets.mine())[0].id
   id = leader.send(Server.pieces.add(quartet_id, Details {
     title: Title.of("{name} sonata") else "Sonata",
   }))
