@@ -32,7 +32,7 @@ NOTES.md has the rules, who may do what, and the questions that the brief left o
 **Proved for every mutation,** including any that's added later. `State.rules` also checks these on every save. A player consents by making the change themselves, or by having accepted a proposal that nobody has declined and that gives exactly the new score.
 - Nobody's part changes, no stroke in a shared passage is reversed, and no difference is agreed, without the consent of the players concerned. The exception is retyping one's own part to a new rhythm, which may reverse its later strokes.
 - Retyping keeps exactly the marks whose notes haven't moved, and the slurs that still join the same two notes. So it adds and moves none, and the same lengths typed another way lose none.
-- An acceptance that has lapsed never counts again, even if the score goes back to how it was.
+- Once a change to the score has made an acceptance lapse, no later change brings it back, even if the score goes back to how it was.
 - Nobody accepts for someone else, and only one of its two players reopens an agreement.
 - Only a quartet's players change its music, only its leader marks passages, and nobody is put in a seat by someone else.
 - The meter only changes while the score is empty.
@@ -40,15 +40,16 @@ NOTES.md has the rules, who may do what, and the questions that the brief left o
 
 **Proved of privacy:** what's in a piece makes no difference to what an outsider gets when they ask for a score, its proposals or its history, even as a refusal.
 
-The proofs take the store's word for how it keeps rows, and say nothing of a call that panics. Those about mutations cover this program's changes, and not rows that something else saved.
+The proofs take the store's word for how it keeps rows, and say nothing of a call that panics. Those about mutations cover this program's changes, and not rows that something else saved. They judge one change at a time, by the passages and seats as they are then. So they don't stop a player from shedding bowings by retyping twice, or the leader from first removing a passage or a player. NOTES.md puts those to the owner.
 
 **Only tested:**
 - That a valid request is accepted, since a server that refused everything would keep the rules too.
 - That each typed word is read as the right length, rest or tie, and that the part which was read is the one that's saved. The tracing is also compared with a plain model that keeps time in fractions.
 - That no other route tells an outsider anything of a quartet's parts, passages, proposals, comments or reasons for declining. Its rows are private, and the compiler checks that only three of the server's functions can open them.
 - Who may decline or withdraw a proposal, and that a shelved piece can't be changed.
+- That taking a seat needs its link, that nobody has two seats, and that a quartet with pieces or other players can't be deleted.
 - Stale screens, answers that cross, lost replies, restarts, and the largest piece.
-- Everything in the page, including "Match", the wording, and that it draws the trace that it sends.
+- Everything in the page, including "Match", the wording, printing, and that it draws the trace that it sends.
 
 ## The code
 - share/ is the music, which the page and the server both run. Read rhythm, bowing, score and change.stet, in that order.
@@ -66,6 +67,6 @@ Stet's pages are experimental.
 For a hosting service, run `stet release --verify --target x86_64-linux-gnu` and then `stet deploy docker`, which adds a Dockerfile and out/backup. Ship everything in out/, and give it these settings. `stet doc DEPLOY BACKUPS` has the rest.
 - HOST=0.0.0.0 serves other machines, and PORT is 8080 by default. HOSTS lists the names that people call it by, separated by commas, such as notes.example.com or a router's nas.lan or nas.fritz.box. The server refuses any other, apart from an address or a local name such as localhost.
 - STET_BEHIND_PROXY=https says that a proxy in front of it handles TLS. With no proxy, as on a local network, set it to `none`. Passwords and cookies then travel unencrypted.
-- DATA is the folder that it saves in, which has to be on a disk that lasts. After the first start, set DATA_THERE=1, so that it won't start empty if that disk is missing. Back it up with `out/backup --from FOLDER --to NEW_FOLDER`, and never with cp.
+- DATA is the folder that it saves in, which has to be on a disk that lasts. After the first start, set DATA_THERE=1, so that it won't start empty if that disk is missing. Back it up with `out/backup --from FOLDER --to NEW_FOLDER`, and never with cp. Do that before each upgrade too, since an earlier release may not start on a later one's data.
 - ADMIN_EMAIL and ADMIN_PASSWORD add an admin. Use an address that's yours, since its mail can reset the password. If no admin can sign in, a new address adds another.
 - Nobody can join until mail is set up. SMTP is the mail relay's HOST:PORT, and SMTP_LOGIN is user:password@HOST if it needs a login. MAIL_FROM is the sender's address, and SITE_URL is where a mail's links lead.

@@ -1,0 +1,68 @@
+// What a player can do today that the brief may not intend. Each is an open question in NOTES.md,
+// so its test should change when the owner answers it.
+import calls { Seen }
+import server/scenarios
+import ../share/change { Change, rebowing }
+import ../share/score { violins }
+import ./ensemble { Ensemble, accept_oldest, gathered, propose, seated, type_in }
+import ./main { play }
+import ./passages
+import ./proposals { anns_slur, strokes }
+import ./seating
+
+with scenarios
+
+// The violins share a bar of quarters.
+fn duet(four: Ensemble) -> Text {
+  id = four.add_piece(["4*4", "4*4"])
+  four.mark(id, 1, 1, violins)
+  id
+}
+
+test "retyping to another rhythm and back sheds an agreed slur, and the clashes are shown" {
+  play(() => {
+    four = gathered()
+    id = duet(four)
+    rebowings = violins.flat_map(seat => rebowing(seat, 1, :slurred).rebowings)
+    _ = propose(four.ann, id, Change { rebowings })
+    _ = accept_oldest(four.bo, id)
+    for typed in ["1", "4*4"] { type_in(four.bo, id, typed) }
+    expect strokes(four, id, :second_violin) == "dudu" and four.score(id).clashes().size == 3
+  })
+}
+
+test "the leader can lift a passage, rebow their own part unasked, and mark it again" {
+  play(() => {
+    four = gathered()
+    id = duet(four)
+    four.ann.send(Server.passages.remove(id, Seen.of(four.score(id).passages[0])))
+    expect propose(four.ann, id, anns_slur) is :adopted
+    four.mark(id, 1, 1, violins)
+    expect four.score(id).clashes().size == 3
+  })
+}
+
+test "the leader can give a seat to another account, which then answers for that part" {
+  play(() => {
+    four = gathered()
+    id = duet(four)
+    _ = propose(four.ann, id, rebowing(:second_violin, 1, :slurred))
+    four.ann.send(Server.seating.free_seat(four.id, four.seen_seat(:second_violin)))
+    expect accept_oldest(seated(four.ann, four.id, "Ed", :second_violin), id) is :adopted
+  })
+}
+
+test "an agreement outlasts the difference, so a later one at that moment isn't a clash" {
+  play(() => {
+    four = gathered()
+    id = duet(four)
+    for change in [anns_slur, rebowing(:first_violin, 1, :alternating)] {
+      _ = propose(four.ann, id, change)
+      _ = accept_oldest(four.bo, id)
+    }
+
+    expect four.score(id).differences() == []
+    type_in(four.bo, id, "2 4 4")
+    expect four.score(id).differences().size == 2 and four.score(id).clashes() == []
+  })
+}
