@@ -47,7 +47,12 @@ pub view DraftCard(sheet: Sheet, edit pencil: Pencil, on.proposed: Change) {
       }
     </p>
     <div hidden={@others.is_empty()}>
-      <Field label="Say why (optional)" name="comment" value={edit @pencil.comment} autocomplete="off"/>
+      <Field
+        label="Say why (optional)"
+        name="comment"
+        value={edit @pencil.comment}
+        autocomplete="off"
+      />
     </div>
     <footer>
       <button type="button" class="ghost" on.click={@pencil = Pencil {}}>"Discard"</button>

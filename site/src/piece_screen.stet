@@ -138,7 +138,7 @@ table Tab  | title: Str {
 // What the player has asked to see on the score.
 type Focus = whatever_needs_me | score | proposal(id: Text)
 
-// The first proposal that needs the player is drawn as it arrives, unless they're busy with their own.
+// The first proposal that needs the player is drawn as it arrives, unless they're drafting.
 fn to_draw(proposals: [ShownProposal], focus: Focus, pencil: Pencil) -> ShownProposal? {
   match focus {
     :proposal(id) =>

@@ -3,7 +3,7 @@ part of rules
 
 // ## What the rules mean
 
-// All that `State.rules` asks of a change to a piece.
+// All that `State.rules` asks of a change to a piece that leaves its meter alone.
 pub spec fn Update.is_fair(self) -> Bool {
   @is_score_consented()
     and @forges_no_acceptance()
