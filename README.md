@@ -13,7 +13,7 @@ A bowing planner for a string quartet whose players practice in different cities
 4. Pick a note, and slur or mark it. The keys are the arrows, D for down-bow, U for up-bow, S to slur and X to unslur. "Match" drafts the bowings that bring the others along, and "Agree to differ" keeps a clash on purpose.
 5. Propose the draft. The players it needs find it on their first screen, and accept, decline or rework it. Nobody is sent mail about it.
 
-NOTES.md has the rules, who may do what, and the questions that the brief left open.
+NOTES.md has the rules, who may do what, and what the owner has settled.
 
 ## How sure each rule is
 **Proved, for every score and change:**
@@ -40,7 +40,7 @@ NOTES.md has the rules, who may do what, and the questions that the brief left o
 
 **Proved of privacy:** what's in a piece makes no difference to what an outsider gets when they ask for a score, its proposals or its history, even as a refusal.
 
-The proofs take the store's word for how it keeps rows, and say nothing of a call that panics. Those about mutations cover this program's changes, and not rows that something else saved. They judge one change at a time, by the passages and seats as they are then. So they don't stop a player from shedding bowings by retyping twice, or the leader from first removing a passage or a player. NOTES.md puts those to the owner.
+The proofs take the store's word for how it keeps rows, and say nothing of a call that panics. Those about mutations cover this program's changes, and not rows that something else saved. They judge one change at a time, by the passages and seats as they are then. So they don't stop a player from shedding bowings by retyping twice, or the leader from first removing a passage or a player. The owner allows both.
 
 **Only tested:**
 - That a valid request is accepted, since a server that refused everything would keep the rules too.
@@ -69,4 +69,5 @@ For a hosting service, run `stet release --verify --target x86_64-linux-gnu` and
 - STET_BEHIND_PROXY=https says that a proxy in front of it handles TLS. With no proxy, as on a local network, set it to `none`. Passwords and cookies then travel unencrypted.
 - DATA is the folder that it saves in, which has to be on a disk that lasts. After the first start, set DATA_THERE=1, so that it won't start empty if that disk is missing. Back it up with `out/backup --from FOLDER --to NEW_FOLDER`, and never with cp. Do that before each upgrade too, since an earlier release may not start on a later one's data.
 - ADMIN_EMAIL and ADMIN_PASSWORD add an admin. Use an address that's yours, since its mail can reset the password. If no admin can sign in, a new address adds another.
+- **There's no storage quota, and anyone can join, so a stranger could fill the server.** All the data is held in memory, and one script can add several MB a second. To admit people only by invitation, set `anyone_may_join` to false in share/joining.stet before you make the release. An admin or staff member then invites each player at /people, and the player chooses a password by a mailed link. A seat's link alone no longer gets anyone an account. Accounts that were made earlier still work until they're disabled there.
 - Nobody can join until mail is set up. SMTP is the mail relay's HOST:PORT, and SMTP_LOGIN is user:password@HOST if it needs a login. MAIL_FROM is the sender's address, and SITE_URL is where a mail's links lead.

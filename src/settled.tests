@@ -1,5 +1,4 @@
-// What a player can do today that the brief may not intend. Each is an open question in NOTES.md,
-// so its test should change when the owner answers it.
+// The ways round the other players' consent that the owner allows, as NOTES.md records.
 import calls { Seen }
 import server/scenarios
 import ../share/change { Change, rebowing }
