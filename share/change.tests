@@ -72,10 +72,10 @@ test "a clash isn't kept if the same change clears it" {
   expect change.adopted(score).agreed.is_empty()
 }
 
-test "an agreed difference isn't a new clash when it comes back" {
-  var score = score_of(["4*3", "4*3"], [passage(0, 4, violins)])
-  score.agreed.add(between_violins(1))
-  expect opening_slur.trace(score).new_clashes == [between_violins(2)]
+test "a difference that was agreed, and then ended, is a new clash when it comes back" {
+  plain = score_of(["4*3", "4*3"], [passage(0, 4, violins)])
+  unslurred = rebowing(:first_violin, 1, :alternating).adopted(opening_slur.adopted(plain))
+  expect opening_slur.trace(unslurred).new_clashes == [between_violins(1), between_violins(2)]
 }
 
 test "a slur onto the first note, or a mark where no note starts, changes nothing" {

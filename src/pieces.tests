@@ -61,21 +61,6 @@ test "the leader edits a piece, but its meter is fixed once there are notes" {
   })
 }
 
-test "the meter stays fixed while a difference is agreed, even with no notes left" {
-  play(() => {
-    four = gathered()
-    id = four.add_piece(["4*4", "2 4 4"])
-    four.mark(id, 1, 1, violins)
-    _ = propose(four.ann, id, Change { differences: four.score(id).clashes() })
-    _ = accept_oldest(four.bo, id)
-    for player in [four.ann, four.bo] { type_in(player, id, "") }
-    four.ann.send(Server.passages.remove(id, Seen.of(four.score(id).passages[0])))
-
-    to_waltz = Edit.of(Details { title: "Haydn" }, Details { title: "Haydn", meter: :three_four })
-    expect four.ann.send(Server.pieces.update(id, to_waltz)) fails e and e.kind is :invalid
-  })
-}
-
 test "a shelved piece can be read but not changed, until the leader brings it back" {
   play(() => {
     four = gathered()

@@ -50,18 +50,3 @@ test "the leader can give a seat to another account, which then answers for that
     expect accept_oldest(seated(four.ann, four.id, "Ed", :second_violin), id) is :adopted
   })
 }
-
-test "an agreement outlasts the difference, so a later one at that moment isn't a clash" {
-  play(() => {
-    four = gathered()
-    id = duet(four)
-    for change in [anns_slur, rebowing(:first_violin, 1, :alternating)] {
-      _ = propose(four.ann, id, change)
-      _ = accept_oldest(four.bo, id)
-    }
-
-    expect four.score(id).differences() == []
-    type_in(four.bo, id, "2 4 4")
-    expect four.score(id).differences().size == 2 and four.score(id).clashes() == []
-  })
-}
