@@ -132,3 +132,30 @@ test "a trace has the model's reversals, clashes and players" (
     notes != after[Int(seat)] or affected.any(stretch => notes.any(note => stretch.has(seat, note)))
   })
 }
+
+// Any two seats share one of these, so the model's clashes in them are all of its opposed notes.
+const everywhere: [Stretch] = [
+  Stretch { from: 0, until: beat_count, seats: [:first_violin, :second_violin, :viola] },
+  Stretch { from: 0, until: beat_count, seats: [:first_violin, :second_violin, :cello] },
+  Stretch { from: 0, until: beat_count, seats: [:first_violin, :viola, :cello] },
+]
+
+test "an agreement lasts through a run of changes for just as long as its notes are opposed" (
+  sample: Sample,
+  changes: [[Bowing; 2]; 4],
+) {
+  var score = real_score(sample), made = List<Bowing>()
+  var agreed = model_clashes(model_parts(sample, []), sample.stretches)
+  score = Change { differences: score.clashes() }.adopted(score)
+  for bowings in changes {
+    made = bowings + made
+    parts = model_parts(sample, made)
+    new_clashes = model_clashes(parts, sample.stretches).difference(agreed)
+    agreed = agreed.intersection(model_clashes(parts, everywhere)).union(new_clashes)
+
+    change = real_change(score, bowings)
+    expect Set.of(change.trace(score).new_clashes) == new_clashes
+    score = change.adopted(score)
+    expect score.agreed == agreed
+  }
+}

@@ -47,38 +47,39 @@ pub fn Score.part(self, seat: Seat) -> read Part { @parts[Int(seat)] }
 
 pub fn Score.end(self) -> Int { @parts.map(part => part.end()).max() else 0 }
 
-// Both players have a note that starts on this very tick, in a passage that they share, and the two
-// notes go opposite ways.
-pub spec fn Score.differs_at(self, place: Difference) -> Bool {
+// Both players have a note that starts on this very tick, and the two notes go opposite ways.
+pub spec fn Score.is_opposed_at(self, place: Difference) -> Bool {
   (upper, lower) = (@part(place.upper).played(), @part(place.lower).played())
-  is_shared = any passage in @passages { passage.holds(place) }
-  is_opposed = any a in upper {
+  Int(place.upper) < Int(place.lower) and any a in upper {
     any b in lower {
       a.start == place.tick and b.start == place.tick and a.direction != b.direction
     }
   }
-
-  Int(place.upper) < Int(place.lower) and is_shared and is_opposed
 }
 
-// Every place where two players who should match don't, whether or not they've agreed to it.
-pub fn Score.differences(self) -> List<Difference> {
-  claim every place: Difference { result.has(place) == @differs_at(place) }
+// The same, in a passage that they share.
+pub spec fn Score.differs_at(self, place: Difference) -> Bool {
+  @is_opposed_at(place) and any passage in @passages { passage.holds(place) }
+}
+
+// Every place where two players go opposite ways, whether or not they should match there.
+pub fn Score.opposed(self) -> List<Difference> {
+  claim every place: Difference { result.has(place) == @is_opposed_at(place) }
 
   var found = List<Difference>()
   for upper in Seat.all {
     for lower in Seat.all {
-      if Int(upper) < Int(lower) { found.append(@differences_between(upper, lower)) }
+      if Int(upper) < Int(lower) { found.append(@opposed_between(upper, lower)) }
     }
   }
 
-  found.sorted_by(difference => difference.tick)
+  found
 }
 
-fn Score.differences_between(self, upper: Seat, lower: Seat) -> List<Difference> {
+fn Score.opposed_between(self, upper: Seat, lower: Seat) -> List<Difference> {
   require Int(upper) < Int(lower)
   claim every place: Difference {
-    result.has(place) == (place.upper == upper and place.lower == lower and @differs_at(place))
+    result.has(place) == (place.upper == upper and place.lower == lower and @is_opposed_at(place))
   }
 
   lower_notes = Set.of(@part(lower).played())
@@ -86,7 +87,15 @@ fn Score.differences_between(self, upper: Seat, lower: Seat) -> List<Difference>
     .played()
     .filter(note => lower_notes.has(Played { ..note, direction: note.direction.opposite() }))
     .map(note => Difference { tick: note.start, upper, lower })
+}
+
+// Every place where two players who should match don't, whether or not they've agreed to it.
+pub fn Score.differences(self) -> List<Difference> {
+  claim every place: Difference { result.has(place) == @differs_at(place) }
+
+  @opposed()
     .filter(difference => @passages.any(passage => passage.holds(difference)))
+    .sorted_by(difference => difference.tick)
 }
 
 pub fn Score.clashes(self) -> List<Difference> {

@@ -4,10 +4,12 @@ import calls { Seen }
 import server/scenarios { TestClient }
 import ../share/bowing { Bow, TypedPart }
 import ../share/change { Change, rebowing }
+import ../share/score { Difference, Score }
 import ../share/seats { Seat }
 import ./ensemble { Ensemble, accept_oldest, gathered, oldest_proposal, propose, type_in }
 import ./main { play }
-import ./proposals { unison }
+import ./passages
+import ./proposals { anns_slur, unison }
 
 with scenarios
 
@@ -23,6 +25,7 @@ type Step =
   | reopen
   | retype(Bool)
   | mark(Seat, Seat)
+  | unmark
 
 fn perform(four: Ensemble, id: Str, seat: Seat, step: Step) {
   players = [four.ann, four.bo, four.cy, four.di]
@@ -33,6 +36,9 @@ fn perform(four: Ensemble, id: Str, seat: Seat, step: Step) {
     :ask_to_differ => _ = propose(player, id, Change { differences: four.score(id).clashes() })
     :retype(is_even) => type_in(player, id, if is_even { "4*8" } else { "4 8 8 2 | 8t*3 4*3" })
     :mark(a, b) => four.mark(id, 1, 2, [a, b])
+    :unmark => if four.score(id).passages.first() is some(passage) {
+      four.ann.send(Server.passages.remove(id, Seen.of(passage)))
+    }
     :reopen => player.send(
       Server.proposals.reopen(id, four.score(id).agreed.keys().filter(it => it.involves(seat)))
     )
@@ -59,6 +65,36 @@ test "no order of steps breaks a rule, and only retyping, marking or reopening m
       if step is not :retype(_) | :mark(_, _) | :reopen {
         expect Set.of(before.clashes()).has_all(Set.of(four.score(id).clashes()))
       }
+    }
+  })
+}
+
+fn is_opposed(score: Score, place: Difference) -> Bool {
+  directions = [place.upper, place.lower].filter_map(seat => {
+    score.part(seat).played().first_where(note => note.start == place.tick)?.direction
+  })
+
+  directions.has(:down) and directions.has(:up)
+}
+
+test "an agreement lasts until its notes stop being opposed, or one of its players reopens it" (
+  steps: [(Seat, Step); 12],
+) {
+  set_time_limit(3m)
+  play(() => {
+    four = gathered()
+    id = unison(four)
+    _ = propose(four.ann, id, anns_slur)
+    perform(four, id, :first_violin, :all_accept)
+    for (seat, step) in steps {
+      before = four.score(id)
+      perform(four, id, seat, step) catch refusal { expect refusal.kind is :invalid | :forbidden }
+      after = four.score(id)
+      expect after.agreed.all(it => is_opposed(after, it))
+      expect before.agreed.all(it => {
+        after.agreed.has(it)
+          == (is_opposed(after, it) and not (step is :reopen and it.involves(seat)))
+      })
     }
   })
 }

@@ -99,6 +99,16 @@ pub fn Update.keeps_agreements_mutual(self) -> Bool {
   parties.all(seat => @has_consent_of(seat)) and was.all(it => now.has(it) or it.involves(@seat))
 }
 
+// An agreement that outlived its difference would hide the next one at that moment. So whenever a
+// part changes or something is agreed, every agreement has to be about two notes that are opposed.
+pub fn Update.leaves_no_stale_agreement(self) -> Bool {
+  claim result == @are_agreements_current()
+
+  (was, now) = (@was.score, @now.score)
+  (now.parts == was.parts and was.agreed.has_all(now.agreed))
+    or Set.of(now.opposed()).has_all(now.agreed)
+}
+
 // Another player's acceptance can only be carried over, and only to the very same terms.
 pub fn Update.forges_no_acceptance(self) -> Bool {
   claim if @now.proposals == @was.proposals { result }

@@ -139,6 +139,12 @@ pub State is saved_state.Stored {
     )
     proved require kept_agreements
 
+    kept_current = tx.keeps_rule(
+      "an agreement ends when its notes match or either goes",
+      all_updates(before, after, tx.user_id, update => update.leaves_no_stale_agreement()),
+    )
+    proved require kept_current
+
     kept_acceptances = tx.keeps_rule(
       "nobody accepts for someone else",
       all_updates(before, after, tx.user_id, update => update.forges_no_acceptance()),

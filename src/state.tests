@@ -202,9 +202,23 @@ test "a difference is agreed by both of its players, and only reopened by one of
   expect broken_by_adopting(each("ann", "cy"), proposed(change, [ann]))
     .contains("by both of its players")
 
-  agreed = Piece { ..duet(), score: change.adopted(duet().score) }
-  expect broken_by("bo", agreed, duet()) == ""
-  expect broken_by("cy", agreed, duet()).contains("only reopened by one of them")
+  expect broken_by("bo", agreed_duet(), duet()) == ""
+  expect broken_by("cy", agreed_duet(), duet()).contains("only reopened by one of them")
+}
+
+// The violins have agreed to differ on the third beat.
+fn agreed_duet() -> Piece {
+  Piece { ..duet(), score: Change { differences: [between_violins(2)] }.adopted(duet().score) }
+}
+
+test "an agreement ends when its notes match or either goes, in a passage or out of one" {
+  var was = agreed_duet()
+  if each(false, true) { was.score.passages.clear() }
+  var now = copy was
+  now.score.parts[1] = part_of(each("4*4", "1", ""))
+  expect broken_by("bo", was, now).contains("an agreement ends when")
+  now.score.agreed.clear()
+  expect broken_by("bo", was, now) == ""
 }
 
 test "nobody accepts for someone else" {

@@ -15,6 +15,7 @@ pub spec fn Update.is_score_consented(self) -> Bool {
   @are_parts_consented()
     and @are_passages_consented()
     and @are_agreements_consented()
+    and @are_agreements_current()
     and @retypes_only_lengths()
 }
 
@@ -57,6 +58,14 @@ pub spec fn Update.are_agreements_consented(self) -> Bool {
   (was, now) = (@was.score.agreed, @now.score.agreed)
   (every it in now { was.has(it) or (@consents(it.upper) and @consents(it.lower)) })
     and every it in was { now.has(it) or it.upper == @seat or it.lower == @seat }
+}
+
+pub spec fn Update.are_agreements_current(self) -> Bool {
+  opaque
+
+  (was, now) = (@was.score, @now.score)
+  (now.parts == was.parts and every it in now.agreed { was.agreed.has(it) })
+    or every it in now.agreed { now.is_opposed_at(it) }
 }
 
 pub spec fn Update.do_lapses_last(self) -> Bool {
