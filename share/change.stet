@@ -71,7 +71,7 @@ pub fn Change.rebow_part(self, seat: Seat, part: Part) -> Part {
   Part(part.typed, notes, part.rests)
 }
 
-// The score with the new slurs and marks, before any difference has been agreed.
+// The score with the new slurs and marks, before any agreement has been made or ended.
 pub fn Change.rebow(self, score: Score) -> Score {
   claim every seat: Seat { result.part(seat) == @rebow_part(seat, score.part(seat)) }
   claim result.passages == score.passages and identical(result.agreed, score.agreed)
@@ -268,8 +268,12 @@ pub fn Trace.passages_affected_for(self, score: Score, seat: Seat) -> List<Passa
 // The score once everyone who is asked has accepted.
 pub fn Change.adopted(self, score: Score) -> Score {
   claim every seat: Seat { result.part(seat) == @rebow(score).part(seat) }
+
+  // It agrees what its trace lists, and ends just the agreements whose notes it makes match.
   claim every place: Difference {
-    result.agreed.has(place) == (score.agreed.has(place) or @trace(score).agreements().has(place))
+    result.agreed.has(place)
+      == ((score.agreed.has(place) and result.is_opposed_at(place))
+        or @trace(score).agreements().has(place))
   }
 
   // Nobody finds a clash afterward that wasn't there before.
@@ -285,6 +289,7 @@ pub fn Change.adopted(self, score: Score) -> Score {
   claim result.passages == score.passages
 
   var adopted = @rebow(score)
+  adopted.drop_ended_agreements()
   adopted.agreed.extend(@trace(score).agreements())
   adopted
 }

@@ -106,7 +106,18 @@ pub fn Score.clashes(self) -> List<Difference> {
   @differences().filter(difference => not @agreed.has(difference))
 }
 
-// An agreement is kept while its two players happen to match, but there's nothing to show for it.
+// This leaves out an agreement that no passage covers, which is kept but not shown.
 pub fn Score.agreed_differences(self) -> List<Difference> {
   @differences().filter(difference => @agreed.has(difference))
+}
+
+// An agreement lasts only while its two notes are there and go opposite ways. A draft ends none, so
+// this is for parts that are about to be saved.
+pub fn Score.drop_ended_agreements(edit self) {
+  claim identical(self, Score { ..old self, agreed: @agreed })
+  claim every place: Difference {
+    @agreed.has(place) == ((old @agreed).has(place) and @is_opposed_at(place))
+  }
+
+  @agreed.retain_all(Set.of(@opposed()))
 }

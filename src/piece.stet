@@ -146,13 +146,14 @@ pub fn Piece.propose(edit self, proposal: Proposal, quartet: Quartet) -> Outcome
   outcome
 }
 
-// Replaces a player's note lengths, and keeps the bowings that still fit.
+// Replaces a player's note lengths, and keeps the bowings and agreements that still fit.
 pub fn Piece.retype(edit self, typed: Part, player: Player, quartet: Quartet) {
   proved require typed.typed != @score.part(player.seat).typed
   claim Update { quartet, seat: player.seat, was: old self, now: self }.is_fair()
 
   var score = copy @score
   score.parts[Int(player.seat)] = typed.with_bowings_of(@score.part(player.seat))
+  score.drop_ended_agreements()
   @set_score(score)
   spec update = Update { quartet, seat: player.seat, was: old self, now: self }
   proof rules.retyping_needs_no_consent(update, typed)

@@ -94,9 +94,7 @@ export mutation update(user: User, edit db: State, id: Text, change: Edit<Detail
   (viewer, piece) = access.piece_in_use(db, user, id)
   viewer.check_leads()
   details = change.over(details_of(piece))
-  is_begun = piece.score.end() > 0
-    or not piece.score.passages.is_empty()
-    or not piece.score.agreed.is_empty()
+  is_begun = piece.score.end() > 0 or not piece.score.passages.is_empty()
   if details.meter != piece.bars.meter and is_begun {
     fail calls.invalid(
       "That would move the bar lines in what's been entered or agreed.",

@@ -4,7 +4,7 @@ part proofs/rules
 
 import ../share/bowing { Direction, Part, Played, has_same_rhythm }
 import ../share/change { Change, Reversal, is_reversal }
-import ../share/score { Passage, Score }
+import ../share/score { Difference, Passage, Score }
 import ../share/seats { Seat }
 import ./piece { Piece, Proposal }
 import ./quartet { Player, Quartet }
@@ -96,7 +96,18 @@ pub fn Update.keeps_agreements_mutual(self) -> Bool {
 
   (was, now) = (@was.score.agreed, @now.score.agreed)
   parties = Seat.all.filter(seat => now.any(it => it.involves(seat) and not was.has(it)))
-  parties.all(seat => @has_consent_of(seat)) and was.all(it => now.has(it) or it.involves(@seat))
+  parties.all(seat => @has_consent_of(seat))
+}
+
+// While its notes are opposed, an agreement only goes if one of its players does nothing but reopen
+// it.
+pub fn Update.keeps_standing_agreements(self) -> Bool {
+  claim result == @do_agreements_stand()
+
+  (was, now) = (@was.score, @now.score)
+  is_reopening = now.parts == was.parts and now.passages == was.passages
+  dropped = was.agreed.filter(it => not now.agreed.has(it) and not (is_reopening and it.involves(@seat)))
+  dropped.is_empty() or not now.opposed().any(it => dropped.has(it))
 }
 
 // An agreement that outlived its difference would hide the next one at that moment. So whenever a
@@ -141,9 +152,10 @@ pub fn Update.leaves_the_rest_to_the_leader(self) -> Bool {
       and @now.score.passages == @was.score.passages)
 }
 
-// All that's in a score is placed by its tick, which another meter would put in another bar.
+// All that's in a score is placed by its tick, which another meter would put in another bar. An
+// agreement needs notes, so a blank score has none.
 pub fn Update.moves_no_bar_line(self) -> Bool {
-  Score { parts, passages, agreed } = @was.score  // A new field won't compile until it's here.
-  is_blank = parts.all(part => part.end() <= 0) and passages.is_empty() and agreed.is_empty()
+  Score { parts, passages, agreed: _ } = @was.score  // A new field won't compile until it's here.
+  is_blank = parts.all(part => part.end() <= 0) and passages.is_empty()
   is_blank or @now.bars.meter == @was.bars.meter
 }

@@ -134,10 +134,16 @@ pub State is saved_state.Stored {
     proved require kept_bowings
 
     kept_agreements = tx.keeps_rule(
-      "a difference is agreed by both of its players, and only reopened by one of them",
+      "a difference is agreed by both of its players",
       all_updates(before, after, tx.user_id, update => update.keeps_agreements_mutual()),
     )
     proved require kept_agreements
+
+    kept_standing = tx.keeps_rule(
+      "an agreement whose notes are opposed is only reopened by one of its players",
+      all_updates(before, after, tx.user_id, update => update.keeps_standing_agreements()),
+    )
+    proved require kept_standing
 
     kept_current = tx.keeps_rule(
       "an agreement ends when its notes match or either goes",

@@ -203,7 +203,7 @@ test "a difference is agreed by both of its players, and only reopened by one of
     .contains("by both of its players")
 
   expect broken_by("bo", agreed_duet(), duet()) == ""
-  expect broken_by("cy", agreed_duet(), duet()).contains("only reopened by one of them")
+  expect broken_by("cy", agreed_duet(), duet()).contains("only reopened by one of its players")
 }
 
 // The violins have agreed to differ on the third beat.
@@ -219,6 +219,14 @@ test "an agreement ends when its notes match or either goes, in a passage or out
   expect broken_by("bo", was, now).contains("an agreement ends when")
   now.score.agreed.clear()
   expect broken_by("bo", was, now) == ""
+}
+
+test "an agreement whose notes are still opposed isn't lost with a retyping or its passage" {
+  var now = agreed_duet()
+  if each(false, true) { now.score.passages.clear() } else { now.score.parts[0] = part_of("4*3") }
+  expect broken_by("ann", agreed_duet(), now) == ""
+  now.score.agreed.clear()
+  expect broken_by("ann", agreed_duet(), now).contains("only reopened by one of its players")
 }
 
 test "nobody accepts for someone else" {
@@ -257,7 +265,7 @@ test "the meter only changes while there's nothing in the score" {
   match each(0..3) {
     0 => was.score.parts[3] = part_of("r4")
     1 => was.score.passages = [passage(0, 4, violins)]
-    else => was.score.agreed.add(between_violins(3))
+    else => was.score.parts[0] = part_of("4")
   }
 
   expect broken_by("ann", was, Piece { ..was, bars: waltz }).contains("the meter only changes")

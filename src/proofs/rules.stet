@@ -15,6 +15,7 @@ pub spec fn Update.is_score_consented(self) -> Bool {
   @are_parts_consented()
     and @are_passages_consented()
     and @are_agreements_consented()
+    and @do_agreements_stand()
     and @are_agreements_current()
     and @retypes_only_lengths()
 }
@@ -56,8 +57,19 @@ pub spec fn Update.are_agreements_consented(self) -> Bool {
   opaque
 
   (was, now) = (@was.score.agreed, @now.score.agreed)
-  (every it in now { was.has(it) or (@consents(it.upper) and @consents(it.lower)) })
-    and every it in was { now.has(it) or it.upper == @seat or it.lower == @seat }
+  every it in now { was.has(it) or (@consents(it.upper) and @consents(it.lower)) }
+}
+
+pub spec fn Update.do_agreements_stand(self) -> Bool {
+  opaque
+
+  (was, now) = (@was.score, @now.score)
+  is_reopening = now.parts == was.parts and now.passages == was.passages
+  every it in was.agreed {
+    now.agreed.has(it)
+      or not now.is_opposed_at(it)
+      or (is_reopening and (it.upper == @seat or it.lower == @seat))
+  }
 }
 
 pub spec fn Update.are_agreements_current(self) -> Bool {
@@ -72,6 +84,28 @@ pub spec fn Update.do_lapses_last(self) -> Bool {
   @now.score == @was.score or every proposal in @now.proposals {
     proposal.accepted_by.is_empty() or proposal.trace == proposal.change.trace(@was.score)
   }
+}
+
+// ## What they give the players
+
+// An agreement hides a difference only if that has lasted ever since both players agreed to it: each
+// save that keeps or makes one leaves its notes opposed, and making one takes both players.
+pub proof fn agreement_has_lasted(update: Update, place: Difference) {
+  require update.is_score_consented()
+  require every it in update.was.score.agreed { update.was.score.is_opposed_at(it) }
+  require update.now.score.agreed.has(place)
+  claim update.now.score.is_opposed_at(place)
+  claim update.was.score.agreed.has(place)
+    or (update.consents(place.upper) and update.consents(place.lower))
+}
+
+// An agreement ends only by something that one of its two players does or accepts.
+pub proof fn agreement_ends_by_its_own_player(update: Update, place: Difference) {
+  require update.is_score_consented()
+  require update.was.score.agreed.has(place) and update.was.score.is_opposed_at(place)
+  claim update.now.score.agreed.has(place)
+    or update.consents(place.upper)
+    or update.consents(place.lower)
 }
 
 // ## Why they're kept
@@ -95,7 +129,6 @@ pub proof fn adopting_needs_only_those_asked(update: Update, change: Change) {
     update.was.score.agreed.has(it) or trace.agreements().has(it)
   }
 
-  prove every it in update.was.score.agreed { update.now.score.agreed.has(it) }
   prove every it in trace.agreements() { update.consents(it.upper) and update.consents(it.lower) }
   prove update.are_agreements_consented()
   prove every passage in update.was.score.passages {
@@ -165,7 +198,11 @@ pub proof fn retyping_needs_no_consent(update: Update, typed: Part) {
     seat == update.seat or update.now.score.part(seat) == update.was.score.part(seat)
   }
 
-  require identical(update.now.score.agreed, update.was.score.agreed)
+  require every it: Difference {
+    update.now.score.agreed.has(it)
+      == (update.was.score.agreed.has(it) and update.now.score.is_opposed_at(it))
+  }
+
   claim update.is_score_consented()
 
   prove carries_bowings(update.was.score.part(update.seat), update.now.score.part(update.seat))
