@@ -1,8 +1,9 @@
 // A piece as it's saved, with the proposals that are waiting for its players' consent.
+import server/store
 import ../share/bowing { Part }
 import ../share/change { Change, Trace }
 import ../share/rhythm { Bars }
-import ../share/score { Score }
+import ../share/score { Difference, Score }
 import ../share/seats { Seat }
 import ./quartet { Player, Quartet }
 import ./rules { Update }
@@ -158,3 +159,38 @@ pub fn Piece.retype(edit self, typed: Part, player: Player, quartet: Quartet) {
   spec update = Update { quartet, seat: player.seat, was: old self, now: self }
   proof rules.retyping_needs_no_consent(update, typed)
 }
+
+// ## Pieces that an earlier release saved
+
+pub Piece is store.Row {
+  version = 2
+
+  // Version 1 kept an agreement after its notes had come to match, or had gone.
+  fn upgrade(take saved: PieceV1) -> Piece {
+    claim every place: Difference {
+      result.score.agreed.has(place)
+        == (saved.score.agreed.has(place) and result.score.is_opposed_at(place))
+    }
+
+    // Acceptances have lapsed if a clash that they were for has been agreed since. They're dropped,
+    // since they might fit again once that agreement has gone.
+    proposals = saved.proposals.map(proposal => {
+      has_lapsed = proposal.trace.new_clashes.any(it => saved.score.agreed.has(it))
+      Proposal { ..proposal, accepted_by: if has_lapsed { [] } else { proposal.accepted_by } }
+    })
+
+    var score = copy saved.score
+    score.drop_ended_agreements()
+    Piece { title: saved.title, bars: saved.bars, score, proposals, is_shelved: saved.is_shelved }
+  }
+}
+
+data PieceV1 {
+  title: Title,
+  bars: Bars,
+  score: Score = Score {},
+  proposals: List<Proposal> = [],
+  is_shelved: Bool = false,
+}
+
+pub PieceV1 is store.Row

@@ -1,11 +1,9 @@
 import calls { Seen }
 import server/scenarios
-import ../share/change { Change }
 import ../share/score { violins }
 import ./account { joined }
 import ./ensemble { accept_oldest, gathered, propose, type_in }
 import ./main { play }
-import ./passages
 import ./proposals { anns_slur, strokes }
 
 with scenarios

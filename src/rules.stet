@@ -106,7 +106,8 @@ pub fn Update.keeps_standing_agreements(self) -> Bool {
 
   (was, now) = (@was.score, @now.score)
   is_reopening = now.parts == was.parts and now.passages == was.passages
-  dropped = was.agreed.filter(it => not now.agreed.has(it) and not (is_reopening and it.involves(@seat)))
+  dropped =
+    was.agreed.filter(it => not now.agreed.has(it) and not (is_reopening and it.involves(@seat)))
   dropped.is_empty() or not now.opposed().any(it => dropped.has(it))
 }
 

@@ -88,8 +88,8 @@ pub spec fn Update.do_lapses_last(self) -> Bool {
 
 // ## What they give the players
 
-// An agreement hides a difference only if that has lasted ever since both players agreed to it: each
-// save that keeps or makes one leaves its notes opposed, and making one takes both players.
+// An agreement hides a difference only if that has lasted ever since both players agreed to it:
+// each save that keeps or makes one leaves its notes opposed, and making one takes both players.
 pub proof fn agreement_has_lasted(update: Update, place: Difference) {
   require update.is_score_consented()
   require every it in update.was.score.agreed { update.was.score.is_opposed_at(it) }

@@ -1,0 +1,65 @@
+// Pieces that an earlier release saved.
+import bytes
+import ../share/change { rebowing }
+import ../share/notation { part_of }
+import ../share/score { between_violins, passage, score_of, violins }
+
+const ann = Player { seat: :first_violin, user_id: "ann" }
+const bo = Player { seat: :second_violin, user_id: "bo" }
+
+const four = Quartet {
+  name: "Meridian",
+  leader: :first_violin,
+  chairs: [:taken("ann"), :taken("bo"), :taken("cy"), :taken("di")],
+}
+
+const anns_slur = rebowing(:first_violin, 1, :slurred)
+
+fn duet() -> Score { score_of(["4*8", "4*8"], [passage(0, 8, violins)]) }
+
+// The violins agreed to differ from the second beat on, and the score has since become this one.
+fn with_old_agreements(score: Score) -> PieceV1 {
+  agreed = anns_slur.adopted(duet()).agreed
+  PieceV1 { title: "Duet", bars: Bars { first: 57 }, score: Score { ..score, agreed } }
+}
+
+fn read_back(saved: PieceV1) -> Piece {
+  var cell = List<u8>()
+  bytes.write_row(saved, edit cell)
+  bytes.read_row<Piece>(cell) else panic("it should be readable")
+}
+
+fn accepted_by_ann(change: Change, shown: Score) -> Proposal {
+  trace = change.trace(shown)
+  made_at = Moment.epoch()
+  Proposal { id: "1", by: ann, made_at, comment: "", change, trace, accepted_by: [ann] }
+}
+
+test "a saved agreement whose notes match has ended, so a retyping that parts them makes clashes" {
+  var piece = read_back(with_old_agreements(duet()))
+  piece.retype(part_of("2 4 4 | 4*4"), bo, four)
+  expect piece.score.clashes() == [2, 3, 4, 5, 6, 7].map(at => between_violins(at))
+  expect piece.score.agreed.is_empty()
+}
+
+test "a saved agreement has ended if a note is gone, and stands if they differ, even in no passage" {
+  var score = anns_slur.rebow(score_of(["4*8", "4*4 | r1"], []))
+  piece = read_back(with_old_agreements(score))
+  score.agreed = Set.of([1, 2, 3].map(at => between_violins(at)))
+  expect piece.score == score
+}
+
+test "a saved piece with no ended agreement is read as it was, acceptances and all" {
+  score = anns_slur.adopted(duet())
+  (title, bars) = ("Duet", Bars { meter: :two_two, first: 57 })
+  proposals = [accepted_by_ann(rebowing(:second_violin, 4, :marked(:up)), score)]
+  expect read_back(PieceV1 { title, bars, score, proposals, is_shelved: true })
+    == Piece { title, bars, score, proposals, is_shelved: true }
+}
+
+test "a saved acceptance doesn't count if it had lapsed, or its clashes were hidden from it" {
+  var saved = with_old_agreements(duet())
+  saved.proposals = [accepted_by_ann(anns_slur, each(duet(), copy saved.score))]
+  piece = read_back(saved)
+  expect piece.proposals[0].waiting_for(anns_slur.trace(piece.score), four) == violins
+}
