@@ -73,6 +73,11 @@ pub fn edits(trace: Trace, bars: Bars) -> List<Text> {
   })
 }
 
+// What a retyping took off. These are never summed up, so that each can be proposed again.
+pub fn losses(lost: [Edit], bars: Bars) -> List<Text> {
+  steps_in(lost).map(step => "Took off the {step.kind.phrase} {extent([step.from, step.to], bars)}")
+}
+
 table StepKind | phrase: Str {
   slur         | "slur"
   unslur       | "no slur"

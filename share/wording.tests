@@ -1,5 +1,6 @@
-import ./bowing { Bow }
-import ./change { Change, Rebowing }
+import ./bowing { Bow, Part }
+import ./change { Change, Rebowing, lost_bowings }
+import ./notation { part_of }
 import ./score { beat, score_of }
 
 fn described(rebowings: [(Int, Bow)]) -> List<Text> {
@@ -79,4 +80,40 @@ test "the words name every slur and mark that comes or goes, and no other" (
   } else {
     expect sentences.flat_map(read_back).sorted() == expected.sorted()
   }
+}
+
+fn losses_in_retyping(earlier: Part, typed: Str, bars: Bars = Bars {}) -> List<Text> {
+  losses(lost_bowings(:cello, earlier, part_of(typed).with_bowings_of(earlier)), bars)
+}
+
+test "a retyping's losses are named exactly, and a slur that's cut only by the stretch that it lost" {
+  var part = part_of("8t*3 4*3")
+  part.set_bow(1, :marked(:up))
+  for index in 2..6 { part.set_bow(index, :slurred) }
+  expect losses_in_retyping(part, "8t 8t 8t 4 4 4") == []
+  expect losses_in_retyping(part, "4 4 8 8 4", bars: Bars { first: 57 }) == [
+    "Took off the up-bow at bar 57, beat 1⅓",
+    "Took off the slur from bar 57, beat 1⅓ to bar 57, beat 2",
+    "Took off the slur from bar 57, beat 3 to bar 57, beat 4",
+  ]
+}
+
+type Retyped = same | split | silent
+
+test "the words name every slur and mark that a retyping takes off, and no other" (
+  beats: [(Bow, Retyped); 12],
+) {
+  var earlier = part_of("4*12"), expected = List<(Text, Int)>()
+  for at, (bow, retyped) in beats {
+    if at == 0 and bow is :slurred { continue }
+    earlier.set_bow(at, bow)
+    if bow is :marked(direction) and retyped is :silent {
+      expected.push(("the {direction.name}-bow", at))
+    } else if bow is :slurred and (retyped is :silent or beats[at - 1].1 is not :same) {
+      expected.push(("the slur", at))
+    }
+  }
+
+  typed = beats.map(it => ["4", "8 8", "r4"][Int(it.1)]).join(" ")
+  expect losses_in_retyping(earlier, typed).flat_map(read_back) == expected
 }

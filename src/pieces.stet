@@ -2,10 +2,12 @@
 import calls { Edit }
 import server/backend { Tx, User }
 import ../share/bowing { TypedPart }
+import ../share/change { lost_bowings }
 import ../share/notation
 import ../share/rhythm { BarNumber, Bars, Meter }
 import ../share/score { Score }
 import ../share/seats { Seat }
+import ../share/wording
 import ./access
 import ./history
 import ./piece { Piece, Title }
@@ -136,6 +138,8 @@ export mutation type_part(
   piece.retype(reading.part, viewer.player, viewer.quartet)
   db.save_piece(viewer.quartet_id(), id, piece)
   verb = if earlier.end() == 0 { "typed" } else { "retyped" }
-  history.record(edit db, edit tx, viewer, id, "{verb} the {viewer.player.seat.title} part")
+  seat = viewer.player.seat
+  details = wording.losses(lost_bowings(seat, earlier, piece.score.part(seat)), piece.bars)
+  history.record(edit db, edit tx, viewer, id, "{verb} the {seat.title} part", details: details)
   typed
 }
