@@ -103,6 +103,8 @@ pub fn Piece.accept(edit self, index: Int, player: Player, quartet: Quartet) -> 
       or has_accepted(seat, offer, terms, quartet)
   }
 
+  claim every seat: Seat { @score.part(seat).typed == (old @score).part(seat).typed }
+
   // It keeps the rules about a piece, which are worded apart from this code.
   claim Update { quartet, seat: player.seat, was: old self, now: self }.is_fair()
 
@@ -138,6 +140,7 @@ pub fn Piece.accept(edit self, index: Int, player: Player, quartet: Quartet) -> 
 pub fn Piece.propose(edit self, proposal: Proposal, quartet: Quartet) -> Outcome {
   proved require proposal.accepted_by.is_empty() and proposal.decline is none
   claim Update { quartet, seat: proposal.by.seat, was: old self, now: self }.is_fair()
+  claim every seat: Seat { @score.part(seat).typed == (old @score).part(seat).typed }
 
   @proposals.push(proposal)
   spec offered = self

@@ -3,9 +3,10 @@
 part proofs/rules
 
 import ../share/bowing { Direction, Part, Played, has_same_rhythm }
-import ../share/change { Change, Reversal, is_reversal }
+import ../share/change { Change, Reversal, is_reversal, lost_bowings }
 import ../share/score { Difference, Passage, Score }
 import ../share/seats { Seat }
+import ../share/wording
 import ./piece { Piece, Proposal }
 import ./quartet { Player, Quartet }
 
@@ -78,6 +79,13 @@ pub fn Update.retypes_only_lengths(self) -> Bool {
     (was, now) = (@was.score.part(seat), @now.score.part(seat))
     was.typed == now.typed or carries_bowings(was, now)
   })
+}
+
+// What the history has to say of this change, if it's a retyping that took off slurs or marks.
+pub fn Update.retyping_losses(self) -> List<Text> {
+  (was, now) = (@was.score.part(@seat), @now.score.part(@seat))
+  if was.typed == now.typed { return [] }
+  wording.losses(lost_bowings(@seat, was, now), @now.bars)
 }
 
 fn carries_bowings(was: Part, now: Part) -> Bool {

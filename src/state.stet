@@ -174,6 +174,16 @@ pub State is saved_state.Stored {
       all_updates(before, after, tx.user_id, update => update.moves_no_bar_line()),
     )
     proved require kept_bar_lines
+
+    names_losses = pieces.all_changes(before.pieces, (id, was, now) => {
+      update = before.update_by(tx.user_id, was, now) else return false
+      losses = update.retyping_losses()
+      losses.is_empty() or adds_event(before, after, id, now?.owner else "", losses)
+    })
+
+    kept_losses =
+      tx.keeps_rule("the history names each slur and mark that a retyping takes off", names_losses)
+    proved require kept_losses
   }
 }
 
@@ -182,6 +192,15 @@ fn all_updates(before: State, after: State, user_id: Str, rule: fn(rules.Update)
   after.pieces.all_changes(before.pieces, (_, was, now) => {
     before.update_by(user_id, was, now) is some(update) and rule(update)
   })
+}
+
+// Whether a piece's history has a new line with these details.
+fn adds_event(before: State, after: State, piece_id: Str, owner: Str, details: [Text]) -> Bool {
+  reader = private_rows.read_as(owner)
+  after.events.count_under(piece_id) > before.events.count_under(piece_id)
+    and after.events.all_changes(before.events, (key, _, row) => {
+      key.0 != piece_id or opened(row, reader)?.details == details
+    })
 }
 
 // The rules may look inside every quartet's pieces, which no query may do. This is none unless the

@@ -118,12 +118,18 @@ fn proposed(change: Change, accepted_by: List<Player>) -> Piece {
   piece
 }
 
-// The name of the rule that `user_id` would break by this change to a piece, or else "".
-fn broken_by(user_id: Str, was: Piece, now: Piece) -> Text {
+// The name of the rule that `user_id` would break by this change to a piece, or else "". Any
+// `details` go in a new line of its history.
+fn broken_by(user_id: Str, was: Piece, now: Piece, details: List<Text> = []) -> Text {
   var before = sample_state()
   before.save_piece("q", "p", was)
   var after = copy before, tx = saved_state.fake_tx(user_id, Moment.epoch())
   after.save_piece("q", "p", now)
+  if not details.is_empty() {
+    event = Event { at: Moment.epoch(), user_id, deed: "changed it", details }
+    after.events.insert(("p", "1"), Private("q", event))
+  }
+
   saved_state.run_rules(before, after, edit tx)
   tx.broken_rule.map(rule => "{rule.text()}") else ""
 }
@@ -179,11 +185,21 @@ test "retyping the same lengths is no way round the other players" {
   expect broken_by("ann", slurred, plain).contains("whose shared passages it affects")
 }
 
+const lost_slur = "Took off the slur from bar 1, beat 1 to bar 1, beat 2"
+
+test "the history names each slur and mark that a retyping takes off" {
+  was = with_first_violin("4*4", [(1, :slurred), (3, :marked(:up))])
+  now = with_first_violin("1", [])
+  lost: List<Text> = [lost_slur, "Took off the up-bow at bar 1, beat 4"]
+  expect broken_by("ann", was, now, details: lost) == ""
+  expect broken_by("ann", was, now, details: lost[..each(0, 1)]).contains("the history names")
+}
+
 test "retyping neither adds, moves nor drops a slur or mark whose notes stay" {
   was = with_first_violin("4*4", [(0, :marked(:up)), (1, :slurred)])
   kept: List<(Int, Bow)> = [(0, :marked(:up)), (1, :slurred)]
   expect broken_by("ann", was, with_first_violin("4 4 8*4", kept)) == ""
-  expect broken_by("ann", was, with_first_violin("8*8", kept[..1])) == ""
+  expect broken_by("ann", was, with_first_violin("8*8", kept[..1]), details: [lost_slur]) == ""
 
   now = match each(0..5) {
     0 => with_first_violin("4 4 8*4", kept + [(3, :slurred)])
