@@ -161,6 +161,10 @@ pub fn Update.leaves_the_rest_to_the_leader(self) -> Bool {
       and @now.score.passages == @was.score.passages)
 }
 
+pub fn Update.leaves_a_shelved_piece_alone(self) -> Bool {
+  not @was.is_shelved or Piece { ..@now, is_shelved: true } == @was
+}
+
 // All that's in a score is placed by its tick, which another meter would put in another bar. An
 // agreement needs notes, so a blank score has none.
 pub fn Update.moves_no_bar_line(self) -> Bool {

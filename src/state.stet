@@ -169,6 +169,12 @@ pub State is saved_state.Stored {
     )
     proved require kept_lead
 
+    kept_shelf = tx.keeps_rule(
+      "a shelved piece can't be changed, only brought back",
+      all_updates(before, after, tx.user_id, update => update.leaves_a_shelved_piece_alone()),
+    )
+    proved require kept_shelf
+
     kept_bar_lines = tx.keeps_rule(
       "the meter only changes while there's nothing in the score",
       all_updates(before, after, tx.user_id, update => update.moves_no_bar_line()),

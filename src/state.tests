@@ -5,7 +5,7 @@ import ../share/bowing { Bow }
 import ../share/change { Change, rebowing }
 import ../share/notation { part_of }
 import ../share/rhythm { Bars }
-import ../share/score { between_violins, passage, score_of, violins }
+import ../share/score { Score, between_violins, passage, score_of, violins }
 import ./piece { Decline, Proposal }
 import ./quartet { Chair, Player }
 
@@ -285,4 +285,22 @@ test "the meter only changes while there's nothing in the score" {
   }
 
   expect broken_by("ann", was, Piece { ..was, bars: waltz }).contains("the meter only changes")
+}
+
+test "a shelved piece can't be changed, even as it's brought back" {
+  open = Piece { ..proposed(anns_mark, [ann]), score: agreed_duet().score }
+  shelved = Piece { ..open, is_shelved: true }
+  expect broken_by("ann", open, shelved) == "" and broken_by("ann", shelved, open) == ""
+
+  var now = copy open
+  match each(0..4) {
+    0 => now.title = "Trio"
+    1 => now.proposals.clear()
+    2 => now.proposals[0].decline = Decline { by: ann, reason: "" }
+    else => now.set_score(Score { ..now.score, passages: [] })
+  }
+
+  expect broken_by("ann", open, now) == ""
+  now.is_shelved = each(false, true)
+  expect broken_by("ann", shelved, now).contains("a shelved piece can't be changed")
 }
