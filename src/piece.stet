@@ -62,6 +62,11 @@ spec fn has_accepted(seat: Seat, proposal: Proposal, terms: Trace, quartet: Quar
 // new score might fit them again.
 pub fn Piece.set_score(edit self, score: Score) {
   claim identical(self, Piece { ..old self, score, proposals: @proposals })
+  claim @proposals.size == (old @proposals).size
+  claim every i, proposal in old @proposals {
+    @proposals[i] == Proposal { ..proposal, accepted_by: @proposals[i].accepted_by }
+  }
+
   claim every proposal in @proposals {
     proposal.accepted_by.is_empty()
       or ((old @proposals).has(proposal) and proposal.trace == proposal.change.trace(old @score))
@@ -82,6 +87,10 @@ pub type Outcome = adopted | waiting
 pub fn Piece.accept(edit self, index: Int, player: Player, quartet: Quartet) -> Outcome {
   require quartet.seats(player)
   proved require @proposals[index].decline is none  // One decline ends a proposal.
+
+  // Apart from its proposer, only a player whom it asks may accept it.
+  proved require @proposals[index].by == player
+    or @proposals[index].change.trace(@score).asked.has(player.seat)
   spec offer = old @proposals[index]
   spec terms = offer.change.trace(old @score)
 
@@ -103,7 +112,11 @@ pub fn Piece.accept(edit self, index: Int, player: Player, quartet: Quartet) -> 
       or has_accepted(seat, offer, terms, quartet)
   }
 
+  // It retypes no part, and declines no proposal.
   claim every seat: Seat { @score.part(seat).typed == (old @score).part(seat).typed }
+  claim every proposal in @proposals {
+    any it in old @proposals { it.id == proposal.id and it.decline == proposal.decline }
+  }
 
   // It keeps the rules about a piece, which are worded apart from this code.
   claim Update { quartet, seat: player.seat, was: old self, now: self }.is_fair()
@@ -133,6 +146,13 @@ pub fn Piece.accept(edit self, index: Int, player: Player, quartet: Quartet) -> 
   prove every seat in trace.asked { update.consents(seat) }
   proof rules.adopting_needs_only_those_asked(update, offer.change)
   prove update.forges_no_acceptance()
+  prove every i, earlier in old @proposals {
+    spec kept = if i < index { i } else { i - 1 }
+    i == index
+      or (@proposals[kept].id == earlier.id and @proposals[kept].decline == earlier.decline)
+  }
+
+  prove update.do_proposals_stay()
   :adopted
 }
 

@@ -9,6 +9,7 @@ import ./access { Viewer }
 import ./account
 import ./history
 import ./piece { Comment, Decline, Outcome, Piece, Proposal }
+import ./rules
 import ./state { State }
 
 const max_proposals_each = 5
@@ -166,7 +167,7 @@ export mutation decline(
 
   var piece = copy saved
   piece.proposals[index].decline = Decline { by: viewer.player, reason }
-  prove viewer.updating(saved, piece).forges_no_acceptance()
+  proof rules.declining_is_fair(viewer.updating(saved, piece), index, viewer.player, reason)
   details: List<Text> = if reason.is_blank() { [] } else { ["“{reason}”"] }
   history.record(
     edit db,

@@ -86,6 +86,48 @@ test "the list offers each player just what the server allows them" {
   })
 }
 
+test "a player whom a proposal doesn't ask can't answer or withdraw it, even the leader" {
+  is_leader = each(true, false)
+  play(() => {
+    four = gathered()
+    id = four.add_piece(["", "4*8", "4*8"])
+    four.mark(id, 1, 2, [:second_violin, :viola])
+    _ = propose(four.bo, id, rebowing(:second_violin, 1, :slurred))
+    bystander = if is_leader { copy four.ann } else { copy four.di }
+    offered = oldest_proposal(bystander, id)
+    expect not (offered.may_accept or offered.may_decline or offered.may_withdraw)
+    expect bystander.send(Server.proposals.withdraw(id, offered.terms.id)) fails e
+      and e.kind is :forbidden
+    expect bystander.send(Server.proposals.decline(id, offered.terms.id, "")) fails e
+      and e.kind is :forbidden
+    expect accept_oldest(bystander, id) fails e and e.kind is :forbidden
+    expect oldest_proposal(bystander, id) == offered and offered.waiting_for == [:viola]
+
+    expect accept_oldest(four.cy, id) is :adopted
+    expect bystander.send(Server.proposals.reopen(id, four.score(id).agreed_differences())) fails e
+      and e.kind is :forbidden
+  })
+}
+
+test "a leader who is asked can't settle a proposal alone, withdraw it or overrule a decline" {
+  play(() => {
+    four = gathered()
+    id = unison(four)
+    _ = propose(four.bo, id, anns_slur)
+    proposal_id = oldest_proposal(four.ann, id).terms.id
+    withdrawing = Server.proposals.withdraw(id, proposal_id)
+    expect accept_oldest(four.ann, id) is :waiting
+    expect four.ann.send(withdrawing) fails e and e.kind is :forbidden
+
+    four.cy.send(Server.proposals.decline(id, proposal_id, ""))
+    expect accept_oldest(four.ann, id) fails e and e.kind is :forbidden
+    expect four.ann.send(Server.proposals.decline(id, proposal_id, "")) fails e
+      and e.kind is :forbidden
+    expect four.ann.send(withdrawing) fails e and e.kind is :forbidden
+    expect oldest_proposal(four.bo, id).decline?.name == "Cy"
+  })
+}
+
 test "two players agree to differ, and either of them, but nobody else, can reopen it" {
   play(() => {
     four = gathered()

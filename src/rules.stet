@@ -7,7 +7,7 @@ import ../share/change { Change, Reversal, is_reversal, lost_bowings }
 import ../share/score { Difference, Passage, Score }
 import ../share/seats { Seat }
 import ../share/wording
-import ./piece { Piece, Proposal }
+import ./piece { Comment, Decline, Piece, Proposal }
 import ./quartet { Player, Quartet }
 
 // People take an empty seat by themselves, and lose one only by leaving or to the leader.
@@ -143,6 +143,41 @@ pub fn Update.forges_no_acceptance(self) -> Bool {
         and earlier.accepted_by.has(player)
     })
   }))
+}
+
+// A new decline is by a player whom the proposal asks, in their own name, whoever leads.
+pub fn Update.declines_only_when_asked(self) -> Bool {
+  claim result == @are_declines_asked_for()
+
+  @now.proposals.all(proposal => {
+    decline = proposal.decline else return true
+    is_own = decline.by.seat == @seat and @quartet.seats(decline.by)
+    @was.proposals.any(earlier => {
+      earlier.id == proposal.id
+        and (earlier.decline == proposal.decline or (is_own and @may_answer(earlier)))
+    })
+  })
+}
+
+// A proposal stays, with any decline, until it's adopted or its proposer withdraws it. Once they
+// have left, anyone may.
+pub fn Update.removes_proposals_fairly(self) -> Bool {
+  claim result == @do_proposals_stay()
+
+  @was.proposals.all(earlier => {
+    stays = @now.proposals.any(it => {
+      it.id == earlier.id and (earlier.decline is none or it.decline == earlier.decline)
+    })
+
+    stays
+      or earlier.by.seat == @seat
+      or not @quartet.seats(earlier.by)
+      or (@may_answer(earlier) and @now.score == earlier.change.adopted(@was.score))
+  })
+}
+
+fn Update.may_answer(self, proposal: Proposal) -> Bool {
+  proposal.decline is none and proposal.change.trace(@was.score).asked.has(@seat)
 }
 
 // A player whose acceptance has lapsed may have agreed to something else since. So an acceptance

@@ -157,6 +157,18 @@ pub State is saved_state.Stored {
     )
     proved require kept_acceptances
 
+    kept_declines = tx.keeps_rule(
+      "a proposal is only declined by a player whom it asks",
+      all_updates(before, after, tx.user_id, update => update.declines_only_when_asked()),
+    )
+    proved require kept_declines
+
+    kept_proposals = tx.keeps_rule(
+      "a proposal stays until it's adopted, or withdrawn by its proposer",
+      all_updates(before, after, tx.user_id, update => update.removes_proposals_fairly()),
+    )
+    proved require kept_proposals
+
     kept_lapses = tx.keeps_rule(
       "an acceptance that has lapsed never counts again",
       all_updates(before, after, tx.user_id, update => update.revives_no_acceptance()),

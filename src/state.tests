@@ -264,6 +264,37 @@ test "a declined proposal isn't adopted or revived, even by the player who decli
   expect broken_by("bo", declined, open).contains("accepts for someone else")
 }
 
+// Cy proposes a mark in Bo's part that reverses nothing. So Ann, who leads, has no say in it.
+fn cys_proposal() -> Piece {
+  var piece = proposed(rebowing(:second_violin, 2, :marked(:up)), [])
+  piece.proposals[0].by = Player { seat: :viola, user_id: "cy" }
+  piece
+}
+
+fn declined_by(player: Player) -> Piece {
+  var piece = cys_proposal()
+  piece.proposals[0].decline = Decline { by: player, reason: "" }
+  piece
+}
+
+test "a proposal is only declined by a player whom it asks, in their own name" {
+  expect cys_proposal().proposals[0].trace.asked == [:second_violin]
+  expect broken_by("bo", cys_proposal(), declined_by(bo)) == ""
+  (user_id, name) = each(("ann", ann), ("ann", bo), ("bo", ann))
+  expect broken_by(user_id, cys_proposal(), declined_by(name)).contains("only declined by")
+}
+
+test "only its proposer withdraws a proposal, unless they've left, and nobody undoes a decline" {
+  var was = each(cys_proposal(), declined_by(bo))
+  expect broken_by("cy", was, duet()) == ""
+  user_id = each("ann", "bo")
+  expect broken_by(user_id, was, duet()).contains("withdrawn by its proposer")
+  expect broken_by(user_id, declined_by(bo), cys_proposal()) != ""
+
+  was.proposals[0].by.user_id = "the last player"
+  expect broken_by(user_id, was, duet()) == ""
+}
+
 test "an acceptance that has lapsed never counts again" {
   standing = proposed(anns_mark, [ann])
   var lapsed = copy standing

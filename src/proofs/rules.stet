@@ -3,10 +3,12 @@ part of rules
 
 // ## What the rules mean
 
-// All that `State.rules` asks of a change to a piece that leaves its meter alone.
+// All that `State.rules` asks of a change to a piece in use, apart from its meter and its history.
 pub spec fn Update.is_fair(self) -> Bool {
   @is_score_consented()
     and @forges_no_acceptance()
+    and @are_declines_asked_for()
+    and @do_proposals_stay()
     and @do_lapses_last()
     and @leaves_the_rest_to_the_leader()
 }
@@ -78,6 +80,39 @@ pub spec fn Update.are_agreements_current(self) -> Bool {
   (was, now) = (@was.score, @now.score)
   (now.parts == was.parts and every it in now.agreed { was.agreed.has(it) })
     or every it in now.agreed { now.is_opposed_at(it) }
+}
+
+pub spec fn Update.are_declines_asked_for(self) -> Bool {
+  opaque
+
+  every proposal in @now.proposals {
+    if proposal.decline is some(decline) {
+      any earlier in @was.proposals {
+        earlier.id == proposal.id
+          and (earlier.decline == proposal.decline
+            or (decline.by.seat == @seat and @quartet.seats(decline.by) and @is_asked_by(earlier)))
+      }
+    }
+  }
+}
+
+pub spec fn Update.do_proposals_stay(self) -> Bool {
+  opaque
+
+  every earlier in @was.proposals {
+    stays = any it in @now.proposals {
+      it.id == earlier.id and (earlier.decline is none or it.decline == earlier.decline)
+    }
+
+    stays
+      or earlier.by.seat == @seat
+      or not @quartet.seats(earlier.by)
+      or (@is_asked_by(earlier) and @now.score == earlier.change.adopted(@was.score))
+  }
+}
+
+spec fn Update.is_asked_by(self, proposal: Proposal) -> Bool {
+  proposal.decline is none and proposal.change.trace(@was.score).asked.has(@seat)
 }
 
 pub spec fn Update.do_lapses_last(self) -> Bool {
@@ -212,12 +247,26 @@ pub proof fn retyping_needs_no_consent(update: Update, typed: Part) {
   }
 }
 
+pub proof fn declining_is_fair(update: Update, index: Int, player: Player, reason: Comment) {
+  spec (was, now) = (update.was.proposals, update.now.proposals)
+
+  require 0 <= index < was.size and update.is_asked_by(was[index])
+  require player.seat == update.seat and update.quartet.seats(player)
+  require now.size == was.size and every i, it in was {
+    now[i]
+      == if i == index { Proposal { ..it, decline: Decline { by: player, reason } } } else { it }
+  }
+
+  claim update.forges_no_acceptance()
+  claim update.are_declines_asked_for() and update.do_proposals_stay()
+}
+
 // A proposal that nobody has accepted gives no consent, so it may as well not have been there.
 pub proof fn new_proposal_gives_no_consent(update: Update, offered: Piece, proposal: Proposal) {
   require proposal.accepted_by.is_empty()
   require offered.proposals == update.was.proposals + [proposal]
   require identical(offered, Piece { ..update.was, proposals: offered.proposals })
-  require Update { ..update, was: offered }.is_fair()
+  require Update { ..update, was: offered }.is_fair() and update.are_declines_asked_for()
   claim update.is_fair()
 
   prove every seat: Seat {
