@@ -21,6 +21,15 @@ pub fn seats_change_fairly(was: Quartet?, now: Quartet?, user_id: Str) -> Bool {
   })
 }
 
+// Whoever sits down has no other seat, or they could consent for two players.
+pub fn seats_nobody_twice(was: Quartet?, now: Quartet?) -> Bool {
+  after = now else return true
+  every i, chair in after.chairs {
+    is_newly_taken = chair is :taken(_) and (was is not some(before) or before.chairs[i] != chair)
+    not is_newly_taken or every j, other in after.chairs { j == i or other != chair }
+  }
+}
+
 pub fn only_leader_directs(was: Quartet?, now: Quartet?, user_id: Str) -> Bool {
   before = was else return true
   before.is_led_by(user_id) or (now?.name == before.name and now?.leader == before.leader)

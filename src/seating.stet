@@ -83,6 +83,9 @@ export mutation hand_over(
   // The old leader has seen these codes, and could use one to come back after being removed.
   for seat in Seat.all {
     invariant every other: Seat { quartet.occupant(other) == viewer.quartet.occupant(other) }
+    invariant every i, chair in quartet.chairs {
+      chair is :empty(_) or chair == viewer.quartet.chairs[i]
+    }
 
     if quartet.occupant(seat) is none { quartet.chairs[Int(seat)] = :empty(tx.new_id()) }
   }

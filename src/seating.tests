@@ -31,6 +31,23 @@ test "nobody takes two seats, and only the leader sees the links" {
   })
 }
 
+test "no player takes a second seat, even the leader, and the link still works for someone else" {
+  (seat, leader) = (each(Seat.first_violin, Seat.second_violin, Seat.viola), each(0..3))
+  play(() => {
+    four = gathered()
+    players = [four.ann, four.bo, four.cy]
+    four.di.send(Server.seating.leave(four.id))
+    four.ann.send(Server.seating.hand_over(four.id, four.seen_seat(Seat.all[leader])))
+    taking = Server.seating.take_seat(four.id, code_for(players[leader], four.id, :cello))
+    expect players[Int(seat)].send(taking) fails e
+      and e.message == "You already play {seat.title} here. This link is for someone else."
+
+    ed = joined("Ed")
+    ed.send(taking)
+    expect ed.send(Server.quartets.roster(four.id)).my_seat is :cello
+  })
+}
+
 test "only the leader frees a seat, hands over the lead or renames the quartet" {
   play(() => {
     four = gathered()

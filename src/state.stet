@@ -87,6 +87,14 @@ pub State is saved_state.Stored {
     )
     proved require kept_fair_seats
 
+    one_seat_each = quartets.all_changes(before.quartets, (id, was, now) => {
+      reader = private_rows.read_as(id)
+      rules.seats_nobody_twice(opened(was, reader), opened(now, reader))
+    })
+
+    kept_one_seat_each = tx.keeps_rule("nobody has two seats", one_seat_each)
+    proved require kept_one_seat_each
+
     leader_directs = quartets.all_changes(before.quartets, (id, was, now) => {
       reader = private_rows.read_as(id)
       rules.only_leader_directs(opened(was, reader), opened(now, reader), tx.user_id)

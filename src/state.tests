@@ -58,6 +58,16 @@ test "a seat is only taken by its player, and only freed by them or the leader" 
   expect not may_set_chair("bo", :viola, :empty("new"))
 }
 
+test "nobody has two seats, in an old quartet or a new one" {
+  user_id = each("ann", "bo", "cy")
+  expect not may_set_chair(user_id, :cello, :taken(user_id))
+
+  var solo = Quartet { ..trio, chairs: [:taken(user_id), :empty("1"), :empty("2"), :empty("3")] }
+  expect is_allowed(user_id, current => current.save_quartet("new", solo))
+  solo.chairs[2] = :taken(user_id)
+  expect not is_allowed(user_id, current => current.save_quartet("new", solo))
+}
+
 test "only the leader renames the quartet or hands over the lead" {
   changed = each(Quartet { ..trio, name: "Other" }, Quartet { ..trio, leader: :second_violin })
   expect is_allowed("ann", current => current.save_quartet("q", changed))
