@@ -1,8 +1,8 @@
 #!/usr/bin/env python3
 """Takes the largest piece that's allowed through the built server, and then restarts it.
 
-Four parts of 400 notes share 30 passages, and 20 proposals each reverse a whole part. The server
-prints its mail, which is where the codes to join come from.
+Four parts of 400 notes share 30 passages, and 20 proposals each reverse a whole part. Last, a
+retyping takes off 400 marks. The server prints its mail, which is where the codes to join come from.
 """
 import json
 import os
@@ -95,14 +95,30 @@ def rehearse():
     terms = leader.call("proposals/list", piece_id=piece)[0]["terms"]
     outcomes = [player.call("proposals/accept", piece_id=piece, seen=terms) for player in players[1:]]
     assert outcomes == ["waiting", "waiting", "adopted"], outcomes
-    return leader, quartet, piece
+    return players, quartet, piece
+
+
+def mark_and_clear(cellist, piece):
+    """The cellist marks every note as it's played, which asks nobody, and then retypes them away."""
+    marks = [(i * SIXTEENTH, dict(marked=["down", "up"][i % 2])) for i in range(400)]
+    draft = dict(rebowings=[dict(seat="cello", start=start, bow=bow) for start, bow in marks], differences=[])
+    trace = dict(edits=[dict(seat="cello", start=start, was="alternating", now=bow) for start, bow in marks],
+                 reversals=[], new_clashes=[], kept_clashes=[], cleared_clashes=[], asked=["cello"])
+    assert cellist.call("proposals/propose", piece_id=piece, draft=draft, seen=trace, comment="") == "adopted"
+
+    cellist.call("pieces/type_part", id=piece, change=dict(was="16*400", now="r1*25"))
+    assert cellist.call("history/recent", piece_id=piece)[0]["details"] == [
+        f"Took off the {['down', 'up'][i % 2]}-bow at bar {i // 16 + 1}, beat {i // 4 % 4 + 1}{['', '¼', '½', '¾'][i % 4]}"
+        for i in range(400)]
+    assert len(cellist.call("pieces/sheet", id=piece)["score"]["agreed"]) == 399 * 2
 
 
 def main():
     server = start()
     try:
         wait_for(lambda: urllib.request.urlopen(f"{URL}/healthz"))
-        leader, quartet, piece = rehearse()
+        players, quartet, piece = rehearse()
+        leader = players[0]
         server.kill()
         server.wait()
         server = start()
@@ -110,6 +126,7 @@ def main():
         assert len(leader.call("pieces/sheet", id=piece)["score"]["agreed"]) == 399 * 3
         [listed] = leader.call("pieces/list", quartet_id=quartet)
         assert (listed["clash_count"], listed["proposal_count"]) == (0, 19), listed
+        mark_and_clear(players[3], piece)
     finally:
         server.kill()
         server.wait()
