@@ -1,7 +1,8 @@
 # Notes
 
 ## Open questions
-None.
+- **What of an old agreement whose difference ended, and came back, under an earlier release?** It stays agreed, since the saved piece looks just like one whose difference lasted. Either of its players can reopen it. The alternative is to end every saved agreement, which would turn the real ones into clashes too.
+- **Should the history show more than its latest 100 entries?** It doesn't. A retyping's line is kept for good, but goes out of sight after 100 later ones, along with the bowings that it names.
 
 ## Rules that must always hold
 1. Strokes alternate down and up, starting down. A slur keeps its notes in one stroke, and a mark sets a stroke's direction.
@@ -45,7 +46,7 @@ None.
 - A declined proposal stays until its proposer dismisses it. Anyone may clear away the proposals of a player who has left.
 - An agreement is between two seats at one moment. It lasts while both have a note that starts there and the two go opposite ways, unless one of them reopens it. So it outlasts a change that reverses both notes, a change of player, and the removal of its passage.
 - Once an adopted change or a saved retyping makes the two notes match, or takes either away, the agreement has ended for good, whether or not a passage covers it then. Nobody is asked just for that, and a later difference there is a clash like any other. A draft or a waiting proposal ends nothing.
-- An agreement that an earlier release saved has ended if its notes match or are gone.
+- An agreement that an earlier release saved has ended if its notes match or are gone. If it hid a clash from a waiting proposal, that proposal asks its players again.
 - Retyping keeps a mark if its note still starts at the same moment, and a slur if both of its notes do and no new note comes between them. Its line in the history names each one that it took off, by bar and beat, however many there are. If a slur loses only some of its notes, the line names the stretch that it lost.
 - Print gives what's drawn, with a caption if that's a proposal or a draft.
 - A passage is whole beats, and has the notes that start in it. The leader changes passages without asking, and the history shows it.

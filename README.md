@@ -10,7 +10,7 @@ A bowing planner for a string quartet whose players practice in different cities
 1. Create an account, start a quartet, and send the other three the links to their seats.
 2. Add a piece. Each player types their part, as in `4. 8 8t*3 r4 | 2~8 8 4`. That screen explains the signs.
 3. The leader marks the shared passages, and their clashes are drawn.
-4. Pick a note, and slur or mark it. The keys are the arrows, D for down-bow, U for up-bow, S to slur and X to unslur. "Match" drafts the bowings that bring the others along, and "Agree to differ" keeps a clash on purpose.
+4. Pick a note, and slur or mark it. The keys are the arrows, D for down-bow, U for up-bow, S to slur and X to unslur. "Match" drafts the bowings that bring the others along, and "Agree to differ" keeps a clash on purpose, for as long as those notes go opposite ways.
 5. Propose the draft. The players it needs find it on their first screen, and accept, decline or rework it. Nobody is sent mail about it.
 
 NOTES.md has the rules, who may do what, and what the owner has settled.
@@ -24,18 +24,23 @@ NOTES.md has the rules, who may do what, and what the owner has settled.
 - A change puts each slur or mark on the note that it names, except for a slur onto the first note. It leaves the other notes and the rhythm alone.
 - A change's trace lists exactly the slurs and marks that it alters, the notes that it reverses, however far on, and the clashes that it makes and clears.
 - If a change has the same trace in two scores, it adds and removes the same slurs and marks in both. So what a player accepts can't shift to other notes.
-- Adopting a change agrees just the new clashes in its trace, and the old ones that it asked to keep. It hides no other clash, and leaves none that wasn't there before.
+- Adopting a change agrees just the new clashes in its trace, and the old ones that it asked to keep. It hides no other clash, and leaves none that wasn't there before. It ends just the agreements whose notes it makes match.
 - A change asks everyone whose part it alters, both players of each difference that it would agree, and everyone with a note in a passage where it reverses a stroke. It asks nobody else.
+- A piece that an earlier release saved keeps exactly the agreements whose notes are there and go opposite ways.
 - Proposing or accepting counts only in the player's own name, and for the trace that their page sent as the one it showed. A declined proposal can't be accepted.
 - Accepting adopts a proposal exactly when every other player who is asked has accepted those very terms and has their seat.
 
 **Proved for every mutation,** including any that's added later. `State.rules` also checks these on every save. A player consents by making the change themselves, or by having accepted a proposal that nobody has declined and that gives exactly the new score.
 - Nobody's part changes, no stroke in a shared passage is reversed, and no difference is agreed, without the consent of the players concerned. The exception is retyping one's own part to a new rhythm, which may reverse its later strokes.
 - Retyping keeps exactly the marks whose notes haven't moved, and the slurs that still join the same two notes. So it adds and moves none, and the same lengths typed another way lose none.
+- A retyping that takes off slurs or marks adds a line to the history, worded from a list that has all of those and none that was kept. The wording is only tested.
+- No save keeps or makes an agreement unless both of its notes are there and go opposite ways. So an agreement hides a difference only if that has lasted ever since it was agreed, or since the upgrade if an earlier release saved it.
+- An agreement ends only by something that one of its two players does or accepts. While its notes go opposite ways, it only ends if one of them reopens it.
 - Once a change to the score has made an acceptance lapse, no later change brings it back, even if the score goes back to how it was.
-- Nobody accepts for someone else, and only one of its two players reopens an agreement.
-- Only a quartet's players change its music, only its leader marks passages, and nobody is put in a seat by someone else.
-- The meter only changes while the score is empty.
+- Nobody accepts or declines for someone else, and a proposal is only declined by a player whom it asks. It stays until it's adopted or its proposer withdraws it, unless they've left. None of that makes an exception for the leader.
+- A shelved piece isn't changed, except that the leader can bring it back.
+- Only a quartet's players change its music, only its leader marks passages, and nobody is put in a seat by someone else or takes a second one.
+- The meter only changes while the score has no notes, rests or passages.
 - No piece is deleted or moved to another quartet, and no line of its history is altered or removed.
 
 **Proved of privacy:** what's in a piece makes no difference to what an outsider gets when they ask for a score, its proposals or its history, even as a refusal.
@@ -44,16 +49,16 @@ The proofs take the store's word for how it keeps rows, and say nothing of a cal
 
 **Only tested:**
 - That a valid request is accepted, since a server that refused everything would keep the rules too.
-- That each typed word is read as the right length, rest or tie, and that the part which was read is the one that's saved. The tracing is also compared with a plain model that keeps time in fractions.
+- That each typed word is read as the right length, rest or tie, and that the part which was read is the one that's saved. The tracing, with how long agreements last, is also compared with a plain model that keeps time in fractions.
 - That no other route tells an outsider anything of a quartet's parts, passages, proposals, comments or reasons for declining. Its rows are private, and the compiler checks that only three of the server's functions can open them.
-- Who may decline or withdraw a proposal, and that a shelved piece can't be changed.
-- That taking a seat needs its link, that nobody has two seats, and that a quartet with pieces or other players can't be deleted.
+- That the rest of an earlier release's piece is read as it was saved, and that none of its lapsed acceptances counts again.
+- That taking a seat needs its link, and that a quartet with pieces or other players can't be deleted.
 - Stale screens, answers that cross, lost replies, restarts, and the largest piece.
 - Everything in the page, including "Match", the wording, printing, and that it draws the trace that it sends.
 
 ## The code
 - share/ is the music, which the page and the server both run. Read rhythm, bowing, score and change.stet, in that order.
-- src/ is the server. state.stet and rules.stet have the saved data and its rules, access.stet says who may see what, and piece.stet has the consent. privacy.stet, and the proofs/ folders in src/ and share/, only hold proofs.
+- src/ is the server. state.stet and rules.stet have the saved data and its rules, access.stet says who may see what, and piece.stet has the consent and the upgrade of older pieces. privacy.stet, and the proofs/ folders in src/ and share/, only hold proofs.
 - site/ is the page, which starts in site/src/app.stet. site/src/drawing/ engraves the score as SVG.
 - The .tests files are the tests, and `stet test --scripts` also runs the built server. After changing a saved type, run `stet accept`.
 
