@@ -16,6 +16,7 @@ import uuid
 SEATS = ["first_violin", "second_violin", "viola", "cello"]
 SIXTEENTH = 26880 // 16
 URL = os.environ["URL"]
+PASSWORD = "a-long-password"
 slowest = {}
 
 
@@ -32,17 +33,32 @@ def wait_for(attempt):
 
 def start():
     log = open("server.log", "a")
-    return subprocess.Popen([os.environ["PROGRAM"]], stdout=log, stderr=log, env={**os.environ, "SMTP": "log"})
+    settings = dict(SMTP="log", ADMIN_EMAIL="admin@example.com", ADMIN_PASSWORD=PASSWORD)
+    return subprocess.Popen([os.environ["PROGRAM"]], stdout=log, stderr=log, env={**os.environ, **settings})
 
 
 class Player:
     def __init__(self, name):
         self.cookie = ""
-        account = dict(name=name, email=f"{name}@example.com", password="a-long-password")
-        printed = os.path.getsize("server.log")
-        self.call("account/join", **account)
-        code = wait_for(lambda: re.search(r"\b\w{4}-\w{4}-\w{4}\b", open("server.log").read()[printed:]))
-        self.call("account/join", **account, code=code[0])
+        email, printed = f"{name}@example.com", os.path.getsize("server.log")
+
+        def mailed(pattern):
+            return wait_for(lambda: re.search(pattern, open("server.log").read()[printed:]))[1]
+
+        try:
+            self.call("account/join", name=name, email=email, password=PASSWORD)
+        except SystemExit as refusal:
+            if "You need an invitation" not in str(refusal):
+                raise
+            # share/joining.stet admits people only by invitation.
+            self.call("account/sign_in", email="admin@example.com", password=PASSWORD)
+            self.call("people/invite", name=name, email=email, role="member")
+            self.cookie = ""
+            self.call("reset/set_password", code=mailed(r"/reset#([\w-]+)"), password=PASSWORD)
+            self.call("account/sign_in", email=email, password=PASSWORD)
+        else:
+            code = mailed(r"\b(\w{4}-\w{4}-\w{4})\b")
+            self.call("account/join", name=name, email=email, password=PASSWORD, code=code)
 
     def call(self, route, **arguments):
         headers = {"content-type": "application/json", "cookie": self.cookie, "origin": URL,
