@@ -1,6 +1,7 @@
 // A player's part, and which way the bow moves on each of its notes.
 import bytes { Bytes }
 import json { Json }
+import ./repeats { Repeat, are_in_order, enters_second_ending }
 import ./rhythm { Length }
 
 pub type Direction = down | up
@@ -19,31 +20,53 @@ pub data Rest { start: Int, length: Length }
 
 pub type TypedPart = Text where it.size <= 8_000, "That's too long. Type in a shorter excerpt."
 
-// `typed` is what the player entered, from which the notes and the rests were read.
+// `typed` is what the player entered, from which the notes, the rests and the repeats were read.
 pub type Part {
   pub readonly typed: TypedPart = "",
   pub readonly notes: List<Note> = [],
   pub readonly rests: List<Rest> = [],
+  pub readonly repeats: List<Repeat> = [],
 }
   // A note is known by its start, so no two may have the same one.
   claim every i in 1..@notes.size { @notes[i - 1].start < @notes[i].start }
   // The first note has no stroke to go on with.
   claim @notes.first()?.bow != :slurred
+  claim are_in_order(@repeats)
+  claim has_no_slur_into_second_ending(@notes, @repeats)
+
+pub fn has_no_slur_into_second_ending(notes: [Note], repeats: [Repeat]) -> Bool {
+  every i in 1..notes.size {
+    notes[i].bow is not :slurred
+      or not enters_second_ending(repeats, notes[i - 1].start, notes[i].start)
+  }
+}
 
 pub Part is Bytes<bytes.InStore>
 pub Part is Json
 
 pub const empty_part = Part {}
 
-pub fn Part.new(take typed: TypedPart, take notes: List<Note>, take rests: List<Rest>) -> Part {
+pub fn Part.new(
+  take typed: TypedPart,
+  take notes: List<Note>,
+  take rests: List<Rest>,
+  take repeats: List<Repeat>,
+) -> Part {
   proved require every i in 1..notes.size { notes[i - 1].start < notes[i].start }
   proved require notes.first()?.bow != :slurred
+  proved require are_in_order(repeats) and has_no_slur_into_second_ending(notes, repeats)
 
-  Part { typed, notes, rests }
+  Part { typed, notes, rests, repeats }
+}
+
+// Whether there's a note at `index` that may be slurred to the one before it.
+pub fn Part.can_slur_onto(self, index: Int) -> Bool {
+  0 < index < @notes.size
+    and not enters_second_ending(@repeats, @notes[index - 1].start, @notes[index].start)
 }
 
 pub fn Part.set_bow(edit self, index: Int, bow: Bow) {
-  require index > 0 or bow is not :slurred
+  require bow is not :slurred or @can_slur_onto(index)
 
   @notes[index].bow = bow
 }
@@ -102,7 +125,7 @@ pub fn Part.stroke_around(self, index: Int) -> (Int, Int) {
 }
 
 // Gives a retyped part the bowings of the notes that still start where they did, and no others. A
-// slur is only kept if it joins the same two notes.
+// slur is only kept if it joins the same two notes, and doesn't lead into a second ending.
 pub fn Part.with_bowings_of(self, earlier: Part) -> Part {
   claim has_same_rhythm(self, result)
   claim every note in result.notes {
@@ -112,11 +135,13 @@ pub fn Part.with_bowings_of(self, earlier: Part) -> Part {
   }
 
   claim every i in 1..result.notes.size {
-    (result.notes[i].bow is :slurred) == earlier.has_slur(@notes[i - 1].start, @notes[i].start)
+    (from, to) = (@notes[i - 1].start, @notes[i].start)
+    (result.notes[i].bow is :slurred)
+      == (earlier.has_slur(from, to) and not enters_second_ending(@repeats, from, to))
   }
 
-  // Typing the same lengths another way loses nothing, and turns no stroke round.
-  claim if @starts() == earlier.starts() {
+  // Typing the same lengths and repeats another way loses nothing, and turns no stroke round.
+  claim if @starts() == earlier.starts() and @repeats == earlier.repeats {
     result.played() == earlier.played()
       and every i, note in earlier.notes { result.notes[i].bow == note.bow }
   }
@@ -128,10 +153,12 @@ pub fn Part.with_bowings_of(self, earlier: Part) -> Part {
     j = earlier.index_at(note.start) else continue
     bow = earlier.notes[j].bow
     has_same_neighbor = i > 0 and j > 0 and @notes[i - 1].start == earlier.notes[j - 1].start
-    if bow is not :slurred or has_same_neighbor { part.notes[i].bow = bow }
+    if bow is not :slurred or (has_same_neighbor and @can_slur_onto(i)) { part.notes[i].bow = bow }
   }
 
-  prove if @starts() == earlier.starts() { part.played() == earlier.played() } by {
+  prove if @starts() == earlier.starts() and @repeats == earlier.repeats {
+    part.played() == earlier.played()
+  } by {
     prove every i, note in earlier.notes { @notes[i].start == note.start }
     prove every i, note in earlier.notes { part.notes[i].bow == note.bow }
     same_bows_same_strokes(part, earlier)
@@ -157,6 +184,7 @@ pub fn Part.has_slur(self, from: Int, to: Int) -> Bool {
 pub spec fn has_same_rhythm(before: Part, after: Part) -> Bool {
   after.typed == before.typed
     and after.rests == before.rests
+    and after.repeats == before.repeats
     and after.notes.size == before.notes.size
     and every i, note in before.notes { after.notes[i] == Note { ..note, bow: after.notes[i].bow } }
 }

@@ -6,7 +6,7 @@ fn part_at(starts: [Int], bows: [Bow]) -> Part {
     notes.push(Note { start, lengths: [Length { value: :quarter }], bow })
   }
 
-  Part("", notes, [])
+  Part("", notes, [], [])
 }
 
 // Such as "dudu".

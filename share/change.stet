@@ -53,22 +53,22 @@ pub fn Change.rebow_part(self, seat: Seat, part: Part) -> Part {
   claim has_same_rhythm(part, result)
 
   // Each note gets the first bowing that names it, and the other notes are left alone. A slur onto
-  // the first note is ignored.
+  // the first note, or into a second ending, is ignored.
   claim every i, note in part.notes {
     match @rebowings.first_where(it => it.seat == seat and it.start == note.start) {
-      some(it) if i > 0 or it.bow is not :slurred => result.notes[i].bow == it.bow
+      some(it) if it.bow is not :slurred or part.can_slur_onto(i) => result.notes[i].bow == it.bow
       else => result.notes[i].bow == note.bow
     }
   }
 
   own = @rebowings.filter(it => it.seat == seat)
-  notes = part.notes.map(note => {
+  notes = List.filled_by(part.notes.size, i => {
+    note = part.notes[i]
     bow = own.first_where(it => it.start == note.start)?.bow else note.bow
-    has_note_before = note.start != part.notes[0].start
-    Note { ..note, bow: if bow is :slurred and not has_note_before { note.bow } else { bow } }
+    Note { ..note, bow: if bow is :slurred and not part.can_slur_onto(i) { note.bow } else { bow } }
   })
 
-  Part(part.typed, notes, part.rests)
+  Part(part.typed, notes, part.rests, part.repeats)
 }
 
 // The score with the new slurs and marks, before any agreement has been made or ended.

@@ -82,3 +82,8 @@ test "a slur onto the first note, or a mark where no note starts, changes nothin
   change = each(rebowing(:first_violin, 0, :slurred), rebowing(:first_violin, 1, :marked(:up)))
   expect change.trace(score_of(["2 2"], [])).is_empty()
 }
+
+test "no slur can be made into a second ending, even across rests" {
+  (typed, beats) = each(("2 [1 2 :| [2 2 2", 4), ("2 [1 r2 :| [2 2", 4), ("2 [1 2 :| [2 r2 2", 6))
+  expect rebowing(:first_violin, beats, :slurred).trace(score_of([typed], [])).is_empty()
+}

@@ -1,5 +1,6 @@
-// Reads a part that's typed as note lengths, such as "4. 8 8t*3 r4 | 2~8 8 4".
+// Reads a part that's typed as note lengths, such as "|: 4. 8 8t*3 r4 | 2~8 8 4 :|".
 import ./bowing { Note, Part, Rest, TypedPart }
+import ./repeats { PlacedSign, Repeat, Sign, are_in_order }
 import ./rhythm { Bars, Dots, Length, Tuplet, Value, max_bars }
 
 pub const max_notes = 400
@@ -16,6 +17,7 @@ type Reader {
   rests: List<Rest> = [],
   tick: Int = 0,
   is_tied: Bool = false,
+  signs: SignReader = SignReader {},
 }
   claim every i in 1..@notes.size { @notes[i - 1].start < @notes[i].start }
   claim every note in @notes {
@@ -52,25 +54,52 @@ pub fn read_part(typed: TypedPart, bars: Bars) -> Reading {
 
   var reader = Reader { bars }
   reader.read_all(typed) catch mistake {
-    return Reading { part: Part(typed, reader.notes, reader.rests), mistake: mistake.message }
+    return Reading { part: reader.part(typed), mistake: mistake.message }
   }
 
-  Reading { part: Part(typed, reader.notes, reader.rests), mistake: none }
+  Reading { part: reader.part(typed), mistake: none }
 }
 
+fn Reader.part(self, typed: TypedPart) -> Part { Part(typed, @notes, @rests, @signs.repeats) }
+
 fn Reader.read_all(edit self, typed: Str) {
-  spaced = typed.replace("|", " | ").replace("~", " ~ ")
-  for word in spaced.words() {
+  for word in spaced(typed).words() {
     match word {
       "|" => @check_bar_line()
       "~" => @tie()
-      else => @read_word(word)
+      else => if Sign.all.first_where(it => it.typed == word) is some(sign) {
+        @read_sign(sign)
+      } else {
+        @read_word(word)
+      }
     }
   }
 
   if @is_tied {
     fail Mistake { message: "The last tie needs a note after it." }
   }
+
+  @signs.check_end(@tick, @bars)
+}
+
+// A bar line is set apart, and then gets back the colons that were typed against it.
+fn spaced(typed: Str) -> Text {
+  typed
+    .replace(":|:", ":||:")
+    .replace("|", " | ")
+    .replace(": | ", " :| ")
+    .replace(" | :", " |: ")
+    .replace("[", " [")
+    .replace("~", " ~ ")
+}
+
+fn Reader.read_sign(edit self, sign: Sign) {
+  if @is_tied { fail @tie_across(sign) }
+  @signs.read(PlacedSign { sign, tick: @tick }, @bars)
+}
+
+fn Reader.tie_across(self, sign: Sign) -> Mistake {
+  Mistake { message: "The tie at {@bars.place(@tick)} can't cross a {sign.typed} sign." }
 }
 
 fn Reader.check_bar_line(self) {
@@ -86,6 +115,7 @@ fn Reader.tie(edit self) {
     fail Mistake { message: "The tie at {@bars.place(@tick)} needs a note before it." }
   }
 
+  if @signs.latest is some(latest) and latest.tick == @tick { fail @tie_across(latest.sign) }
   @is_tied = true
 }
 
@@ -95,6 +125,7 @@ fn Reader.read_word(edit self, word: Str) {
   length = read_length(after_rest_sign else written) else fail @not_understood(word)
   count = (times else "1").parse_digits(10) else fail @not_understood(word)
   if count == 0 { fail @not_understood(word) }
+  @signs.check_second_ending_begun(@bars)
   for _ in 0..count {
     @check_room(length)
     if after_rest_sign is none { @add_note(length) } else { @add_rest(length) }
@@ -159,4 +190,86 @@ fn read_length(written: Str) -> Length? {
   }
 
   none
+}
+
+// ## Repeats
+
+// `start` and `first_ending` are those of a repeat that hasn't been closed yet.
+type SignReader {
+  repeats: List<Repeat> = [],
+  start: Int? = none,
+  first_ending: Int? = none,
+  latest: PlacedSign? = none,
+}
+  claim are_in_order(@repeats)
+
+fn SignReader.read(edit self, placed: PlacedSign, bars: Bars) {
+  if placed.sign is not :second_ending { @check_second_ending_begun(bars) }
+  match placed.sign {
+    :open => {
+      if @start is not none { fail misplaced(placed, bars, "is inside another repeat") }
+      @check_second_ending_filled(placed.tick, bars)
+      @start = placed.tick
+    }
+    :first_ending => {
+      if @first_ending is not none { fail misplaced(placed, bars, "is inside a first ending") }
+      @start = @start_before(placed, bars)
+      @first_ending = placed.tick
+    }
+    :close => {
+      start = @start_before(placed, bars)
+      if @first_ending == placed.tick { fail empty("first ending", placed.tick, bars) }
+      @repeats.push(Repeat { start, first_ending: @first_ending, end: placed.tick })
+      (@start, @first_ending) = (none, none)
+    }
+    :second_ending => if not @awaits_second_ending() {
+      fail misplaced(placed, bars, "has to follow a first ending's :|")
+    }
+  }
+
+  @latest = placed
+}
+
+// Where the repeat that this sign is in began.
+fn SignReader.start_before(self, placed: PlacedSign, bars: Bars) -> Int {
+  if @start is none and not @repeats.is_empty() {
+    fail misplaced(placed, bars, "needs a |: before it. Only the first repeat can leave that out")
+  }
+
+  start = @start else 0
+  if start == placed.tick { fail empty("repeat", start, bars) }
+  start
+}
+
+fn SignReader.awaits_second_ending(self) -> Bool {
+  @latest?.sign == :close and @repeats.last()?.first_ending is not none
+}
+
+fn SignReader.check_second_ending_begun(self, bars: Bars) {
+  if @awaits_second_ending() and @latest is some(close) {
+    fail misplaced(close, bars, "closes a first ending, so [2 has to come next")
+  }
+}
+
+fn SignReader.check_second_ending_filled(self, tick: Int, bars: Bars) {
+  if @latest == PlacedSign { sign: :second_ending, tick } {
+    fail empty("second ending", tick, bars)
+  }
+}
+
+fn SignReader.check_end(self, tick: Int, bars: Bars) {
+  if @start is some(start) {
+    fail Mistake { message: "The repeat from bar {bars.number_at(start)} needs a :| to close it." }
+  }
+
+  @check_second_ending_begun(bars)
+  @check_second_ending_filled(tick, bars)
+}
+
+fn misplaced(placed: PlacedSign, bars: Bars, why: Str) -> Mistake {
+  Mistake { message: "The {placed.sign.typed} in bar {bars.number_at(placed.moment())} {why}." }
+}
+
+fn empty(what: Str, tick: Int, bars: Bars) -> Mistake {
+  Mistake { message: "The {what} in bar {bars.number_at(tick)} is empty." }
 }

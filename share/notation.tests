@@ -93,5 +93,73 @@ test "what's typed is read in order, however it's spaced" (written: Written, is_
   }
 
   typed = TypedPart.of(words.join(if is_roomy { " \n\t" } else { " " })) else panic("too long")
-  expect read_part(typed, bars) == Reading { part: Part(typed, notes, rests), mistake: none }
+  expect read_part(typed, bars) == Reading { part: Part(typed, notes, rests, []), mistake: none }
+}
+
+// Each repeat as the beats at which it starts, has its first ending and ends.
+fn repeats_in(typed: Str) -> List<(Int, Int?, Int)> {
+  beat = whole_note / 4
+  part_of(typed).repeats
+    .map(it => (it.start / beat, it.first_ending.map(at => at / beat), it.end / beat))
+}
+
+test "a sign takes no time, may stand inside a bar, and needs no spaces round its bar line" {
+  expect repeats_in(each("4*4 :|", "|: 4*4 :|", "|:4*4:|", "| |: 4*4 | :| |")) == [(0, none, 4)]
+  expect repeats_in(each("4 |: 2 :|: 4 | r1 :| 1", "4|:2:||:4|r1:|1"))
+    == [(1, none, 3), (3, none, 8)]
+  expect repeats_in(each("1 [1 1 :| [2 4 |: 4 :|", "1|[1 1:||[2 4|:4:|"))
+    == [(0, 4, 8), (9, none, 10)]
+  expect part_of("4 |: 2 [1 4 :| [2 1").notes == part_of("4 2 4 1").notes
+}
+
+test "a repeat that's unclosed, inside another or empty is refused, with its bar" {
+  expect mistake_in(each("1 |: 4*4", "1 |: 1 [1 1", "1 :|:"))
+    == "The repeat from bar 13 needs a :| to close it."
+  expect mistake_in(each("|: 4*4 |: 4*4 :|", "2 [1 2 |: 1 :|"))
+    == "The |: in bar 13 is inside another repeat."
+  expect mistake_in(each("4*4 |: :|", "1 |: [1 1 :| [2 1")) == "The repeat in bar 13 is empty."
+  expect mistake_in(":| 1") == "The repeat in bar 12 is empty."
+  expect mistake_in("1 [1 :| [2 1") == "The first ending in bar 13 is empty."
+  expect mistake_in(each("1 [1 1 :| [2", "1 [1 1 :| [2 |: 1 :|"))
+    == "The second ending in bar 14 is empty."
+}
+
+test "a sign that's out of place, or has a tie across it, is refused, with its bar" {
+  expect mistake_in("4*4 :| 4*4 :|").starts_with("The :| in bar 13 needs a |: before it.")
+  expect mistake_in("1 :| 1 [1 1 :| [2 1").starts_with("The [1 in bar 14 needs a |: before it.")
+  expect mistake_in("1 [1 1 [1 1 :| [2 1") == "The [1 in bar 14 is inside a first ending."
+  expect mistake_in(
+    each("4*4 [1 4*4 :| 4*4", "1 [1 1 :|", "1 [1 1 :|: [2 1 :|", "1 [1 1 :| r4 [2 4")
+  ) == "The :| in bar 13 closes a first ending, so [2 has to come next."
+  expect mistake_in(each("4*4 [2 4*4", "1 :| [2 1", "2 [1 2 :| [2 [2 1"))
+    == "The [2 in bar 13 has to follow a first ending's :|."
+  expect mistake_in(each("2 2~ |: 2 2 :|", "2 2 |: ~2 2 :|"))
+    == "The tie at bar 13, beat 1 can't cross a |: sign."
+  expect mistake_in(each("2~ :| 2", "2 :| ~2", "2~ [1 2 :| [2 1", "4 [1 4 :| [2 ~2"))
+    .starts_with("The tie at bar 12, beat 3 can't cross")
+  expect mistake_in(each("1 : |", "| : 1", "1 [3 1", "1 [ 1", "1 [14")).ends_with("a note length.")
+}
+
+test "the limits count what's written" {
+  expect mistake_in(each("|: 1*64 :|", "|: 16*400 :|")) == ""
+  expect mistake_in("|: 1*64 :| 1") == "A part can have up to 64 bars."
+}
+
+// The ticket's grammar, with n for some music.
+fn is_well_formed(words: [Str]) -> Bool {
+  var text = words.join("").replace("4", "n")
+  while text.contains("nn") { text = text.replace("nn", "n") }
+  if text.starts_with("n:|") or text.starts_with("n[1") { text = "|:{text}" }
+  text.replace("|:n[1n:|[2n", "n").replace("|:n:|", "n").replace("n", "").is_empty()
+}
+
+test "just the runs of signs that the grammar allows are accepted" {
+  var runs: List<List<Str>> = [[]]
+  for _ in 0..6 {
+    runs = runs.flat_map(run => ["4", "|:", ":|", "[1", "[2"].map(word => run + [word]))
+    for run in runs {
+      typed = TypedPart.of(run.join(" ")) else panic("too long")
+      expect (mistake_in(typed) == "") == is_well_formed(run)
+    }
+  }
 }

@@ -98,6 +98,17 @@ test "a retyping's losses are named exactly, and a slur that's cut only by the s
   ]
 }
 
+test "new signs keep every slur and mark, except a slur into a second ending, which is named" {
+  var part = part_of("4*12")
+  part.set_bow(1, :marked(:down))
+  part.set_bow(8, :slurred)
+  expect part_of(each("4*8 :| 4*4", "4*8 |: 4*4 :|", "4*8 [1 4*2 :| [2 4*2"))
+      .with_bowings_of(part).notes
+    == part.notes
+  expect losses_in_retyping(part, "4*4 [1 4*4 :| [2 4*4")
+    == ["Took off the slur from bar 2, beat 4 to bar 3, beat 1"]
+}
+
 type Retyped = same | split | silent
 
 test "the words name every slur and mark that a retyping takes off, and no other" (

@@ -4,6 +4,7 @@ part proofs/rules
 
 import ../share/bowing { Direction, Part, Played, has_same_rhythm }
 import ../share/change { Change, Reversal, is_reversal, lost_bowings }
+import ../share/repeats { enters_second_ending }
 import ../share/score { Difference, Passage, Score }
 import ../share/seats { Seat }
 import ../share/wording
@@ -104,7 +105,9 @@ fn carries_bowings(was: Part, now: Part) -> Bool {
     })
   }))
     and every i in 1..now.notes.size {
-      (now.notes[i].bow is :slurred) == was.has_slur(now.notes[i - 1].start, now.notes[i].start)
+      (from, to) = (now.notes[i - 1].start, now.notes[i].start)
+      (now.notes[i].bow is :slurred)
+        == (was.has_slur(from, to) and not enters_second_ending(now.repeats, from, to))
     }
 }
 

@@ -92,7 +92,7 @@ pub view BowingEditor(
       <button
         data-tip="Join the next note to this stroke"
         data-tip-keys="S"
-        disabled={@stroke?.has_next != true}
+        disabled={@stroke?.can_grow != true}
         on.click={use_tool(:slur)}
       >
         <svg class="tool-sign" viewBox="-9 5 18 18" aria-hidden="true">
@@ -137,7 +137,7 @@ pub view BowingEditor(
 }
 
 // What the tools need to know about the stroke that the selected note is in.
-data Stroke { first_bow: Bow, is_slur: Bool, has_next: Bool }
+data Stroke { first_bow: Bow, is_slur: Bool, can_grow: Bool }
 
 fn stroke_at(score: Score, selected: Spot?) -> Stroke? {
   spot = try selected
@@ -146,7 +146,7 @@ fn stroke_at(score: Score, selected: Spot?) -> Stroke? {
   Stroke {
     first_bow: part.notes[first].bow,
     is_slur: last > first,
-    has_next: last + 1 < part.notes.size,
+    can_grow: part.can_slur_onto(last + 1),
   }
 }
 

@@ -36,9 +36,9 @@ pub fn toggle_mark(edit draft: Change, score: Score, spot: Spot, direction: Dire
 pub fn extend_slur(edit draft: Change, score: Score, spot: Spot) -> Spot? {
   part = drafted_part(draft, score, spot.seat)
   (_, last) = part.stroke_around(try part.index_at(spot.start))
-  next = try part.notes.get(last + 1)
+  if not part.can_slur_onto(last + 1) { return none }
   set_bow(edit draft, score, spot.seat, last + 1, :slurred)
-  Spot { seat: spot.seat, start: next.start }
+  Spot { seat: spot.seat, start: part.notes[last + 1].start }
 }
 
 pub fn remove_slur(edit draft: Change, score: Score, spot: Spot) {
@@ -75,8 +75,8 @@ fn bows_following(score: Score, passage: Passage, seat: Seat, model: Seat) -> Li
     var bow = note.bow
     if passage.covers(seat, note.start) and lead.index_at(note.start) is some(j) {
       stroke_start = lead.notes[lead.stroke_around(j).0].start
-      can_copy =
-        lead.notes[j].bow is not :slurred or (i > 0 and part.notes[i - 1].start >= stroke_start)
+      can_copy = lead.notes[j].bow is not :slurred
+        or (part.can_slur_onto(i) and part.notes[i - 1].start >= stroke_start)
       bow = if score.agreed.has(Difference.between(seat, model, note.start)) {
         bow_going(own[i].direction, previous, note.bow)
       } else {
