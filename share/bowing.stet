@@ -1,7 +1,7 @@
 // A player's part, and which way the bow moves on each of its notes.
 import bytes { Bytes }
 import json { Json }
-import ./repeats { Repeat, are_in_order, enters_second_ending }
+import ./repeats { Repeat, Time, Turn, are_in_order, enters_second_ending, order_of_playing }
 import ./rhythm { Length }
 
 pub type Direction = down | up
@@ -80,28 +80,41 @@ pub fn Part.end(self) -> Int {
 
 pub fn Part.index_at(self, start: Int) -> Int? { @notes.find_where(note => note.start == start) }
 
-// A note as it's played.
-pub data Played { start: Int, direction: Direction }
+pub fn Part.turns(self) -> List<Turn> { order_of_playing(@starts(), @repeats) }
 
-// Follows the bow through the part. A rest doesn't change whose turn it is.
+// How a note is bowed straight after another. A slur only holds after the note that it comes from.
+pub fn Part.bow_after(self, previous: Turn?, turn: Turn) -> Bow {
+  bow = @notes[turn.index].bow
+  if bow is :slurred and previous?.index != turn.index - 1 { :alternating } else { bow }
+}
+
+// A note as it's played on one time. `start` is where it's written.
+pub data Played { start: Int, time: Time, direction: Direction }
+
+// Follows the bow through the part, in the order of playing. A rest doesn't change whose turn it
+// is.
 pub fn Part.played(self) -> List<Played> {
-  claim result.size == @notes.size
-  claim every i in 0..result.size { result[i].start == @notes[i].start }
-  claim every i in 0..result.size {
-    match @notes[i].bow {
+  spec order = @turns()
+  claim result.size == order.size
+  claim every i, turn in order {
+    result[i].start == @notes[turn.index].start and result[i].time == turn.time
+  }
+
+  claim every i, turn in order {
+    match @notes[turn.index].bow {
       :marked(direction) => result[i].direction == direction
-      :slurred => result[i].direction == if i == 0 { :down } else { result[i - 1].direction }
-      :alternating => if i == 0 {
-        result[i].direction == :down
-      } else {
-        result[i].direction != result[i - 1].direction
-      }
+      _ if i == 0 => result[i].direction == :down
+      :slurred if order[i - 1].index == turn.index - 1 =>
+        result[i].direction == result[i - 1].direction
+      else => result[i].direction != result[i - 1].direction
     }
   }
 
+  turns = @turns()
   var played = List<Played>()
-  for note in @notes {
-    played.push(Played { start: note.start, direction: note.bow.after(played.last()?.direction) })
+  for i, turn in turns {
+    direction = @bow_after(turns.get(i - 1), turn).after(played.last()?.direction)
+    played.push(Played { start: @notes[turn.index].start, time: turn.time, direction })
   }
 
   played
@@ -116,7 +129,7 @@ pub fn Bow.after(self, previous: Direction?) -> Direction {
   }
 }
 
-// The first and the last note of the stroke that a note is in.
+// The first and the last note of the stroke that a note is in, as it's written.
 pub fn Part.stroke_around(self, index: Int) -> (Int, Int) {
   var first = index, last = index
   while first > 0 and @notes[first].bow is :slurred { first -= 1 }
@@ -196,12 +209,13 @@ pub proof fn starts_rise(part: Part) {
 }
 
 proof fn same_bows_same_strokes(a: Part, b: Part) {
-  require a.notes.size == b.notes.size
+  require a.notes.size == b.notes.size and a.repeats == b.repeats
   require every i, note in a.notes {
     note.start == b.notes[i].start and note.bow == b.notes[i].bow
   }
 
   claim a.played() == b.played()
 
-  prove every i in 0..a.notes.size { a.played()[i].direction == b.played()[i].direction }
+  prove a.starts() == b.starts()
+  prove every i in 0..a.turns().size { a.played()[i].direction == b.played()[i].direction }
 }

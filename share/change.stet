@@ -3,6 +3,7 @@
 part proofs/change
 
 import ./bowing { Bow, Direction, Note, Part, has_same_rhythm }
+import ./repeats { Time }
 import ./score { Difference, Passage, Score }
 import ./seats { Seat }
 
@@ -16,8 +17,8 @@ pub data Change { rebowings: List<Rebowing> = [], differences: List<Difference> 
 // the note before, which is the slur's other end.
 pub data Edit { seat: Seat, start: Int, was: Bow, now: Bow, slur_from: Int? = none }
 
-// A note that's played the other way, with the direction that it gets.
-pub data Reversal { seat: Seat, start: Int, direction: Direction }
+// A note that's played the other way on one time, with the direction that it gets.
+pub data Reversal { seat: Seat, start: Int, direction: Direction, time: Time = :first }
 
 // What a change would do to a score. This is what a player consents to.
 pub data Trace {
@@ -92,7 +93,7 @@ pub fn Change.trace(self, before: Score) -> Trace {
     result.edits.has(it) == is_edit(it, before.part(it.seat), rebowed.part(it.seat))
   }
 
-  // It lists each note whose direction changes, however far on that is, and no other.
+  // It lists each note whose direction changes, on either time and however far off, and no other.
   claim every it: Reversal {
     result.reversals.has(it) == is_reversal(it, before.part(it.seat), rebowed.part(it.seat))
   }
@@ -151,6 +152,7 @@ spec fn is_edit(it: Edit, before: Part, after: Part) -> Bool {
 pub spec fn is_reversal(reversal: Reversal, before: Part, after: Part) -> Bool {
   any i, note in after.played() {
     note.start == reversal.start
+      and note.time == reversal.time
       and note.direction == reversal.direction
       and before.played().get(i)?.direction != note.direction
   }
@@ -251,7 +253,7 @@ fn reversals_between(before: Score, after: Score) -> List<Reversal> {
 }
 
 fn reversals_in(seat: Seat, before: Part, after: Part) -> List<Reversal> {
-  proved require before.notes.size == after.notes.size
+  proved require has_same_rhythm(before, after)
   claim every it: Reversal {
     result.has(it) == (it.seat == seat and is_reversal(it, before, after))
   }
@@ -260,7 +262,12 @@ fn reversals_in(seat: Seat, before: Part, after: Part) -> List<Reversal> {
   var reversals = List<Reversal>()
   for i, note in after.played() {
     if note.direction != was[i].direction {
-      reversals.push(Reversal { seat, start: note.start, direction: note.direction })
+      reversals.push(Reversal {
+        seat,
+        start: note.start,
+        direction: note.direction,
+        time: note.time,
+      })
     }
   }
 

@@ -1,4 +1,4 @@
-import ./score { beat, between_violins, passage, score_of, violins }
+import ./score { beat, between_violins, passage, score_of, second_time, violins }
 
 pub fn rebowing(seat: Seat, beats: Int, bow: Bow) -> Change {
   Change { rebowings: [Rebowing { seat, start: beats * beat, bow }] }
@@ -86,4 +86,18 @@ test "a slur onto the first note, or a mark where no note starts, changes nothin
 test "no slur can be made into a second ending, even across rests" {
   (typed, beats) = each(("2 [1 2 :| [2 2 2", 4), ("2 [1 r2 :| [2 2", 4), ("2 [1 2 :| [2 r2 2", 6))
   expect rebowing(:first_violin, beats, :slurred).trace(score_of([typed], [])).is_empty()
+}
+
+test "a slur at a repeat's end reverses the notes before it the second time" {
+  score = score_of(["4*8 :|", "4*8 :|"], [passage(0, 4, violins)])
+  trace = rebowing(:first_violin, 7, :slurred).trace(score)
+  expect reversed_beats(trace) == [7, 0, 1, 2, 3, 4, 5, 6]
+  expect trace.reversals.map(it => it.time) == [Time.first] + List.filled(7, Time.second)
+  expect trace.new_clashes == second_time([0, 1, 2, 3]) and trace.asked == violins
+}
+
+test "a reversal on the second time asks a player who plays the passage only once" {
+  score = score_of(["4*8 :|", "4*8"], [passage(0, 4, violins)])
+  trace = rebowing(:first_violin, 7, :slurred).trace(score)
+  expect trace.new_clashes == [] and trace.asked == violins
 }

@@ -1,8 +1,10 @@
 // Compares the tracing with a slow, plain model, on generated scores. The model shares no code with
-// it: it keeps time in fractions, and finds a direction by counting strokes back to the last mark.
+// it: it keeps time in fractions, writes each repeat out, and finds a direction by counting strokes
+// back to the last mark.
 import ./bowing { Bow, Direction }
 import ./change { Change, Rebowing }
 import ./notation { part_of }
+import ./repeats { Time }
 import ./rhythm { whole_note }
 import ./score { Difference, Score, passage }
 import ./seats { Seat }
@@ -21,16 +23,41 @@ const patterns: List<(Text, List<(Int, Int)>)> = [
 
 const beat_count = 6
 
+// Each of these has the signs round the six beats, and the order in which the beats are played.
+const forms: List<(List<Text>, List<Int>)> = [
+  (["", "", "", "", "", "", ""], [0, 1, 2, 3, 4, 5]),
+  (["", "", "", "", "", "", ":|"], [0, 1, 2, 3, 4, 5, 0, 1, 2, 3, 4, 5]),
+  (["", "|:", "", "", ":|", "", ""], [0, 1, 2, 3, 1, 2, 3, 4, 5]),
+  (["", "", ":|:", ":|:", "", ":|", ""], [0, 1, 0, 1, 2, 2, 3, 4, 3, 4, 5]),
+  (["", "|:", "", "[1", ":| [2", "", ""], [0, 1, 2, 3, 1, 2, 4, 5]),
+  (["", "[1", ":| [2", "|:", "[1", ":| [2", ""], [0, 1, 0, 2, 3, 4, 3, 5]),
+]
+
 type Pattern = Int where 0 <= it < 8
+type Form = Int where 0 <= it < 6
 type Beat = Int where 0 <= it <= beat_count
 type NoteNumber = Int where 0 <= it < 12
 
 data Stretch { from: Beat, until: Beat, seats: [Seat; 3] }
 data Bowing { seat: Seat, note: NoteNumber, bow: Bow }
-data Sample { beats: [[Pattern; 6]; 4], bowings: List<Bowing>, stretches: [Stretch; 3] }
+
+// Most parts have the same form, as they would in a real quartet.
+data Sample {
+  beats: [[Pattern; 6]; 4],
+  form: Form,
+  odd_one: (Seat, Form)?,
+  bowings: List<Bowing>,
+  stretches: [Stretch; 3],
+}
+
+fn Sample.form_of(self, row: Int) -> Form {
+  if @odd_one is some((seat, form)) and Int(seat) == row { form } else { @form }
+}
 
 // A note starts after `top / bottom` beats.
-data ModelNote { top: Int, bottom: Int, bow: Bow = :alternating }
+data ModelNote { top: Int, bottom: Int, bow: Bow = :alternating, time: Time = :first }
+
+fn ModelNote.beat(self) -> Int { @top / @bottom }
 
 fn ModelNote.tick(self) -> Int { @top * whole_note / (4 * @bottom) }
 
@@ -38,7 +65,7 @@ fn Stretch.has(self, seat: Seat, note: ModelNote) -> Bool {
   @seats.has(seat) and @from * note.bottom <= note.top < @until * note.bottom
 }
 
-fn model_parts(sample: Sample, more: [Bowing]) -> List<List<ModelNote>> {
+fn written_parts(sample: Sample, more: [Bowing]) -> List<List<ModelNote>> {
   var parts = List.filled(4, List<ModelNote>())
   for row, beats in sample.beats {
     for beat, pattern in beats {
@@ -50,8 +77,39 @@ fn model_parts(sample: Sample, more: [Bowing]) -> List<List<ModelNote>> {
 
   // Of two bowings for one note in the same list, the first counts.
   for it in sample.bowings.reversed() + more.reversed() {
-    is_real = it.note < parts[Int(it.seat)].size and (it.note > 0 or it.bow is not :slurred)
-    if is_real { parts[Int(it.seat)][it.note].bow = it.bow }
+    if is_real(it, parts[Int(it.seat)], sample) { parts[Int(it.seat)][it.note].bow = it.bow }
+  }
+
+  parts
+}
+
+fn is_real(bowing: Bowing, notes: [ModelNote], sample: Sample) -> Bool {
+  note = notes.get(bowing.note) else return false
+  if bowing.bow is not :slurred { return true }
+  previous = notes.get(bowing.note - 1) else return false
+  crossed = forms[sample.form_of(Int(bowing.seat))].0[previous.beat() + 1..note.beat() + 1]
+  not crossed.any(signs => signs.contains("[2"))
+}
+
+// The parts as they'd be written out in the order of playing.
+fn model_parts(sample: Sample, more: [Bowing]) -> List<List<ModelNote>> {
+  var parts = List.filled(4, List<ModelNote>())
+  for row, notes in written_parts(sample, more) {
+    order = forms[sample.form_of(row)].1
+    var previous = -1
+    for at, beat in order {
+      for i, note in notes {
+        if note.beat() != beat { continue }
+        bow: Bow = if note.bow is :slurred and previous != i - 1 { :alternating } else { note.bow }
+        parts[row].push(ModelNote {
+          ..note,
+          bow,
+          time: if order[..at].has(beat) { :second } else { :first },
+        })
+
+        previous = i
+      }
+    }
   }
 
   parts
@@ -70,9 +128,10 @@ fn model_clashes(parts: [List<ModelNote>], stretches: [Stretch]) -> Set<Differen
       for i, a in parts[u] {
         for j, b in parts[l] {
           if a.top * b.bottom == b.top * a.bottom
+              and a.time == b.time
               and is_down(parts[u], i) != is_down(parts[l], j)
               and stretches.any(it => it.has(upper, a) and it.has(Seat.all[l], b)) {
-            clashes.add(Difference { tick: a.tick(), upper, lower: Seat.all[l] })
+            clashes.add(Difference { tick: a.tick(), upper, lower: Seat.all[l], time: a.time })
           }
         }
       }
@@ -84,8 +143,10 @@ fn model_clashes(parts: [List<ModelNote>], stretches: [Stretch]) -> Set<Differen
 
 fn real_score(sample: Sample) -> Score {
   var score = Score { passages: sample.stretches.map(it => passage(it.from, it.until, it.seats)) }
-  for row, notes in model_parts(sample, []) {
-    score.parts[row] = part_of(sample.beats[row].map(pattern => copy patterns[pattern].0).join(" "))
+  for row, notes in written_parts(sample, []) {
+    signs = forms[sample.form_of(row)].0
+    beats = List.filled_by(beat_count, i => "{patterns[sample.beats[row][i]].0} {signs[i + 1]}")
+    score.parts[row] = part_of(beats.join(" "))
     for i, note in notes { score.parts[row].set_bow(i, note.bow) }
   }
 
@@ -96,12 +157,20 @@ fn real_change(score: Score, bowings: [Bowing]) -> Change {
   Change {
     rebowings: bowings.filter_map(it => {
       start = (try score.part(it.seat).notes.get(it.note)).start
-      if it.note == 0 and it.bow is :slurred {
+      if it.bow is :slurred and not score.part(it.seat).can_slur_onto(it.note) {
         none
       } else {
         Rebowing { seat: it.seat, start, bow: it.bow }
       }
     }),
+  }
+}
+
+test "a part is bowed as if it were written out" (sample: Sample) {
+  score = real_score(sample)
+  for row, notes in model_parts(sample, []) {
+    expect score.parts[row].played().map(it => (it.start, it.time, it.direction is :down))
+      == List.filled_by(notes.size, i => (notes[i].tick(), notes[i].time, is_down(notes, i)))
   }
 }
 
@@ -125,11 +194,13 @@ test "a trace has the model's reversals, clashes and players" (
     }
   }
 
-  expect trace.reversals.map(it => (it.seat, it.start)) == reversed.map(it => (it.0, it.1.tick()))
+  expect trace.reversals.map(it => (it.seat, it.start, it.time))
+    == reversed.map(it => (it.0, it.1.tick(), it.1.time))
   affected = sample.stretches.filter(stretch => reversed.any(it => stretch.has(it.0, it.1)))
   expect trace.asked == Seat.all.filter(seat => {
-    notes = before[Int(seat)]
-    notes != after[Int(seat)] or affected.any(stretch => notes.any(note => stretch.has(seat, note)))
+    notes = written_parts(sample, [])[Int(seat)]
+    notes != written_parts(sample, proposed)[Int(seat)]
+      or affected.any(stretch => notes.any(note => stretch.has(seat, note)))
   })
 }
 

@@ -1,12 +1,13 @@
 // The four parts together, and where they clash.
 import ./bowing { Part, Played, empty_part }
+import ./repeats { Time }
 import ./seats { Seat }
 
 pub type PassageName = Text
   where not it.is_blank() and it.char_count() <= 40, "Enter a name of up to 40 characters."
 
 // Where some of the players should match. It has the notes that start from `start` until just
-// before `end`.
+// before `end`, on both times.
 pub data Passage { key id: Text, name: PassageName, start: Int, end: Int, seats: List<Seat> }
 
 pub fn Passage.covers(self, seat: Seat, tick: Int) -> Bool {
@@ -15,14 +16,15 @@ pub fn Passage.covers(self, seat: Seat, tick: Int) -> Bool {
   @start <= tick < @end and @seats.has(seat)
 }
 
-// Two players, and a tick at which their bows go opposite ways. `upper` comes first in the score.
-pub data Difference { tick: Int, upper: Seat, lower: Seat }
+// Two players, and a tick at which their bows go opposite ways on one time. `upper` comes first in
+// the score.
+pub data Difference { tick: Int, upper: Seat, lower: Seat, time: Time = :first }
 
-pub fn Difference.between(a: Seat, b: Seat, tick: Int) -> Difference {
+pub fn Difference.between(a: Seat, b: Seat, tick: Int, time: Time = :first) -> Difference {
   if Int(a) < Int(b) {
-    Difference { tick, upper: a, lower: b }
+    Difference { tick, upper: a, lower: b, time }
   } else {
-    Difference { tick, upper: b, lower: a }
+    Difference { tick, upper: b, lower: a, time }
   }
 }
 
@@ -47,12 +49,17 @@ pub fn Score.part(self, seat: Seat) -> read Part { @parts[Int(seat)] }
 
 pub fn Score.end(self) -> Int { @parts.map(part => part.end()).max() else 0 }
 
-// Both players have a note that starts on this very tick, and the two notes go opposite ways.
+// Both players have a note that starts on this very tick, and on this time the two notes go
+// opposite ways.
 pub spec fn Score.is_opposed_at(self, place: Difference) -> Bool {
   (upper, lower) = (@part(place.upper).played(), @part(place.lower).played())
   Int(place.upper) < Int(place.lower) and any a in upper {
     any b in lower {
-      a.start == place.tick and b.start == place.tick and a.direction != b.direction
+      a.start == place.tick
+        and b.start == place.tick
+        and a.time == place.time
+        and b.time == place.time
+        and a.direction != b.direction
     }
   }
 }
@@ -86,7 +93,7 @@ fn Score.opposed_between(self, upper: Seat, lower: Seat) -> List<Difference> {
   @part(upper)
     .played()
     .filter(note => lower_notes.has(Played { ..note, direction: note.direction.opposite() }))
-    .map(note => Difference { tick: note.start, upper, lower })
+    .map(note => Difference { tick: note.start, upper, lower, time: note.time })
 }
 
 // Every place where two players who should match don't, whether or not they've agreed to it.

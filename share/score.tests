@@ -16,8 +16,13 @@ pub fn score_of(typed: [Str], passages: List<Passage>) -> Score {
 
 pub const violins: List<Seat> = [:first_violin, :second_violin]
 
-pub fn between_violins(beats: Int) -> Difference {
-  Difference { tick: beats * beat, upper: :first_violin, lower: :second_violin }
+pub fn between_violins(beats: Int, time: Time = :first) -> Difference {
+  Difference { tick: beats * beat, upper: :first_violin, lower: :second_violin, time }
+}
+
+// The violins differ on these beats the second time.
+pub fn second_time(beats: [Int]) -> List<Difference> {
+  beats.map(at => between_violins(at, time: :second))
 }
 
 test "notes are compared only if they start on exactly the same fraction of a beat" {
@@ -59,4 +64,24 @@ test "an agreed difference isn't a clash, but the same note still clashes with a
   score.agreed.add(between_violins(2))
   expect score.agreed_differences() == [between_violins(2)]
   expect score.clashes() == [Difference { tick: 2 * beat, upper: :first_violin, lower: :viola }]
+}
+
+test "first times are compared with first, and second with second" {
+  shared = passage(0, 12, violins)
+  expect score_of(["4*4 | 2 4 4 :|", "4*4 | 2 2 :|"], [shared]).clashes()
+    == second_time([0, 1, 2, 3, 4, 6])
+  expect score_of(["4*4 | 2 4 4 :|", "4*4 | 2 2"], [shared]).clashes() == []
+}
+
+test "a note in either ending counts as a first time" {
+  score = score_of(["|: 4*4 [1 1 :| [2 2 2", "|: 4*4 [1 2 2 :| [2 2 2"], [passage(0, 12, violins)])
+  expect score.clashes() == second_time([0, 1, 2, 3]) + [between_violins(8), between_violins(10)]
+}
+
+test "agreeing on one time doesn't hide the other" {
+  var score = score_of(["4*4 :|", "4*4 :|"], [passage(0, 1, violins)])
+  score.parts[0].set_bow(0, :marked(:up))
+  (agreed, other) = each((Time.first, Time.second), (Time.second, Time.first))
+  score.agreed.add(between_violins(0, time: agreed))
+  expect score.clashes() == [between_violins(0, time: other)]
 }

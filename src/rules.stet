@@ -72,10 +72,12 @@ pub fn Update.has_consent_for_passages(self) -> Bool {
   })
 }
 
-// Retyping a part so that its notes start at other moments isn't a change of bowing.
+// Retyping a part so that its notes start at other moments, or repeat differently, isn't a change
+// of bowing.
 fn Update.reverses(self, seat: Seat, passage: Passage) -> Bool {
   (was, now) = (@was.score.part(seat), @now.score.part(seat))
-  has_new_rhythm = was.typed != now.typed and was.starts() != now.starts()
+  has_new_rhythm =
+    was.typed != now.typed and (was.starts() != now.starts() or was.repeats != now.repeats)
   not has_new_rhythm and strokes_in(passage, was) != strokes_in(passage, now)
 }
 

@@ -195,6 +195,14 @@ test "retyping the same lengths is no way round the other players" {
   expect broken_by("ann", slurred, plain).contains("whose shared passages it affects")
 }
 
+test "a stroke that's reversed only the second time needs consent too, unless new signs did it" {
+  (plain, slurred) = (with_first_violin("4*8 :|", []), with_first_violin("4*8 :|", [(7, :slurred)]))
+  expect broken_by("ann", plain, slurred).contains("whose shared passages it affects")
+  expect broken_by("ann", slurred, with_first_violin("|: 4*8 :|", []))
+    .contains("whose shared passages it affects")
+  expect broken_by("ann", slurred, with_first_violin("4*4 :| 4*4", [(7, :slurred)])) == ""
+}
+
 const lost_slur = "Took off the slur from bar 1, beat 1 to bar 1, beat 2"
 
 test "the history names each slur and mark that a retyping takes off" {

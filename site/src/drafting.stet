@@ -69,7 +69,8 @@ pub fn follow(edit draft: Change, score: Score, passage: Passage, model: Seat) {
 // alternation would go the wrong way. A difference that's been agreed keeps its direction.
 fn bows_following(score: Score, passage: Passage, seat: Seat, model: Seat) -> List<Bow> {
   (part, lead) = (score.part(seat), score.part(model))
-  (own, led) = (part.played(), lead.played())
+  [own, led] =
+    [part, lead].map(it => it.played().filter(note => note.time is :first)) else panic("two parts")
   var bows = List<Bow>(), previous: Direction? = none
   for i, note in part.notes {
     var bow = note.bow

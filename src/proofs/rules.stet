@@ -202,8 +202,12 @@ proof fn reversal_is_listed(
 
   if not listed.any(it => passage.covers(it.seat, it.start)) {
     prove every i, note in now.played() {
-      note == was.played()[i]
-        or listed.has(Reversal { seat, start: note.start, direction: note.direction })
+      note == was.played()[i] or listed.has(Reversal {
+        seat,
+        start: note.start,
+        direction: note.direction,
+        time: note.time,
+      })
     }
 
     same_strokes_within(passage, was.played(), now.played())

@@ -67,7 +67,7 @@ pub data DrawnNote {
 
 pub fn Picture.notes(self, seat: Seat) -> List<DrawnNote> {
   part = @score.part(seat)
-  played = part.played()
+  played = part.played().filter(note => note.time is :first)
   links = @links.filter(link => link.difference.involves(seat))
   List.filled_by(played.size, i => {
     spot = Spot { seat, start: played[i].start }
