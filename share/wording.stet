@@ -1,6 +1,7 @@
 // How the app puts places, changes and clashes into words.
 import ./bowing { Bow }
 import ./change { Edit, Trace }
+import ./repeats { Time }
 import ./rhythm { Bars }
 import ./score { Difference, Passage }
 import ./seats { Seat }
@@ -31,26 +32,44 @@ fn extent(ticks: [Int], bars: Bars) -> Text {
   }
 }
 
-// A sentence for each two players, such as "Viola and Cello clash on 1 note, at bar 2, beat 1."
+// Such as "4 notes", "4 notes the second time" or "4 notes (1 the second time)".
+pub fn counted(times: [Time], one: Str, many: Str) -> Text {
+  (all, second) = (times.size.with_noun(one, many), times.count(it => it is :second))
+  if second == 0 { return all }
+  if second == times.size { "{all} the second time" } else { "{all} ({second} the second time)" }
+}
+
+fn on_time(time: Time) -> Str {
+  if time is :second { " the second time" } else { "" }
+}
+
+// A sentence for each two players and each time, such as "Viola and Cello clash on 1 note, at bar
+// 2, beat 1."
 pub fn differences(all: [Difference], verb: Str, bars: Bars) -> List<Text> {
-  var ticks_by_pair = Map<(Seat, Seat), List<Int>>()
-  for it in all.sorted_by(it => (Int(it.upper), Int(it.lower), it.tick)) {
-    ticks_by_pair.get_or_insert((it.upper, it.lower), []).push(it.tick)
+  var ticks_by_pair = Map<(Seat, Seat, Time), List<Int>>()
+  for it in all.sorted_by(it => (Int(it.upper), Int(it.lower), Int(it.time), it.tick)) {
+    ticks_by_pair.get_or_insert((it.upper, it.lower, it.time), []).push(it.tick)
   }
 
   ticks_by_pair.map((pair, ticks) => {
     count = ticks.size.with_noun("note", "notes")
-    "{pair.0.title} and {pair.1.title} {verb} on {count}, {extent(ticks, bars)}."
+    "{pair.0.title} and {pair.1.title} {verb} on {count}{on_time(pair.2)}, {extent(ticks, bars)}."
   })
 }
 
-// A sentence for each part that has strokes reversed.
+// A sentence for each part and each time that has strokes reversed.
 pub fn reversals(trace: Trace, bars: Bars) -> List<Text> {
-  Seat.all.filter_map(seat => {
-    ticks = trace.reversals.filter(it => it.seat == seat).map(it => it.start)
-    count = ticks.size.with_noun("note", "notes")
-    if ticks.is_empty() { none } else { "Reverses {count} in {seat.title}, {extent(ticks, bars)}." }
-  })
+  var sentences = List<Text>()
+  for seat in Seat.all {
+    for time in Time.all {
+      ticks = trace.reversals.filter(it => it.seat == seat and it.time == time).map(it => it.start)
+      if ticks.is_empty() { continue }
+      count = ticks.size.with_noun("note", "notes")
+      sentences.push("Reverses {count} in {seat.title}{on_time(time)}, {extent(ticks, bars)}.")
+    }
+  }
+
+  sentences
 }
 
 // All that a change asks for. It's worded from the trace alone, since that's what a player accepts.

@@ -1,7 +1,7 @@
 import ./bowing { Bow, Part }
 import ./change { Change, Rebowing, lost_bowings }
 import ./notation { part_of }
-import ./score { beat, score_of }
+import ./score { beat, between_violins, score_of, second_time }
 
 fn described(rebowings: [(Int, Bow)]) -> List<Text> {
   var score = score_of(["4*16"], [])
@@ -21,6 +21,19 @@ fn described(rebowings: [(Int, Bow)]) -> List<Text> {
 test "a list reads as a sentence" {
   expect listed([]) == "" and listed(["Ann"]) == "Ann"
   expect listed(["Ann", "Bo", "Cy"]) == "Ann, Bo and Cy"
+}
+
+test "a count says how many are on the second time" {
+  expect counted([:first, :first], "note", "notes") == "2 notes"
+  expect counted([:second], "note", "notes") == "1 note the second time"
+  expect counted([:second, :first, :first], "note", "notes") == "3 notes (1 the second time)"
+}
+
+test "each time has a sentence of its own" {
+  expect differences(second_time([2, 0]) + [between_violins(1)], "clash", Bars {}) == [
+    "Violin I and Violin II clash on 1 note, at bar 1, beat 2.",
+    "Violin I and Violin II clash on 2 notes the second time, from bar 1, beat 1 to bar 1, beat 3.",
+  ]
 }
 
 test "a slur is described from the note that it starts on" {

@@ -15,6 +15,15 @@ with scenarios
 
 type Beat = Int where 0 <= it < 8
 
+const rhythms: List<TypedPart> = [
+  "4*8",
+  "4 8 8 2 | 8t*3 4*3",
+  "4*7 :| 4",
+  "4 |: 4*3 [1 2 :| [2 4 4",
+]
+
+type Rhythm = Int where 0 <= it < 4
+
 type Step =
   | suggest(Seat, Beat, Bow)
   | ask_to_differ
@@ -23,9 +32,18 @@ type Step =
   | decline
   | withdraw
   | reopen
-  | retype(Bool)
+  | retype(Rhythm)
   | mark(Seat, Seat)
   | unmark
+
+fn begun(four: Ensemble, has_repeats: Bool) -> Text {
+  id = unison(four)
+  if has_repeats {
+    for player in [four.ann, four.bo, four.cy] { type_in(player, id, "4*7 :| 4") }
+  }
+
+  id
+}
 
 fn perform(four: Ensemble, id: Str, seat: Seat, step: Step) {
   players = [four.ann, four.bo, four.cy, four.di]
@@ -34,7 +52,7 @@ fn perform(four: Ensemble, id: Str, seat: Seat, step: Step) {
   match step {
     :suggest(part, beat, bow) => _ = propose(player, id, rebowing(part, beat, bow))
     :ask_to_differ => _ = propose(player, id, Change { differences: four.score(id).clashes() })
-    :retype(is_even) => type_in(player, id, if is_even { "4*8" } else { "4 8 8 2 | 8t*3 4*3" })
+    :retype(rhythm) => type_in(player, id, rhythms[rhythm])
     :mark(a, b) => four.mark(id, 1, 2, [a, b])
     :unmark => if four.score(id).passages.first() is some(passage) {
       four.ann.send(Server.passages.remove(id, Seen.of(passage)))
@@ -54,11 +72,12 @@ fn perform(four: Ensemble, id: Str, seat: Seat, step: Step) {
 
 test "no order of steps breaks a rule, and only retyping, marking or reopening makes a clash" (
   steps: [(Seat, Step); 16],
+  has_repeats: Bool,
 ) {
   set_time_limit(3m)
   play(() => {
     four = gathered()
-    id = unison(four)
+    id = begun(four, has_repeats)
     for (seat, step) in steps {
       before = four.score(id)
       perform(four, id, seat, step) catch refusal { expect refusal.kind is :invalid | :forbidden }
@@ -71,7 +90,9 @@ test "no order of steps breaks a rule, and only retyping, marking or reopening m
 
 fn is_opposed(score: Score, place: Difference) -> Bool {
   directions = [place.upper, place.lower].filter_map(seat => {
-    score.part(seat).played().first_where(note => note.start == place.tick)?.direction
+    score.part(seat)
+      .played()
+      .first_where(note => note.start == place.tick and note.time == place.time)?.direction
   })
 
   directions.has(:down) and directions.has(:up)
@@ -79,11 +100,12 @@ fn is_opposed(score: Score, place: Difference) -> Bool {
 
 test "an agreement lasts until its notes stop being opposed, or one of its players reopens it" (
   steps: [(Seat, Step); 12],
+  has_repeats: Bool,
 ) {
   set_time_limit(3m)
   play(() => {
     four = gathered()
-    id = unison(four)
+    id = begun(four, has_repeats)
     _ = propose(four.ann, id, anns_slur)
     perform(four, id, :first_violin, :all_accept)
     for (seat, step) in steps {

@@ -5,6 +5,7 @@ import ../../share/bowing { Part, TypedPart }
 import ../../share/notation
 import ../../share/score { Score }
 import ../../share/seats { Seat }
+import ../../share/wording
 import ../../src/pieces { Sheet }
 import ./drawing/picture { Picture }
 import ./drawing/score_view { ScoreView }
@@ -87,9 +88,9 @@ fn summary(sheet: Sheet, score: Score) -> Text {
   }
 
   known = Set.of(sheet.score.clashes())
-  clashes = score.clashes().count(clash => not known.has(clash))
-  if clashes > 0 {
-    text += " This makes {clashes.with_noun("new clash", "new clashes")}."
+  clashes = score.clashes().filter(clash => not known.has(clash))
+  if not clashes.is_empty() {
+    text += " This makes {wording.counted(clashes.map(it => it.time), "new clash", "new clashes")}."
   }
 
   text
@@ -122,6 +123,9 @@ const examples: List<(Text, Text)> = [
   ("2~8", "A tie, which makes one note"),
   ("16*8", "Eight of the same"),
   ("|", "A bar line, to have your counting checked"),
+  ("|: 4*4 :|", "A repeat. The first can leave out its |:, and then goes back to the start"),
+  (":|:", "Closes one repeat, and opens the next"),
+  ("[1 1 :| [2 1", "A repeat's first ending, and its second"),
 ]
 
 view NotationHelp() {
@@ -134,6 +138,9 @@ view NotationHelp() {
       }
     </dl>
     <p class="muted">"For an upbeat, fill the start of the first bar with rests."</p>
+    <p class="muted">
+      "A repeat sign takes no time, and can stand inside a bar. Bars are counted as they're written, through both endings."
+    </p>
     <p class="muted">
       "Slurs and marks come afterward, in the score, where the others can agree to them."
     </p>

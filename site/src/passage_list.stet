@@ -153,7 +153,8 @@ view Remedies(
 
 view ReopenButtons(sheet: Sheet, passage: Passage, agreed: List<Difference>) {
   fn reopen(other: Seat, differences: List<Difference>) {
-    detail = "{differences.size.with_noun("note", "notes")} in {passage.name} will count as clashing again."
+    notes = wording.counted(differences.map(it => it.time), "note", "notes")
+    detail = "{notes} in {passage.name} will count as clashing again."
     if await dialog.confirm(
       "Reopen what you agreed with {other.title}?",
       detail: detail,

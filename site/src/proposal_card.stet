@@ -107,10 +107,10 @@ fn meaning_for_me(sheet: Sheet, trace: Trace) -> Text {
   passages = trace.passages_affected_for(sheet.score, sheet.my_seat).map(it => Text(it.name))
   if not passages.is_empty() { text += " It affects you in {wording.listed(passages)}." }
 
-  differences =
-    Set.of(trace.agreements().filter(it => it.involves(sheet.my_seat)).map(it => it.tick))
-  if not differences.is_empty() {
-    text += " By accepting, you agree to differ on {differences.size.with_noun("note", "notes")}."
+  mine = trace.agreements().filter(it => it.involves(sheet.my_seat))
+  times = Set.of(mine.map(it => (it.tick, it.time))).into_list().map(it => it.1)
+  if not times.is_empty() {
+    text += " By accepting, you agree to differ on {wording.counted(times, "note", "notes")}."
     text += " To match instead, rework it."
   }
 

@@ -21,7 +21,7 @@ pub view Consequences(trace: Trace, bars: Bars) {
     if trace.new_clashes.is_empty() { <li class="is-agreed">"Makes no new clash."</li> }
     if not trace.cleared_clashes.is_empty() {
       <li class="is-agreed">
-        "Clears {trace.cleared_clashes.size.with_noun("clash", "clashes")}."
+        "Clears {wording.counted(trace.cleared_clashes.map(it => it.time), "clash", "clashes")}."
       </li>
     }
   </ul>
