@@ -39,6 +39,18 @@ test "an odd number of strokes clashes the second time, and a down-bow at the st
   })
 }
 
+test "Match, for either violin, drafts a change that leaves no difference on either time" {
+  label = each("Match Violin I in Theme", "Match Violin II in Theme")
+  play(() => {
+    four = gathered()
+    id = duet(four, "4*4 | 2 4 4 :|", "4*4 | 2 2 :|", 2)
+    tab = four.ann.open_tab("/pieces/{id}")
+    tab.click(label)
+    tab.click("Propose")
+    expect accept_oldest(four.bo, id) is :adopted and four.score(id).differences() == []
+  })
+}
+
 test "a change waits for a player whom it reaches the second time, and each time is agreed apart" {
   play(() => {
     four = gathered()

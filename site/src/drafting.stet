@@ -2,6 +2,7 @@
 // what the player sees, which is that score with the draft so far.
 import ../../share/bowing { Bow, Direction, Part }
 import ../../share/change { Change, Rebowing }
+import ../../share/repeats { Time, repeat_at }
 import ../../share/score { Difference, Passage, Score }
 import ../../share/seats { Seat }
 import ./drawing/picture { Spot }
@@ -51,49 +52,151 @@ pub fn agree_to_differ(edit draft: Change, clashes: [Difference]) {
   draft.differences = Set.of(draft.differences + clashes).into_list()
 }
 
-// Everyone who clashes with `model` in this passage takes the model's bowing there. A clash that
-// the draft asks to keep counts as agreed.
+// Everyone who clashes with `model` in this passage takes the model's bowing there, on both times.
+// A clash that the draft asks to keep counts as agreed.
 pub fn follow(edit draft: Change, score: Score, passage: Passage, model: Seat) {
   var drafted = draft.rebow(score)
   drafted.agreed.extend(draft.trace(score).kept_clashes)
-  clashes = drafted.clashes().filter(clash => passage.holds(clash) and clash.involves(model))
-  for seat in Seat.all {
-    if seat == model or not clashes.any(clash => clash.involves(seat)) { continue }
-    for index, bow in bows_following(drafted, passage, seat, model) {
-      set_bow(edit draft, score, seat, index, bow)
+  chosen = Set.of(drafted.agreed_differences())
+  var lead = Lead.of(model, drafted.part(model), passage, drafted.agreed, chosen)
+  followers = passage.seats.filter(seat => seat != model)
+  loop {
+    parts = followers.map(seat => (seat, lead.followed_by(seat, drafted.part(seat))))
+
+    // All that can be left is a second time on which the model's own bow comes out the other way.
+    if parts.flat_map(((seat, part)) => lead.clashes(seat, part)).min_by(it => it.tick)
+        is some(clash) {
+      lead = Lead.of(model, steadied(lead.part, clash.tick), passage, drafted.agreed, chosen)
+      continue
     }
+
+    for (seat, part) in parts + [(model, lead.part)] {
+      if part == drafted.part(seat) { continue }
+      for index, note in part.notes { set_bow(edit draft, score, seat, index, note.bow) }
+    }
+
+    return
   }
 }
 
+// The player who is being matched. Of the `agreed` differences, the `chosen` ones stood when Match
+// was pressed, and are kept.
+data Lead {
+  seat: Seat,
+  part: Part,
+  passage: Passage,
+  directions: Map<(Int, Time), Direction>,
+  agreed: Set<Difference>,
+  chosen: Set<Difference>,
+}
+
+fn Lead.of(
+  seat: Seat,
+  take part: Part,
+  passage: Passage,
+  agreed: Set<Difference>,
+  chosen: Set<Difference>,
+) -> Lead {
+  directions = directions_in(part).filter((key, _) => passage.covers(seat, key.0))
+  Lead { seat, part, passage, directions, agreed, chosen }
+}
+
+fn directions_in(part: Part) -> Map<(Int, Time), Direction> {
+  Map.of(part.played(), note => ((note.start, note.time), note.direction))
+}
+
+// Which way a follower's note should go, if the model has one to compare it with.
+fn Lead.wanted(self, seat: Seat, start: Int, time: Time) -> Direction? {
+  led = try @directions.get((start, time))
+  if @chosen.has(Difference.between(seat, @seat, start, time: time)) { led.opposite() } else { led }
+}
+
+fn Lead.clashes(self, seat: Seat, part: Part) -> List<Difference> {
+  part.played()
+    .filter(note => @directions.get((note.start, note.time)) == note.direction.opposite())
+    .map(note => Difference.between(seat, @seat, note.start, time: note.time))
+    .filter(difference => not @agreed.has(difference))
+}
+
+// A bowing is written once, so a repeated note that's agreed on just one time can't always be kept
+// apart then and match on the other. Matching comes first.
+fn Lead.followed_by(self, seat: Seat, part: Part) -> Part {
+  is_off = part.played().any(it => @wanted(seat, it.start, it.time) == it.direction.opposite())
+  if not is_off { return part }
+  rebowed = @rebow(seat, part)
+  if @clashes(seat, rebowed).is_empty() { return rebowed }
+
+  one_sided = @chosen.filter(it => {
+    is_compared_twice =
+      @directions.has((it.tick, Time.second)) and repeat_at(part.repeats, it.tick) is not none
+    is_compared_twice and not Time.all.all(time => @chosen.has(Difference { ..it, time }))
+  })
+
+  Lead {
+    ..self,
+    agreed: @agreed.difference(one_sided),
+    chosen: @chosen.difference(one_sided),
+  }.rebow(seat, part)
+}
+
 // The model's slurs and marks are copied where they fit, and a mark is added only where plain
-// alternation would go the wrong way. A difference that's been agreed keeps its direction.
-fn bows_following(score: Score, passage: Passage, seat: Seat, model: Seat) -> List<Bow> {
-  (part, lead) = (score.part(seat), score.part(model))
-  [own, led] =
-    [part, lead].map(it => it.played().filter(note => note.time is :first)) else panic("two parts")
-  var bows = List<Bow>(), previous: Direction? = none
-  for i, note in part.notes {
-    var bow = note.bow
-    if passage.covers(seat, note.start) and lead.index_at(note.start) is some(j) {
-      stroke_start = lead.notes[lead.stroke_around(j).0].start
-      can_copy = lead.notes[j].bow is not :slurred
-        or (part.can_slur_onto(i) and part.notes[i - 1].start >= stroke_start)
-      bow = if score.agreed.has(Difference.between(seat, model, note.start)) {
-        bow_going(own[i].direction, previous, note.bow)
-      } else {
-        bow_going(
-          led[j].direction,
-          previous,
-          if can_copy { lead.notes[j].bow } else { :alternating },
-        )
+// alternation would go the wrong way. One that's added for the second time keeps the direction that
+// the note had the first, so it turns nothing round that's been played already.
+fn Lead.rebow(self, seat: Seat, part: Part) -> Part {
+  turns = part.turns()
+  var rebowed = copy part, first_times = List<Direction>(), previous: Direction? = none
+  for i, turn in turns {
+    if @wanted(seat, part.notes[turn.index].start, turn.time) is some(wanted) {
+      if turn.time is :first {
+        rebowed.set_bow(turn.index, bow_going(wanted, previous, @preferred(seat, part, turn.index)))
+      } else if first_times[turn.index] == wanted
+          and rebowed.bow_after(turns.get(i - 1), turn).after(previous) != wanted {
+        rebowed.set_bow(turn.index, :marked(wanted))
       }
     }
 
-    previous = bow.after(previous)
-    bows.push(bow)
+    direction = rebowed.bow_after(turns.get(i - 1), turn).after(previous)
+    if turn.time is :first { first_times.push(direction) }
+    previous = direction
   }
 
-  bows
+  rebowed
+}
+
+// The bowing that a follower's note gets if that goes the right way.
+fn Lead.preferred(self, seat: Seat, part: Part, index: Int) -> Bow {
+  note = part.notes[index]
+  if @agreed.has(Difference.between(seat, @seat, note.start)) { return note.bow }
+  led = @part.index_at(note.start) else panic("the model has a note here")
+  stroke_start = @part.notes[@part.stroke_around(led).0].start
+  can_slur = part.can_slur_onto(index) and part.notes[index - 1].start >= stroke_start
+  if @part.notes[led].bow is not :slurred or can_slur { @part.notes[led].bow } else { :alternating }
+}
+
+// Adds a mark that has the note at `tick` go the same way both times. That's usually on its own
+// stroke. If it's slurred from before the repeat, the repeat's last stroke or its own is turned
+// round instead, and only if both fail does a mark take the slur's place.
+fn steadied(part: Part, tick: Int) -> Part {
+  (some(index), some(repeat)) = (part.index_at(tick), repeat_at(part.repeats, tick))
+    else panic("only a repeated note is left clashing")
+  last = part.notes.partition_point(note => note.start < repeat.end) - 1
+  directions = directions_in(part).filter((key, _) => key.1 is :first).values()
+  (own, closing) = (part.stroke_around(index).0, part.stroke_around(last).0)
+  marks = [
+    (own, directions[own]),
+    (closing, directions[closing].opposite()),
+    (own, directions[own].opposite()),
+    (index, directions[index]),
+  ]
+  for (at, direction) in marks {
+    if part.notes[at].bow is :marked(_) { continue }
+    var marked = copy part
+    marked.set_bow(at, :marked(direction))
+    now = directions_in(marked)
+    if now.get((tick, Time.first)) == now.get((tick, Time.second)) { return marked }
+  }
+
+  panic("a marked note goes the same way both times")
 }
 
 fn bow_going(wanted: Direction, previous: Direction?, preferred: Bow) -> Bow {
