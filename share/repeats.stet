@@ -69,3 +69,18 @@ pub data PlacedSign { sign: Sign, tick: Int }
 pub fn PlacedSign.moment(self) -> Int {
   if @sign is :close { @tick - 1 } else { @tick }
 }
+
+// The signs that stand for these repeats, with a first `|:` whether or not it was typed.
+pub fn signs_of(repeats: [Repeat]) -> List<PlacedSign> {
+  var signs = List<PlacedSign>()
+  for repeat in repeats {
+    signs.push(PlacedSign { sign: :open, tick: repeat.start })
+    signs.push(PlacedSign { sign: :close, tick: repeat.end })
+    if repeat.first_ending is some(tick) {
+      signs.push(PlacedSign { sign: :first_ending, tick })
+      signs.push(PlacedSign { sign: :second_ending, tick: repeat.end })
+    }
+  }
+
+  signs
+}

@@ -11,7 +11,7 @@ with scenarios, test_tabs
 // The numbers in an attribute, such as a path's.
 fn numbers(tab: BrowserTab, selector: Str, attribute: Str) -> List<F64> {
   var text = tab.attribute(css(selector), attribute) else panic("it isn't drawn")
-  for letter in ["M", "L", "V", "c", "z"] { text = text.replace(letter, " ") }
+  for letter in ["M", "L", "V", "H", "v", "h", "c", "z"] { text = text.replace(letter, " ") }
   text.words().list().filter_map(word => word.to_float())
 }
 
@@ -49,5 +49,39 @@ test "a slur, its reversed strokes, a passage and a clash are each drawn at thei
     expect numbers(tab, band, "y") == [3.0 * 84.0 + 1.0]
     line = numbers(tab, ".link-line", "d")
     expect is_near(line[0], x_of(tab, 4) - 7.0) and (line[1], line[6]) == (21.0, 3.0 * 84.0 + 7.0)
+  })
+}
+
+test "repeat signs and endings are drawn between their notes, in the score, my part and the preview" {
+  view_name = each("Score", "My part", "Edit my notes")
+  play(() => {
+    four = gathered()
+    tab = four.ann.open_tab("/pieces/{four.add_piece(["4 |: 4*3 [1 4*2 :| [2 4*2", "4*8"])}")
+    tab.click(view_name)
+    expect x_of(tab, 0) < numbers(tab, ".repeat-start", "d")[0] < x_of(tab, 1)
+    expect x_of(tab, 5) < numbers(tab, ".repeat-end", "d")[0] < x_of(tab, 6)
+    expect tab.texts(css(".first_violin .ending")) == ["1.", "2."]
+      and tab.count(css(".ending")) == 2
+
+    first = numbers(tab, ".repeat-end + .ending path", "d")
+    second = numbers(tab, ".ending + .ending path", "d")
+    expect x_of(tab, 3) < first[0] < x_of(tab, 4)
+    expect x_of(tab, 5) < first[3] < second[0] < x_of(tab, 6) and x_of(tab, 7) < second[3]
+  })
+}
+
+test "at a line break, a repeat closes on one line and the next opens on the other, also in print" {
+  play(() => {
+    four = gathered()
+    tab = four.ann.open_tab("/pieces/{four.add_piece(["16*16 :|: 16*16 :|"])}")
+    tab.resize(390, 800)
+    tab.set_printing(true)
+    for bar in [1, 2] {
+      for sign in ["start", "end"] {
+        expect tab.is_visible(css("[aria-label='From bar {bar}'] .repeat-{sign}"))
+      }
+    }
+
+    expect tab.count(css(".repeat-start, .repeat-end")) == 4
   })
 }

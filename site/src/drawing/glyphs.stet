@@ -4,11 +4,15 @@ import /share/bowing { Direction }
 import /share/rhythm { Value }
 
 // Heights, from the top of a staff.
+pub const ending_y = -16.0
 pub const sign_y = 14.0
 pub const line_y = 42.0
 pub const stem_y = 66.0
 pub const tuplet_y = 75.0
 pub const staff_height = 84.0
+
+// The room that's added above each staff of a score with repeats.
+pub const repeat_headroom = 24.0
 
 pub fn move_to(x: F64, y: F64) -> Text { "M{x.to_fixed(1)} {y.to_fixed(1)}" }
 
@@ -73,4 +77,16 @@ pub fn arc(from: F64, to: F64, y: F64, rise: F64) -> Text {
 pub fn bracket(from: F64, to: F64) -> Text {
   arm = max(0.0, (to - from) / 2.0 - 6.0).to_fixed(1)
   "{move_to(from, tuplet_y - 4.0)}v4h{arm}{move_to(to, tuplet_y - 4.0)}v4h-{arm}"
+}
+
+// A thick line at `x`, with a thin one and two dots on its right if `side` is 1, or its left if -1.
+pub fn repeat_sign(x: F64, side: F64) -> Text {
+  lines = "{move_to(x - 1.2, line_y - 14.0)}h2.4v28h-2.4z{move_to(x + 4.5 * side, line_y - 14.0)}v28z"
+  lines + dot(x + 8.5 * side, line_y - 4.0) + dot(x + 8.5 * side, line_y + 4.0)
+}
+
+// An ending's bracket. It has no hook at an end that runs on.
+pub fn ending(from: F64, to: F64, has_left_hook: Bool, has_right_hook: Bool) -> Text {
+  left = if has_left_hook { "{move_to(from, ending_y + 14.0)}v-14" } else { move_to(from, ending_y) }
+  "{left}H{to.to_fixed(1)}{if has_right_hook { "v14" } else { "" }}"
 }

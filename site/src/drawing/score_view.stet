@@ -1,12 +1,18 @@
 // Draws a score, a line at a time.
 import /share/score { Passage }
 import /share/seats { Seat }
-import ./glyphs { line_y, sign_y, staff_height }
+import ./glyphs { line_y, repeat_headroom, sign_y, staff_height }
 import ./picture { Link, Picture, Spot, tint_of }
 import ./spacing { System, margin }
 import ./staff_view { StaffView }
 
 const lane_height = 19.0
+
+// The staves of a line, each with `headroom` above it.
+data Staves { seats: List<Seat>, headroom: F64 }
+
+fn Staves.pitch(self) -> F64 { @headroom + staff_height }
+fn Staves.top_of(self, row: Int) -> F64 { @pitch() * F64(row) + @headroom }
 
 // `width` is about how many pixels it has, and the drawing is scaled to fit those that it gets.
 pub view ScoreView(
@@ -21,6 +27,7 @@ pub view ScoreView(
   live parts = seats.map(seat => copy picture.score.part(seat))
   live end = max(picture.score.end(), picture.score.passages.map(it => it.end).max() else 0)
   live systems = spacing.systems(@parts, @meter, @end.ceil_div(@meter.bar_ticks()), width)
+  live staves = Staves { seats, headroom: if @parts.all(part => part.repeats.is_empty()) { 0.0 } else { repeat_headroom } }
   live notes = seats.map(seat => picture.notes(seat))
   live passages =
     picture.score.passages.filter(passage => seats.any(seat => passage.seats.has(seat)))
@@ -32,13 +39,13 @@ pub view ScoreView(
       <svg
         role="group"
         aria-label="From bar {picture.bars.number_at(system.start)}"
-        viewBox="0 {-top} {system.width} {top + staff_height * F64(seats.size)}"
+        viewBox="0 {-top} {system.width} {top + @staves.pitch() * F64(seats.size)}"
         style.min-width="{system.width * 0.7}px"
       >
         for label in labels key label.passage.id {
-          <PassageBand label={label} seats={seats} tint={tint_of(label.passage, picture.score)}/>
+          <PassageBand label={label} staves={@staves} tint={tint_of(label.passage, picture.score)}/>
         }
-        <BarLines system={system} picture={picture} staff_count={seats.size}/>
+        <BarLines system={system} picture={picture} staves={@staves}/>
         for row, seat in seats key seat {
           <StaffView
             seat={seat}
@@ -46,14 +53,14 @@ pub view ScoreView(
             notes={@notes[row]}
             bars={picture.bars}
             system={system}
-            top={staff_height * F64(row)}
+            top={@staves.top_of(row)}
             selected={selected}
             is_editable={is_editable}
             on.pick={on.pick(value)}
           />
         }
         for link in picture.links if system.has(link.difference.tick) {
-          <LinkLine link={link} x={system.x_of(link.difference.tick)} seats={seats}/>
+          <LinkLine link={link} x={system.x_of(link.difference.tick)} staves={@staves}/>
         }
       </svg>
     }
@@ -80,27 +87,27 @@ fn place_labels(passages: [Passage], system: System) -> List<Label> {
   labels
 }
 
-view PassageBand(label: Label, seats: List<Seat>, tint: Int) {
+view PassageBand(label: Label, staves: Staves, tint: Int) {
   live y = -17.0 - lane_height * F64(label.lane)
 
   <g class="passage tint-{tint}">
     <path d="M{label.from + 1.0} {@y + 4.0}v-4H{label.to - 1.0}v4"/>
     <text x={label.from + 2.0} y={@y - 4.0}>{label.passage.name}</text>
-    for row, seat in seats if label.passage.seats.has(seat) key seat {
+    for row, seat in staves.seats if label.passage.seats.has(seat) key seat {
       <rect
         x={label.from}
-        y={staff_height * F64(row) + 1.0}
+        y={staves.pitch() * F64(row) + 1.0}
         width={label.to - label.from}
-        height={staff_height - 2.0}
+        height={staves.pitch() - 2.0}
         rx="5"
       />
     }
   </g>
 }
 
-view BarLines(system: System, picture: Picture, staff_count: Int) {
-  live top = line_y - 14.0
-  live bottom = staff_height * F64(staff_count - 1) + line_y + 14.0
+view BarLines(system: System, picture: Picture, staves: Staves) {
+  live top = staves.top_of(0) + line_y - 14.0
+  live bottom = staves.top_of(staves.seats.size - 1) + line_y + 14.0
 
   <g class="bars">
     for line in system.bar_lines key line.tick {
@@ -108,17 +115,17 @@ view BarLines(system: System, picture: Picture, staff_count: Int) {
       <text x={line.x + 2.0} y="-3">"{picture.bars.number_at(line.tick)}"</text>
     }
     <path d="M{system.right} {@top}V{@bottom}"/>
-    for row in 0..staff_count {
-      <path d="M{margin} {staff_height * F64(row) + line_y}H{system.right}"/>
+    for row in 0..staves.seats.size {
+      <path d="M{margin} {staves.top_of(row) + line_y}H{system.right}"/>
     }
   </g>
 }
 
 // It runs beside the column, so that it doesn't seem to join the notes that it passes.
-view LinkLine(link: Link, x: F64, seats: List<Seat>) {
-  upper = seats.find(link.difference.upper) else return
-  lower = seats.find(link.difference.lower) else return
-  (top, bottom) = (staff_height * F64(upper) + sign_y, staff_height * F64(lower) + sign_y)
+view LinkLine(link: Link, x: F64, staves: Staves) {
+  upper = staves.seats.find(link.difference.upper) else return
+  lower = staves.seats.find(link.difference.lower) else return
+  (top, bottom) = (staves.top_of(upper) + sign_y, staves.top_of(lower) + sign_y)
   (ring_x, line_x) = (x + link.kind.offset.clamp(-7.0, 7.0), x + link.kind.offset)
 
   <path

@@ -1,6 +1,7 @@
 // Breaks a score into lines, and places each moment along its line. Notes share a column exactly
 // when they start together, so what's drawn one above the other is what's compared.
 import /share/bowing { Part }
+import /share/repeats { signs_of }
 import /share/rhythm { Length, Meter, whole_note }
 
 // Where the first bar begins, to the right of the players' names.
@@ -8,6 +9,7 @@ pub const margin = 46.0
 
 const bar_padding = 20.0
 const narrowest_column = 24.0
+const room_before_sign = 8.0
 
 // A note's head or a rest. A tied note has a head for each of its lengths.
 pub data Symbol { tick: Int, length: Length, is_rest: Bool }
@@ -60,16 +62,27 @@ pub fn System.edge_at(self, tick: Int) -> F64 {
   }
 }
 
+// Where a repeat sign or an ending stands. Inside a bar, it's given room as a bar line is.
+pub fn System.line_at(self, tick: Int) -> F64 {
+  if tick <= @start { return margin }
+  if tick >= @end { return @right }
+  @x_of(tick) - bar_padding
+}
+
 // `ticks` begins with the bar's own start, and `gaps` has the room that follows each.
 data Bar { ticks: List<Int>, gaps: List<F64> }
 
 fn Bar.width(self) -> F64 { bar_padding + @gaps.sum() }
 
 pub fn systems(parts: [Part], meter: Meter, bar_count: Int, width: F64) -> List<System> {
-  onsets = Set.of(parts.flat_map(part => symbols_of(part).map(it => it.tick))).into_list().sorted()
+  signs = Set.of(parts.flat_map(part => signs_of(part.repeats).map(it => it.tick)))
+  onsets = Set.of(parts.flat_map(part => symbols_of(part).map(it => it.tick)))
+    .union(signs)
+    .into_list()
+    .sorted()
   var systems = List<System>(), line = List<Bar>()
   for number in 0..bar_count {
-    bar = measure(onsets, number * meter.bar_ticks(), (number + 1) * meter.bar_ticks())
+    bar = measure(onsets, signs, number * meter.bar_ticks(), (number + 1) * meter.bar_ticks())
     if not line.is_empty() and margin + line.sum(it => it.width()) + bar.width() > width {
       systems.push(lay_out(line, meter, width, most_stretch: 4.0))
       line.clear()
@@ -83,11 +96,14 @@ pub fn systems(parts: [Part], meter: Meter, bar_count: Int, width: F64) -> List<
 }
 
 // As in print, a note that's twice as long gets less than twice the room.
-fn measure(onsets: [Int], start: Int, end: Int) -> Bar {
+fn measure(onsets: [Int], signs: Set<Int>, start: Int, end: Int) -> Bar {
   ticks = [start] + onsets.filter(tick => start < tick < end)
   gaps = List.filled_by(ticks.size, i => {
-    wholes = F64((ticks.get(i + 1) else end) - ticks[i]) / F64(whole_note)
-    max(narrowest_column, 76.0 * wholes.sqrt())
+    next = ticks.get(i + 1) else end
+    wholes = F64(next - ticks[i]) / F64(whole_note)
+    gap = max(narrowest_column, 76.0 * wholes.sqrt())
+    if not signs.has(next) { return gap }
+    gap + room_before_sign + if next < end { bar_padding } else { 0.0 }
   })
 
   Bar { ticks, gaps }

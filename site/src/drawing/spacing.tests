@@ -17,3 +17,10 @@ test "a bar that's too full for the page widens its line" {
   [line] = systems([part_of("64*64")], :four_four, 1, 350.0) else panic("one bar")
   expect line.width > line.right > 64.0 * narrowest_column
 }
+
+test "a sign inside a bar gets room between its notes, even after the last of them" {
+  [line] = systems([part_of("16 |: 16 :|")], :four_four, 1, 100.0) else panic("one bar")
+  sixteenth = whole_note / 16
+  expect line.x_of(0) + 30.0 < line.line_at(sixteenth) <= line.x_of(sixteenth) - 20.0
+  expect line.x_of(sixteenth) + 30.0 < line.line_at(2 * sixteenth) < line.right
+}

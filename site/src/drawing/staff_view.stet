@@ -1,9 +1,10 @@
 // Draws one part along one line of the score.
 import /share/bowing { Part }
-import /share/rhythm { Bars }
+import /share/repeats { Repeat }
+import /share/rhythm { Bars, Meter }
 import /share/seats { Seat }
 import ./engraving
-import ./glyphs { line_y, sign_y, staff_height, tuplet_y }
+import ./glyphs { ending_y, line_y, sign_y, staff_height, tuplet_y }
 import ./picture { DrawnNote, Spot, runs }
 import ./spacing { System }
 
@@ -28,6 +29,7 @@ pub view StaffView(
     <path class="solid" d={@engraved.solid}/>
     <path class="lines" d={@engraved.lines}/>
     <path class="hollow" d={@engraved.hollow}/>
+    <Repeats repeats={part.repeats} meter={bars.meter} system={system}/>
     for i, tuplet in @engraved.tuplets key i {
       <text class="tuplet" x={tuplet.x} y={tuplet_y + 4.0}>"{tuplet.notes}"</text>
     }
@@ -57,6 +59,36 @@ pub view StaffView(
         on.keydown.enter={on.pick(note.spot)}
       />
     }
+  </g>
+}
+
+// At a line break, a closing sign ends one line and an opening sign begins the next.
+view Repeats(repeats: List<Repeat>, meter: Meter, system: System) {
+  for i, repeat in repeats key repeat.start {
+    if system.has(repeat.start) {
+      <path class="solid repeat-start" d={glyphs.repeat_sign(system.line_at(repeat.start), 1.0)}/>
+    }
+    if system.has(repeat.end - 1) {
+      <path class="solid repeat-end" d={glyphs.repeat_sign(system.line_at(repeat.end), -1.0)}/>
+    }
+    if repeat.first_ending is some(from) {
+      // Nothing closes a second ending, so its bracket stops with its first bar.
+      bar_end = (repeat.end / meter.bar_ticks() + 1) * meter.bar_ticks()
+      until = min(bar_end, repeats.get(i + 1)?.start else bar_end)
+      <Ending system={system} number={1} from={from} until={repeat.end}/>
+      <Ending system={system} number={2} from={repeat.end} until={until}/>
+    }
+  }
+}
+
+view Ending(system: System, number: Int, from: Int, until: Int) {
+  if until <= system.start or from >= system.end { return }
+
+  (left, right) = (system.line_at(from) + 2.0, system.line_at(until) - 2.0)
+
+  <g class="ending">
+    <path class="lines" d={glyphs.ending(left, right, system.has(from), number == 1 and until <= system.end)}/>
+    if system.has(from) { <text x={left + 4.0} y={ending_y + 12.0}>"{number}."</text> }
   </g>
 }
 
