@@ -61,6 +61,7 @@ a.tile:hover { border-color: var(--primary) }
 .score text { fill: var(--pencil); font-size: 11px }
 .score .seat-name { fill: var(--ink); font: italic 14px var(--font-heading) }
 .score .tuplet { fill: var(--ink); font: italic 11px var(--font-heading); text-anchor: middle }
+.score .time { fill: var(--ink); font-size: 10px; font-weight: 600; text-anchor: middle }
 .score .ending text { fill: var(--ink); font: 600 12px var(--font-heading) }
 .score .bars path { stroke: var(--rule) }
 .tint-1 { --shared: light-dark(#8145b5, #cba6f0) }

@@ -1,10 +1,12 @@
 // Reads back where things are drawn, against the places of the notes that they belong to.
 import test_tabs { BrowserTab, css }
 import server/scenarios
+import ../share/bowing { TypedPart }
 import ../share/score { beat }
 import ./drafting { note, slur_from }
-import ./ensemble { gathered }
+import ./ensemble { accept_oldest, gathered }
 import ./main { play }
+import ./repeats { duet }
 
 with scenarios, test_tabs
 
@@ -83,5 +85,78 @@ test "at a line break, a repeat closes on one line and the next opens on the oth
     }
 
     expect tab.count(css(".repeat-start, .repeat-end")) == 4
+  })
+}
+
+// The first violin's signs on each of these beats, such as "d" or "d1u2".
+fn signs_on(tab: BrowserTab, beats: [Int]) -> List<Text> {
+  var signs = List.filled(beats.size, Text(""))
+  for i, at in beats {
+    for row in [">", ".first-time", ".second-time"] {
+      sign = "#note-first_violin-{at * beat} {row} .sign"
+      if tab.count(css(sign)) == 0 { continue }
+      signs[i] += if (tab.attribute(css(sign), "d") else "").contains("h9") { "d" } else { "u" }
+      signs[i] += tab.texts(css("{sign} + .time")).join("")
+    }
+  }
+
+  signs
+}
+
+test "a note whose two times differ shows both, and so does one whose slur holds only once" {
+  play(() => {
+    four = gathered()
+    tab = four.ann.open_tab("/pieces/{four.add_piece(["4 |: 4*3 :| 4"])}")
+    expect signs_on(tab, [0, 1, 2, 3, 4]) == ["d", "u1d2", "d1u2", "u1d2", "u"]
+    expect tab.attribute(note(:first_violin, 1), "aria-label")
+      == "Violin I, bar 1, beat 2: first time up-bow; second time down-bow"
+    expect tab.is_visible("First time") and tab.is_visible("Second time")
+
+    slur_from(tab, :first_violin, 0)
+    slur_from(tab, :first_violin, 2)
+    tab.click("Put it in my part")
+    expect signs_on(tab, [0, 1, 2, 3, 4]) == ["d", "d1d2", "u", "", "d"]
+  })
+}
+
+test "a reversal, a clash and an agreement are each drawn on their own time" {
+  play(() => {
+    four = gathered()
+    id = duet(four, "4*8 :|", "4*8 :|", 1)
+    tab = four.ann.open_tab("/pieces/{id}")
+    slur_from(tab, :first_violin, 6)
+    expect tab.count(css(".first-time .reversed")) == 1
+      and tab.count(css(".second-time .reversed")) == 7
+    expect tab.count(css(".second-time .ring.is-new_clash")) == 8 and tab.count(css(".ring")) == 8
+    expect tab.attribute(note(:first_violin, 0), "aria-label")
+      == "Violin I, bar 1, beat 1: first time down-bow; second time up-bow, reversed, would clash with Violin II"
+
+    // The upper ribbon has only the last note, and the lower one has the other seven.
+    for (y, from, to) in [(-20, 7, 7), (3, 0, 6)] {
+      ribbon = ".ribbon[y='{y}']"
+      (left, width) = (numbers(tab, ribbon, "x")[0], numbers(tab, ribbon, "width")[0])
+      expect is_near(left, x_of(tab, from) - 12.0) and is_near(left + width, x_of(tab, to) + 12.0)
+    }
+
+    tab.click("Propose")
+    _ = accept_oldest(four.bo, id)
+    tab.reload()
+    expect tab.count(css(".second-time .ring.is-agreed")) == 8 and tab.count(css(".ring")) == 8
+  })
+}
+
+test "a clash's line runs between the rings of its own time" {
+  // The staves are at 24 and 132, and a first time's sign is 23 above the usual place.
+  (second_violin, ends) = each<(TypedPart, (F64, F64))>(
+    ("4 4", (22.0, 139.0)),
+    ("4 4 r4 :|", (22.0, 116.0)),
+    ("r4 4 4 :|", (45.0, 139.0)),
+  )
+
+  play(() => {
+    four = gathered()
+    tab = four.ann.open_tab("/pieces/{duet(four, "r4 4 r4 :|", second_violin, 1)}")
+    line = numbers(tab, ".link-line", "d")
+    expect (line[1], line[6]) == ends
   })
 }

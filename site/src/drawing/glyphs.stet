@@ -5,6 +5,7 @@ import /share/rhythm { Value }
 
 // Heights, from the top of a staff.
 pub const ending_y = -16.0
+pub const upper_sign_y = -9.0  // The first time's, if a note has two.
 pub const sign_y = 14.0
 pub const line_y = 42.0
 pub const stem_y = 66.0
@@ -16,10 +17,10 @@ pub const repeat_headroom = 24.0
 
 pub fn move_to(x: F64, y: F64) -> Text { "M{x.to_fixed(1)} {y.to_fixed(1)}" }
 
-pub fn bow_sign(direction: Direction, x: F64) -> Text {
+pub fn bow_sign(direction: Direction, x: F64, y: F64 = sign_y) -> Text {
   match direction {
-    :down => "{move_to(x - 4.5, sign_y + 5.0)}v-9h9v9m0 -7.5h-9"
-    :up => "{move_to(x - 4.0, sign_y - 5.0)}l4 10.5l4 -10.5"
+    :down => "{move_to(x - 4.5, y + 5.0)}v-9h9v9m0 -7.5h-9"
+    :up => "{move_to(x - 4.0, y - 5.0)}l4 10.5l4 -10.5"
   }
 }
 

@@ -1,6 +1,7 @@
 // What's to be drawn: a score, with what a change would do to it.
-import /share/bowing { Bow, Direction }
+import /share/bowing { Bow, Direction, Played }
 import /share/change { Change }
+import /share/repeats { Time }
 import /share/rhythm { Bars }
 import /share/score { Difference, Passage, Score }
 import /share/seats { Seat }
@@ -24,7 +25,7 @@ pub data Picture {
   bars: Bars,
   links: List<Link>,
   edited: Set<Spot> = Set(),
-  reversed: Set<Spot> = Set(),
+  reversed: Set<(Spot, Time)> = Set(),
 }
 
 pub fn Picture.of(before: Score, bars: Bars, change: Change = Change {}) -> Picture {
@@ -47,7 +48,7 @@ pub fn Picture.of(before: Score, bars: Bars, change: Change = Change {}) -> Pict
     links: score.agreed_differences().map(difference => Link { difference, kind: :agreed })
       + clashes,
     edited: Set.of(trace.edits.map(it => Spot { seat: it.seat, start: it.start })),
-    reversed: Set.of(trace.reversals.map(it => Spot { seat: it.seat, start: it.start })),
+    reversed: Set.of(trace.reversals.map(it => (Spot { seat: it.seat, start: it.start }, it.time))),
   }
 }
 
@@ -56,47 +57,70 @@ pub fn tint_of(passage: Passage, score: Score) -> Int {
   (score.passages.sorted_by(it => it.start).find(passage) else 0) % 3
 }
 
-pub data DrawnNote {
-  key spot: Spot,
-  bow: Bow,
+// One time that a note is played. It's `is_slurred` if the slur holds that time.
+pub data Playing {
+  key time: Time,
   direction: Direction,
-  is_edited: Bool,
+  is_slurred: Bool,
   is_reversed: Bool,
   links: List<Link>,
 }
 
+// `playings` has the first time, and then the second if there is one.
+pub data DrawnNote { key spot: Spot, bow: Bow, is_edited: Bool, playings: List<Playing> }
+
 pub fn Picture.notes(self, seat: Seat) -> List<DrawnNote> {
   part = @score.part(seat)
-  played = part.played().filter(note => note.time is :first)
-  links = @links.filter(link => link.difference.involves(seat))
-  List.filled_by(played.size, i => {
-    spot = Spot { seat, start: played[i].start }
-    DrawnNote {
-      spot,
-      bow: part.notes[i].bow,
-      direction: played[i].direction,
-      is_edited: @edited.has(spot),
-      is_reversed: @reversed.has(spot),
-      links: links.filter(link => link.difference.tick == spot.start),
-    }
+  (turns, links) = (part.turns(), @links.filter(link => link.difference.involves(seat)))
+  var notes = part.notes.map(note => {
+    spot = Spot { seat, start: note.start }
+    DrawnNote { spot, bow: note.bow, is_edited: @edited.has(spot), playings: [] }
   })
+
+  for i, Played { start, time, direction } in part.played() {
+    notes[turns[i].index].playings.push(Playing {
+      time,
+      direction,
+      is_slurred: part.bow_after(turns.get(i - 1), turns[i]) is :slurred,
+      is_reversed: @reversed.has((Spot { seat, start }, time)),
+      links: links.filter(link => link.difference.tick == start and link.difference.time == time),
+    })
+  }
+
+  notes
+}
+
+// A repeated note has a sign for each time, unless they're alike and there's nothing to tell of either.
+pub fn DrawnNote.has_two_signs(self) -> Bool {
+  [first, second] = @playings else return false
+  first.is_reversed or not first.links.is_empty() or second != Playing { ..first, time: :second }
 }
 
 // A note that has several links is ringed for the most urgent.
-pub fn DrawnNote.ring(self) -> LinkKind? { @links.map(link => link.kind).min_by(kind => Int(kind)) }
+pub fn Playing.ring(self) -> LinkKind? { @links.map(link => link.kind).min_by(kind => Int(kind)) }
 
 // All that the drawing shows of a note, for someone who can't see it.
 pub fn DrawnNote.describe(self, bars: Bars) -> Text {
-  var facts: List<Text> = ["{@direction.name}-bow"]
-  if @bow is :slurred { facts.push("slurred") }
+  facts = if @has_two_signs() {
+    @playings.map(it => "{it.time.name} time {@describe_playing(it)}").join("; ")
+  } else {
+    @describe_playing(@playings[0])
+  }
+
+  "{@spot.seat.title}, {bars.place(@spot.start)}: {facts}"
+}
+
+fn DrawnNote.describe_playing(self, playing: Playing) -> Text {
+  var facts: List<Text> = ["{playing.direction.name}-bow"]
+  if playing.is_slurred { facts.push("slurred") }
   if @bow is :marked(_) { facts.push("marked") }
-  if @is_reversed { facts.push("reversed") }
-  for Link { difference, kind } in @links {
+  if playing.is_reversed { facts.push("reversed") }
+  for Link { difference, kind } in playing.links {
     other = if difference.upper == @spot.seat { difference.lower } else { difference.upper }
     facts.push("{kind.phrase} {other.title}")
   }
 
-  "{@spot.seat.title}, {bars.place(@spot.start)}: {facts.join(", ")}"
+  facts.join(", ")
 }
 
 // The runs of neighboring notes that pass a test, each as its first and its last index.

@@ -1,7 +1,8 @@
 // Draws a score, a line at a time.
-import /share/score { Passage }
+import /share/repeats { repeat_at }
+import /share/score { Difference, Passage, Score }
 import /share/seats { Seat }
-import ./glyphs { line_y, repeat_headroom, sign_y, staff_height }
+import ./glyphs { line_y, repeat_headroom, sign_y, staff_height, upper_sign_y }
 import ./picture { Link, Picture, Spot, tint_of }
 import ./spacing { System, margin }
 import ./staff_view { StaffView }
@@ -60,7 +61,7 @@ pub view ScoreView(
           />
         }
         for link in picture.links if system.has(link.difference.tick) {
-          <LinkLine link={link} x={system.x_of(link.difference.tick)} staves={@staves}/>
+          <LinkLine link={link} score={picture.score} x={system.x_of(link.difference.tick)} staves={@staves}/>
         }
       </svg>
     }
@@ -122,14 +123,21 @@ view BarLines(system: System, picture: Picture, staves: Staves) {
 }
 
 // It runs beside the column, so that it doesn't seem to join the notes that it passes.
-view LinkLine(link: Link, x: F64, staves: Staves) {
+view LinkLine(link: Link, score: Score, x: F64, staves: Staves) {
   upper = staves.seats.find(link.difference.upper) else return
   lower = staves.seats.find(link.difference.lower) else return
-  (top, bottom) = (staves.top_of(upper) + sign_y, staves.top_of(lower) + sign_y)
+  top = staves.top_of(upper) + ring_y(score, link.difference.upper, link.difference)
+  bottom = staves.top_of(lower) + ring_y(score, link.difference.lower, link.difference)
   (ring_x, line_x) = (x + link.kind.offset.clamp(-7.0, 7.0), x + link.kind.offset)
 
   <path
     class="link-line is-{link.kind.name}"
     d="M{ring_x} {top + 7.0}L{line_x} {top + 11.0}V{bottom - 11.0}L{ring_x} {bottom - 7.0}"
   />
+}
+
+// A repeated note that has a link always has two signs.
+fn ring_y(score: Score, seat: Seat, difference: Difference) -> F64 {
+  is_repeated = repeat_at(score.part(seat).repeats, difference.tick) is not none
+  if is_repeated and difference.time is :first { upper_sign_y } else { sign_y }
 }

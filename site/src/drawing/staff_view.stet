@@ -1,11 +1,11 @@
 // Draws one part along one line of the score.
 import /share/bowing { Part }
-import /share/repeats { Repeat }
+import /share/repeats { Repeat, Time }
 import /share/rhythm { Bars, Meter }
 import /share/seats { Seat }
 import ./engraving
-import ./glyphs { ending_y, line_y, sign_y, staff_height, tuplet_y }
-import ./picture { DrawnNote, Spot, runs }
+import ./glyphs { ending_y, line_y, sign_y, staff_height, tuplet_y, upper_sign_y }
+import ./picture { DrawnNote, Playing, Spot, runs }
 import ./spacing { System }
 
 pub view StaffView(
@@ -23,8 +23,11 @@ pub view StaffView(
 
   <g class="staff {seat.name}" transform="translate(0 {top})">
     <text class="seat-name" x="0" y={line_y + 4.0}>{seat.short}</text>
-    for (first, last) in runs(notes, note => note.is_reversed) key first {
-      <Ribbon system={system} from={notes[first].spot.start} to={notes[last].spot.start}/>
+    for (first, last) in runs(notes, note => note.has_two_signs() and note.playings[0].is_reversed) key first {
+      <Ribbon system={system} from={notes[first].spot.start} to={notes[last].spot.start} y={upper_sign_y}/>
+    }
+    for (first, last) in runs(notes, note => note.playings.last()?.is_reversed == true) key first {
+      <Ribbon system={system} from={notes[first].spot.start} to={notes[last].spot.start} y={sign_y}/>
     }
     <path class="solid" d={@engraved.solid}/>
     <path class="lines" d={@engraved.lines}/>
@@ -93,13 +96,13 @@ view Ending(system: System, number: Int, from: Int, until: Int) {
 }
 
 // Marks the strokes that a change reverses.
-view Ribbon(system: System, from: Int, to: Int) {
+view Ribbon(system: System, from: Int, to: Int, y: F64) {
   if to < system.start or from >= system.end { return }
 
   left = max(spacing.margin, system.x_of(from) - 12.0)
   right = min(system.right, system.x_of(to) + 12.0)
 
-  <rect class="ribbon" x={left} y={sign_y - 11.0} width={right - left} height="22" rx="11"/>
+  <rect class="ribbon" x={left} y={y - 11.0} width={right - left} height="22" rx="11"/>
 }
 
 view Slur(system: System, from: Int, to: Int, is_edited: Bool) {
@@ -110,22 +113,42 @@ view Slur(system: System, from: Int, to: Int, is_edited: Bool) {
   <path class="slur" class.edited={is_edited} d={curve}/>
 }
 
-// A slurred note has no sign of its own, unless there's something to show about its direction.
 view NoteView(note: DrawnNote, x: F64, ...g) {
+  live top = (if note.has_two_signs() { upper_sign_y } else { sign_y }) - 13.0
+
   <g class="note" id="note-{note.spot.seat.name}-{note.spot.start}" ...>
-    <rect class="target" x={x - 12.0} y="1" width="24" height={staff_height - 12.0} rx="6"/>
-    if note.ring() is some(kind) {
-      <circle class="ring is-{kind.name}" cx={x} cy={sign_y} r="10"/>
-    }
-    if note.bow is not :slurred or note.is_reversed or note.ring() is not none {
-      <path
-        class="sign"
-        class.marked={note.bow is :marked(_)}
-        class.within-slur={note.bow is :slurred}
-        class.reversed={note.is_reversed}
-        class.edited={note.is_edited}
-        d={glyphs.bow_sign(note.direction, x)}
-      />
+    <rect class="target" x={x - 12.0} y={@top} width="24" height={staff_height - 11.0 - @top} rx="6"/>
+    if note.has_two_signs() {
+      for playing in note.playings {
+        y = if playing.time is :first { upper_sign_y } else { sign_y }
+        <g class="{playing.time.name}-time">
+          <BowSign note={note} playing={playing} x={x} y={y} is_numbered={true}/>
+        </g>
+      }
+    } else {
+      <BowSign note={note} playing={note.playings[0]} x={x} y={sign_y}/>
     }
   </g>
+}
+
+// A slurred note has no sign of its own, unless there's something to show about its direction.
+view BowSign(note: DrawnNote, playing: Playing, x: F64, y: F64, is_numbered: Bool = false) {
+  if playing.ring() is some(kind) {
+    <circle class="ring is-{kind.name}" cx={x} cy={y} r="10"/>
+  }
+  if is_numbered or not playing.is_slurred or playing.is_reversed or playing.ring() is not none {
+    <path
+      class="sign"
+      class.marked={note.bow is :marked(_)}
+      class.within-slur={playing.is_slurred}
+      class.reversed={playing.is_reversed}
+      class.edited={note.is_edited}
+      d={glyphs.bow_sign(playing.direction, if is_numbered { x - 3.0 } else { x }, y: y)}
+    />
+  }
+  if is_numbered { <TimeNumber time={playing.time} x={x} y={y}/> }
+}
+
+pub view TimeNumber(time: Time, x: F64, y: F64) {
+  <text class="time" x={x + 5.5} y={y + 4.0}>"{Int(time) + 1}"</text>
 }
