@@ -1,6 +1,7 @@
 // The four parts together, and where they clash.
 import ./bowing { Part, Played, empty_part }
-import ./repeats { Time }
+import ./repeats { Time, signs_of }
+import ./rhythm { Meter }
 import ./seats { Seat }
 
 pub type PassageName = Text
@@ -48,6 +49,16 @@ pub data Score {
 pub fn Score.part(self, seat: Seat) -> read Part { @parts[Int(seat)] }
 
 pub fn Score.end(self) -> Int { @parts.map(part => part.end()).max() else 0 }
+
+// The bars, counted from 0, in which only one of two parts has some sign, among those that both
+// reach.
+pub fn Score.bars_with_unlike_repeats(self, a: Seat, b: Seat, meter: Meter) -> List<Int> {
+  (one, other) = (Set.of(signs_of(@part(a).repeats)), Set.of(signs_of(@part(b).repeats)))
+  unshared = one.difference(other).union(other.difference(one)).into_list()
+  reach = min(@part(a).end(), @part(b).end()).ceil_div(meter.bar_ticks())
+  bars = unshared.map(sign => sign.moment() / meter.bar_ticks()).filter(bar => bar < reach)
+  Set.of(bars).into_list().sorted()
+}
 
 // Both players have a note that starts on this very tick, and on this time the two notes go
 // opposite ways.

@@ -3,7 +3,7 @@ import ./bowing { Bow }
 import ./change { Edit, Trace }
 import ./repeats { Time }
 import ./rhythm { Bars }
-import ./score { Difference, Passage }
+import ./score { Difference, Passage, Score }
 import ./seats { Seat }
 import ./span { Span }
 
@@ -20,6 +20,21 @@ fn seat_titles(seats: [Seat]) -> Text {
 // Such as "Viola and Cello, bars 3–4".
 pub fn passage(marked: Passage, bars: Bars) -> Text {
   "{seat_titles(marked.seats)}, {Span.of(marked, bars).describe(bars)}"
+}
+
+// A sentence for each two parts whose repeats differ.
+pub fn unlike_repeats(score: Score, bars: Bars) -> List<Text> {
+  var sentences = List<Text>()
+  for upper in Seat.all {
+    for lower in Seat.all[Int(upper) + 1..] {
+      found = score.bars_with_unlike_repeats(upper, lower, bars.meter)
+      if found.is_empty() { continue }
+      place = "{if found.size == 1 { "bar" } else { "bars" }} {listed(found.map(it => "{bars.first + it}"))}"
+      sentences.push("The repeats of {upper.title} and {lower.title} differ in {place}.")
+    }
+  }
+
+  sentences
 }
 
 // Says where some notes are, given their starts in order.

@@ -36,6 +36,34 @@ test "each time has a sentence of its own" {
   ]
 }
 
+// Where the violins' repeats are said to differ, in an excerpt that begins at bar 11.
+fn unlike(first: Str, second: Str) -> Text {
+  said = unlike_repeats(score_of([first, second], []), Bars { first: 11 }).join("")
+  said.replace("The repeats of Violin I and Violin II differ in ", "")
+}
+
+test "unlike repeats are placed by the signs that only one part has" {
+  expect unlike("1*2 :|", "|: 2*4 :|") == ""
+  expect unlike("1*2 :|", "1*2") == "bars 11 and 12."
+  expect unlike("1*3 :| 1", "1*4 :|") == "bars 13 and 14."
+  expect unlike("1 4 |: 2. :|", "1 2 |: 2 :|") == "bar 12."
+  expect unlike("1 [1 1 :| [2 1", "1 1 :| 1") == "bars 12 and 13."
+}
+
+test "repeats are only compared in the bars that both parts reach" {
+  expect unlike("1 |: 1 :|", each("", "4", "1")) == ""
+  expect unlike("1 :|: 1 :|", "1 :|") == ""
+  expect unlike("1 |: 1 :|", "1 r4") == "bar 12."
+  expect unlike("1*4 :|", "1*2") == "bar 11."
+}
+
+test "each two parts whose repeats differ are named" {
+  expect unlike_repeats(score_of(["1 :|", "", "1", "1 :|"], []), Bars {}) == [
+    "The repeats of Violin I and Viola differ in bar 1.",
+    "The repeats of Viola and Cello differ in bar 1.",
+  ]
+}
+
 test "a slur is described from the note that it starts on" {
   expect described([(3, :slurred), (4, :slurred)])
     == ["Violin I: slur from bar 1, beat 3 to bar 2, beat 1"]

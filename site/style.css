@@ -32,6 +32,8 @@ a.tile:hover { border-color: var(--primary) }
 .piece-header { grid-column: 1 / -1; display: flex; flex-wrap: wrap; align-items: center; gap: .5rem }
 .piece-header hgroup { flex: 1 1 16rem; overflow-wrap: anywhere }
 .piece-header :is(h1, p) { margin: 0 }
+.unlike-repeats { display: block; grid-column: 1 / -1; margin: 0 }
+.unlike-repeats p { margin: 0 }
 .paper { padding: 1rem; border: 1px solid var(--border); border-radius: var(--radius); background: var(--paper) }
 .lengths { min-height: 6rem; font: 1rem/1.7 ui-monospace, "DejaVu Sans Mono", monospace; word-spacing: .15em }
 .notation-help { display: grid; gap: .5rem 1rem; grid-template-columns: auto 1fr; margin: 0 }
@@ -140,7 +142,7 @@ a.tile:hover { border-color: var(--primary) }
 /* On a narrow screen, the proposals come before the score, and the draft comes after it. */
 @media (max-width: 1000px) {
   .panel { display: contents }
-  .piece-header, .proposals { order: -1 }
+  .piece-header, .unlike-repeats, .proposals { order: -1 }
   .to-draft { position: sticky; bottom: 1rem; display: flex; margin: .75rem auto 0; box-shadow: 0 2px 10px #0005 }
   .draft { scroll-margin-block: 5rem }
   .toolbar > p { text-align: start }

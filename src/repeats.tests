@@ -100,15 +100,18 @@ test "a note in a first ending can't be slurred into the second" {
   })
 }
 
-test "an agreement about the second time ends with the repeat, and doesn't come back with it" {
+test "unlike repeats are warned of, and an agreement about the second time ends with the repeat" {
   play(() => {
     four = gathered()
     id = duet(four, "4*4 | 2 4 4 :|", "4*4 | 2 2", 2)
     expect four.score(id).clashes() == []
-    tab = four.bo.open_tab("/pieces/{id}/my-part")
+    tab = four.bo.open_tab("/pieces/{id}")
+    expect tab.is_visible("The repeats of Violin I and Violin II differ in bars 1 and 2.")
+    tab.click("Edit my notes")
     tab.type("Note lengths", "|: 4*4 | 2 2 :|")
     expect tab.is_visible("6 notes in 2 bars. This makes 6 new clashes the second time.")
     tab.click("Save my part")
+    expect tab.is_visible("6 clashes") and tab.count(css(".unlike-repeats")) == 0
 
     all_six = second_time([0, 1, 2, 3, 4, 6])
     tab.click("Agree to differ in Theme")

@@ -5,6 +5,7 @@ import widgets/tabs
 import widgets/tooltips
 import ../../share/change { Change }
 import ../../share/seats { Seat }
+import ../../share/wording
 import ../../src/pieces { Sheet }
 import ../../src/proposals { ShownProposal }
 import ./bowing_editor { BowingEditor, Pencil }
@@ -56,6 +57,7 @@ view PieceScreen(id: Text, proposal: Text? = none) at "/pieces/{id}" in Shell {
   <title>{@sheet.details.title}</title>
   <main class="workbench">
     <PieceHeader sheet={@sheet} is_solo={edit @is_solo}/>
+    <RepeatsWarning sheet={@sheet}/>
     <section class="paper" aria-label="Score">
       if @sheet.score.end() == 0 {
         <p class="empty">"Nobody has typed a part yet. The score is drawn here as they come in."</p>
@@ -128,6 +130,16 @@ view PieceScreen(id: Text, proposal: Text? = none) at "/pieces/{id}" in Shell {
     </aside>
     <tooltips.Tooltips/>
   </main>
+}
+
+view RepeatsWarning(sheet: Sheet) {
+  live sentences = wording.unlike_repeats(sheet.score, sheet.bars)
+
+  if not @sentences.is_empty() {
+    <div class="alert warning unlike-repeats" role="status">
+      for sentence in @sentences { <p>{sentence}</p> }
+    </div>
+  }
 }
 
 table Tab  | title: Str {
