@@ -10,6 +10,7 @@ pub const margin = 46.0
 const bar_padding = 20.0
 const narrowest_column = 24.0
 const room_before_sign = 8.0
+const room_after_sign = 32.0  // A clash's line has to pass between its dots and the note.
 
 // A note's head or a rest. A tied note has a head for each of its lengths.
 pub data Symbol { tick: Int, length: Length, is_rest: Bool }
@@ -62,17 +63,17 @@ pub fn System.edge_at(self, tick: Int) -> F64 {
   }
 }
 
-// Where a repeat sign or an ending stands. Inside a bar, it's given room as a bar line is.
+// Where a repeat sign or an ending stands.
 pub fn System.line_at(self, tick: Int) -> F64 {
   if tick <= @start { return margin }
   if tick >= @end { return @right }
-  @x_of(tick) - bar_padding
+  @x_of(tick) - room_after_sign
 }
 
 // `ticks` begins with the bar's own start, and `gaps` has the room that follows each.
-data Bar { ticks: List<Int>, gaps: List<F64> }
+data Bar { padding: F64, ticks: List<Int>, gaps: List<F64> }
 
-fn Bar.width(self) -> F64 { bar_padding + @gaps.sum() }
+fn Bar.width(self) -> F64 { @padding + @gaps.sum() }
 
 pub fn systems(parts: [Part], meter: Meter, bar_count: Int, width: F64) -> List<System> {
   signs = Set.of(parts.flat_map(part => signs_of(part.repeats).map(it => it.tick)))
@@ -103,20 +104,20 @@ fn measure(onsets: [Int], signs: Set<Int>, start: Int, end: Int) -> Bar {
     wholes = F64(next - ticks[i]) / F64(whole_note)
     gap = max(narrowest_column, 76.0 * wholes.sqrt())
     if not signs.has(next) { return gap }
-    gap + room_before_sign + if next < end { bar_padding } else { 0.0 }
+    gap + room_before_sign + if next < end { room_after_sign } else { 0.0 }
   })
 
-  Bar { ticks, gaps }
+  Bar { padding: if signs.has(start) { room_after_sign } else { bar_padding }, ticks, gaps }
 }
 
 fn lay_out(bars: [Bar], meter: Meter, width: F64, most_stretch: F64 = 1.0) -> System {
-  room = width - margin - 1.0 - bar_padding * F64(bars.size)
+  room = width - margin - 1.0 - bars.sum(bar => bar.padding)
   stretch = (room / bars.sum(bar => bar.gaps.sum())).clamp(1.0, most_stretch)
   start = bars[0].ticks[0]
   var system = System { start, end: start + bars.size * meter.bar_ticks(), right: margin, width }
   for bar in bars {
     system.bar_lines.push(Column { tick: bar.ticks[0], x: system.right })
-    system.right += bar_padding
+    system.right += bar.padding
     for i, tick in bar.ticks {
       system.columns.push(Column { tick, x: system.right })
       system.right += bar.gaps[i] * stretch

@@ -24,3 +24,8 @@ test "a sign inside a bar gets room between its notes, even after the last of th
   expect line.x_of(0) + 30.0 < line.line_at(sixteenth) <= line.x_of(sixteenth) - 20.0
   expect line.x_of(sixteenth) + 30.0 < line.line_at(2 * sixteenth) < line.right
 }
+
+test "a sign at the start of a bar stands on its bar line" {
+  [line] = systems([part_of("1 |: 1 :|")], :four_four, 2, 700.0) else panic("one line")
+  expect (line.line_at(whole_note) - line.bar_lines[1].x).abs() < 0.01
+}
