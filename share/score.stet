@@ -84,25 +84,26 @@ pub spec fn Score.differs_at(self, place: Difference) -> Bool {
 pub fn Score.opposed(self) -> List<Difference> {
   claim every place: Difference { result.has(place) == @is_opposed_at(place) }
 
+  played = @parts.map(part => part.played())
   var found = List<Difference>()
   for upper in Seat.all {
     for lower in Seat.all {
-      if Int(upper) < Int(lower) { found.append(@opposed_between(upper, lower)) }
+      if Int(upper) < Int(lower) { found.append(@opposed_between(upper, lower, played)) }
     }
   }
 
   found
 }
 
-fn Score.opposed_between(self, upper: Seat, lower: Seat) -> List<Difference> {
+fn Score.opposed_between(self, upper: Seat, lower: Seat, played: [List<Played>]) -> List<Difference> {
   require Int(upper) < Int(lower)
+  proved require played == @parts.map(part => part.played())
   claim every place: Difference {
     result.has(place) == (place.upper == upper and place.lower == lower and @is_opposed_at(place))
   }
 
-  lower_notes = Set.of(@part(lower).played())
-  @part(upper)
-    .played()
+  lower_notes = Set.of(played[Int(lower)])
+  played[Int(upper)]
     .filter(note => lower_notes.has(Played { ..note, direction: note.direction.opposite() }))
     .map(note => Difference { tick: note.start, upper, lower, time: note.time })
 }

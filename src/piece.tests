@@ -1,5 +1,6 @@
 // Pieces that an earlier release saved.
 import bytes
+import codec
 import ../share/change { rebowing }
 import ../share/notation { part_of }
 import ../share/score { between_violins, passage, score_of, violins }
@@ -62,4 +63,36 @@ test "a saved acceptance doesn't count if it had lapsed, or its clashes were hid
   saved.proposals = [accepted_by_ann(anns_slur, each(duet(), copy saved.score))]
   piece = read_back(saved)
   expect piece.proposals[0].waiting_for(anns_slur.trace(piece.score), four) == violins
+}
+
+// The row that the release before repeats wrote for this piece. Three players share two bars of
+// quarters, and have adopted Ann's slur. Cy has proposed an up-bow, and Bo has accepted it.
+const trio_before_repeats = """
+  hgAAkScYKGwtukLkbgKCwJCD2gHAl2WhCNhdIHO/mPijKqd5wNPIk/RBMYLpB+QdYKEDOAz0YS3xwK71GQBpwVmC
+  wGNIgjgMfUzArvVCY3lAAKICOAx9TMCu9UJjecBuCUJib+CGXCAzPRU/X4V9iJ6JY8DBg8BuCcCu9aEFOAz0YUay
+  ENei48Cu9RkAacFZgsBjSMAMrOCkA8tg8munscBuCRkAacCu9cBuCRlAg8Cu9cBuCRmAncCu9cBuCRnAt8Cu9aQD
+  OAwHGPRhwK71wGNIGQBpwK71wKyEGUCDwK71wGNIGYCdwK71wKyEGcC3YGBEVHJpb4Pd5xH8GPxug8tg8munscDB
+  gxlAGsBuCYPLYPJrp7HAwYMZQBrArvWDy2Dya6exwMGDGYA0wG4Jg8tg8munscDBgxmANMCu9YPLYPJrp7HAwYMZ
+  wE7AbgmDy2Dya6exwMGDGcBOwK71g8tg8munscDBgxkAacBuCYPLYPJrp7HAwYMZAGnArvWDy2Dya6exwMGDGUCD
+  wG4Jg8tg8munscDBgxlAg8Cu9YPLYPJrp7HAwYMZgJ3AbgmDy2Dya6exwMGDGYCdwK71g8tg8munscDBgxnAt8Bu
+  CYPLYPJrp7HAwYMZwLfArvWhBSQf3zDYXfRhMrcZANJHUGFzc2FnZUEwAGPAwYPAbgnArvWkAwQGa0lL3WBDNCo4
+  qANXRPRhLfGhAzJLlJEb78DZ7MAlk8DcrwDADKyhAzJLlJEb78DZ7MAlk8DcrxlAGsCJTaEDMkuUkRvvwNnswCWT
+  wNyvGYA0wAysoQMyS5SRG+/A2ezAJZPA3K8ZwE7ADKyhAzJLlJEb78DZ7MAlk8DcrxkAacAMrKEDMkuUkRvvwNns
+  wCWTwNyvGUCDwAysoQMyS5SRG+/A2ezAJZPA3K8ZgJ3ADKyhAzJLlJEb78DZ7MAlk8DcrxnAt8AMrGBDNCo4qANX
+  RPRhLfGhAzJLlJEb78DZ7MAlk8DcrwDADKyhAzJLlJEb78DZ7MAlk8DcrxlAGsAMrKEDMkuUkRvvwNnswCWTwNyv
+  GYA0wAysoQMyS5SRG+/A2ezAJZPA3K8ZwE7ADKyhAzJLlJEb78DZ7MAlk8DcrxkAacAMrKEDMkuUkRvvwNnswCWT
+  wNyvGUCDwAysoQMyS5SRG+/A2ezAJZPA3K8ZgJ3ADKyhAzJLlJEb78DZ7MAlk8DcrxnAt8AMrGBDNCo4qANXRPRh
+  LfGhAzJLlJEb78DZ7MAlk8DcrwDADKyhAzJLlJEb78DZ7MAlk8DcrxlAGsAMrKEDMkuUkRvvwNnswCWTwNyvGYA0
+  wAysoQMyS5SRG+/A2ezAJZPA3K8ZwE7ADKyhAzJLlJEb78DZ7MAlk8DcrxkAacAMrKEDMkuUkRvvwNnswCWTwNyv
+  GUCDwAysoQMyS5SRG+/A2ezAJZPA3K8ZgJ3ADKyhAzJLlJEb78DZ7MAlk8DcrxnAt8AMrGBAYAA=
+  """
+
+test "a piece from before repeats keeps its agreements, and its proposal needs only the last player" {
+  row = codec.from_base64(trio_before_repeats.replace("\n", "")) else panic("it's base64")
+  var piece = bytes.read_row<Piece>(row) else panic("it should be readable")
+  trio = [passage(0, 8, violins + [Seat.viola])]
+  expect piece.score == anns_slur.adopted(score_of(["4*8", "4*8", "4*8"], trio))
+  expect piece.score.agreed_differences().size == 14 and piece.score.clashes() == []
+  expect piece.accept(0, ann, four) is :adopted
+  expect piece.score.part(:viola).notes[4].bow == :marked(:up)
 }

@@ -2,7 +2,8 @@
 """Takes the largest piece that's allowed through the built server, and then restarts it.
 
 Four parts of 400 notes share 30 passages, and 20 proposals each reverse a whole part. Last, a
-retyping takes off 400 marks. The server prints its mail, which is where the codes to join come from.
+retyping takes off 400 marks. Two more pieces do much the same with every note repeated, in one repeat and in
+400. The server prints its mail, which is where the codes to join come from.
 """
 import json
 import os
@@ -89,29 +90,64 @@ def slur(seat, index):
     return dict(draft=draft, seen=trace, comment="")
 
 
-def rehearse():
+def up_bow(seat, index, order):
+    """An up-bow on a note that went down, and its trace. It reverses all that's played from there on,
+    unless the note went up the second time, where the reversals then stop."""
+    turns = order[order.index((index, "first")):]
+    again = turns.index((index, "second"))
+    later = turns if again % 2 == 0 else turns[:again]
+    first = order.index(turns[0])
+    pairs = [(a, b) for i, a in enumerate(SEATS) for b in SEATS[i + 1:] if seat in (a, b)]
+    clashes = [dict(tick=i * SIXTEENTH, upper=a, lower=b, time=on) for a, b in pairs for i, on in later]
+    mark = dict(marked="up")
+    trace = dict(
+        edits=[dict(seat=seat, start=index * SIXTEENTH, was="alternating", now=mark)],
+        reversals=[dict(seat=seat, start=i * SIXTEENTH, direction=["up", "down"][at % 2], time=on)
+                   for at, (i, on) in enumerate(later, first)],
+        new_clashes=sorted(clashes, key=lambda it: it["tick"]), kept_clashes=[], cleared_clashes=[], asked=SEATS)
+    draft = dict(rebowings=[dict(seat=seat, start=index * SIXTEENTH, bow=mark)], differences=[])
+    return dict(draft=draft, seen=trace, comment="")
+
+
+def gather():
     players = [Player(name) for name in ["ann", "bo", "cy", "di"]]
     leader = players[0]
     quartet = leader.call("quartets/start", name="Meridian", seat=SEATS[0])
     for player, code in list(zip(players, leader.call("quartets/roster", id=quartet)["invitations"]))[1:]:
         player.call("seating/take_seat", quartet_id=quartet, code=code)
+    return players, quartet
 
+
+def rehearse(players, quartet, typed, change):
+    leader = players[0]
     piece = leader.call("pieces/add", quartet_id=quartet, details=dict(title="Moto perpetuo"))
     for player in players:
-        player.call("pieces/type_part", id=piece, change=dict(was="", now="16*400"))
+        player.call("pieces/type_part", id=piece, change=dict(was="", now=typed))
     for number in range(30):
         bar = number % 25 + 1
         span = dict(name=f"Bar {bar}", first_bar=bar, first_beat=1, last_bar=bar, last_beat=4, seats=SEATS)
         leader.call("passages/add", piece_id=piece, span=span)
     for player, seat in zip(players, SEATS):
         for index in range(1, 6):
-            assert player.call("proposals/propose", piece_id=piece, **slur(seat, index)) == "waiting"
+            assert player.call("proposals/propose", piece_id=piece, **change(seat, index)) == "waiting"
 
-    assert len(leader.call("inbox/waiting")) == 15
+    assert sum(it["piece_id"] == piece for it in leader.call("inbox/waiting")) == 15
     terms = leader.call("proposals/list", piece_id=piece)[0]["terms"]
     outcomes = [player.call("proposals/accept", piece_id=piece, seen=terms) for player in players[1:]]
     assert outcomes == ["waiting", "waiting", "adopted"], outcomes
-    return players, quartet, piece
+    return piece
+
+
+def rehearse_repeats(players, quartet):
+    times = ["first", "second"]
+    forms = [("|: 16*400 :|", [(i, on) for on in times for i in range(400)], 800),
+             (" :|: ".join(["16"] * 400) + " :|", [(i, on) for i in range(400) for on in times], 1)]
+    for typed, order, reversed_count in forms:
+        piece = rehearse(players, quartet, typed, lambda seat, number: up_bow(seat, 2 * number - 2, order))
+        assert len(players[0].call("pieces/sheet", id=piece)["score"]["agreed"]) == reversed_count * 3
+        players[0].call("pieces/type_part", id=piece, change=dict(was=typed, now="16*400"))
+        agreed = players[0].call("pieces/sheet", id=piece)["score"]["agreed"]
+        assert len(agreed) > 0 and all(it["time"] == "first" for it in agreed)
 
 
 def mark_and_clear(cellist, piece):
@@ -129,11 +165,19 @@ def mark_and_clear(cellist, piece):
     assert len(cellist.call("pieces/sheet", id=piece)["score"]["agreed"]) == 399 * 2
 
 
+def report(title):
+    print(f"{title}:")
+    for route, seconds in slowest.items():
+        print(f"  {route}: {seconds * 1000:.0f} ms at most")
+    slowest.clear()
+
+
 def main():
     server = start()
     try:
         wait_for(lambda: urllib.request.urlopen(f"{URL}/healthz"))
-        players, quartet, piece = rehearse()
+        players, quartet = gather()
+        piece = rehearse(players, quartet, "16*400", slur)
         leader = players[0]
         server.kill()
         server.wait()
@@ -143,12 +187,12 @@ def main():
         [listed] = leader.call("pieces/list", quartet_id=quartet)
         assert (listed["clash_count"], listed["proposal_count"]) == (0, 19), listed
         mark_and_clear(players[3], piece)
+        report("Without repeats")
+        rehearse_repeats(players, quartet)
+        report("With repeats")
     finally:
         server.kill()
         server.wait()
-
-    for route, seconds in slowest.items():
-        print(f"{route}: {seconds * 1000:.0f} ms at most")
 
 
 main()
