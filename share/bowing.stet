@@ -2,7 +2,7 @@
 import bytes { Bytes }
 import json { Json }
 import ./repeats { Repeat, Time, Turn, are_in_order, enters_second_ending, order_of_playing }
-import ./rhythm { Length }
+import ./rhythm { Length, max_notes }
 
 pub type Direction = down | up
 
@@ -31,6 +31,7 @@ pub type Part {
   claim every i in 1..@notes.size { @notes[i - 1].start < @notes[i].start }
   // The first note has no stroke to go on with.
   claim @notes.first()?.bow != :slurred
+  claim @notes.size <= max_notes
   claim are_in_order(@repeats)
   claim has_no_slur_into_second_ending(@notes, @repeats)
 
@@ -54,6 +55,7 @@ pub fn Part.new(
 ) -> Part {
   proved require every i in 1..notes.size { notes[i - 1].start < notes[i].start }
   proved require notes.first()?.bow != :slurred
+  proved require notes.size <= max_notes
   proved require are_in_order(repeats) and has_no_slur_into_second_ending(notes, repeats)
 
   Part { typed, notes, rests, repeats }

@@ -185,6 +185,14 @@ fn edits_in(seat: Seat, before: Part, after: Part) -> List<Edit> {
 
   var edits = List<Edit>()
   for i, note in before.notes {
+    invariant edits.is_empty() == every j in 0..i { after.notes[j].bow == before.notes[j].bow }
+    invariant every it: Edit {
+      edits.has(it) == any j in 0..i {
+        after.notes[j].bow != before.notes[j].bow
+          and it == edit_at(seat, before, j, after.notes[j].bow)
+      }
+    }
+
     now = after.notes[i].bow
     if now != note.bow { edits.push(edit_at(seat, before, i, now)) }
   }

@@ -1,9 +1,7 @@
 // Reads a part that's typed as note lengths, such as "|: 4. 8 8t*3 r4 | 2~8 8 4 :|".
 import ./bowing { Note, Part, Rest, TypedPart }
 import ./repeats { PlacedSign, Repeat, Sign, are_in_order }
-import ./rhythm { Bars, Dots, Length, Tuplet, Value, max_bars }
-
-pub const max_notes = 400
+import ./rhythm { Bars, Dots, Length, Tuplet, Value, max_bars, max_notes }
 
 // If there's a `mistake`, `part` has what came before it, so that the page can draw that much.
 pub data Reading { part: Part, mistake: Text? }
@@ -27,6 +25,8 @@ type Reader {
   claim is_laid_end_to_end(@notes, @rests)
   claim @tick == @notes.sum(ticks_of) + @rests.sum(rest => rest.length.ticks())
   claim if @is_tied { @notes.last() is some(last) and end_of(last) == @tick }
+  claim @signs.reached() <= @tick
+  claim @notes.size <= max_notes
 
 // Each note and rest starts at the sum of the lengths before it, so there's no gap or overlap.
 spec fn is_laid_end_to_end(notes: [Note], rests: [Rest]) -> Bool {
@@ -202,8 +202,15 @@ type SignReader {
   latest: PlacedSign? = none,
 }
   claim are_in_order(@repeats)
+  claim (@repeats.last()?.end else 0) <= (@start else @reached()) <= @reached()
+  claim if @first_ending is some(at) { @start is some(start) and start < at <= @reached() }
+
+spec fn SignReader.reached(self) -> Int { @latest?.tick else 0 }
 
 fn SignReader.read(edit self, placed: PlacedSign, bars: Bars) {
+  proved require @reached() <= placed.tick
+  claim @reached() <= placed.tick
+
   if placed.sign is not :second_ending { @check_second_ending_begun(bars) }
   match placed.sign {
     :open => {

@@ -1,5 +1,6 @@
 // A part's repeats, which are placed by ticks as the part is written, straight through, and the
 // order of playing that they give.
+import ./rhythm { max_notes }
 
 // It runs from `start` until just before `end`. A first ending runs to `end` too, and the second
 // ending then begins there.
@@ -24,7 +25,12 @@ pub type Time = first | second
 pub data Turn { index: Int, time: Time }
 
 // Whether what starts at this tick is played again.
-pub fn Repeat.plays_twice(self, tick: Int) -> Bool { @start <= tick < (@first_ending else @end) }
+pub fn Repeat.plays_twice(self, tick: Int) -> Bool {
+  claim if @first_ending is none { result == (@start <= tick and tick < @end) }
+  claim if @first_ending is some(ending) { result == (@start <= tick and tick < ending) }
+
+  @start <= tick < (@first_ending else @end)
+}
 
 // The repeat that plays this tick twice.
 pub fn repeat_at(repeats: [Repeat], tick: Int) -> Repeat? {
@@ -41,18 +47,93 @@ pub fn repeat_at(repeats: [Repeat], tick: Int) -> Repeat? {
 // The turns of the notes that have these starts.
 pub fn order_of_playing(starts: [Int], repeats: [Repeat]) -> List<Turn> {
   proved require are_in_order(repeats)
+  proved require starts.size <= max_notes
+  proved require every i in 1..starts.size { starts[i - 1] < starts[i] }
+  claim never panics
+  claim result.size <= 2 * starts.size
 
-  // A second time is due at its repeat's end, ahead of any note that's written there.
-  var turns = List<(Int, Int, Turn)>()
+  claim every turn: Turn { result.has(turn) == is_played(turn, starts, repeats) }
+
+  // There's only one such order, and it has no turn twice.
+  claim every j, later in result {
+    every i in 0..j { comes_before(result[i], later, starts, repeats) }
+  }
+
+  var queue = List<Due>()
   for index, start in starts {
-    turns.push((start, start, Turn { index, time: :first }))
+    invariant queue.size <= 2 * index
+    invariant every due in queue { due.turn.index < index and is_due(due, starts, repeats) }
+    invariant every turn: Turn {
+      if turn.index < index and is_played(turn, starts, repeats) {
+        any due in queue { due.turn == turn }
+      }
+    }
+
+    invariant every j, due in queue {
+      every i in 0..j { queue[i].turn != due.turn }
+    }
+
+    queue.push(Due { tick: start, turn: Turn { index, time: :first } })
     if repeat_at(repeats, start) is some(repeat) {
-      turns.push((repeat.end, start, Turn { index, time: :second }))
+      queue.push(Due { tick: repeat.end, turn: Turn { index, time: :second } })
     }
   }
 
-  turns.sort_by(it => (it.0, it.1))
-  turns.map(it => it.2)
+  queue.sort_by(due => (due.tick, due.turn.index))
+  prove every due in queue { is_due(due, starts, repeats) }
+  prove every j, due in queue {
+    every i in 0..j { queue[i].turn != due.turn }
+  }
+
+  prove every j, later in queue {
+    every i in 0..j { comes_before(queue[i].turn, later.turn, starts, repeats) }
+  } by {
+    due_in_order(queue[i], later, starts, repeats)
+  }
+
+  queue.map(due => due.turn)
+}
+
+// A second time is due at its repeat's end, ahead of any note that's written there.
+data Due { tick: Int, turn: Turn }
+
+// Every note is played, and those in a repeat but not in its first ending are played again.
+spec fn is_played(turn: Turn, starts: [Int], repeats: [Repeat]) -> Bool {
+  start = starts.get(turn.index) else return false
+  turn.time is :first or any repeat in repeats { repeat.plays_twice(start) }
+}
+
+spec fn is_due(due: Due, starts: [Int], repeats: [Repeat]) -> Bool {
+  start = starts.get(due.turn.index) else return false
+  match due.turn.time {
+    :first => due.tick == start
+    :second => any repeat in repeats { repeat.plays_twice(start) and repeat.end == due.tick }
+  }
+}
+
+proof fn due_in_order(a: Due, b: Due, starts: [Int], repeats: [Repeat]) {
+  require are_in_order(repeats) and every i in 1..starts.size { starts[i - 1] < starts[i] }
+  require is_due(a, starts, repeats) and is_due(b, starts, repeats) and a.turn != b.turn
+  require (a.tick, a.turn.index) <= (b.tick, b.turn.index)
+  claim comes_before(a.turn, b.turn, starts, repeats)
+
+  prove every j, start in starts {
+    every i in 0..j { starts[i] < start }
+  }
+
+  prove every j, repeat in repeats {
+    every i in 0..j { repeats[i].end <= repeat.start }
+  }
+}
+
+// The music goes on to a repeat's end, goes back for the second time, and only then goes on.
+spec fn comes_before(a: Turn, b: Turn, starts: [Int], repeats: [Repeat]) -> Bool {
+  (some(at_a), some(at_b)) = (starts.get(a.index), starts.get(b.index)) else return false
+  match (a.time, b.time) {
+    (:first, :second) => any repeat in repeats { repeat.plays_twice(at_b) and at_a < repeat.end }
+    (:second, :first) => any repeat in repeats { repeat.plays_twice(at_a) and repeat.end <= at_b }
+    else => at_a < at_b
+  }
 }
 
 pub table Sign  | typed: Str {

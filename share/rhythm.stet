@@ -5,6 +5,7 @@
 pub const whole_note = 26_880
 
 pub const max_bars = 64
+pub const max_notes = 400
 
 pub table Value | per_whole: Int | flags: Int {
   whole         | 1              | 0

@@ -95,7 +95,12 @@ pub fn Score.opposed(self) -> List<Difference> {
   found
 }
 
-fn Score.opposed_between(self, upper: Seat, lower: Seat, played: [List<Played>]) -> List<Difference> {
+fn Score.opposed_between(
+  self,
+  upper: Seat,
+  lower: Seat,
+  played: [List<Played>],
+) -> List<Difference> {
   require Int(upper) < Int(lower)
   proved require played == @parts.map(part => part.played())
   claim every place: Difference {
@@ -139,4 +144,11 @@ pub fn Score.drop_ended_agreements(edit self) {
   }
 
   @agreed.retain_all(Set.of(@opposed()))
+}
+
+// Agreeing to differ on one time hides nothing on the other.
+pub proof fn agreement_keeps_to_its_time(score: Score, place: Difference, other: Time) {
+  require other != place.time and score.differs_at(Difference { ..place, time: other })
+  require every it in score.agreed { it.time == place.time or it.tick != place.tick }
+  claim score.clashes().has(Difference { ..place, time: other })
 }

@@ -144,7 +144,7 @@ export mutation accept(
       "{deed}, and it was adopted",
       details: details,
     )
-  } else if piece != saved {
+  } else if piece.proposals != saved.proposals {
     history.record(edit db, edit tx, viewer, piece_id, deed)
   }
 

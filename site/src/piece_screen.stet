@@ -81,7 +81,9 @@ view PieceScreen(id: Text, proposal: Text? = none) at "/pieces/{id}" in Shell {
           pencil={edit @pencil}
         />
       }
-      if @sheet.score.end() > 0 { <Legend has_repeats={@sheet.score.parts.any(part => not part.repeats.is_empty())}/> }
+      if @sheet.score.end() > 0 {
+        <Legend has_repeats={@sheet.score.parts.any(part => not part.repeats.is_empty())}/>
+      }
       if @drawn is none and not @pencil.is_blank() {
         <button class="primary to-draft" on.click={Window.scroll_into_view("draft")}>
           "Review your draft"

@@ -82,12 +82,18 @@ pub fn bracket(from: F64, to: F64) -> Text {
 
 // A thick line at `x`, with a thin one and two dots on its right if `side` is 1, or its left if -1.
 pub fn repeat_sign(x: F64, side: F64) -> Text {
-  lines = "{move_to(x - 1.2, line_y - 14.0)}h2.4v28h-2.4z{move_to(x + 4.5 * side, line_y - 14.0)}v28z"
+  lines =
+    "{move_to(x - 1.2, line_y - 14.0)}h2.4v28h-2.4z{move_to(x + 4.5 * side, line_y - 14.0)}v28z"
   lines + dot(x + 8.5 * side, line_y - 4.0) + dot(x + 8.5 * side, line_y + 4.0)
 }
 
 // An ending's bracket. It has no hook at an end that runs on.
 pub fn ending(from: F64, to: F64, has_left_hook: Bool, has_right_hook: Bool) -> Text {
-  left = if has_left_hook { "{move_to(from, ending_y + 14.0)}v-14" } else { move_to(from, ending_y) }
+  left = if has_left_hook {
+    "{move_to(from, ending_y + 14.0)}v-14"
+  } else {
+    move_to(from, ending_y)
+  }
+
   "{left}H{to.to_fixed(1)}{if has_right_hook { "v14" } else { "" }}"
 }

@@ -90,7 +90,8 @@ pub fn Picture.notes(self, seat: Seat) -> List<DrawnNote> {
   notes
 }
 
-// A repeated note has a sign for each time, unless they're alike and there's nothing to tell of either.
+// A repeated note has a sign for each time, unless they're alike and there's nothing to tell of
+// either.
 pub fn DrawnNote.has_two_signs(self) -> Bool {
   [first, second] = @playings else return false
   first.is_reversed or not first.links.is_empty() or second != Playing { ..first, time: :second }

@@ -28,7 +28,11 @@ pub view ScoreView(
   live parts = seats.map(seat => copy picture.score.part(seat))
   live end = max(picture.score.end(), picture.score.passages.map(it => it.end).max() else 0)
   live systems = spacing.systems(@parts, @meter, @end.ceil_div(@meter.bar_ticks()), width)
-  live staves = Staves { seats, headroom: if @parts.all(part => part.repeats.is_empty()) { 0.0 } else { repeat_headroom } }
+  live staves = Staves {
+    seats,
+    headroom: if @parts.all(part => part.repeats.is_empty()) { 0.0 } else { repeat_headroom },
+  }
+
   live notes = seats.map(seat => picture.notes(seat))
   live passages =
     picture.score.passages.filter(passage => seats.any(seat => passage.seats.has(seat)))
@@ -61,7 +65,12 @@ pub view ScoreView(
           />
         }
         for link in picture.links if system.has(link.difference.tick) {
-          <LinkLine link={link} score={picture.score} x={system.x_of(link.difference.tick)} staves={@staves}/>
+          <LinkLine
+            link={link}
+            score={picture.score}
+            x={system.x_of(link.difference.tick)}
+            staves={@staves}
+          />
         }
       </svg>
     }

@@ -23,11 +23,22 @@ pub view StaffView(
 
   <g class="staff {seat.name}" transform="translate(0 {top})">
     <text class="seat-name" x="0" y={line_y + 4.0}>{seat.short}</text>
-    for (first, last) in runs(notes, note => note.has_two_signs() and note.playings[0].is_reversed) key first {
-      <Ribbon system={system} from={notes[first].spot.start} to={notes[last].spot.start} y={upper_sign_y}/>
+    for (first, last) in runs(notes, note => note.has_two_signs() and note.playings[0].is_reversed)
+        key first {
+      <Ribbon
+        system={system}
+        from={notes[first].spot.start}
+        to={notes[last].spot.start}
+        y={upper_sign_y}
+      />
     }
     for (first, last) in runs(notes, note => note.playings.last()?.is_reversed == true) key first {
-      <Ribbon system={system} from={notes[first].spot.start} to={notes[last].spot.start} y={sign_y}/>
+      <Ribbon
+        system={system}
+        from={notes[first].spot.start}
+        to={notes[last].spot.start}
+        y={sign_y}
+      />
     }
     <path class="solid" d={@engraved.solid}/>
     <path class="lines" d={@engraved.lines}/>
@@ -90,8 +101,13 @@ view Ending(system: System, number: Int, from: Int, until: Int) {
   (left, right) = (system.line_at(from) + 2.0, system.line_at(until) - 2.0)
 
   <g class="ending">
-    <path class="lines" d={glyphs.ending(left, right, system.has(from), number == 1 and until <= system.end)}/>
-    if system.has(from) { <text x={left + 4.0} y={ending_y + 12.0}>"{number}."</text> }
+    <path
+      class="lines"
+      d={glyphs.ending(left, right, system.has(from), number == 1 and until <= system.end)}
+    />
+    if system.has(from) {
+      <text x={left + 4.0} y={ending_y + 12.0}>"{number}."</text>
+    }
   </g>
 }
 
@@ -117,7 +133,14 @@ view NoteView(note: DrawnNote, x: F64, ...g) {
   live top = (if note.has_two_signs() { upper_sign_y } else { sign_y }) - 13.0
 
   <g class="note" id="note-{note.spot.seat.name}-{note.spot.start}" ...>
-    <rect class="target" x={x - 12.0} y={@top} width="24" height={staff_height - 11.0 - @top} rx="6"/>
+    <rect
+      class="target"
+      x={x - 12.0}
+      y={@top}
+      width="24"
+      height={staff_height - 11.0 - @top}
+      rx="6"
+    />
     if note.has_two_signs() {
       for playing in note.playings {
         y = if playing.time is :first { upper_sign_y } else { sign_y }
