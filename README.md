@@ -8,21 +8,30 @@ A bowing planner for a string quartet whose players practice in different cities
 
 ## Using it
 1. Create an account, start a quartet, and send the other three the links to their seats.
-2. Add a piece. Each player types their part, as in `4. 8 8t*3 r4 | 2~8 8 4`. That screen explains the signs.
+2. Add a piece. Each player types their part, as in `4. 8 8t*3 r4 | 2~8 8 4`. That screen explains the signs, and those for repeats are below.
 3. The leader marks the shared passages, and their clashes are drawn.
 4. Pick a note, and slur or mark it. The keys are the arrows, D for down-bow, U for up-bow, S to slur and X to unslur. "Match" drafts the bowings that bring the others along, and "Agree to differ" keeps a clash on purpose, for as long as those notes go opposite ways.
 5. Propose the draft. The players it needs find it on their first screen, and accept, decline or rework it. Nobody is sent mail about it.
+
+| Type | For |
+|-|-|
+| `\|: 4*4 :\|` | A repeat. The first can leave out its `\|:`, and then goes back to the start |
+| `:\|:` | The end of one repeat, and the start of the next |
+| `\|: 4*4 [1 1 :\| [2 2 2` | A repeat with a first ending and a second |
+
+A sign takes no time and may stand inside a bar, and bars are numbered as they're written. The bow is followed in the order of playing, and each time through has its own clashes and agreements. A note whose two times differ has two signs, numbered 1 and 2. The piece's screen warns if two parts' repeats differ.
 
 NOTES.md has the rules, who may do what, and what the owner has settled.
 
 ## How sure each rule is
 **Proved, for every score and change:**
 - Every length that can be written is a whole number of ticks, so nothing is rounded. When a part is read, each note and rest starts at the sum of the lengths before it. In every part, each note starts later than the one before.
-- Strokes alternate from a down-bow, a slur keeps the direction, and a mark sets it.
+- Every note is played once, and again if it's in a repeat and not in its first ending. The second time comes after the repeat's end, and before anything that's written later. No repeat is empty or inside another, and no slur leads into a second ending.
+- In that order, strokes alternate from a down-bow, a mark sets the direction on both times, and a slur keeps it only when its two notes are played one after the other. So a part is bowed as if it were written out.
 - A passage has exactly the moments from its first beat through its last, and the players who were chosen.
-- A clash is found exactly where two notes start on the same tick, in a passage that both players share, go opposite ways, and haven't been agreed. So an agreed difference is never found as a clash.
-- A change puts each slur or mark on the note that it names, except for a slur onto the first note. It leaves the other notes and the rhythm alone.
-- A change's trace lists exactly the slurs and marks that it alters, the notes that it reverses, however far on, and the clashes that it makes and clears.
+- A clash is found exactly where two notes start on the same tick, in a passage that both players share, and go opposite ways on a time that hasn't been agreed. First times are compared with first, and second with second. So an agreed difference is never found as a clash, and never hides one on the other time.
+- A change puts each slur or mark on the note that it names, except for a slur onto the first note or into a second ending. It leaves the other notes, the rhythm and the repeats alone.
+- A change's trace lists exactly the slurs and marks that it alters, the notes that it reverses, on either time and however far off, and the clashes that it makes and clears.
 - If a change has the same trace in two scores, it adds and removes the same slurs and marks in both. So what a player accepts can't shift to other notes.
 - Adopting a change agrees just the new clashes in its trace, and the old ones that it asked to keep. It hides no other clash, and leaves none that wasn't there before. It ends just the agreements whose notes it makes match.
 - A change asks everyone whose part it alters, both players of each difference that it would agree, and everyone with a note in a passage where it reverses a stroke. It asks nobody else.
@@ -31,10 +40,10 @@ NOTES.md has the rules, who may do what, and what the owner has settled.
 - Accepting adopts a proposal exactly when every other player who is asked has accepted those very terms and has their seat.
 
 **Proved for every mutation,** including any that's added later. `State.rules` also checks these on every save. A player consents by making the change themselves, or by having accepted a proposal that nobody has declined and that gives exactly the new score.
-- Nobody's part changes, no stroke in a shared passage is reversed, and no difference is agreed, without the consent of the players concerned. The exception is retyping one's own part to a new rhythm, which may reverse its later strokes.
-- Retyping keeps exactly the marks whose notes haven't moved, and the slurs that still join the same two notes. So it adds and moves none, and the same lengths typed another way lose none.
+- Nobody's part changes, no stroke in a shared passage is reversed on either time, and no difference is agreed, without the consent of the players concerned. The exception is retyping one's own part to a new rhythm or new repeats, which may reverse its strokes.
+- Retyping keeps exactly the marks whose notes haven't moved, and the slurs that still join the same two notes and don't lead into a second ending. So it adds and moves none, and the same lengths and repeats typed another way lose none.
 - A retyping that takes off slurs or marks adds a line to the history, worded from a list that has all of those and none that was kept. The wording is only tested.
-- No save keeps or makes an agreement unless both of its notes are there and go opposite ways. So an agreement hides a difference only if that has lasted ever since it was agreed, or since the upgrade if an earlier release saved it.
+- No save keeps or makes an agreement unless both of its notes are there and go opposite ways on its time. So an agreement hides a difference only if that has lasted ever since it was agreed, or since the upgrade if an earlier release saved it.
 - An agreement ends only by something that one of its two players does or accepts. While its notes go opposite ways, it only ends if one of them reopens it.
 - Once a change to the score has made an acceptance lapse, no later change brings it back, even if the score goes back to how it was.
 - Nobody accepts or declines for someone else, and a proposal is only declined by a player whom it asks. It stays until it's adopted or its proposer withdraws it, unless they've left. None of that makes an exception for the leader.
@@ -49,15 +58,15 @@ The proofs take the store's word for how it keeps rows, and say nothing of a cal
 
 **Only tested:**
 - That a valid request is accepted, since a server that refused everything would keep the rules too.
-- That each typed word is read as the right length, rest or tie, and that the part which was read is the one that's saved. The tracing, with how long agreements last, is also compared with a plain model that keeps time in fractions.
+- That each typed word is read as the right length, rest, tie or repeat sign, that wrong signs are refused, and that the part which was read is the one that's saved. The tracing, with how long agreements last, is also compared with a plain model that keeps time in fractions and writes each repeat out. That model also checks which slurs count as leading into a second ending.
 - That no other route tells an outsider anything of a quartet's parts, passages, proposals, comments or reasons for declining. Its rows are private, and the compiler checks that only three of the server's functions can open them.
 - That the rest of an earlier release's piece is read as it was saved, and that none of its lapsed acceptances counts again.
 - That taking a seat needs its link, and that a quartet with pieces or other players can't be deleted.
-- Stale screens, answers that cross, lost replies, restarts, and the largest piece.
-- Everything in the page, including "Match", the wording, printing, and that it draws the trace that it sends.
+- Stale screens, answers that cross, lost replies, restarts, and the largest pieces.
+- Everything in the page, including "Match", the warning about repeats, the wording, printing, and that it draws the trace that it sends.
 
 ## The code
-- share/ is the music, which the page and the server both run. Read rhythm, bowing, score and change.stet, in that order.
+- share/ is the music, which the page and the server both run. Read rhythm, repeats, bowing, score and change.stet, in that order.
 - src/ is the server. state.stet and rules.stet have the saved data and its rules, access.stet says who may see what, and piece.stet has the consent and the upgrade of older pieces. privacy.stet, and the proofs/ folders in src/ and share/, only hold proofs.
 - site/ is the page, which starts in site/src/app.stet. site/src/drawing/ engraves the score as SVG.
 - The .tests files are the tests, and `stet test --scripts` also runs the built server. After changing a saved type, run `stet accept`.
@@ -72,7 +81,7 @@ Stet's pages are experimental.
 For a hosting service, run `stet release --verify --target x86_64-linux-gnu` and then `stet deploy docker`, which adds a Dockerfile and out/backup. Ship everything in out/, and give it these settings. `stet doc DEPLOY BACKUPS` has the rest.
 - HOST=0.0.0.0 serves other machines, and PORT is 8080 by default. HOSTS lists the names that people call it by, separated by commas, such as notes.example.com or a router's nas.lan or nas.fritz.box. The server refuses any other, apart from an address or a local name such as localhost.
 - STET_BEHIND_PROXY=https says that a proxy in front of it handles TLS. With no proxy, as on a local network, set it to `none`. Passwords and cookies then travel unencrypted.
-- DATA is the folder that it saves in, which has to be on a disk that lasts. After the first start, set DATA_THERE=1, so that it won't start empty if that disk is missing. Back it up with `out/backup --from FOLDER --to NEW_FOLDER`, and never with cp. Do that before each upgrade too, since an earlier release may not start on a later one's data. One from before agreements could end won't, so going back to it takes that backup.
+- DATA is the folder that it saves in, which has to be on a disk that lasts. After the first start, set DATA_THERE=1, so that it won't start empty if that disk is missing. Back it up with `out/backup --from FOLDER --to NEW_FOLDER`, and never with cp. Do that before each upgrade too, since an earlier release may not start on a later one's data. One from before repeats won't, so going back to it takes that backup.
 - ADMIN_EMAIL and ADMIN_PASSWORD add an admin. Use an address that's yours, since its mail can reset the password. If no admin can sign in, a new address adds another.
 - **There's no storage quota, and anyone can join, so a stranger could fill the server.** All the data is held in memory, and one script can add several MB a second. To admit people only by invitation, set `anyone_may_join` to false in share/joining.stet before you make the release. An admin or staff member then invites each player at /people, and the player chooses a password by a mailed link. A seat's link alone no longer gets anyone an account. Accounts that were made earlier still work until they're disabled there.
 - Nobody can join until mail is set up. SMTP is the mail relay's HOST:PORT, and SMTP_LOGIN is user:password@HOST if it needs a login. MAIL_FROM is the sender's address, and SITE_URL is where a mail's links lead.
