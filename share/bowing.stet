@@ -63,6 +63,13 @@ pub fn Part.new(
 
 // Whether there's a note at `index` that may be slurred to the one before it.
 pub fn Part.can_slur_onto(self, index: Int) -> Bool {
+  claim result
+    == (index >= 1 and index < @notes.size and every repeat in @repeats {
+      repeat.first_ending is none
+        or repeat.end <= @notes[index - 1].start
+        or @notes[index].start < repeat.end
+    })
+
   0 < index < @notes.size
     and not enters_second_ending(@repeats, @notes[index - 1].start, @notes[index].start)
 }
