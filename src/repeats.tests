@@ -3,7 +3,7 @@ import calls
 import test_tabs { BrowserTab, css }
 import server/scenarios
 import ../share/bowing { TypedPart }
-import ../share/change { rebowing }
+import ../share/change { Change, rebowing }
 import ../share/score { between_violins, second_time, violins }
 import ./drafting { note, slur_from }
 import ./ensemble { Ensemble, accept_oldest, gathered, oldest_proposal, propose, type_in }
@@ -121,6 +121,24 @@ test "unlike repeats are warned of, and an agreement about the second time ends 
 
     for typed in ["4*4 | 2 2", "|: 4*4 | 2 2 :|"] { type_in(four.bo, id, typed) }
     expect four.score(id).clashes() == all_six and four.score(id).agreed.is_empty()
+  })
+}
+
+test "reopening an agreement about the second time says so, when it asks and in the history" {
+  play(() => {
+    four = gathered()
+    id = duet(four, "4*3 :|", "4 2 :|", 1)
+    _ = propose(four.ann, id, Change { differences: second_time([1]) })
+    _ = accept_oldest(four.bo, id)
+    expect four.score(id).clashes() == second_time([0])
+
+    tab = four.bo.open_tab("/pieces/{id}")
+    tab.click("Reopen with Violin I in Theme")
+    expect tab.is_visible("1 note the second time in Theme will count as clashing again.")
+    tab.click("Reopen")
+    expect latest_details(four, id) == [
+      "Violin I and Violin II had agreed to differ on 1 note the second time, at bar 1, beat 2.",
+    ]
   })
 }
 
