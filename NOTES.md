@@ -2,7 +2,7 @@
 
 ## Open questions
 - **Should a part that stops inside another's repeat be warned about?** It is, since the bars that both reach are played twice in one part and once in the other, so their second time isn't compared. The warning goes once the shorter part is typed as far as the same `:|`.
-- **What should "Match" give up when it can't have everything?** It always clears the chosen player's clashes. If a repeated note is agreed on one time only, and keeping that would leave a clash on the other, it makes both times match, which ends the agreement. If the chosen player slurs into a repeat, and no added mark brings the second time round, a mark takes that slur's place. Both are only drafted, and need the usual consent.
+- **What should "Match" give up when it can't have everything?** It always clears the chosen player's clashes. If a repeated note is agreed on one time only, and keeping that would leave a clash on the other, it makes both times match, which ends the two players' one-time agreements in that repeat. If the chosen player slurs into a repeat, and no added mark brings the second time round, a mark takes that slur's place. Both are only drafted, and need the usual consent.
 
 ## Rules that must always hold
 1. Strokes alternate down and up, starting down. A slur keeps its notes in one stroke, and a mark sets a stroke's direction. A part is bowed exactly as if it were written out in the order of playing, with its marks, and with the slurs whose notes still follow one another.

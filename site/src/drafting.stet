@@ -119,24 +119,25 @@ fn Lead.clashes(self, seat: Seat, part: Part) -> List<Difference> {
 }
 
 // A bowing is written once, so a repeated note that's agreed on just one time can't always be kept
-// apart then and match on the other. Matching comes first.
+// apart then and match on the other. Matching comes first, in a repeat where they conflict.
 fn Lead.followed_by(self, seat: Seat, part: Part) -> Part {
   is_off = part.played().any(it => @wanted(seat, it.start, it.time) == it.direction.opposite())
   if not is_off { return part }
-  rebowed = @rebow(seat, part)
-  if @clashes(seat, rebowed).is_empty() { return rebowed }
 
-  one_sided = @chosen.filter(it => {
-    is_compared_twice =
-      @directions.has((it.tick, Time.second)) and repeat_at(part.repeats, it.tick) is not none
-    is_compared_twice and not Time.all.all(time => @chosen.has(Difference { ..it, time }))
-  })
+  var lead = copy self
+  loop {
+    rebowed = lead.rebow(seat, part)
+    clashing = lead.clashes(seat, rebowed).filter_map(it => repeat_at(part.repeats, it.tick))
+    one_sided = lead.chosen.filter(it => {
+      clashing.any(repeat => repeat.plays_twice(it.tick))
+        and lead.directions.has((it.tick, Time.second))
+        and not Time.all.all(time => lead.chosen.has(Difference { ..it, time }))
+    })
 
-  Lead {
-    ..self,
-    agreed: @agreed.difference(one_sided),
-    chosen: @chosen.difference(one_sided),
-  }.rebow(seat, part)
+    if one_sided.is_empty() { return rebowed }
+    lead.agreed.remove_all(one_sided)
+    lead.chosen.remove_all(one_sided)
+  }
 }
 
 // The model's slurs and marks are copied where they fit, and a mark is added only where plain

@@ -99,6 +99,15 @@ test "following keeps a difference that's agreed on one time, unless the other w
     == [(:first_violin, 7, :alternating), (:first_violin, 8, :alternating)]
 }
 
+test "an agreement that Match has to give up costs none in another repeat" {
+  var score = score_of(["4*3 :|: 4 4 :|", "4 2 :|: 4 4 :|"], [passage(0, 5, violins)])
+  score.parts[0].set_bow(3, :marked(:up))
+  score.agreed = Set.of(second_time([0, 1]) + [between_violins(3)])
+  var draft = Change {}
+  follow(edit draft, score, score.passages[0], :second_violin)
+  expect draft.rebow(score).differences() == second_time([0, 1])
+}
+
 type Pattern = Int where 0 <= it < 5
 
 // `signs` go before the beats that have their indexes.
