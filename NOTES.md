@@ -1,8 +1,7 @@
 # Notes
 
 ## Open questions
-- **Should a part that stops inside another's repeat be warned about?** It is, since the bars that both reach are played twice in one part and once in the other, so their second time isn't compared. The warning goes once the shorter part is typed as far as the same `:|`.
-- **What should "Match" give up when it can't have everything?** It always clears the chosen player's clashes. If a repeated note is agreed on one time only, and keeping that would leave a clash on the other, it makes both times match, which ends the two players' one-time agreements in that repeat. If the chosen player slurs into a repeat, and no added mark brings the second time round, a mark takes that slur's place. Both are only drafted, and need the usual consent.
+- **Should "Accept all" accept a proposal that adopting an earlier one has changed?** It doesn't, though the ticket says that it accepts them all. The player hasn't been shown what that one would now do, so rule 6 comes first. It's left for them to look at again, and they're told so.
 
 ## Rules that must always hold
 1. Strokes alternate down and up, starting down. A slur keeps its notes in one stroke, and a mark sets a stroke's direction. A part is bowed exactly as if it were written out in the order of playing, with its marks, and with the slurs whose notes still follow one another.
@@ -21,6 +20,8 @@
 14. The leader's answer to a proposal counts for no more than anyone else's.
 15. Nobody has two seats in one quartet.
 16. No slur leads into a second ending.
+17. "Accept all" adopts no proposal that still needs another player.
+18. Every acceptance that "Accept all" gives has its line in the history.
 
 ## Settled by the owner
 - **Accepting turns the drawn clashes into agreed differences.** A player who would rather match reworks the proposal, so that their part follows.
@@ -30,6 +31,8 @@
 - **There's no storage quota.** README.md warns whoever puts the app online.
 - **An old agreement whose difference ended, and came back, under an earlier release stays agreed.** Either of its players can reopen it.
 - **The history shows its latest 100 entries.** Older lines are kept, but out of sight.
+- **A part that stops inside another's repeat gets the warning,** since the bars that both reach are played twice in one part and once in the other, so their second time isn't compared. The warning goes once the shorter part is typed as far as the same `:|`.
+- **"Match" always clears the chosen player's clashes, and gives up two things if it must.** If a repeated note is agreed on one time only, and keeping that would leave a clash on the other, it makes both times match, which ends the two players' one-time agreements in that repeat. If the chosen player slurs into a repeat, and no added mark brings the second time round, a mark takes that slur's place. Both are only drafted, and need the usual consent.
 
 ## Who may see and do what
 - **A visitor** may create an account and sign in.
@@ -52,6 +55,10 @@
 - Proposing counts as accepting. One decline ends a proposal, and a player may decline after accepting, until the last of the others accepts.
 - If the score changes what a proposal would do, every acceptance lapses, the proposer's too. A player's acceptance doesn't count while they're out of their seat. It does if they're back in it before anyone else accepts.
 - On a piece's screen, the first proposal that needs the player is drawn unasked. After that, each waits for "Review it", so that one never takes the place of another that they're reading.
+- "Accept all" is offered when two or more of a piece's proposals need the player. It doesn't count one that's declined, doesn't ask them or has their acceptance already, and a shelved piece has none.
+- It asks once, with what each would do in words, and then accepts just those, oldest first, each as "Accept" would. One that arrives meanwhile isn't among them, and one that has since changed, gone or been declined is passed over. The player's draft stays.
+- Afterward it says how many are in the score, wait for others, need another look or no longer need the player. Each acceptance is saved by itself, so if it's cut off, those that it gave stand and the rest still wait.
+- Accepting again, as from a screen that's behind, adds no second line to the history.
 - A declined proposal stays until its proposer dismisses it. Anyone may clear away the proposals of a player who has left.
 - An agreement is between two seats at one moment, on one time. It lasts while both have a note that starts there and the two go opposite ways on that time, unless one of them reopens it. One about the second time ends if either note is no longer repeated. An agreement outlasts a change that reverses both notes, a change of player, and the removal of its passage.
 - Once an adopted change or a saved retyping makes the two notes match, or takes either away, the agreement has ended for good, whether or not a passage covers it then. Nobody is asked just for that, and a later difference there is a clash like any other. A draft or a waiting proposal ends nothing.
