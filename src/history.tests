@@ -2,6 +2,7 @@ import test_tabs { css }
 import server/scenarios
 import ../share/change { Change, rebowing }
 import ../share/score { between_violins, violins }
+import ../share/seats { Seat }
 import ./ensemble { accept_oldest, gathered, oldest_proposal, propose, type_in }
 import ./main { play }
 import ./proposals { anns_slur }
@@ -66,5 +67,17 @@ test "a retyping's line names each slur and mark that it took off, and none that
       "Took off the down-bow at bar 2, beat 2",
       "Took off the down-bow at bar 2, beat 3",
     ]
+  })
+}
+
+test "an acceptance has one line, even if it's given again after someone else's" {
+  play(() => {
+    four = gathered()
+    id = four.add_piece(["4*4", "4*4", "4*4", "4*4"])
+    four.mark(id, 1, 1, Seat.all)
+    _ = propose(four.ann, id, anns_slur)
+    for player in [four.bo, four.cy, four.bo] { expect accept_oldest(player, id) is :waiting }
+    expect four.di.send(Server.history.recent(id))[..3].map(it => it.sentence)
+      == ["Cy accepted Ann's proposal", "Bo accepted Ann's proposal", "Ann proposed a change"]
   })
 }

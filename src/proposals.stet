@@ -144,7 +144,7 @@ export mutation accept(
       "{deed}, and it was adopted",
       details: details,
     )
-  } else if piece.proposals != saved.proposals {
+  } else if saved.proposals[index].waiting_for(trace, viewer.quartet).has(viewer.player.seat) {
     history.record(edit db, edit tx, viewer, piece_id, deed)
   }
 
