@@ -133,6 +133,9 @@ a.tile:hover { border-color: var(--primary) }
 .comment { font: italic 1rem var(--font-heading) }
 .voters, .answers { --gap: .375rem }
 .meaning, .asked { padding: .5rem .625rem; border-radius: var(--radius); background: var(--muted) }
+.accept-all { overflow-wrap: anywhere }
+.accept-all .card { --gap: .625rem; padding: .875rem 1rem }
+.accept-all .card > * { margin: 0 }
 
 @media screen and (min-width: 1001px) {
   .panel { position: sticky; top: calc(var(--look-bars) + 1rem); max-height: calc(100dvh - var(--look-bars) - 2rem); overflow-y: auto }

@@ -8,6 +8,7 @@ import ../../share/seats { Seat }
 import ../../share/wording
 import ../../src/pieces { Sheet }
 import ../../src/proposals { ShownProposal }
+import ./accept_all { AcceptAllDialog }
 import ./bowing_editor { BowingEditor, Pencil }
 import ./draft_card { DraftCard }
 import ./drawing/legend { Legend }
@@ -28,6 +29,8 @@ view PieceScreen(id: Text, proposal: Text? = none) at "/pieces/{id}" in Shell {
   var focus: Focus = if proposal is some(chosen) { :proposal(chosen) } else { :whatever_needs_me }
   var is_solo = false
   var tab = Tab.passages
+  var to_accept: List<ShownProposal>? = none
+  live needing_me = @proposals.filter(it => it.may_accept)
   live drawn = to_draw(@proposals, @focus, @pencil)
   live seats: List<Seat> = if @is_solo and @drawn is none { [@sheet.my_seat] } else { Seat.all }
 
@@ -96,6 +99,9 @@ view PieceScreen(id: Text, proposal: Text? = none) at "/pieces/{id}" in Shell {
       }
       if not @proposals.is_empty() {
         <section class="stack proposals" aria-label="Proposals">
+          if @needing_me.size >= 2 {
+            <button on.click={@to_accept = @needing_me}>"Accept all {@needing_me.size}"</button>
+          }
           for listed in @proposals key listed.terms.id {
             <ProposalCard
               sheet={@sheet}
@@ -130,6 +136,9 @@ view PieceScreen(id: Text, proposal: Text? = none) at "/pieces/{id}" in Shell {
         </tabs.Panel>
       </div>
     </aside>
+    if @to_accept is some(offered) {
+      <AcceptAllDialog sheet={@sheet} offered={offered} on.close={@to_accept = none}/>
+    }
     <tooltips.Tooltips/>
   </main>
 }

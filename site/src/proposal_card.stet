@@ -97,7 +97,7 @@ view Standing(sheet: Sheet, proposal: ShownProposal) {
 }
 
 // Says why this player is asked, and what their acceptance would commit them to.
-fn meaning_for_me(sheet: Sheet, trace: Trace) -> Text {
+pub fn meaning_for_me(sheet: Sheet, trace: Trace) -> Text {
   var text: Text = if trace.edits_part_of(sheet.my_seat) {
     "This changes your part."
   } else {
