@@ -1,10 +1,11 @@
 // "Accept all", in the page.
-import test_tabs { BrowserTab, css }
+import calls { Seen }
+import test_tabs { BrowserTab, becomes_true, css, wait }
 import server/scenarios
 import ../share/change { rebowing }
 import ../share/score { violins }
 import ./drafting { slur_from }
-import ./ensemble { Ensemble, accept_oldest, gathered, oldest_proposal, propose }
+import ./ensemble { Ensemble, accept_oldest, gathered, oldest_proposal, propose, type_in }
 import ./history
 import ./main { play }
 import ./pieces
@@ -152,7 +153,9 @@ test "the player's draft stays, with its reason" {
     tab.click("Back to the score")
     slur_from(tab, :second_violin, 6)
     tab.type("Say why (optional)", "A softer ending")
-    accept_all(tab, 2)
+    tab.click("Accept all 2")
+    tab.press("u")  // The editor's keys do nothing while the question is open.
+    tab.click("Accept them")
     expect bos_lines(four, id) == [adopted_anns, adopted_cys]
     expect tab.texts(css(".draft .edits"))
       == ["Violin II: slur from bar 2, beat 3 to bar 2, beat 4"]
@@ -179,6 +182,7 @@ test "the question says what each would do, and Cancel accepts none" {
     id = with_proposals(four, 2)
     tab = four.bo.open_tab("/pieces/{id}")
     tab.click("Accept all 2")
+    expect tab.is_focused(css(".accept-all h2"))
     expect tab.texts(css(".accept-all :is(h3, li, .meaning)")) == [
       "Ann proposes",
       "Violin I: slur from bar 1, beat 1 to bar 1, beat 2",
@@ -193,5 +197,156 @@ test "the question says what each would do, and Cancel accepts none" {
     ]
     tab.click("Cancel")
     expect bos_lines(four, id) == [] and tab.is_visible("Accept all 2")
+  })
+}
+
+// ## Proposals that get in each other's way
+
+test "one that an earlier adoption has changed isn't accepted, and those after it still are" {
+  play(() => {
+    four = gathered()
+    id = with_proposals(four, 1)
+
+    // Bo is shown that this makes a clash on beat 4. After the first slur it would clear one.
+    _ = propose(four.ann, id, rebowing(:first_violin, 3, :slurred))
+    _ = propose(four.cy, id, rebowing(:viola, 4, :marked(:up)))
+    tab = four.bo.open_tab("/pieces/{id}")
+    accept_all(tab, 3)
+    expect told(tab) == ["2 are in the score, and 1 has changed and needs another look."]
+    expect strokes(four, id, :first_violin) == "ddududud"
+    expect oldest_proposal(four.bo, id).waiting_for == violins
+    expect bos_lines(four, id) == [adopted_anns, adopted_cys]
+    expect tab.is_visible("Review it") and not tab.is_visible("Accept")
+  })
+}
+
+test "one whose acceptance a later adoption makes lapse isn't said to wait for others" {
+  play(() => {
+    four = gathered()
+    id = with_proposals(four, 1)
+    four.ann.send(Server.proposals.withdraw(id, oldest_proposal(four.ann, id).terms.id))
+    _ = propose(four.ann, id, rebowing(:cello, 0, :marked(:up)))
+    _ = propose(four.di, id, rebowing(:cello, 7, :slurred))
+    tab = four.bo.open_tab("/pieces/{id}")
+    accept_all(tab, 2)
+    expect told(tab) == ["1 is in the score, and 1 has changed and needs another look."]
+    expect oldest_proposal(four.bo, id).waiting_for == [:second_violin, :cello]
+  })
+}
+
+test "of two that are the same, the first is adopted and the second has nothing left to do" {
+  play(() => {
+    four = gathered()
+    id = with_proposals(four, 1)
+    _ = propose(four.ann, id, anns_slur)
+    tab = four.bo.open_tab("/pieces/{id}")
+    accept_all(tab, 2)
+    expect told(tab) == ["1 is in the score, and 1 no longer needs you."]
+    expect bos_lines(four, id) == [adopted_anns]
+  })
+}
+
+// ## What happens while it asks, or while it accepts
+
+type Meanwhile = withdrawn | declined | accepted_elsewhere | retyped | newly_proposed
+
+table told_after(event: Meanwhile) -> Str {
+  :withdrawn or :declined                => "2 are in the score, and 1 no longer needs you."
+  :retyped                               => "2 are in the score, and 1 has changed and needs another look."
+  :accepted_elsewhere or :newly_proposed => "2 are in the score, and 1 waits for others."
+}
+
+test "whatever happens while the question is open, only what it showed is accepted, and once" {
+  event = each(Meanwhile.all)
+  play(() => {
+    four = gathered()
+    id = with_proposals(four, 3)
+    third = four.bo.send(Server.proposals.list(id))[2].terms
+    tab = four.bo.open_tab("/pieces/{id}")
+    tab.click("Accept all 3")
+    match event {
+      :withdrawn => four.ann.send(Server.proposals.withdraw(id, third.id))
+      :declined => four.di.send(Server.proposals.decline(id, third.id, ""))
+      :accepted_elsewhere => _ = four.bo.send(Server.proposals.accept(id, Seen.of(third)))
+      :retyped => type_in(four.di, id, "4*6")
+      :newly_proposed => _ = propose(four.di, id, rebowing(:cello, 7, :slurred))
+    }
+
+    wait(5s)
+    tab.click("Accept them")
+    expect told(tab) == [told_after(event)] and tab.count(css("[role=alert]:not(:empty)")) == 0
+    expect bos_lines(four, id) == match event {
+      :accepted_elsewhere => [accepted_anns, adopted_anns, adopted_cys]
+      :newly_proposed => [adopted_anns, adopted_cys, accepted_anns]
+      else => [adopted_anns, adopted_cys]
+    }
+  })
+}
+
+test "if the piece is shelved while the question is open, it says so and accepts none" {
+  play(() => {
+    four = gathered()
+    id = with_proposals(four, 2)
+    tab = four.bo.open_tab("/pieces/{id}")
+    tab.click("Accept all 2")
+    four.ann.send(Server.pieces.set_shelved(id, true))
+    wait(5s)
+    tab.click("Accept them")
+    expect tab.has_text(css(".accept-all"), "This piece has been shelved.")
+    expect bos_lines(four, id) == [] and told(tab) == []
+  })
+}
+
+test "each is accepted once, whatever the network does" {
+  play(() => {
+    four = gathered()
+    id = with_proposals(four, 3)
+    tab = four.bo.open_tab("/pieces/{id}")
+    tab.set_network(each(:lost_request(2), :lost_reply(2), :repeat(5s)))
+    accept_all(tab, 3)
+    expect becomes_true(45s, () => told(tab) == ["2 are in the score, and 1 waits for others."])
+    wait(10s)
+    expect bos_lines(four, id) == [adopted_anns, adopted_cys, accepted_anns]
+  })
+}
+
+test "if an outage cuts it off, it says how far it got, and another press does the rest" {
+  play(() => {
+    four = gathered()
+    id = with_proposals(four, 3)
+    tab = four.bo.open_tab("/pieces/{id}")
+    tab.set_network(:late_reply(1s))
+    accept_all(tab, 3)
+    tab.set_network(:offline)
+    wait(2m)
+    expect tab.is_visible("Accepted 1 of 3 so far.") and bos_lines(four, id) == [adopted_anns]
+
+    tab.set_network(:ok)
+    wait(1m)
+    tab.click("Accept them")
+    expect told(tab) == ["2 are in the score, and 1 waits for others."]
+    expect bos_lines(four, id) == [adopted_anns, adopted_cys, accepted_anns]
+  })
+}
+
+test "if two players accept all at once, each proposal is adopted once, by whoever comes second" {
+  is_bo_first = each(false, true)
+  play(() => {
+    four = gathered()
+    id = four.add_piece(["4*8", "4*8", "4*8", "4*8"])
+    four.mark(id, 1, 1, violins + [:cello])
+    four.mark(id, 2, 2, [:second_violin, :viola, :cello])
+    _ = propose(four.ann, id, anns_slur)
+    _ = propose(four.cy, id, rebowing(:viola, 4, :marked(:up)))
+    (bo, di) = (four.bo.open_tab("/pieces/{id}"), four.di.open_tab("/pieces/{id}"))
+    bo.set_network(if is_bo_first { :late_reply(1s) } else { :late_request(1s) })
+    for tab in [bo, di] { accept_all(tab, 2) }
+    wait(3s)
+    expect four.score(id).agreed_differences().size == 14 and four.score(id).clashes() == []
+    expect bos_lines(four, id)
+      == [if is_bo_first { accepted_anns } else { adopted_anns }, adopted_cys]
+    expect told(di) == [
+      if is_bo_first { "1 is in the score, and 1 waits for others." } else { "2 wait for others." },
+    ]
   })
 }
