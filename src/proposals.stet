@@ -1,4 +1,6 @@
 // Proposing a change of bowing, and answering one.
+part proofs/proposals
+
 import calls { Seen }
 import server/backend { Tx, User }
 import ../share/change { Change, Trace, as_change_does_the_same }
