@@ -3,7 +3,7 @@
 
 Four parts of 400 notes share 30 passages, and 20 proposals each reverse a whole part. Last, a
 retyping takes off 400 marks. Two more pieces do much the same with every note repeated, in one repeat and in
-400. The server prints its mail, which is where the codes to join come from.
+400. On one more, the players accept all. The server prints its mail, which is where the codes to join come from.
 """
 import json
 import os
@@ -118,7 +118,7 @@ def gather():
     return players, quartet
 
 
-def rehearse(players, quartet, typed, change):
+def fill_piece(players, quartet, typed, change):
     leader = players[0]
     piece = leader.call("pieces/add", quartet_id=quartet, details=dict(title="Moto perpetuo"))
     for player in players:
@@ -130,7 +130,11 @@ def rehearse(players, quartet, typed, change):
     for player, seat in zip(players, SEATS):
         for index in range(1, 6):
             assert player.call("proposals/propose", piece_id=piece, **change(seat, index)) == "waiting"
+    return piece
 
+
+def rehearse(players, quartet, typed, change):
+    leader, piece = players[0], fill_piece(players, quartet, typed, change)
     assert sum(it["piece_id"] == piece for it in leader.call("inbox/waiting")) == 15
     terms = leader.call("proposals/list", piece_id=piece)[0]["terms"]
     outcomes = [player.call("proposals/accept", piece_id=piece, seen=terms) for player in players[1:]]
@@ -148,6 +152,32 @@ def rehearse_repeats(players, quartet):
         players[0].call("pieces/type_part", id=piece, change=dict(was=typed, now="16*400"))
         agreed = players[0].call("pieces/sheet", id=piece)["score"]["agreed"]
         assert len(agreed) > 0 and all(it["time"] == "first" for it in agreed)
+
+
+def accept_all(player, piece):
+    """Makes the calls that the page makes for "Accept all"."""
+    outcomes = []
+    for shown in player.call("proposals/list", piece_id=piece):
+        if shown["may_accept"]:
+            try:
+                outcomes.append(player.call("proposals/accept", piece_id=piece, seen=shown["terms"]))
+            except SystemExit as refusal:
+                if "affect you" not in str(refusal):
+                    raise
+                outcomes.append("not asked")
+    return outcomes
+
+
+def all_accept_all(players, quartet):
+    """The violist is the last whom the cellist's proposals need. Adopting the first reverses the whole
+    part, so the other four then reverse nothing, and everyone is asked again about the rest."""
+    order = [(i, on) for on in ["first", "second"] for i in range(400)]
+    piece = fill_piece(players, quartet, "|: 16*400 :|", lambda seat, number: up_bow(seat, 2 * number - 2, order))
+    assert [accept_all(player, piece) for player in players[:3]] == [
+        ["waiting"] * 15, ["waiting"] * 15, ["waiting"] * 10 + ["adopted"] + ["not asked"] * 4]
+    assert accept_all(players[0], piece) == ["waiting"] * 15
+    lines = players[0].call("history/recent", piece_id=piece)
+    assert sum(" accepted " in it["sentence"] for it in lines) == 15 + 15 + 11 + 15
 
 
 def mark_and_clear(cellist, piece):
@@ -190,6 +220,8 @@ def main():
         report("Without repeats")
         rehearse_repeats(players, quartet)
         report("With repeats")
+        all_accept_all(players, quartet)
+        report("Accept all")
     finally:
         server.kill()
         server.wait()
