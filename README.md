@@ -12,6 +12,7 @@ A bowing planner for a string quartet whose players practice in different cities
 3. The leader marks the shared passages, and their clashes are drawn.
 4. Pick a note, and slur or mark it. The keys are the arrows, D for down-bow, U for up-bow, S to slur and X to unslur. "Match" drafts the bowings that bring the others along, and "Agree to differ" keeps a clash on purpose, for as long as those notes go opposite ways.
 5. Propose the draft. The players it needs find it on their first screen, and accept, decline or rework it. Nobody is sent mail about it.
+6. When two or more of a piece's proposals need you, a button above them, such as "Accept all 3", lists what each would do and then accepts them, oldest first. If adopting one changes what another would do, that one is left for you to look at again.
 
 | Type | For |
 |-|-|
@@ -38,6 +39,8 @@ NOTES.md has the rules, who may do what, and what the owner has settled.
 - A piece that an earlier release saved keeps exactly the agreements whose notes are there and go opposite ways.
 - Proposing or accepting counts only in the player's own name, and for the trace that their page sent as the one it showed. A declined proposal can't be accepted.
 - Accepting adopts a proposal exactly when every other player who is asked has accepted those very terms and has their seat.
+- Accepting a waiting proposal adds one line to the piece's history, unless the player had accepted those terms already and it goes on waiting. What the line says, and that such a repeat adds none, are only tested.
+- "Accept all" sends the same request as "Accept", once for each proposal, so the three rules above hold for it too. That it sends those, and which and in what order, is only tested.
 
 **Proved for every mutation,** including any that's added later. `State.rules` also checks these on every save. A player consents by making the change themselves, or by having accepted a proposal that nobody has declined and that gives exactly the new score.
 - Nobody's part changes, no stroke in a shared passage is reversed on either time, and no difference is agreed, without the consent of the players concerned. The exception is retyping one's own part to a new rhythm or new repeats, which may reverse its strokes.
@@ -63,7 +66,7 @@ The proofs take the store's word for how it keeps rows, and say nothing of a cal
 - That the rest of an earlier release's piece is read as it was saved, and that none of its lapsed acceptances counts again.
 - That taking a seat needs its link, and that a quartet with pieces or other players can't be deleted.
 - Stale screens, answers that cross, lost replies, restarts, and the largest pieces.
-- Everything in the page, including "Match", the warning about repeats, the wording, printing, and that it draws the trace that it sends.
+- Everything in the page, including "Match", what "Accept all" counts and reports, the warning about repeats, the wording, printing, and that it draws the trace that it sends.
 
 ## The code
 - share/ is the music, which the page and the server both run. Read rhythm, repeats, bowing, score and change.stet, in that order.
