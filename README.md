@@ -25,48 +25,56 @@ A sign takes no time and may stand inside a bar, and bars are numbered as they'r
 NOTES.md has the rules, who may do what, and what the owner has settled.
 
 ## How sure each rule is
-**Proved, for every score and change:**
-- Every length that can be written is a whole number of ticks, so nothing is rounded. When a part is read, each note and rest starts at the sum of the lengths before it. In every part, each note starts later than the one before.
-- Every note is played once, and again if it's in a repeat and not in its first ending. The second time comes after the repeat's end, and before anything that's written later. No repeat is empty or inside another, and no slur leads into a second ending.
-- In that order, strokes alternate from a down-bow, a mark sets the direction on both times, and a slur keeps it only when its two notes are played one after the other. So a part is bowed as if it were written out.
-- A passage has exactly the moments from its first beat through its last, and the players who were chosen.
-- A clash is found exactly where two notes start on the same tick, in a passage that both players share, and go opposite ways on a time that hasn't been agreed. First times are compared with first, and second with second. So an agreed difference is never found as a clash, and never hides one on the other time.
-- A change puts each slur or mark on the note that it names, except for a slur onto the first note or into a second ending. It leaves the other notes, the rhythm and the repeats alone.
-- A change's trace lists exactly the slurs and marks that it alters, the notes that it reverses, on either time and however far off, and the clashes that it makes and clears.
-- If a change has the same trace in two scores, it adds and removes the same slurs and marks in both. So what a player accepts can't shift to other notes.
-- Adopting a change agrees just the new clashes in its trace, and the old ones that it asked to keep. It hides no other clash, and leaves none that wasn't there before. It ends just the agreements whose notes it makes match.
-- A change asks everyone whose part it alters, both players of each difference that it would agree, and everyone with a note in a passage where it reverses a stroke. It asks nobody else.
-- A piece that an earlier release saved keeps exactly the agreements whose notes are there and go opposite ways.
-- Proposing or accepting counts only in the player's own name, and for the trace that their page sent as the one it showed. A declined proposal can't be accepted.
-- Accepting adopts a proposal exactly when every other player who is asked has accepted those very terms and has their seat.
-- Accepting a waiting proposal adds one line to the piece's history, unless the player had accepted those terms already and it goes on waiting. What the line says, and that such a repeat adds none, are only tested.
-- "Accept all" sends the same request as "Accept", once for each proposal, so the three rules above hold for it too. That it sends those, and which and in what order, is only tested.
+A *change* is some slurs, marks or differences to agree, and its *trace* is the list of all that it would do. A note is known by the moment at which it starts, as written. Its *times* are the first and second time through a repeat.
 
-**Proved for every mutation,** including any that's added later. `State.rules` also checks these on every save. A player consents by making the change themselves, or by having accepted a proposal that nobody has declined and that gives exactly the new score.
+**Proved, for every score and change:**
+- No length is rounded. When a part is read, each note and rest starts at the sum of the lengths before it. In every part, each note starts later than the one before.
+- Every note is played once, and again if it's in a repeat and not in its first ending. The second time comes after the repeat's end, and before anything that's written later. No repeat is empty or inside another, and no slur leads into a second ending.
+- In that order, strokes alternate from a down-bow. A mark sets the direction on both times, and a slur keeps it only when its two notes are played one after the other.
+- A passage has exactly the moments from its first beat through its last, and the players who were chosen.
+- A clash is found exactly where two notes start at the same moment, in a passage that both players share, and go opposite ways on a time that hasn't been agreed. First times are compared with first, and second with second. So an agreed difference is never found as a clash, and never hides one on the other time.
+- A change puts each slur or mark on the note that it names, except for a slur onto the first note or into a second ending. It leaves the other notes, the rhythm and the repeats alone.
+- A trace lists exactly the slurs and marks that the change alters, the notes that it reverses, on either time and however far off, and the clashes that it makes and clears.
+- If the score moves on and a proposal's trace stays the same, it still adds and removes the same slurs and marks.
+- Adopting a change agrees just the new clashes in its trace, and the old ones that it asked to keep. It hides no other clash, and leaves none that wasn't there before. It ends just the agreements whose notes it makes match.
+- A change asks everyone whose part it alters, and both players of each difference that it would agree. If it reverses a stroke in a passage, it also asks each of that passage's players who starts a note there. It asks nobody else.
+- A piece that an earlier release saved keeps exactly the agreements whose notes are there and go opposite ways.
+
+**Proved of each proposal or acceptance that the server gets.** "Accept all" sends one acceptance for each proposal.
+- It counts only in the player's own name, and only for the trace that their page sent with it. A declined proposal can't be accepted.
+- A proposal is adopted exactly when every player whom it asks has accepted that very trace, and is still in their seat.
+- An acceptance adds one line to the piece's history, unless it only repeats the player's earlier one and adopts nothing.
+
+**Proved of every save,** including any that later code makes. The server also checks these as it saves. A player consents by making the change themselves, or by having accepted a proposal that nobody has declined and that gives exactly the new score.
 - Nobody's part changes, no stroke in a shared passage is reversed on either time, and no difference is agreed, without the consent of the players concerned. The exception is retyping one's own part to a new rhythm or new repeats, which may reverse its strokes.
-- Retyping keeps exactly the marks whose notes haven't moved, and the slurs that still join the same two notes and don't lead into a second ending. So it adds and moves none, and the same lengths and repeats typed another way lose none.
-- A retyping that takes off slurs or marks adds a line to the history, worded from a list that has all of those and none that was kept. The wording is only tested.
-- No save keeps or makes an agreement unless both of its notes are there and go opposite ways on its time. So an agreement hides a difference only if that has lasted ever since it was agreed, or since the upgrade if an earlier release saved it.
+- Retyping keeps a mark exactly when a note still starts at its moment. It keeps a slur exactly when that's true of both ends, and no new note or `[2` comes between them. It adds none. So bowings stay at their bar and beat, and don't follow the music if a bar is typed in before them.
+- A retyping that takes off slurs or marks adds a line to the history, made from a list of exactly those.
+- An agreement hides a difference only if the two notes have gone opposite ways ever since it was agreed. For one that an earlier release saved, that counts from the upgrade.
 - An agreement ends only by something that one of its two players does or accepts. While its notes go opposite ways, it only ends if one of them reopens it.
 - Once a change to the score has made an acceptance lapse, no later change brings it back, even if the score goes back to how it was.
-- Nobody accepts or declines for someone else, and a proposal is only declined by a player whom it asks. It stays until it's adopted or its proposer withdraws it, unless they've left. None of that makes an exception for the leader.
+- Nobody accepts or declines for someone else, not even the leader, and only a player whom a proposal asks can decline it. It stays until it's adopted or its proposer withdraws it, or anyone does once they've left.
 - A shelved piece isn't changed, except that the leader can bring it back.
 - Only a quartet's players change its music, only its leader marks passages, and nobody is put in a seat by someone else or takes a second one.
 - The meter only changes while the score has no notes, rests or passages.
 - No piece is deleted or moved to another quartet, and no line of its history is altered or removed.
 
-**Proved of privacy:** what's in a piece makes no difference to what an outsider gets when they ask for a score, its proposals or its history, even as a refusal.
+**Proved of privacy:** someone outside the quartet who asks for a piece's score, proposals or history learns nothing of its score or proposals, even from a refusal. That they can't read the history's own lines is only tested.
 
-The proofs take the store's word for how it keeps rows, and say nothing of a call that panics. Those about mutations cover this program's changes, and not rows that something else saved. They judge one change at a time, by the passages and seats as they are then. So they don't stop a player from shedding bowings by retyping twice, or the leader from first removing a passage or a player. The owner allows both.
+The proofs trust Stet's store to keep what it's given, and say nothing of a call that crashes, or of data that another program saved. They judge one save at a time, by the passages and seats as they are then. So they don't stop a player from shedding bowings by retyping twice, or the leader from first removing a passage or a player. The owner allows both.
 
 **Only tested:**
-- That a valid request is accepted, since a server that refused everything would keep the rules too.
-- That each typed word is read as the right length, rest, tie or repeat sign, that wrong signs are refused, and that the part which was read is the one that's saved. The tracing, with how long agreements last, is also compared with a plain model that keeps time in fractions and writes each repeat out. That model also checks which slurs count as leading into a second ending.
-- That no other route tells an outsider anything of a quartet's parts, passages, proposals, comments or reasons for declining. Its rows are private, and the compiler checks that only three of the server's functions can open them.
+- That a valid request goes through and is saved, since a server that refused everything would keep the rules too.
+- That each typed word is read as the right length, rest, tie or repeat sign, that wrong signs are refused, and that the part which was read is the one that's saved.
+- That a part is bowed as if it were written out. The strokes, traces and agreements are compared with a plain model that keeps time in fractions and writes each repeat out.
+- What each line of the history says, and that repeating an acceptance adds none.
+- That no other request tells an outsider anything of a quartet's parts, passages, proposals, comments or reasons for declining. The compiler does check that only three of the server's functions can open a quartet's data.
 - That the rest of an earlier release's piece is read as it was saved, and that none of its lapsed acceptances counts again.
 - That taking a seat needs its link, and that a quartet with pieces or other players can't be deleted.
 - Stale screens, answers that cross, lost replies, restarts, and the largest pieces.
-- Everything in the page, including "Match", what "Accept all" counts and reports, the warning about repeats, the wording, printing, and that it draws the trace that it sends.
+- Everything in the page, including "Match", the warning about repeats, printing, and what "Accept all" sends, counts and reports.
+- That a player is shown the trace that their page sends. "Accept" draws it. "Accept all" only puts it in words, and gives just a count if more than three of a part's slurs and marks change.
+
+REVIEWS.md has the bugs that a review has found.
 
 ## The code
 - share/ is the music, which the page and the server both run. Read rhythm, repeats, bowing, score and change.stet, in that order.
