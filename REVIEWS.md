@@ -28,3 +28,41 @@ These follow NOTES.md, or it's silent on them, but each could hurt a player. Wha
 - **Typing in a forgotten bar puts the later bowings on other music, with no warning.** `4*4 | 2 4 4` has a slur over its first two notes, and an up-bow on the half note. Retyped as `4 4 2 | 4*4 | 2 4 4`, the slur is in the new bar and the up-bow is on a quarter, since both keep their bar and beat. The typing screen says only "10 notes in 3 bars.", and the history names nothing.
 - **Renumbering the bars leaves the history pointing at the wrong ones.** After the leader changes the first bar from 1 to 17, older lines still say "bar 1", and no line records the change. Those lines are the only record of what a retyping took off.
 - **A quartet whose leader is gone can't get another.** With the leader's account disabled, neither a player nor an admin can hand over the lead or free the seat. So nobody can mark a passage, and a proposal that needs the leader can't be adopted.
+
+## 2027-01-09, second review, at 1721513
+
+The code is as it was at the first review, so that one's bugs still stand, and aren't repeated here.
+
+**Tried,** on the built server and in Chromium:
+- The drawing of 104 random scores in all 13 meters, at four widths, as a score and as "My part". Every note was in the right bar and column, and inside just its own passages.
+- "Match" on the largest pieces, with up to 400 repeats, which took a second at most.
+- Upgrading what three earlier releases saved, with an old page still open. Parts, agreements and history were kept. Coming from the first release (4aee85d), a waiting slur asks everyone again.
+- Killing the server eight times while four players saved, which lost no confirmed save. It wouldn't start on a data file cut short, a missing folder under DATA_THERE, or a folder in use.
+- Joining by a seat's link, inviting an address that's taken, resetting a password, signing in as someone else over a draft, and removing a player whose screen is open.
+- Leaving a half-typed part, typing one in two tabs, odd numbers in a passage, and shelving a piece during a draft.
+
+I found no wrong stroke or clash, no change without consent, and no saved data lost. I couldn't try `out/backup`, since `stet deploy docker` needs a tool that this machine lacks.
+
+### Bugs, worst first
+All are in 4/4.
+1. **One busy bar cuts the end off the score's other lines, on screen and on paper.** README.md says that the score is broken into lines to fit the window, and NOTES.md that "Print gives what's drawn". Bars of plain quarter notes should fit, whatever is in a later bar. The first review saw only the busy bar itself cut, and only on paper.
+   - Violin I has `4*28 | 32*32`, Violin II `4*28 | 16t*24`, and the others `4*32`. A window 1400 pixels wide shows every note. Printed from it on upright A4, **all four parts lose beats 2 to 4 of bar 4, and beats 3 and 4 of bar 7,** with their bowings.
+   - On a phone 390 pixels wide, that piece's bars 1 to 7 are drawn at over twice their usual size, and beats 3 and 4 of each are out of sight until the score is scrolled sideways. At 1024 pixels, each full line hides 3 of its 8 beats.
+   - Sixteenths against triplets are enough on the phone. With `16*16` and `8t*12` in bar 8, beat 4 of every earlier bar is hidden. With `4*32` in all four parts, everything fits.
+2. **A passage can be drawn over the wrong bar.** This is small.
+   - Cello has `1 1`, and the others `4*8`. The leader marks "Run" for all four, from bar 1, beat 2 through bar 1, beat 4. The cellist chooses "My part".
+   - It should be drawn in bar 1, or not at all. Its bracket is at the start of bar 2, and its name is over bar 2's note, which isn't in it. It prints that way too, and the browser logs an error about a negative width.
+3. **A dotted triplet is drawn as two triplets.** This is small.
+   - A part is `8.t 16t 8t 4 2`, or anything else that begins with those three lengths. They're one triplet that fills one beat, and should have one bracket.
+   - The dotted eighth gets a "3" and a bracket to itself, and the other two notes get another.
+4. **A player who has accepted can't decline once the proposer has left.** This is small, since they can withdraw it, though with no reason given.
+   - All four have `4*8`, and share both bars. Cello proposes a slur over her first two notes, Violin II accepts, and Cello leaves the quartet.
+   - NOTES.md says that he may decline until the last of the others accepts. His "Decline" button goes when she leaves, and he has only "Rework" and "Withdraw".
+
+### For the owner to decide
+These follow NOTES.md, or it's silent on them, but each could hurt a player.
+- **"Rework" can cost a player their own draft, and sends its reason with another change.** Violin II drafts a slur with the reason "my own idea", and then reworks Violin I's proposal. Nothing says that his draft was replaced. Once he presses "Propose" or "Discard", Undo can't bring it back. The reason stays in its field, so the reworked proposal goes out with it unless he notices.
+- **A retyping ends agreements without saying so.** Both violins have `4*8`, with 7 agreed differences. Violin II saves `4*4` by mistake, and then `4*8` again. Four of the 7 are now clashes. The typing screen said only "4 notes in 1 bar." before the first save, and the history names none of them.
+- **A part's earlier lengths can't be got back.** Saving an empty box erases the part with no question asked, and the history says only "retyped the Violin II part".
+- **The history doesn't say which proposal was answered.** Ann makes two, and Bo accepts one, which goes on waiting, and declines the other. It reads "Bo accepted Ann's proposal" and "Bo declined Ann's proposal", with nothing to tell them apart.
+- **A passage gets a green "No clashes" before its parts are typed.** All four share bars 1–2, Violin I has `4*8`, Violin II has `4*4`, and the others have nothing. The piece's tile holds that badge back until all four have typed, but the passage's card doesn't.
