@@ -5,13 +5,14 @@ A scene can't do this, since its paper is as wide as its window and isn't split 
 """
 import json
 import os
+import random
 import shutil
 import subprocess
 
 from ensemble import SEATS, URL, gather, start, wait_for, wait_until_up
 
 # In inches.
-A4 = (8.27, 11.69)
+A4, LETTER = (8.27, 11.69), (8.5, 11)
 MARGIN = 0.4
 
 # This runs while the page is laid out for paper, and says what's wrong with it. A box that can
@@ -121,6 +122,23 @@ def print_repeat_at_end_of_line(browser, players, quartet):
     assert browser.print(A4)[".repeat-end"] == [1, 1, 1, 1]
 
 
+def print_any_score(browser, players, quartet):
+    """Plain and busy bars, with or without repeats and passages, from every kind of window."""
+    draw = random.Random(1)
+    bars = ["1", "4*4", "4*4", "8*8", "8*8", "8t*12", "16*16", "16t7*28", "64*64"]
+    for width in [320, 390, 768, 1000, 1024, 1280, 1400, 1920] * 2:
+        between = draw.choice([" | ", " :|: "])
+        parts = [between.join(draw.choices(bars, k=6)) + " :|" for _ in SEATS]
+        piece = add_piece(players, quartet, parts)
+        for number in range(draw.choice([0, 1, 8, 30])):
+            span = dict(name=f"Passage {number}", first_bar=1, first_beat=1, last_bar=6, last_beat=4, seats=SEATS)
+            players[0].call("passages/add", piece_id=piece, span=span)
+        browser.open(players[0], f"/pieces/{piece}", width)
+        if draw.random() < 0.25:
+            browser.choose_my_part()
+        browser.print(draw.choice([A4, LETTER]))
+
+
 def main():
     names = [os.environ.get("CHROME"), os.environ.get("CHROME_PATH"), "chromium", "chromium-browser", "google-chrome"]
     chromium = next((found for name in names if name and (found := shutil.which(name))), None)
@@ -137,6 +155,7 @@ def main():
         try:
             print_busy_bar(browser, players, quartet)
             print_repeat_at_end_of_line(browser, players, quartet)
+            print_any_score(browser, players, quartet)
         finally:
             browser.close()
     finally:
