@@ -58,7 +58,7 @@ a.tile:hover { border-color: var(--primary) }
   --clash: light-dark(#cf2436, #ff7580);
   --agreed: light-dark(#1d7f54, #62cf9b);
 }
-.score { display: grid; gap: 1rem; overflow-x: auto }
+.score { display: grid; gap: 1rem; grid-template-columns: minmax(0, 1fr) }
 .score svg { display: block; width: 100%; height: auto; max-width: none; break-inside: avoid; user-select: none }
 .score text { fill: var(--pencil); font-size: 11px }
 .score .seat-name { fill: var(--ink); font: italic 14px var(--font-heading) }
@@ -153,13 +153,17 @@ a.tile:hover { border-color: var(--primary) }
 
 @media screen {
   .print-only { display: none }
+  .score .line { overflow-x: auto }
 }
 
 @media print {
   .workbench { display: block; padding: 0 }
   .caption { position: static }
   .panel, .toolbar:not(.caption), .caption > button, .to-draft, .shell > header, .piece-header > :not(hgroup) { display: none }
-  .paper { padding: 1rem 0; border: 0; background: none }
+
+  /* Each line shrinks to fit a sheet. The padding is for a browser that rounds the sheet's width up. */
+  .paper { padding: 1rem 2px; border: 0; background: none }
+  .score svg { min-width: 0 !important; max-height: 8.5in }
 }
 
 /* The visitor's screen. */

@@ -11,9 +11,9 @@ import subprocess
 
 from ensemble import SEATS, URL, gather, start, wait_for, wait_until_up
 
-# In inches.
+# In inches. Chromium rounds a margin down to whole points.
 A4, LETTER = (8.27, 11.69), (8.5, 11)
-MARGIN = 0.4
+MARGIN = 0.5
 
 # This runs while the page is laid out for paper, and says what's wrong with it. A box that can
 # scroll is printed with its scroll bar, which covers the end of each line.
@@ -74,7 +74,7 @@ class Browser:
         self.call("Emulation.setDeviceMetricsOverride", width=width, height=900, deviceScaleFactor=1, mobile=False)
         self.run("window.isOld = true")
         self.call("Page.navigate", url=URL + path)
-        wait_for(lambda: self.run("!window.isOld && document.querySelector('.note') != null"))
+        wait_for(lambda: self.run("!window.isOld && document.querySelector('.note')?.checkVisibility()"))
 
     def choose_my_part(self):
         self.run("[...document.querySelectorAll('button')].find(it => it.textContent == 'My part').click()")

@@ -9,6 +9,9 @@ import ./staff_view { StaffView }
 
 const lane_height = 19.0
 
+// A bar that's too wide for its line shrinks this far on screen, and then scrolls by itself.
+const least_scale = 0.7
+
 // The staves of a line, each with `headroom` above it.
 data Staves { seats: List<Seat>, headroom: F64 }
 
@@ -41,38 +44,40 @@ pub view ScoreView(
     for system in @systems {
       labels = place_labels(@passages, system)
       top = lane_height * F64((labels.map(it => it.lane).max() else -1) + 1) + 14.0
-      <svg
-        role="group"
-        aria-label="From bar {picture.bars.number_at(system.start)}"
-        viewBox="0 {-top} {system.width} {top + @staves.pitch() * F64(seats.size)}"
-        style.min-width="{system.width * 0.7}px"
-      >
-        for label in labels key label.passage.id {
-          <PassageBand label={label} staves={@staves} tint={tint_of(label.passage, picture.score)}/>
-        }
-        <BarLines system={system} picture={picture} staves={@staves}/>
-        for row, seat in seats key seat {
-          <StaffView
-            seat={seat}
-            part={@parts[row]}
-            notes={@notes[row]}
-            bars={picture.bars}
-            system={system}
-            top={@staves.top_of(row)}
-            selected={selected}
-            is_editable={is_editable}
-            on.pick={on.pick(value)}
-          />
-        }
-        for link in picture.links if system.has(link.difference.tick) {
-          <LinkLine
-            link={link}
-            score={picture.score}
-            x={system.x_of(link.difference.tick)}
-            staves={@staves}
-          />
-        }
-      </svg>
+      <div class="line">
+        <svg
+          role="group"
+          aria-label="From bar {picture.bars.number_at(system.start)}"
+          viewBox="0 {-top} {system.width} {top + @staves.pitch() * F64(seats.size)}"
+          style.min-width="{if system.width > width { system.width * least_scale } else { 0.0 }}px"
+        >
+          for label in labels key label.passage.id {
+            <PassageBand label={label} staves={@staves} tint={tint_of(label.passage, picture.score)}/>
+          }
+          <BarLines system={system} picture={picture} staves={@staves}/>
+          for row, seat in seats key seat {
+            <StaffView
+              seat={seat}
+              part={@parts[row]}
+              notes={@notes[row]}
+              bars={picture.bars}
+              system={system}
+              top={@staves.top_of(row)}
+              selected={selected}
+              is_editable={is_editable}
+              on.pick={on.pick(value)}
+            />
+          }
+          for link in picture.links if system.has(link.difference.tick) {
+            <LinkLine
+              link={link}
+              score={picture.score}
+              x={system.x_of(link.difference.tick)}
+              staves={@staves}
+            />
+          }
+        </svg>
+      </div>
     }
   </div>
 }

@@ -8,6 +8,7 @@ import /share/rhythm { Length, Meter, whole_note }
 pub const margin = 46.0
 
 const bar_padding = 20.0
+const end_padding = 2.0  // A repeat sign's thick line stands out past the last bar line.
 const narrowest_column = 24.0
 const room_before_sign = 8.0
 const room_after_sign = 32.0  // A clash's line has to pass between its dots and the note.
@@ -75,6 +76,9 @@ data Bar { padding: F64, ticks: List<Int>, gaps: List<F64> }
 
 fn Bar.width(self) -> F64 { @padding + @gaps.sum() }
 
+// The least that a line of these bars needs.
+fn width_of(bars: [Bar]) -> F64 { margin + bars.sum(bar => bar.width()) + end_padding }
+
 pub fn systems(parts: [Part], meter: Meter, bar_count: Int, width: F64) -> List<System> {
   signs = Set.of(parts.flat_map(part => signs_of(part.repeats).map(it => it.tick)))
   onsets = Set.of(parts.flat_map(part => symbols_of(part).map(it => it.tick)))
@@ -84,7 +88,7 @@ pub fn systems(parts: [Part], meter: Meter, bar_count: Int, width: F64) -> List<
   var systems = List<System>(), line = List<Bar>()
   for number in 0..bar_count {
     bar = measure(onsets, signs, number * meter.bar_ticks(), (number + 1) * meter.bar_ticks())
-    if not line.is_empty() and margin + line.sum(it => it.width()) + bar.width() > width {
+    if not line.is_empty() and width_of(line) + bar.width() > width {
       systems.push(lay_out(line, meter, width, most_stretch: 4.0))
       line.clear()
     }
@@ -111,7 +115,7 @@ fn measure(onsets: [Int], signs: Set<Int>, start: Int, end: Int) -> Bar {
 }
 
 fn lay_out(bars: [Bar], meter: Meter, width: F64, most_stretch: F64 = 1.0) -> System {
-  room = width - margin - 1.0 - bars.sum(bar => bar.padding)
+  room = width - margin - end_padding - bars.sum(bar => bar.padding)
   stretch = (room / bars.sum(bar => bar.gaps.sum())).clamp(1.0, most_stretch)
   start = bars[0].ticks[0]
   var system = System { start, end: start + bars.size * meter.bar_ticks(), right: margin, width }
@@ -124,6 +128,6 @@ fn lay_out(bars: [Bar], meter: Meter, width: F64, most_stretch: F64 = 1.0) -> Sy
     }
   }
 
-  if system.right > width { system.width = system.right + 1.0 }
+  system.width = max(width, width_of(bars))
   system
 }
