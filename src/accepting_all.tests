@@ -2,8 +2,9 @@
 import calls { Seen }
 import test_tabs { BrowserTab, becomes_true, css, wait }
 import server/scenarios
-import ../share/change { rebowing }
+import ../share/change { Change, rebowing }
 import ../share/score { violins }
+import ../share/seats { Seat }
 import ./drafting { slur_from }
 import ./ensemble { Ensemble, accept_oldest, gathered, oldest_proposal, propose, type_in }
 import ./history
@@ -197,6 +198,49 @@ test "the question says what each would do, and Cancel accepts none" {
     ]
     tab.click("Cancel")
     expect bos_lines(four, id) == [] and tab.is_visible("Accept all 2")
+  })
+}
+
+// ## What it says of the player's own part
+
+fn four_slurs(seat: Seat) -> Change {
+  Change { rebowings: [1, 3, 5, 7].flat_map(at => rebowing(seat, at, :slurred).rebowings) }
+}
+
+const summed_up = "4 changes to slurs and marks, from bar 1, beat 1 to bar 2, beat 4"
+
+test "the question names four slurs in my part, which the card and the history sum up" {
+  play(() => {
+    four = gathered()
+    id = four.add_piece(["4*8", "4*8", "4*8", "4*8"])
+    _ = propose(four.cy, id, four_slurs(:second_violin))
+    _ = propose(four.ann, id, rebowing(:second_violin, 0, :marked(:down)))
+    tab = four.bo.open_tab("/pieces/{id}")
+    expect tab.texts(css(".proposal .edits li"))[0] == "Violin II: {summed_up}"
+    tab.click("Accept all 2")
+    expect tab.texts(css(".accept-all .edits li")) == [
+      "Violin II: slur from bar 1, beat 1 to bar 1, beat 2",
+      "Violin II: slur from bar 1, beat 3 to bar 1, beat 4",
+      "Violin II: slur from bar 2, beat 1 to bar 2, beat 2",
+      "Violin II: slur from bar 2, beat 3 to bar 2, beat 4",
+      "Violin II: down-bow at bar 1, beat 1",
+    ]
+    tab.click("Accept them")
+    expect told(tab) == ["2 are in the score."]
+    expect strokes(four, id, :second_violin) == "dduudduu"
+    expect four.score(id).part(:second_violin).has_mark(0, :down)
+    expect four.bo.send(Server.history.recent(id))[1].details == ["Violin II: {summed_up}"]
+  })
+}
+
+test "the question still sums up another player's part" {
+  play(() => {
+    four = gathered()
+    id = with_proposals(four, 1)
+    _ = propose(four.cy, id, four_slurs(:viola))
+    tab = four.bo.open_tab("/pieces/{id}")
+    tab.click("Accept all 2")
+    expect tab.texts(css(".accept-all .edits li"))[1..] == ["Viola: {summed_up}"]
   })
 }
 
