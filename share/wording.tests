@@ -89,7 +89,7 @@ test "many edits to one part are summed up" {
 }
 
 // Each slur is read back as the beats that it joins, and each mark as its beat.
-fn read_back(sentence: Str) -> List<(Text, Int)> {
+pub fn read_back(sentence: Str) -> List<(Text, Int)> {
   words = sentence.replace(",", "").words().list()
   beats = words.filter_map(word => word.to_int()).chunks(2).map(it => it[0] * 4 + it[1] - 5)
   phrase = words[2..].join(" ").cut_text(if beats.size == 1 { " at " } else { " from " }).0

@@ -2,9 +2,11 @@
 import calls { Seen }
 import test_tabs { BrowserTab, becomes_true, css, wait }
 import server/scenarios
-import ../share/change { Change, rebowing }
-import ../share/score { violins }
+import ../share/bowing { Bow }
+import ../share/change { Change, Rebowing, rebowing }
+import ../share/score { beat, violins }
 import ../share/seats { Seat }
+import ../share/wording { read_back }
 import ./drafting { slur_from }
 import ./ensemble { Ensemble, accept_oldest, gathered, oldest_proposal, propose, type_in }
 import ./history
@@ -241,6 +243,61 @@ test "the question still sums up another player's part" {
     tab = four.bo.open_tab("/pieces/{id}")
     tab.click("Accept all 2")
     expect tab.texts(css(".accept-all .edits li"))[1..] == ["Viola: {summed_up}"]
+  })
+}
+
+// Gives these bowings to a part's quarter notes, from the second on.
+fn bowed(seat: Seat, bows: [Bow]) -> Change {
+  Change {
+    rebowings: List.filled_by(bows.size, i => Rebowing {
+      seat,
+      start: (i + 1) * beat,
+      bow: bows[i],
+    }),
+  }
+}
+
+// A mark that another takes the place of is read as one that's taken off.
+fn named_in(sentence: Str) -> List<(Text, Int)> {
+  (start, replaced) = sentence.cut_text(", in place of the ")
+  named = read_back(start)
+  if replaced is none { named } else { named + [("no mark", named[0].1)] }
+}
+
+test "the question names just the slurs and marks that then come or go in my part" (
+  seat: Seat,
+  was: [Bow; 7],
+  now: [Bow; 7],
+) {
+  if was == now { return }
+  play(() => {
+    four = gathered()
+    players = [four.ann, four.bo, four.cy, four.di]
+    (me, other) = (players[Int(seat)], players[(Int(seat) + 1) % 4])
+    id = four.add_piece(["4*8", "4*8", "4*8", "4*8"])
+    if was.any(bow => bow is not :alternating) { _ = propose(me, id, bowed(seat, was)) }
+    _ = propose(other, id, bowed(seat, now))
+    _ = propose(other, id, rebowing(seat, 0, :marked(:down)))
+
+    before = four.score(id)
+    tab = me.open_tab("/pieces/{id}")
+    tab.click("Accept all 2")
+    lines = tab.texts(css(".accept-all .edits li"))
+    expect not lines.any(line => line.contains("changes to slurs and marks"))
+    named = lines.flat_map(line => named_in(line.replace(seat.title, "My part")))
+    tab.click("Accept them")
+
+    var changed = List<(Text, Int)>()
+    for at, note in four.score(id).part(seat).notes {
+      earlier = before.part(seat).notes[at].bow
+      if note.bow == earlier { continue }
+      if earlier is :slurred { changed.push(("no slur", at)) }
+      if earlier is :marked(_) { changed.push(("no mark", at)) }
+      if note.bow is :slurred { changed.push(("slur", at)) }
+      if note.bow is :marked(direction) { changed.push(("{direction.name}-bow", at)) }
+    }
+
+    expect named.sorted() == changed.sorted()
   })
 }
 
