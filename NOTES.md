@@ -1,7 +1,7 @@
 # Notes
 
 ## Open questions
-- **Should "Accept all" accept a proposal that adopting an earlier one has changed?** It doesn't, though the ticket says that it accepts them all. The player hasn't been shown what that one would now do, so rule 6 comes first. It's left for them to look at again, and they're told so.
+None.
 
 ## Rules that must always hold
 1. Strokes alternate down and up, starting down. A slur keeps its notes in one stroke, and a mark sets a stroke's direction. A part is bowed exactly as if it were written out in the order of playing, with its marks, and with the slurs whose notes still follow one another.
@@ -23,6 +23,7 @@
 17. "Accept all" adopts no proposal that still needs another player.
 18. Every acceptance that "Accept all" gives has its line in the history.
 19. Paper has all the music that's drawn on the screen.
+20. "Accept all" changes no slur or mark in a player's part that it didn't name to them.
 
 ## Settled by the owner
 - **Accepting turns the drawn clashes into agreed differences.** A player who would rather match reworks the proposal, so that their part follows.
@@ -34,6 +35,7 @@
 - **The history shows its latest 100 entries.** Older lines are kept, but out of sight.
 - **A part that stops inside another's repeat gets the warning,** since the bars that both reach are played twice in one part and once in the other, so their second time isn't compared. The warning goes once the shorter part is typed as far as the same `:|`.
 - **"Match" always clears the chosen player's clashes, and gives up two things if it must.** If a repeated note is agreed on one time only, and keeping that would leave a clash on the other, it makes both times match, which ends the two players' one-time agreements in that repeat. If the chosen player slurs into a repeat, and no added mark brings the second time round, a mark takes that slur's place. Both are only drafted, and need the usual consent.
+- **"Accept all" leaves a proposal that an earlier adoption has changed,** since the player hasn't been shown what it would now do. They're told to look at it again.
 
 ## Who may see and do what
 - **A visitor** may create an account and sign in.
@@ -58,6 +60,7 @@
 - On a piece's screen, the first proposal that needs the player is drawn unasked. After that, each waits for "Review it", so that one never takes the place of another that they're reading.
 - "Accept all" is offered when two or more of a piece's proposals need the player. It doesn't count one that's declined, doesn't ask them or has their acceptance already, and a shelved piece has none.
 - It asks once, with what each would do in words, and then accepts just those, oldest first, each as "Accept" would. One that arrives meanwhile isn't among them, and one that has since changed, gone or been declined is passed over. The player's draft stays.
+- Its words name each slur and mark that would be added to the player's own part or taken off it, by bar and beat, however many there are. That includes a mark that another replaces. More than three changes in another part are summed up, as they are for every part on a card and in the history.
 - Afterward it says how many are in the score, wait for others, need another look or no longer need the player. Each acceptance is saved by itself, so if it's cut off, those that it gave stand and the rest still wait.
 - Accepting again, as from a screen that's behind, adds no second line to the history.
 - A declined proposal stays until its proposer dismisses it. Anyone may clear away the proposals of a player who has left.

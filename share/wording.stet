@@ -1,5 +1,5 @@
 // How the app puts places, changes and clashes into words.
-import ./bowing { Bow }
+import ./bowing { Bow, Direction }
 import ./change { Edit, Trace }
 import ./repeats { Time }
 import ./rhythm { Bars }
@@ -88,22 +88,30 @@ pub fn reversals(trace: Trace, bars: Bars) -> List<Text> {
 }
 
 // All that a change asks for. It's worded from the trace alone, since that's what a player accepts.
-pub fn change(trace: Trace, bars: Bars) -> List<Text> {
-  edits(trace, bars) + differences(trace.kept_clashes, "agree to differ", bars)
+pub fn change(trace: Trace, bars: Bars, in_full: Seat? = none) -> List<Text> {
+  edits(trace, bars, in_full: in_full) + differences(trace.kept_clashes, "agree to differ", bars)
 }
 
 const most_edits_spelled_out = 3
 
-// What a change writes in each part.
-pub fn edits(trace: Trace, bars: Bars) -> List<Text> {
+// What a change writes in each part. The part `in_full` has every slur and mark named that comes
+// or goes, for a player who has only the words to go by.
+pub fn edits(trace: Trace, bars: Bars, in_full: Seat? = none) -> List<Text> {
   Seat.all.flat_map(seat => {
     steps = steps_in(trace.edits.filter(it => it.seat == seat))
-    if steps.size > most_edits_spelled_out {
+    if seat != in_full and steps.size > most_edits_spelled_out {
       place = extent(steps.flat_map(step => [step.from, step.to]).sorted(), bars)
       return ["{seat.title}: {steps.size} changes to slurs and marks, {place}"]
     }
 
-    steps.map(step => "{seat.title}: {step.kind.phrase} {extent([step.from, step.to], bars)}")
+    steps.map(step => {
+      sentence = "{seat.title}: {step.kind.phrase} {extent([step.from, step.to], bars)}"
+      if seat == in_full and step.replaced is some(direction) {
+        "{sentence}, in place of the {direction.name}-bow"
+      } else {
+        sentence
+      }
+    })
   })
 }
 
@@ -120,8 +128,8 @@ table StepKind | phrase: Str {
   unmark       | "no mark"
 }
 
-// One slur or mark, as a player would count them.
-data Step { kind: StepKind, from: Int, to: Int }
+// One slur or mark, as a player would count them. `replaced` is a mark that gives way to this one.
+data Step { kind: StepKind, from: Int, to: Int, replaced: Direction? = none }
 
 // An edit can be two steps, since a slur and a mark take each other's place.
 fn steps_in(edited: [Edit]) -> List<Step> {
@@ -137,7 +145,8 @@ fn steps_in(edited: [Edit]) -> List<Step> {
     }
 
     if mark_step(it.was, it.now) is some(kind) {
-      steps.push(Step { kind, from: it.start, to: it.start })
+      replaced = if (it.was, it.now) is (:marked(direction), :marked(_)) { direction } else { none }
+      steps.push(Step { kind, from: it.start, to: it.start, replaced })
     }
   }
 

@@ -3,7 +3,7 @@ import ./change { Change, Rebowing, lost_bowings }
 import ./notation { part_of }
 import ./score { beat, between_violins, score_of, second_time }
 
-fn described(rebowings: [(Int, Bow)]) -> List<Text> {
+fn described(rebowings: [(Int, Bow)], in_full: Seat? = none) -> List<Text> {
   var score = score_of(["4*16"], [])
   score.parts[0].set_bow(9, :slurred)
   score.parts[0].set_bow(12, :marked(:up))
@@ -15,7 +15,7 @@ fn described(rebowings: [(Int, Bow)]) -> List<Text> {
     }),
   }
 
-  edits(change.trace(score), Bars {})
+  edits(change.trace(score), Bars {}, in_full: in_full)
 }
 
 test "a list reads as a sentence" {
@@ -81,6 +81,12 @@ test "a mark that breaks a slur says so, and so does a slur that takes a mark of
   ]
   expect described([(12, :slurred)])
     == ["Violin I: slur from bar 3, beat 4 to bar 4, beat 1", "Violin I: no mark at bar 4, beat 1"]
+}
+
+test "a mark that another replaces is named only in the part that's given in full" {
+  expect described([(12, :marked(:down))]) == ["Violin I: down-bow at bar 4, beat 1"]
+  expect described([(12, :marked(:down))], in_full: :first_violin)
+    == ["Violin I: down-bow at bar 4, beat 1, in place of the up-bow"]
 }
 
 test "many edits to one part are summed up" {

@@ -46,7 +46,7 @@ pub view AcceptAllDialog(sheet: Sheet, offered: List<ShownProposal>, on.close) {
       for proposal in offered key proposal.terms.id {
         <article class="card stack">
           <h3>"{proposal.name} proposes"</h3>
-          <Edits trace={proposal.terms.trace} bars={sheet.bars}/>
+          <Edits trace={proposal.terms.trace} bars={sheet.bars} in_full={sheet.my_seat}/>
           if not proposal.comment.is_blank() { <p class="comment">"“{proposal.comment}”"</p> }
           <Consequences trace={proposal.terms.trace} bars={sheet.bars}/>
           <p class="meaning">{meaning_for_me(sheet, proposal.terms.trace)}</p>

@@ -1,11 +1,12 @@
 // A change and its consequences in words, to go with the drawing.
 import ../../share/change { Trace }
 import ../../share/rhythm { Bars }
+import ../../share/seats { Seat }
 import ../../share/wording
 
-pub view Edits(trace: Trace, bars: Bars) {
+pub view Edits(trace: Trace, bars: Bars, in_full: Seat? = none) {
   <ul class="edits">
-    for sentence in wording.change(trace, bars) { <li>{sentence}</li> }
+    for sentence in wording.change(trace, bars, in_full: in_full) { <li>{sentence}</li> }
   </ul>
 }
 
