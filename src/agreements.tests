@@ -35,7 +35,7 @@ pub fn slurred_duet(four: Ensemble) -> Text {
   id
 }
 
-fn remove_passage(four: Ensemble, id: Str) {
+pub fn remove_passage(four: Ensemble, id: Str) {
   four.ann.send(Server.passages.remove(id, Seen.of(four.score(id).passages[0])))
 }
 
