@@ -61,15 +61,28 @@ fn on_time(time: Time) -> Str {
 // A sentence for each two players and each time, such as "Viola and Cello clash on 1 note, at bar
 // 2, beat 1."
 pub fn differences(all: [Difference], verb: Str, bars: Bars) -> List<Text> {
-  var ticks_by_pair = Map<(Seat, Seat, Time), List<Int>>()
-  for it in all.sorted_by(it => (Int(it.upper), Int(it.lower), Int(it.time), it.tick)) {
-    ticks_by_pair.get_or_insert((it.upper, it.lower, it.time), []).push(it.tick)
-  }
-
-  ticks_by_pair.map((pair, ticks) => {
+  ticks_by_pair(all).map((pair, ticks) => {
     count = ticks.size.with_noun("note", "notes")
     "{pair.0.title} and {pair.1.title} {verb} on {count}{on_time(pair.2)}, {extent(ticks, bars)}."
   })
+}
+
+// What a retyping ended, for each two players and each time.
+pub fn ended_agreements(ended: [Difference], bars: Bars) -> List<Text> {
+  ticks_by_pair(ended).map((pair, ticks) => {
+    count = ticks.size.with_noun("agreed difference", "agreed differences")
+    players = "{pair.0.title} and {pair.1.title}"
+    "Ended {count} between {players}{on_time(pair.2)}, {extent(ticks, bars)}"
+  })
+}
+
+fn ticks_by_pair(all: [Difference]) -> Map<(Seat, Seat, Time), List<Int>> {
+  var ticks = Map<(Seat, Seat, Time), List<Int>>()
+  for it in all.sorted_by(it => (Int(it.upper), Int(it.lower), Int(it.time), it.tick)) {
+    ticks.get_or_insert((it.upper, it.lower, it.time), []).push(it.tick)
+  }
+
+  ticks
 }
 
 // A sentence for each part and each time that has strokes reversed.

@@ -2,7 +2,11 @@
 import test_tabs { css }
 import server/scenarios { TestClient }
 import ../share/bowing { TypedPart }
-import ../share/score { between_violins }
+import ../share/change { Change }
+import ../share/repeats as signs { Time }
+import ../share/score { beat, between_violins }
+import ../share/seats { Seat }
+import ../share/wording
 import ./agreements { remove_passage, slurred_duet }
 import ./ensemble { accept_oldest, gathered, propose }
 import ./history
@@ -76,5 +80,68 @@ test "an agreement about the second time is named as that" {
       "Ended 1 agreed difference between Violin I and Violin II the second time, at bar 1, beat 1",
     ]
     expect four.score(id).agreed == Set.of([1, 2, 3].map(at => between_violins(at)))
+  })
+}
+
+// Every note of these starts on a beat.
+const rhythms: List<TypedPart> = [
+  "4*8", "2 4 4 | 4*4", "4 2 4 | 2 2", "4*4", "r4 4*3 :| 4*4", "4*4 :| 2 4 4", "2 4 4 | 4*4 :|", "",
+]
+
+type Rhythm = Int where 0 <= it < 8
+
+fn place(tick: Int) -> Text { "bar {tick / beat / 4 + 1}, beat {tick / beat % 4 + 1}" }
+
+test "the screen and the history give just the agreements that the save then ends" (
+  parts: [Rhythm; 4],
+  seat: Seat,
+  retyped: Rhythm,
+  has_passage: Bool,
+) {
+  if retyped == parts[Int(seat)] or rhythms[parts[Int(seat)]].is_empty() { return }
+  play(() => {
+    four = gathered()
+    players = [four.ann, four.bo, four.cy, four.di]
+    id = four.add_piece(parts.map(it => rhythms[it]))
+    four.mark(id, 1, 2, Seat.all)
+    clashes = four.score(id).clashes()
+    if not clashes.is_empty() { _ = propose(four.ann, id, Change { differences: clashes }) }
+    for player in players {
+      listed = player.send(Server.proposals.list(id))
+      if listed.any(it => it.may_accept) { _ = accept_oldest(player, id) }
+    }
+
+    if not has_passage { remove_passage(four, id) }
+    expect four.score(id).agreed == Set.of(clashes)
+    (warning, details) = retype(players[Int(seat)], id, rhythms[retyped])
+    kept = four.score(id).agreed
+    ended = clashes.filter(it => not kept.has(it))
+    expect ended.all(it => it.involves(seat))
+    expect warning.contains("agreed") != ended.is_empty()
+    expect ended.is_empty() or warning.contains("This ends {ended.size} agreed")
+
+    var lines = List<Text>(), shares = List<Text>()
+    for other in Seat.all.filter(it => it != seat) {
+      theirs = ended.filter(it => it.involves(other))
+      if not theirs.is_empty() {
+        shares.push("{if theirs == ended { "" } else { "{theirs.size}" }} with {other.title}")
+      }
+
+      for time in Time.all {
+        ticks = theirs.filter(it => it.time == time).map(it => it.tick).sorted()
+        (some(first), some(last)) = (ticks.first(), ticks.last()) else continue
+        pair = "{theirs[0].upper.title} and {theirs[0].lower.title}"
+        when = if time is :second { " the second time" } else { "" }
+        lines.push(
+          if first == last {
+            "Ended 1 agreed difference between {pair}{when}, at {place(first)}"
+          } else {
+            "Ended {ticks.size} agreed differences between {pair}{when}, from {place(first)} to {place(last)}"
+          }
+        )
+      }
+    }
+
+    expect warning.contains("{wording.listed(shares)}.") and details == lines
   })
 }

@@ -5,7 +5,7 @@ part proofs/rules
 import ../share/bowing { Direction, Part, Played, has_same_rhythm }
 import ../share/change { Change, Reversal, is_reversal, lost_bowings }
 import ../share/repeats { enters_second_ending }
-import ../share/score { Difference, Passage, Score }
+import ../share/score { Difference, Passage, Score, lost_agreements }
 import ../share/seats { Seat }
 import ../share/wording
 import ./piece { Comment, Decline, Piece, Proposal }
@@ -93,11 +93,13 @@ pub fn Update.retypes_only_lengths(self) -> Bool {
   })
 }
 
-// What the history has to say of this change, if it's a retyping that took off slurs or marks.
+// What the history has to say of this change, if it's a retyping that took off slurs or marks, or
+// ended agreements.
 pub fn Update.retyping_losses(self) -> List<Text> {
   (was, now) = (@was.score.part(@seat), @now.score.part(@seat))
   if was.typed == now.typed { return [] }
   wording.losses(lost_bowings(@seat, was, now), @now.bars)
+    + wording.ended_agreements(lost_agreements(@was.score, @now.score), @now.bars)
 }
 
 fn carries_bowings(was: Part, now: Part) -> Bool {

@@ -208,7 +208,7 @@ pub State is saved_state.Stored {
     })
 
     kept_losses =
-      tx.keeps_rule("the history names each slur and mark that a retyping takes off", names_losses)
+      tx.keeps_rule("the history names each slur, mark and agreement that a retyping takes away", names_losses)
     proved require kept_losses
   }
 }

@@ -252,7 +252,19 @@ test "an agreement ends when its notes match or either goes, in a passage or out
   now.score.parts[1] = part_of(each("4*4", "1", ""))
   expect broken_by("bo", was, now).contains("an agreement ends when")
   now.score.agreed.clear()
-  expect broken_by("bo", was, now) == ""
+  expect broken_by("bo", was, now, details: [ended_agreement]) == ""
+}
+
+const ended_agreement = "Ended 1 agreed difference between Violin I and Violin II, at bar 1, beat 3"
+
+test "the history names each agreement that a retyping ends, in a passage or out of one" {
+  var was = agreed_duet()
+  if each(false, true) { was.score.passages.clear() }
+  var now = copy was
+  now.score.parts[1] = part_of(each("4*4", "1"))
+  now.score.agreed.clear()
+  details = each<List<Text>>([], [ended_agreement.replace("beat 3", "beat 4")])
+  expect broken_by("bo", was, now, details: details).contains("the history names")
 }
 
 test "an agreement whose notes are still opposed isn't lost with a retyping or its passage" {
