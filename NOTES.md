@@ -24,6 +24,7 @@ None.
 18. Every acceptance that "Accept all" gives has its line in the history.
 19. Paper has all the music that's drawn on the screen.
 20. "Accept all" changes no slur or mark in a player's part that it didn't name to them.
+21. A retyping ends no agreement that its line in the history leaves out.
 
 ## Settled by the owner
 - **Accepting turns the drawn clashes into agreed differences.** A player who would rather match reworks the proposal, so that their part follows.
@@ -68,6 +69,7 @@ None.
 - Once an adopted change or a saved retyping makes the two notes match, or takes either away, the agreement has ended for good, whether or not a passage covers it then. Nobody is asked just for that, and a later difference there is a clash like any other. A draft or a waiting proposal ends nothing.
 - An agreement that an earlier release saved has ended if its notes match or are gone. If it hid a clash from a waiting proposal, that proposal asks its players again.
 - Retyping keeps a mark if its note still starts at the same moment, and a slur if both of its notes do and no new note or `[2` comes between them. Its line in the history names each one that it took off, by bar and beat, however many there are. If a slur loses only some of its notes, the line names the stretch that it lost.
+- Before a retyping is saved, its screen says how many agreed differences would end, and with whom. Its line in the history gives them for each two players and each time, with how many and from where to where. Both count every one that ends, whether or not a passage covers it, and say nothing if none does.
 - A bar that's too wide for the window has a line to itself, which is drawn smaller and then scrolls sideways. No other line changes size or scrolls.
 - Print gives what's drawn, with a caption if that's a proposal or a draft. It has the screen's lines, each scaled to fit upright A4 or US Letter, so a very busy bar comes out small.
 - A passage is whole beats, and has the notes that start in it, on both times. The leader changes passages without asking, and the history shows it.

@@ -136,7 +136,7 @@ pub fn Score.agreed_differences(self) -> List<Difference> {
 }
 
 // An agreement lasts only while its two notes are there and go opposite ways. A draft ends none, so
-// this is for parts that are about to be saved.
+// this is for parts that are about to be saved, or to find what saving them would end.
 pub fn Score.drop_ended_agreements(edit self) {
   claim identical(self, Score { ..old self, agreed: @agreed })
   claim every place: Difference {

@@ -5,7 +5,7 @@ import ../share/bowing { TypedPart }
 import ../share/change { lost_bowings }
 import ../share/notation
 import ../share/rhythm { BarNumber, Bars, Meter }
-import ../share/score { Score }
+import ../share/score { Score, lost_agreements }
 import ../share/seats { Seat }
 import ../share/wording
 import ./access
@@ -140,6 +140,7 @@ export mutation type_part(
   verb = if earlier.end() == 0 { "typed" } else { "retyped" }
   seat = viewer.player.seat
   details = wording.losses(lost_bowings(seat, earlier, piece.score.part(seat)), piece.bars)
+    + wording.ended_agreements(lost_agreements(saved.score, piece.score), piece.bars)
   history.record(edit db, edit tx, viewer, id, "{verb} the {seat.title} part", details: details)
   typed
 }

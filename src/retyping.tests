@@ -83,6 +83,25 @@ test "an agreement about the second time is named as that" {
   })
 }
 
+test "with several players and both times, the screen has a total and the history a line for each" {
+  play(() => {
+    four = gathered()
+    id = four.add_piece(["4*4 :|", "4*4 :|", "4*2"])
+    four.mark(id, 1, 1, Seat.all)
+    _ = propose(four.ann, id, anns_slur)
+    for player in [four.bo, four.cy] { _ = accept_oldest(player, id) }
+    (warning, details) = retype(four.ann, id, "")
+    expect warning
+      == "0 notes in 0 bars. 1 note loses its slur or mark. This ends 5 agreed differences (1 the second time): 4 with Violin II and 1 with Viola."
+    expect details == [
+      "Took off the slur from bar 1, beat 1 to bar 1, beat 2",
+      "Ended 3 agreed differences between Violin I and Violin II, from bar 1, beat 2 to bar 1, beat 4",
+      "Ended 1 agreed difference between Violin I and Violin II the second time, at bar 1, beat 1",
+      "Ended 1 agreed difference between Violin I and Viola, at bar 1, beat 2",
+    ]
+  })
+}
+
 // Every note of these starts on a beat.
 const rhythms: List<TypedPart> = [
   "4*8", "2 4 4 | 4*4", "4 2 4 | 2 2", "4*4", "r4 4*3 :| 4*4", "4*4 :| 2 4 4", "2 4 4 | 4*4 :|", "",

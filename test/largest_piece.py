@@ -2,8 +2,8 @@
 """Takes the largest piece that's allowed through the built server, and then restarts it.
 
 Four parts of 400 notes share 30 passages, and 20 proposals each reverse a whole part. Last, a
-retyping takes off 400 marks. Two more pieces do much the same with every note repeated, in one repeat and in
-400. On one more, the players accept all.
+retyping takes off 400 marks and ends 399 agreements. Two more pieces do much the same with every
+note repeated, in one repeat and in 400. On one more, the players accept all.
 """
 from ensemble import SEATS, gather, slowest, start, wait_until_up
 
@@ -116,7 +116,8 @@ def mark_and_clear(cellist, piece):
     cellist.call("pieces/type_part", id=piece, change=dict(was="16*400", now="r1*25"))
     assert cellist.call("history/recent", piece_id=piece)[0]["details"] == [
         f"Took off the {['down', 'up'][i % 2]}-bow at bar {i // 16 + 1}, beat {i // 4 % 4 + 1}{['', '¼', '½', '¾'][i % 4]}"
-        for i in range(400)]
+        for i in range(400)] + [
+        "Ended 399 agreed differences between Violin I and Cello, from bar 1, beat 1¼ to bar 25, beat 4¾"]
     assert len(cellist.call("pieces/sheet", id=piece)["score"]["agreed"]) == 399 * 2
 
 

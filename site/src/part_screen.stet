@@ -3,7 +3,7 @@ import editing { Draft }
 import router
 import ../../share/bowing { Part, TypedPart }
 import ../../share/notation
-import ../../share/score { Score }
+import ../../share/score { Difference, Score, lost_agreements }
 import ../../share/seats { Seat }
 import ../../share/wording
 import ../../src/pieces { Sheet }
@@ -74,6 +74,7 @@ view PartScreen(id: Text) at "/pieces/{id}/my-part" in Shell {
 fn with_my_part(sheet: Sheet, take part: Part) -> Score {
   var score = copy sheet.score
   score.parts[Int(sheet.my_seat)] = part
+  score.drop_ended_agreements()
   score
 }
 
@@ -87,6 +88,9 @@ fn summary(sheet: Sheet, score: Score) -> Text {
     text += " {lost.with_noun("note loses its", "notes lose their")} slur or mark."
   }
 
+  ended = lost_agreements(sheet.score, score)
+  if not ended.is_empty() { text += " This ends {with_whom(ended, sheet.my_seat)}." }
+
   known = Set.of(sheet.score.clashes())
   clashes = score.clashes().filter(clash => not known.has(clash))
   if not clashes.is_empty() {
@@ -94,6 +98,16 @@ fn summary(sheet: Sheet, score: Score) -> Text {
   }
 
   text
+}
+
+// Such as "4 agreed differences with Viola", or "5 agreed differences: 4 with Viola and 1 with
+// Cello".
+fn with_whom(agreements: [Difference], my_seat: Seat) -> Text {
+  total = wording.counted(agreements.map(it => it.time), "agreed difference", "agreed differences")
+  others = Seat.all.filter(seat => seat != my_seat and agreements.any(it => it.involves(seat)))
+  if others is [only] { return "{total} with {only.title}" }
+  shares = others.map(seat => "{agreements.count(it => it.involves(seat))} with {seat.title}")
+  "{total}: {wording.listed(shares)}"
 }
 
 fn bowed_notes(part: Part) -> Int { part.notes.count(note => note.bow is not :alternating) }
