@@ -3,9 +3,12 @@ import test_tabs { BrowserTab, css }
 import server/scenarios
 import ../share/bowing { TypedPart }
 import ../share/score { beat }
+import ../share/seats { Seat }
+import ../share/span { Span }
 import ./drafting { note, slur_from }
 import ./ensemble { accept_oldest, gathered }
 import ./main { play }
+import ./passages
 import ./repeats { duet }
 
 with scenarios, test_tabs
@@ -158,5 +161,46 @@ test "a clash's line runs between the rings of its own time" {
     tab = four.ann.open_tab("/pieces/{duet(four, "r4 4 r4 :|", second_violin, 1)}")
     line = numbers(tab, ".link-line", "d")
     expect (line[1], line[6]) == ends
+  })
+}
+
+// ## Passages
+
+// Where a passage's bracket, tint and name are, on the line that `line` selects. Each gives a left
+// edge, and the first two a right edge.
+fn passage_edges(tab: BrowserTab, line: Str) -> (List<F64>, List<F64>) {
+  (bracket, tint) = (numbers(tab, "{line} .passage path", "d"), "{line} .passage rect:last-of-type")
+  left = numbers(tab, tint, "x")[0]
+  lefts = [bracket[0], left, numbers(tab, "{line} .passage text", "x")[0]]
+  (lefts, [bracket[3], left + numbers(tab, tint, "width")[0]])
+}
+
+// Bar lines are counted from 1, on each line.
+fn bar_line(tab: BrowserTab, line: Str, number: Int) -> F64 {
+  numbers(tab, "{line} .bars path:nth-of-type({number})", "d")[0]
+}
+
+test "a passage that lies within a long note is drawn in its own bar, after that note" {
+  (others, view_name) = each<(TypedPart, Text)>(("4*8", "My part"), ("1 1", "Score"))
+  play(() => {
+    four = gathered()
+    id = four.add_piece([others, others, others, "1 1"])
+    run = Span {
+      name: "Run",
+      first_bar: 1,
+      first_beat: 2,
+      last_bar: 1,
+      last_beat: 4,
+      seats: Seat.all,
+    }
+
+    four.ann.send(Server.passages.add(id, run))
+    tab = four.di.open_tab("/pieces/{id}")
+    tab.click(view_name)
+
+    (lefts, rights) = passage_edges(tab, ".line")
+    after_note = numbers(tab, "#note-cello-0 rect", "x")[0] + 24.0
+    expect lefts.all(left => left >= after_note and rights.all(right => left < right))
+    expect rights.all(right => right <= bar_line(tab, ".line", 2) + 0.01)
   })
 }
