@@ -2,13 +2,16 @@
 import test_tabs { BrowserTab, css }
 import server/scenarios
 import ../share/bowing { TypedPart }
-import ../share/score { beat }
+import ../share/notation
+import ../share/rhythm { Bars, Meter }
+import ../share/score { Passage, beat }
 import ../share/seats { Seat }
 import ../share/span { Span }
 import ./drafting { note, slur_from }
-import ./ensemble { accept_oldest, gathered }
+import ./ensemble { accept_oldest, gathered, type_in }
 import ./main { play }
 import ./passages
+import ./pieces { Details }
 import ./repeats { duet }
 
 with scenarios, test_tabs
@@ -202,5 +205,74 @@ test "a passage that lies within a long note is drawn in its own bar, after that
     after_note = numbers(tab, "#note-cello-0 rect", "x")[0] + 24.0
     expect lefts.all(left => left >= after_note and rights.all(right => left < right))
     expect rights.all(right => right <= bar_line(tab, ".line", 2) + 0.01)
+  })
+}
+
+const lengths: List<Text> = ["1.", "1", "2", "4.", "4", "8..", "16", "4t", "r2", "2~8"]
+
+type LengthNumber = Int where 0 <= it < 10
+type BeatNumber = Int where 0 <= it < 16
+
+// It leaves out a length that would run over a bar line, which the server refuses.
+fn typed_from(chosen: [LengthNumber], meter: Meter) -> TypedPart {
+  var typed: TypedPart = ""
+  for number in chosen {
+    longer = TypedPart.of("{typed} {lengths[number]}") else panic("it's short")
+    if notation.read_part(longer, Bars { meter }).mistake is none { typed = longer }
+  }
+
+  typed
+}
+
+test "any passage is drawn within its own bars, and takes in just the notes that start in it" (
+  meter: Meter,
+  parts: [[LengthNumber; 12]; 2],
+  beats: (BeatNumber, BeatNumber),
+  is_solo: Bool,
+  is_narrow: Bool,
+) {
+  (start, end) =
+    (min(beats.0, beats.1) * meter.beat_ticks(), (max(beats.0, beats.1) + 1) * meter.beat_ticks())
+  passage = Passage { id: "", name: "Run", start, end, seats: Seat.all }
+  play(() => {
+    four = gathered()
+    id = four.ann.send(Server.pieces.add(four.id, Details { title: "Haydn", meter }))
+    type_in(four.ann, id, typed_from(parts[0], meter))
+    type_in(four.bo, id, "8")  // No score is drawn until somebody has a note.
+    type_in(four.di, id, typed_from(parts[1], meter))
+    four.ann.send(Server.passages.add(id, Span.of(passage, Bars { meter })))
+    tab = four.di.open_tab("/pieces/{id}")
+    if is_narrow { tab.resize(390, 800) }
+    if is_solo { tab.click("My part") }
+
+    score = four.score(id)
+    (first_bar, last_bar) = (start / meter.bar_ticks(), (end - 1) / meter.bar_ticks())
+    var bar = 0, lines_with_it = 0
+    while bar <= last_bar {
+      line = "[aria-label='From bar {bar + 1}']"
+      (line_start, line_end) = (bar, bar + tab.count(css("{line} .bars text")))
+      expect line_end > line_start
+      bar = line_end
+      if line_end <= first_bar { continue }
+
+      lines_with_it += 1
+      (lefts, rights) = passage_edges(tab, line)
+      (from, until) = (max(first_bar - line_start, 0), min(last_bar + 1, line_end) - line_start)
+      expect lefts.all(x => bar_line(tab, line, from + 1) <= x < bar_line(tab, line, from + 2))
+      expect rights.all(x => x <= bar_line(tab, line, until + 1) + 0.01)
+      expect rights.all(right => lefts.all(left => right - left > 10.0))
+      for seat in Seat.all {
+        for drawn in score.part(seat).notes {
+          target = "{line} #note-{seat.name}-{drawn.start} rect"
+          if tab.count(css(target)) == 0 { continue }
+          x = numbers(tab, target, "x")[0] + 12.0
+          expect rights.all(
+            right => lefts.all(left => (left < x < right) == (start <= drawn.start < end))
+          )
+        }
+      }
+    }
+
+    expect tab.count(css(".passage")) == lines_with_it
   })
 }
