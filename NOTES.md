@@ -73,6 +73,7 @@ None.
 - A bar that's too wide for the window has a line to itself, which is drawn smaller and then scrolls sideways. No other line changes size or scrolls.
 - Print gives what's drawn, with a caption if that's a proposal or a draft. It has the screen's lines, each scaled to fit upright A4 or US Letter, so a very busy bar comes out small.
 - A passage is whole beats, and has the notes that start in it, on both times. The leader changes passages without asking, and the history shows it.
+- A passage's bracket and tint lie within its own bars, where its name starts, and take in just the notes that start in it. Room is made for an edge that falls where no note starts, so it's drawn even if it has no note.
 - A part stays with its seat when a player leaves. The leader can't leave without handing over, which replaces any unused links.
 - A piece is shelved, and never deleted. Its meter is fixed while it has notes, rests or passages. A quartet can be deleted only while it has one player and no pieces.
 - A part has up to 64 bars, 400 notes and 400 rests. Those and the bar numbers count what's written, straight through. A piece has up to 30 passages, and 5 proposals from each player.

@@ -29,16 +29,16 @@ pub view ScoreView(
 ) {
   live meter = picture.bars.meter
   live parts = seats.map(seat => copy picture.score.part(seat))
+  live passages =
+    picture.score.passages.filter(passage => seats.any(seat => passage.seats.has(seat)))
   live end = max(picture.score.end(), picture.score.passages.map(it => it.end).max() else 0)
-  live systems = spacing.systems(@parts, @meter, @end.ceil_div(@meter.bar_ticks()), width)
+  live systems = spacing.systems(@parts, @passages, @meter, @end.ceil_div(@meter.bar_ticks()), width)
   live staves = Staves {
     seats,
     headroom: if @parts.all(part => part.repeats.is_empty()) { 0.0 } else { repeat_headroom },
   }
 
   live notes = seats.map(seat => picture.notes(seat))
-  live passages =
-    picture.score.passages.filter(passage => seats.any(seat => passage.seats.has(seat)))
 
   <div class="score" class.editable={is_editable}>
     for system in @systems {

@@ -3,6 +3,7 @@
 import /share/bowing { Part }
 import /share/repeats { signs_of }
 import /share/rhythm { Length, Meter, whole_note }
+import /share/score { Passage }
 
 // Where the first bar begins, to the right of the players' names.
 pub const margin = 46.0
@@ -56,12 +57,8 @@ pub fn System.x_of(self, tick: Int) -> F64 {
 // Where a passage that begins or ends at this moment has its edge.
 pub fn System.edge_at(self, tick: Int) -> F64 {
   if tick <= @start { return margin }
-  if @bar_lines.first_where(line => line.tick == tick) is some(line) { return line.x }
-  if @columns.all(column => column.tick < tick) {
-    @right
-  } else {
-    @x_of(tick) - narrowest_column / 2.0
-  }
+  if tick >= @end { return @right }
+  @bar_lines.first_where(line => line.tick == tick)?.x else (@x_of(tick) - narrowest_column / 2.0)
 }
 
 // Where a repeat sign or an ending stands.
@@ -79,10 +76,18 @@ fn Bar.width(self) -> F64 { @padding + @gaps.sum() }
 // The least that a line of these bars needs.
 fn width_of(bars: [Bar]) -> F64 { margin + bars.sum(bar => bar.width()) + end_padding }
 
-pub fn systems(parts: [Part], meter: Meter, bar_count: Int, width: F64) -> List<System> {
+// A passage's edges get columns too, since they can fall where no note starts.
+pub fn systems(
+  parts: [Part],
+  passages: [Passage],
+  meter: Meter,
+  bar_count: Int,
+  width: F64,
+) -> List<System> {
   signs = Set.of(parts.flat_map(part => signs_of(part.repeats).map(it => it.tick)))
   onsets = Set.of(parts.flat_map(part => symbols_of(part).map(it => it.tick)))
     .union(signs)
+    .union(Set.of(passages.flat_map(passage => [passage.start, passage.end])))
     .into_list()
     .sorted()
   var systems = List<System>(), line = List<Bar>()
