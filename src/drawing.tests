@@ -276,3 +276,19 @@ test "any passage is drawn within its own bars, and takes in just the notes that
     expect tab.count(css(".passage")) == lines_with_it
   })
 }
+
+// ## Tuplets
+
+test "a triplet that begins with a dotted note has one bracket" {
+  (typed, brackets) = each<(TypedPart, Int)>(
+    ("8.t 16t 8t 8.t 16t 8t 2", 2),
+    ("4.t 8t 4t 2", 1),
+    ("16t*6 8t*3 4t 8t 4", 4),
+  )
+
+  play(() => {
+    four = gathered()
+    tab = four.ann.open_tab("/pieces/{four.add_piece([typed])}")
+    expect tab.texts(css(".tuplet")) == List.filled(brackets, Text("3"))
+  })
+}
