@@ -22,6 +22,8 @@ A bowing planner for a string quartet whose players practice in different cities
 
 A sign takes no time and may stand inside a bar, and bars are numbered as they're written. The bow is followed in the order of playing, and each time through has its own clashes and agreements. A note whose two times differ has two signs, numbered 1 and 2. The piece's screen warns if two parts' repeats differ.
 
+A tuplet's bracket closes once its notes and rests add up to a plain length, but never on its first one if the next is of the same tuplet. So `8.t 16t 8t` has one bracket. Typing doesn't always show where a group ends, and one such as `8t 16t 8.t` still gets two.
+
 NOTES.md has the rules, who may do what, and what the owner has settled.
 
 ## How sure each rule is

@@ -73,7 +73,7 @@ fn Engraving.add_beams(edit self, group: [Symbol], system: System) {
 }
 
 // A group is complete when its lengths add up to one that needs no tuplet. Those are the multiples
-// of 3 × 5 × 7 ticks.
+// of 3 × 5 × 7 ticks. A dotted triplet note is one by itself, so the first never completes a group.
 fn tuplet_groups(symbols: [Symbol]) -> List<List<Symbol>> {
   var groups = List<List<Symbol>>(), is_open = false
   for i, symbol in symbols {
@@ -81,7 +81,7 @@ fn tuplet_groups(symbols: [Symbol]) -> List<List<Symbol>> {
     if not is_open or symbols[i - 1].length.tuplet != symbol.length.tuplet { groups.push([]) }
     edit group = groups[groups.size - 1]
     group.push(symbol)
-    is_open = (symbol.end() - group[0].tick) % 105 != 0
+    is_open = group.size == 1 or (symbol.end() - group[0].tick) % 105 != 0
   }
 
   groups
