@@ -8,11 +8,11 @@ A bowing planner for a string quartet whose players practice in different cities
 
 ## Using it
 1. Create an account, start a quartet, and send the other three the links to their seats.
-2. Add a piece. Each player types their part, as in `4. 8 8t*3 r4 | 2~8 8 4`. That screen explains the signs, and those for repeats are below.
+2. Add a piece. Each player types their part, as in `4. 8 8t*3 r4 | 2~8 8 4`. That screen explains the signs, and those for repeats are below. Before a retyping is saved, it says how many agreed differences would end, and with whom.
 3. The leader marks the shared passages, and their clashes are drawn.
 4. Pick a note, and slur or mark it. The keys are the arrows, D for down-bow, U for up-bow, S to slur and X to unslur. "Match" drafts the bowings that bring the others along, and "Agree to differ" keeps a clash on purpose, for as long as those notes go opposite ways.
 5. Propose the draft. The players it needs find it on their first screen, and accept, decline or rework it. Nobody is sent mail about it.
-6. When two or more of a piece's proposals need you, a button above them, such as "Accept all 3", lists what each would do and then accepts them, oldest first. If adopting one changes what another would do, that one is left for you to look at again.
+6. When two or more of a piece's proposals need you, a button above them, such as "Accept all 3", lists what each would do, with every slur and mark that would come or go in your own part, and then accepts them, oldest first. If adopting one changes what another would do, that one is left for you to look at again.
 
 | Type | For |
 |-|-|
@@ -50,7 +50,7 @@ A *change* is some slurs, marks or differences to agree, and its *trace* is the 
 **Proved of every save,** including any that later code makes. The server also checks these as it saves. A player consents by making the change themselves, or by having accepted a proposal that nobody has declined and that gives exactly the new score.
 - Nobody's part changes, no stroke in a shared passage is reversed on either time, and no difference is agreed, without the consent of the players concerned. The exception is retyping one's own part to a new rhythm or new repeats, which may reverse its strokes.
 - Retyping keeps a mark exactly when a note still starts at its moment. It keeps a slur exactly when that's true of both ends, and no new note or `[2` comes between them. It adds none. So bowings stay at their bar and beat, and don't follow the music if a bar is typed in before them.
-- A retyping that takes off slurs or marks adds a line to the history, made from a list of exactly those.
+- A retyping that takes off slurs or marks, or ends agreements, adds a line to the history, made from lists of exactly those. That includes an agreement that no passage covers. Putting the lists into words is only tested.
 - An agreement hides a difference only if the two notes have gone opposite ways ever since it was agreed. For one that an earlier release saved, that counts from the upgrade.
 - An agreement ends only by something that one of its two players does or accepts. While its notes go opposite ways, it only ends if one of them reopens it.
 - Once a change to the score has made an acceptance lapse, no later change brings it back, even if the score goes back to how it was.
@@ -73,16 +73,17 @@ The proofs trust Stet's store to keep what it's given, and say nothing of a call
 - That the rest of an earlier release's piece is read as it was saved, and that none of its lapsed acceptances counts again.
 - That taking a seat needs its link, and that a quartet with pieces or other players can't be deleted.
 - Stale screens, answers that cross, lost replies, restarts, and the largest pieces.
-- Everything in the page, including "Match", the warning about repeats, printing, and what "Accept all" sends, counts and reports.
-- That a player is shown the trace that their page sends. "Accept" draws it. "Accept all" only puts it in words, and gives just a count if more than three of a part's slurs and marks change.
+- Everything in the page, including "Match", the warning about repeats, what the typing screen says would end, where passages and tuplets are drawn, and what "Accept all" sends, counts and reports.
+- That each line of the score fits the window, and upright A4 or US Letter. That's only tried in Chromium.
+- That a player is shown the trace that their page sends. "Accept" draws it. "Accept all" only puts it in words. Those name every slur and mark that changes in the player's own part, and give just a count if more than three do in another.
 
-REVIEWS.md has the bugs that a review has found.
+REVIEWS.md has the bugs that a review has found, and says which still stand.
 
 ## The code
 - share/ is the music, which the page and the server both run. Read rhythm, repeats, bowing, score and change.stet, in that order.
 - src/ is the server. state.stet and rules.stet have the saved data and its rules, access.stet says who may see what, and piece.stet has the consent and the upgrade of older pieces. privacy.stet, and the proofs/ folders in src/ and share/, only hold proofs.
 - site/ is the page, which starts in site/src/app.stet. site/src/drawing/ engraves the score as SVG.
-- The .tests files are the tests, and `stet test --scripts` also runs the built server. After changing a saved type, run `stet accept`.
+- The .tests files are the tests, and `stet test --scripts` also runs the built server, and prints from Chromium. After changing a saved type, run `stet accept`.
 
 The page uses Stet's look, dialogs, menus, tabs, toasts, tooltips, shortcuts and undo. It leaves extra/zoomable, since the score is broken into lines to fit the window, and extra/panes, since the panel has to go above and below the score on a phone. It leaves `CodeField`, since a part has no lines or syntax to color, and `MultiSelect`, since four checkboxes show every player at once. It has no table.
 

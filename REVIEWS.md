@@ -1,5 +1,9 @@
 # Reviews
 
+Each review describes the app as it was then. These findings have been dealt with since, and the rest still stand:
+- **First review:** bug 1, about printing. "Accept all" now names each change to the player's part, and the owner has settled that it leaves a proposal which an earlier adoption has changed.
+- **Second review:** bugs 1 to 3. A retyping now says which agreements it ends.
+
 ## 2027-01-09, at f2f0301
 
 **Tried,** on the built server and in Chromium:
