@@ -108,6 +108,11 @@ export mutation propose(
   deed = if outcome is :adopted { "changed their own bowing" } else { "proposed a change" }
   details = wording.change(trace, saved.bars)
   history.record(edit db, edit tx, viewer, piece_id, deed, details: details)
+
+  // The proofs of `State.rules` start from these.
+  prove viewer.updating(saved, piece).is_fair()
+  prove piece.score.part(viewer.player.seat).typed == saved.score.part(viewer.player.seat).typed
+  prove piece.bars == saved.bars and not saved.is_shelved
   db.save_piece(viewer.quartet_id(), piece_id, piece)
   outcome
 }
@@ -150,6 +155,9 @@ export mutation accept(
     history.record(edit db, edit tx, viewer, piece_id, deed)
   }
 
+  // The proofs of `State.rules` start from these.
+  prove viewer.updating(saved, piece).is_fair()
+  prove viewer.updating(saved, piece).removes_proposals_fairly()
   db.save_piece(viewer.quartet_id(), piece_id, piece)
   outcome
 }

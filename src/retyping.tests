@@ -9,7 +9,6 @@ import ../share/seats { Seat }
 import ../share/wording
 import ./agreements { remove_passage, slurred_duet }
 import ./ensemble { accept_oldest, gathered, propose }
-import ./history
 import ./main { play }
 import ./proposals { anns_slur }
 import ./repeats { duet }

@@ -207,8 +207,10 @@ pub State is saved_state.Stored {
       losses.is_empty() or adds_event(before, after, id, now?.owner else "", losses)
     })
 
-    kept_losses =
-      tx.keeps_rule("the history names each slur, mark and agreement that a retyping takes away", names_losses)
+    kept_losses = tx.keeps_rule(
+      "the history names each slur, mark and agreement that a retyping takes away",
+      names_losses,
+    )
     proved require kept_losses
   }
 }

@@ -32,7 +32,8 @@ pub view ScoreView(
   live passages =
     picture.score.passages.filter(passage => seats.any(seat => passage.seats.has(seat)))
   live end = max(picture.score.end(), picture.score.passages.map(it => it.end).max() else 0)
-  live systems = spacing.systems(@parts, @passages, @meter, @end.ceil_div(@meter.bar_ticks()), width)
+  live systems =
+    spacing.systems(@parts, @passages, @meter, @end.ceil_div(@meter.bar_ticks()), width)
   live staves = Staves {
     seats,
     headroom: if @parts.all(part => part.repeats.is_empty()) { 0.0 } else { repeat_headroom },
@@ -52,7 +53,11 @@ pub view ScoreView(
           style.min-width="{if system.width > width { system.width * least_scale } else { 0.0 }}px"
         >
           for label in labels key label.passage.id {
-            <PassageBand label={label} staves={@staves} tint={tint_of(label.passage, picture.score)}/>
+            <PassageBand
+              label={label}
+              staves={@staves}
+              tint={tint_of(label.passage, picture.score)}
+            />
           }
           <BarLines system={system} picture={picture} staves={@staves}/>
           for row, seat in seats key seat {
