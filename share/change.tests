@@ -4,6 +4,11 @@ pub fn rebowing(seat: Seat, beats: Int, bow: Bow) -> Change {
   Change { rebowings: [Rebowing { seat, start: beats * beat, bow }] }
 }
 
+// One change that has the slurs and marks of all of these.
+pub fn together(changes: [Change]) -> Change {
+  Change { rebowings: changes.flat_map(it => it.rebowings) }
+}
+
 // The first violin slurs their first two notes.
 const opening_slur = rebowing(:first_violin, 1, :slurred)
 

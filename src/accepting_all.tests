@@ -3,16 +3,18 @@ import calls { Seen }
 import test_tabs { BrowserTab, becomes_true, css, wait }
 import server/scenarios
 import ../share/bowing { Bow }
-import ../share/change { Change, Rebowing, rebowing }
+import ../share/change { Change, rebowing, together }
 import ../share/score { beat, violins }
 import ../share/seats { Seat }
 import ../share/wording { read_back }
-import ./drafting { slur_from }
-import ./ensemble { Ensemble, accept_oldest, gathered, oldest_proposal, propose, type_in }
+import ./ensemble {
+  Ensemble, accept_oldest, anns_slur, gathered, oldest_proposal, propose, slur_from, strokes,
+  type_in,
+}
 import ./history
 import ./main { play }
 import ./pieces
-import ./proposals { anns_slur, strokes }
+import ./proposals
 
 with scenarios, test_tabs
 
@@ -132,7 +134,7 @@ test "one that doesn't ask the player isn't counted, or accepted" {
 
 // Whether each player's screen has the button, in score order.
 fn is_offered(four: Ensemble, id: Str) -> List<Bool> {
-  [four.ann, four.bo, four.cy, four.di].map(player => {
+  four.players().map(player => {
     player.open_tab("/pieces/{id}").screen().contains("Accept all")
   })
 }
@@ -206,7 +208,7 @@ test "the question says what each would do, and Cancel accepts none" {
 // ## What it says of the player's own part
 
 fn four_slurs(seat: Seat) -> Change {
-  Change { rebowings: [1, 3, 5, 7].flat_map(at => rebowing(seat, at, :slurred).rebowings) }
+  together([1, 3, 5, 7].map(at => rebowing(seat, at, :slurred)))
 }
 
 const summed_up = "4 changes to slurs and marks, from bar 1, beat 1 to bar 2, beat 4"
@@ -248,13 +250,7 @@ test "the question still sums up another player's part" {
 
 // Gives these bowings to a part's quarter notes, from the second on.
 fn bowed(seat: Seat, bows: [Bow]) -> Change {
-  Change {
-    rebowings: List.filled_by(bows.size, i => Rebowing {
-      seat,
-      start: (i + 1) * beat,
-      bow: bows[i],
-    }),
-  }
+  together(List.filled_by(bows.size, i => rebowing(seat, i + 1, bows[i])))
 }
 
 // A mark that another takes the place of is read as one that's taken off.
@@ -272,7 +268,7 @@ test "the question names just the slurs and marks that then come or go in my par
   if was == now { return }
   play(() => {
     four = gathered()
-    players = [four.ann, four.bo, four.cy, four.di]
+    players = four.players()
     (me, other) = (players[Int(seat)], players[(Int(seat) + 1) % 4])
     id = four.add_piece(["4*8", "4*8", "4*8", "4*8"])
     if was.any(bow => bow is not :alternating) { _ = propose(me, id, bowed(seat, was)) }

@@ -10,12 +10,13 @@ import ../share/seats { Seat }
 import ../share/span { Span }
 import ./account { joined, signed_in }
 import ./ensemble {
-  Ensemble, accept_oldest, code_for, gathered, oldest_proposal, propose, seated, type_in,
+  Ensemble, accept_oldest, anns_slur, code_for, duet, gathered, oldest_proposal, propose, seated,
+  type_in, unison,
 }
 import ./main { play }
 import ./people { invited }
 import ./piece { Comment, Title }
-import ./proposals { Terms, anns_slur, unison }
+import ./proposals { Terms }
 import ./quartet { QuartetName }
 import ./pieces { Details }
 import ./seating
@@ -65,8 +66,7 @@ test "nobody outside a quartet can tell what's in its parts, not even an admin" 
   set_time_limit(5m)
   two_worlds.run(play, worlds => {
     four = gathered()
-    id = four.add_piece(["", "2 4 4"])
-    four.mark(id, 1, 1, violins)
+    id = duet(four, "", "2 4 4", 1)
     four.di.send(Server.seating.leave(four.id))
     outsiders = [copy four.di, signed_in("admin"), anonymous()]
     var guess = four.score(id)

@@ -1,15 +1,16 @@
 // How long an agreement to differ lasts.
-import calls { Edit, Seen }
+import calls { Edit }
 import test_tabs { css }
 import server/scenarios
-import ../share/change { Change, rebowing }
+import ../share/change { Change, rebowing, together }
 import ../share/score { Difference, between_violins, violins }
-import ./drafting { note }
-import ./ensemble { Ensemble, accept_oldest, gathered, oldest_proposal, propose, seated, type_in }
+import ./ensemble {
+  Ensemble, accept_oldest, anns_slur, gathered, note, oldest_proposal, propose, seated,
+  slurred_duet, type_in,
+}
 import ./main { play }
-import ./passages
 import ./pieces { Details }
-import ./proposals { anns_slur }
+import ./proposals
 import ./seating
 
 with scenarios
@@ -24,19 +25,6 @@ const all_seven = on_beats([1, 2, 3, 4, 5, 6, 7])
 fn adopt(four: Ensemble, id: Str, change: Change) {
   _ = propose(four.ann, id, change)
   expect accept_oldest(four.bo, id) is :adopted
-}
-
-// The violins share two bars of quarters, and have agreed to the differences that Ann's slur makes.
-pub fn slurred_duet(four: Ensemble) -> Text {
-  id = four.add_piece(["4*8", "4*8"])
-  four.mark(id, 1, 2, violins)
-  adopt(four, id, anns_slur)
-  expect four.score(id).agreed_differences() == all_seven
-  id
-}
-
-pub fn remove_passage(four: Ensemble, id: Str) {
-  four.ann.send(Server.passages.remove(id, Seen.of(four.score(id).passages[0])))
 }
 
 test "once the players have come to match, a draft that parts them draws new clashes"
@@ -79,7 +67,7 @@ test "an agreement ends even while no passage covers it, and nobody is asked for
   play(() => {
     four = gathered()
     id = slurred_duet(four)
-    remove_passage(four, id)
+    four.remove_passage(id)
     for change in [anns_unslur, anns_slur] { expect propose(four.ann, id, change) is :adopted }
     four.mark(id, 1, 2, violins)
     expect four.score(id).clashes() == all_seven
@@ -90,10 +78,9 @@ test "an agreement outlasts a change that reverses both notes, its passage and i
   play(() => {
     four = gathered()
     id = slurred_duet(four)
-    rebowings = rebowing(:first_violin, 4, :marked(:down)).rebowings
-      + rebowing(:second_violin, 4, :marked(:up)).rebowings
-    adopt(four, id, Change { rebowings })
-    remove_passage(four, id)
+    marks = [rebowing(:first_violin, 4, :marked(:down)), rebowing(:second_violin, 4, :marked(:up))]
+    adopt(four, id, together(marks))
+    four.remove_passage(id)
     four.mark(id, 1, 2, violins)
     expect four.score(id).agreed_differences() == all_seven and four.score(id).clashes() == []
 
@@ -119,7 +106,7 @@ test "a piece that's cleared of notes, rests and passages may change its meter" 
     four = gathered()
     id = slurred_duet(four)
     for player in [four.ann, four.bo] { type_in(player, id, "") }
-    remove_passage(four, id)
+    four.remove_passage(id)
     to_waltz = Edit.of(Details { title: "Haydn" }, Details { title: "Haydn", meter: :three_four })
     expect four.ann.send(Server.pieces.update(id, to_waltz)).meter is :three_four
     expect four.score(id).agreed.is_empty()

@@ -1,15 +1,14 @@
 // Answering a proposal in the page, with a tab for each player.
-import calls { Seen }
 import test_tabs { becomes_true, css, wait }
 import server/scenarios
 import ../share/change { rebowing }
-import ./drafting { slur_from }
-import ./ensemble { accept_oldest, gathered, oldest_proposal, propose, type_in }
+import ./ensemble {
+  accept_oldest, anns_slur, drawn_directions, duet, gathered, oldest_proposal, propose, slur_from,
+  strokes, type_in, unison,
+}
 import ./main { play }
-import ./passages
-import ./piece_screen { drawn_directions }
 import ./pieces
-import ./proposals { anns_slur, strokes, unison }
+import ./proposals
 
 with scenarios, test_tabs
 
@@ -18,8 +17,7 @@ test "a proposal is drawn for the affected players as it arrives, and adopted wh
     four = gathered()
     id = unison(four)
     sheet = four.ann.send(Server.pieces.sheet(id))
-    [ann, bo, cy, di] = [four.ann, four.bo, four.cy, four.di].map(it => it.open_tab("/pieces/{id}"))
-      else panic("four")
+    [ann, bo, cy, di] = four.players().map(it => it.open_tab("/pieces/{id}")) else panic("four")
     slur_from(ann, :first_violin, 0)
     ann.type("Say why (optional)", "It sings")
     ann.click("Propose")
@@ -73,8 +71,7 @@ test "the proposer reads why it was declined, and dismisses it" {
 test "a player who would rather match reworks the proposal" {
   play(() => {
     four = gathered()
-    id = four.add_piece(["4*4", "4*4"])
-    four.mark(id, 1, 1, [:first_violin, :second_violin])
+    id = duet(four, "4*4", "4*4", 1)
     _ = propose(four.ann, id, anns_slur)
     bo = four.bo.open_tab("/pieces/{id}")
     bo.click("Rework")
@@ -149,7 +146,7 @@ test "whatever becomes of the proposal that's drawn, no other is drawn until the
       :declined_here => for label in ["Decline", "Decline it"] { bo.click(label) }
       :accepted_elsewhere => _ = accept_oldest(four.bo, id)
       :outdone => type_in(four.ann, id, "1 1")
-      :unshared => four.ann.send(Server.passages.remove(id, Seen.of(four.score(id).passages[0])))
+      :unshared => four.remove_passage(id)
     }
 
     wait(5s)

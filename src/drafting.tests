@@ -1,24 +1,17 @@
 // Drafting a change in the page, and reading back what it would do.
-import test_tabs { BrowserTab, css, open_tab, wait }
+import test_tabs { css, open_tab, wait }
 import server/scenarios
 import ../share/change { rebowing }
-import ../share/score { beat, between_violins, violins }
+import ../share/score { beat, between_violins }
 import ../share/seats { Seat }
-import ./ensemble { accept_oldest, gathered, propose }
+import ./ensemble {
+  accept_oldest, drawn_directions, duet, gathered, note, propose, slur_from, strokes, unison,
+}
 import ./main { play }
-import ./piece_screen { drawn_directions }
-import ./proposals { strokes, unison }
+import ./proposals
 import ./pieces
 
 with scenarios, test_tabs
-
-// Beats are counted from 0.
-pub fn note(seat: Seat, beats: Int) -> Text { css("#note-{seat.name}-{beats * beat}") }
-
-pub fn slur_from(tab: BrowserTab, seat: Seat, beats: Int) {
-  tab.click(note(seat, beats))
-  tab.click("Slur to next")
-}
 
 test "a drafted slur is traced to the end of the part, with its clashes and who has to accept" {
   play(() => {
@@ -86,8 +79,7 @@ test "the others are drafted to match, and the proposal then makes no clash" {
 test "a clash that's agreed is drawn as a difference, until one of its players reopens it" {
   play(() => {
     four = gathered()
-    id = four.add_piece(["4*3", "2 4"])
-    four.mark(id, 1, 1, violins)
+    id = duet(four, "4*3", "2 4", 1)
     tab = four.ann.open_tab("/pieces/{id}")
     tab.click("Agree to differ in Theme")
     tab.click("Propose")

@@ -7,12 +7,10 @@ import ../share/rhythm { Bars, Meter }
 import ../share/score { Passage, beat }
 import ../share/seats { Seat }
 import ../share/span { Span }
-import ./drafting { note, slur_from }
-import ./ensemble { accept_oldest, gathered, type_in }
+import ./ensemble { accept_oldest, duet, gathered, is_down_bow, note, slur_from, type_in }
 import ./main { play }
 import ./passages
 import ./pieces { Details }
-import ./repeats { duet }
 
 with scenarios, test_tabs
 
@@ -101,7 +99,7 @@ fn signs_on(tab: BrowserTab, beats: [Int]) -> List<Text> {
     for row in [">", ".first-time", ".second-time"] {
       sign = "#note-first_violin-{at * beat} {row} .sign"
       if tab.count(css(sign)) == 0 { continue }
-      signs[i] += if (tab.attribute(css(sign), "d") else "").contains("h9") { "d" } else { "u" }
+      signs[i] += if is_down_bow(tab, sign) { "d" } else { "u" }
       signs[i] += tab.texts(css("{sign} + .time")).join("")
     }
   }

@@ -1,19 +1,18 @@
 import test_tabs { css }
 import server/scenarios
-import ../share/change { Change, rebowing }
+import ../share/change { rebowing, together }
 import ../share/score { between_violins, violins }
 import ../share/seats { Seat }
-import ./ensemble { accept_oldest, gathered, oldest_proposal, propose, type_in }
+import ./ensemble { accept_oldest, anns_slur, duet, gathered, oldest_proposal, propose, type_in }
 import ./main { play }
-import ./proposals { anns_slur }
+import ./proposals
 
 with scenarios, test_tabs
 
 test "the history tells a player who was away what happened, newest first" {
   play(() => {
     four = gathered()
-    id = four.add_piece(["4*4", "4*4"])
-    four.mark(id, 1, 1, violins)
+    id = duet(four, "4*4", "4*4", 1)
     _ = propose(four.ann, id, anns_slur)
     four.bo.send(Server.proposals.decline(id, oldest_proposal(four.bo, id).terms.id, "Too smooth"))
     four.ann.send(Server.proposals.withdraw(id, oldest_proposal(four.ann, id).terms.id))
@@ -47,14 +46,12 @@ test "the history tells a player who was away what happened, newest first" {
 test "a retyping's line names each slur and mark that it took off, and none that it kept" {
   play(() => {
     four = gathered()
-    id = four.add_piece(["4*8", "4*8"])
-    four.mark(id, 1, 2, violins)
-    rebowings = violins.flat_map(seat => {
-      rebowing(seat, 1, :slurred).rebowings
-        + [3, 4, 5, 6].flat_map(at => rebowing(seat, at, :marked(:down)).rebowings)
+    id = duet(four, "4*8", "4*8", 2)
+    bowings = violins.flat_map(seat => {
+      [rebowing(seat, 1, :slurred)] + [3, 4, 5, 6].map(at => rebowing(seat, at, :marked(:down)))
     })
 
-    _ = propose(four.ann, id, Change { rebowings })
+    _ = propose(four.ann, id, together(bowings))
     _ = accept_oldest(four.bo, id)
     type_in(four.bo, id, "1 1")
 

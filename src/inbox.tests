@@ -1,10 +1,9 @@
 import test_tabs { css, wait }
 import server/scenarios
 import ../share/change { rebowing }
-import ./ensemble { accept_oldest, gathered, propose }
+import ./ensemble { accept_oldest, anns_slur, gathered, propose, unison }
 import ./main { play }
 import ./pieces
-import ./proposals { anns_slur, unison }
 
 with scenarios, test_tabs
 
@@ -16,7 +15,7 @@ test "the first screen lists just the proposals that need this player, and leads
     wait(1h)
     _ = propose(four.di, id, rebowing(:viola, 7, :slurred))
     _ = accept_oldest(four.bo, id)
-    counts = [four.ann, four.bo, four.cy, four.di].map(it => it.send(Server.inbox.waiting()).size)
+    counts = four.players().map(it => it.send(Server.inbox.waiting()).size)
     expect counts == [1, 0, 2, 0]
 
     tab = four.cy.open_tab("/")

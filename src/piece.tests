@@ -4,6 +4,7 @@ import codec
 import ../share/change { rebowing }
 import ../share/notation { part_of }
 import ../share/score { between_violins, passage, score_of, violins }
+import ./ensemble { anns_slur }
 
 const ann = Player { seat: :first_violin, user_id: "ann" }
 const bo = Player { seat: :second_violin, user_id: "bo" }
@@ -14,13 +15,12 @@ const four = Quartet {
   chairs: [:taken("ann"), :taken("bo"), :taken("cy"), :taken("di")],
 }
 
-const anns_slur = rebowing(:first_violin, 1, :slurred)
-
-fn duet() -> Score { score_of(["4*8", "4*8"], [passage(0, 8, violins)]) }
+// The violins share two bars of quarters, which match.
+fn plain_score() -> Score { score_of(["4*8", "4*8"], [passage(0, 8, violins)]) }
 
 // The violins agreed to differ from the second beat on, and the score has since become this one.
 fn with_old_agreements(score: Score) -> PieceV1 {
-  agreed = anns_slur.adopted(duet()).agreed
+  agreed = anns_slur.adopted(plain_score()).agreed
   PieceV1 { title: "Duet", bars: Bars { first: 57 }, score: Score { ..score, agreed } }
 }
 
@@ -37,7 +37,7 @@ fn accepted_by_ann(change: Change, shown: Score) -> Proposal {
 }
 
 test "a saved agreement whose notes match has ended, so a retyping that parts them makes clashes" {
-  var piece = read_back(with_old_agreements(duet()))
+  var piece = read_back(with_old_agreements(plain_score()))
   piece.retype(part_of("2 4 4 | 4*4"), bo, four)
   expect piece.score.clashes() == [2, 3, 4, 5, 6, 7].map(at => between_violins(at))
   expect piece.score.agreed.is_empty()
@@ -51,7 +51,7 @@ test "a saved agreement has ended if a note is gone, and stands if they differ, 
 }
 
 test "a saved piece with no ended agreement is read as it was, acceptances and all" {
-  score = anns_slur.adopted(duet())
+  score = anns_slur.adopted(plain_score())
   (title, bars) = ("Duet", Bars { meter: :two_two, first: 57 })
   proposals = [accepted_by_ann(rebowing(:second_violin, 4, :marked(:up)), score)]
   expect read_back(PieceV1 { title, bars, score, proposals, is_shelved: true })
@@ -59,8 +59,8 @@ test "a saved piece with no ended agreement is read as it was, acceptances and a
 }
 
 test "a saved acceptance doesn't count if it had lapsed, or its clashes were hidden from it" {
-  var saved = with_old_agreements(duet())
-  saved.proposals = [accepted_by_ann(anns_slur, each(duet(), copy saved.score))]
+  var saved = with_old_agreements(plain_score())
+  saved.proposals = [accepted_by_ann(anns_slur, each(plain_score(), copy saved.score))]
   piece = read_back(saved)
   expect piece.proposals[0].waiting_for(anns_slur.trace(piece.score), four) == violins
 }

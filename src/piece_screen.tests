@@ -1,30 +1,13 @@
 // What the piece's screen shows, read back from the page.
-import test_tabs { BrowserTab, css }
+import test_tabs { css }
 import server/scenarios
 import ../share/change { rebowing }
 import ../share/seats { Seat }
-import ./ensemble { gathered, propose }
+import ./ensemble { drawn_directions, gathered, propose }
 import ./main { play }
-import ./pieces { Sheet }
+import ./pieces
 
 with scenarios, test_tabs
-
-// The direction that's drawn for each of a part's notes, such as "dudu". It checks that the sign
-// has that direction's shape, where there is one.
-pub fn drawn_directions(tab: BrowserTab, piece: Sheet, seat: Seat) -> Text {
-  var directions = ""
-  for note in piece.score.part(seat).notes {
-    id = "#note-{seat.name}-{note.start}"
-    is_down = (tab.attribute(css(id), "aria-label") else "").contains(": down-bow")
-    if tab.count(css("{id} .sign")) > 0 {
-      expect (tab.attribute(css("{id} .sign"), "d") else "").contains("h9") == is_down
-    }
-
-    directions += if is_down { "d" } else { "u" }
-  }
-
-  directions
-}
 
 test "a player adds a piece, and the leader renames it, shelves it and brings it back" {
   play(() => {

@@ -1,10 +1,7 @@
-import calls { Seen }
 import server/scenarios
-import ../share/score { violins }
 import ./account { joined }
-import ./ensemble { accept_oldest, gathered, propose, type_in }
+import ./ensemble { accept_oldest, anns_slur, duet, gathered, propose, strokes, type_in }
 import ./main { play }
-import ./proposals { anns_slur, strokes }
 
 with scenarios
 
@@ -31,8 +28,7 @@ test "a part typed on an out-of-date screen doesn't replace a newer one" {
 test "retyping keeps the bowings that were agreed, and asks nobody" {
   play(() => {
     four = gathered()
-    id = four.add_piece(["4*4", "4*4"])
-    four.mark(id, 1, 1, violins)
+    id = duet(four, "4*4", "4*4", 1)
     _ = propose(four.ann, id, anns_slur)
     _ = accept_oldest(four.bo, id)
     type_in(four.ann, id, "4 4  4 4 |")

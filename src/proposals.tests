@@ -1,26 +1,12 @@
 import server/scenarios
-import ../share/bowing { directions }
 import ../share/change { rebowing }
-import ../share/score { between_violins, violins }
-import ./ensemble { Ensemble, accept_oldest, gathered, oldest_proposal, propose }
+import ../share/score { between_violins }
+import ./ensemble {
+  accept_oldest, anns_slur, duet, gathered, oldest_proposal, propose, strokes, unison,
+}
 import ./main { play }
 
 with scenarios
-
-// Ann slurs her first two notes, which reverses the rest.
-pub const anns_slur = rebowing(:first_violin, 1, :slurred)
-
-// Everyone has two bars of quarters. Ann shares the first with Bo, and the second with Cy.
-pub fn unison(four: Ensemble) -> Text {
-  id = four.add_piece(["4*8", "4*8", "4*8", "4*8"])
-  four.mark(id, 1, 1, violins)
-  four.mark(id, 2, 2, [:first_violin, :viola])
-  id
-}
-
-pub fn strokes(four: Ensemble, id: Str, seat: Seat) -> Text {
-  directions(four.score(id).part(seat))
-}
 
 test "a change waits for everyone it affects, and then its clashes are agreed differences" {
   play(() => {
@@ -73,7 +59,7 @@ test "the list offers each player just what the server allows them" {
     four = gathered()
     id = unison(four)
     _ = propose(four.bo, id, anns_slur)
-    player = copy [four.ann, four.bo, four.cy, four.di][each(0..4)]
+    player = copy four.players()[each(0..4)]
     offered = oldest_proposal(player, id)
     if not offered.may_decline {
       expect accept_oldest(player, id) fails e and e.kind is :forbidden
@@ -131,8 +117,7 @@ test "a leader who is asked can't settle a proposal alone, withdraw it or overru
 test "two players agree to differ, and either of them, but nobody else, can reopen it" {
   play(() => {
     four = gathered()
-    id = four.add_piece(["4*3", "2 4"])
-    four.mark(id, 1, 1, violins)
+    id = duet(four, "4*3", "2 4", 1)
     _ = propose(four.di, id, Change { differences: [between_violins(2)] })
     expect accept_oldest(four.ann, id) is :waiting
     expect four.score(id).clashes() == [between_violins(2)]

@@ -3,12 +3,15 @@ import calls { Seen }
 import tasks
 import server/scenarios { kill, start }
 import ../share/bowing { Bow }
-import ../share/change { Change, rebowing }
+import ../share/change { rebowing, together }
 import ../share/score { violins }
 import ../share/seats { Seat }
-import ./ensemble { accept_oldest, gathered, oldest_proposal, propose, seated, type_in }
+import ./ensemble {
+  accept_oldest, anns_slur, duet, gathered, oldest_proposal, propose, seated, strokes, type_in,
+  unison,
+}
 import ./main { play }
-import ./proposals { anns_slur, strokes, unison }
+import ./proposals
 import ./seating
 
 with scenarios
@@ -70,14 +73,12 @@ test "lapsed acceptances don't count again if the score goes back" {
 test "one player can't bring back a slur that both have since agreed to take off" {
   play(() => {
     four = gathered()
-    id = four.add_piece(["4*4", "4*4"])
-    four.mark(id, 1, 1, violins)
+    id = duet(four, "4*4", "4*4", 1)
     _ = propose(four.ann, id, anns_slur)
 
     // Bo reworks it so that they both slur, and later they think better of it.
     for bow in [Bow.slurred, Bow.alternating] {
-      rebowings = violins.flat_map(seat => rebowing(seat, 1, bow).rebowings)
-      _ = propose(four.bo, id, Change { rebowings })
+      _ = propose(four.bo, id, together(violins.map(seat => rebowing(seat, 1, bow))))
       terms = four.ann.send(Server.proposals.list(id))[1].terms
       expect four.ann.send(Server.proposals.accept(id, Seen.of(terms))) is :adopted
     }
@@ -164,8 +165,7 @@ test "if the last acceptance and a decline cross, exactly one of them counts" {
 test "of two overlapping proposals that are accepted at once, the second is asked again" {
   play(() => {
     four = gathered()
-    id = four.add_piece(["4*4", "4*4"])
-    four.mark(id, 1, 1, violins)
+    id = duet(four, "4*4", "4*4", 1)
     for beat in [1, 3] {
       _ = propose(four.ann, id, rebowing(:first_violin, beat, :slurred))
     }

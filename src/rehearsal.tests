@@ -1,15 +1,15 @@
 // Generated rehearsals, in which the four players do things in any order through the real server.
 // A step that broke one of `State.rules` would get a 500, and so fail the test.
-import calls { Seen }
-import server/scenarios { TestClient }
+import server/scenarios
 import ../share/bowing { Bow, TypedPart }
 import ../share/change { Change, rebowing }
 import ../share/score { Difference, Score }
 import ../share/seats { Seat }
-import ./ensemble { Ensemble, accept_oldest, gathered, oldest_proposal, propose, type_in }
+import ./ensemble {
+  Ensemble, accept_oldest, anns_slur, gathered, oldest_proposal, propose, type_in, unison,
+}
 import ./main { play }
-import ./passages
-import ./proposals { anns_slur, unison }
+import ./proposals
 
 with scenarios
 
@@ -46,7 +46,7 @@ fn begun(four: Ensemble, has_repeats: Bool) -> Text {
 }
 
 fn perform(four: Ensemble, id: Str, seat: Seat, step: Step) {
-  players = [four.ann, four.bo, four.cy, four.di]
+  players = four.players()
   player = players[Int(seat)]
   is_any_open = not player.send(Server.proposals.list(id)).is_empty()
   match step {
@@ -54,9 +54,7 @@ fn perform(four: Ensemble, id: Str, seat: Seat, step: Step) {
     :ask_to_differ => _ = propose(player, id, Change { differences: four.score(id).clashes() })
     :retype(rhythm) => type_in(player, id, rhythms[rhythm])
     :mark(a, b) => four.mark(id, 1, 2, [a, b])
-    :unmark => if four.score(id).passages.first() is some(passage) {
-      four.ann.send(Server.passages.remove(id, Seen.of(passage)))
-    }
+    :unmark => if not four.score(id).passages.is_empty() { four.remove_passage(id) }
     :reopen => player.send(
       Server.proposals.reopen(id, four.score(id).agreed.keys().filter(it => it.involves(seat)))
     )

@@ -5,23 +5,12 @@ import server/scenarios
 import ../share/bowing { TypedPart }
 import ../share/change { Change, rebowing }
 import ../share/score { between_violins, second_time, violins }
-import ./drafting { note, slur_from }
-import ./ensemble { Ensemble, accept_oldest, gathered, oldest_proposal, propose, type_in }
-import ./history
+import ./ensemble {
+  accept_oldest, duet, gathered, latest_details, note, oldest_proposal, propose, slur_from, type_in,
+}
 import ./main { play }
 
 with scenarios, test_tabs
-
-// The violins share the bars from the first through `last_bar`.
-pub fn duet(four: Ensemble, first: TypedPart, second: TypedPart, last_bar: Int) -> Text {
-  id = four.add_piece([first, second])
-  four.mark(id, 1, last_bar, violins)
-  id
-}
-
-fn latest_details(four: Ensemble, id: Str) -> List<Text> {
-  copy four.ann.send(Server.history.recent(id))[0].details
-}
 
 fn facts(tab: BrowserTab) -> List<Text> { tab.texts(css(".passage-card .facts li")) }
 

@@ -7,11 +7,9 @@ import ../share/repeats as signs { Time }
 import ../share/score { beat, between_violins }
 import ../share/seats { Seat }
 import ../share/wording
-import ./agreements { remove_passage, slurred_duet }
-import ./ensemble { accept_oldest, gathered, propose }
+import ./ensemble { accept_oldest, anns_slur, duet, gathered, propose, slurred_duet }
 import ./main { play }
-import ./proposals { anns_slur }
-import ./repeats { duet }
+import ./proposals
 
 with scenarios, test_tabs
 
@@ -45,7 +43,7 @@ test "so are those whose notes now match, whether or not a passage covers them" 
   play(() => {
     four = gathered()
     id = slurred_duet(four)
-    if not has_passage { remove_passage(four, id) }
+    if not has_passage { four.remove_passage(id) }
     (warning, details) = retype(four.bo, id, "2 4 4 | 4*4")
     expect warning == "7 notes in 2 bars. This ends 7 agreed differences with Violin I."
     expect details == [
@@ -119,7 +117,7 @@ test "the screen and the history give just the agreements that the save then end
   if retyped == parts[Int(seat)] or rhythms[parts[Int(seat)]].is_empty() { return }
   play(() => {
     four = gathered()
-    players = [four.ann, four.bo, four.cy, four.di]
+    players = four.players()
     id = four.add_piece(parts.map(it => rhythms[it]))
     four.mark(id, 1, 2, Seat.all)
     clashes = four.score(id).clashes()
@@ -129,7 +127,7 @@ test "the screen and the history give just the agreements that the save then end
       if listed.any(it => it.may_accept) { _ = accept_oldest(player, id) }
     }
 
-    if not has_passage { remove_passage(four, id) }
+    if not has_passage { four.remove_passage(id) }
     expect four.score(id).agreed == Set.of(clashes)
     (warning, details) = retype(players[Int(seat)], id, rhythms[retyped])
     kept = four.score(id).agreed

@@ -1,29 +1,18 @@
 // The ways round the other players' consent that the owner allows, as NOTES.md records.
-import calls { Seen }
 import server/scenarios
-import ../share/change { Change, rebowing }
+import ../share/change { rebowing, together }
 import ../share/score { violins }
-import ./ensemble { Ensemble, accept_oldest, gathered, propose, seated, type_in }
+import ./ensemble { accept_oldest, anns_slur, duet, gathered, propose, seated, strokes, type_in }
 import ./main { play }
-import ./passages
-import ./proposals { anns_slur, strokes }
 import ./seating
 
 with scenarios
 
-// The violins share a bar of quarters.
-fn duet(four: Ensemble) -> Text {
-  id = four.add_piece(["4*4", "4*4"])
-  four.mark(id, 1, 1, violins)
-  id
-}
-
 test "retyping to another rhythm and back sheds an agreed slur, and the clashes are shown" {
   play(() => {
     four = gathered()
-    id = duet(four)
-    rebowings = violins.flat_map(seat => rebowing(seat, 1, :slurred).rebowings)
-    _ = propose(four.ann, id, Change { rebowings })
+    id = duet(four, "4*4", "4*4", 1)
+    _ = propose(four.ann, id, together(violins.map(seat => rebowing(seat, 1, :slurred))))
     _ = accept_oldest(four.bo, id)
     for typed in ["1", "4*4"] { type_in(four.bo, id, typed) }
     expect strokes(four, id, :second_violin) == "dudu" and four.score(id).clashes().size == 3
@@ -33,8 +22,8 @@ test "retyping to another rhythm and back sheds an agreed slur, and the clashes 
 test "the leader can lift a passage, rebow their own part unasked, and mark it again" {
   play(() => {
     four = gathered()
-    id = duet(four)
-    four.ann.send(Server.passages.remove(id, Seen.of(four.score(id).passages[0])))
+    id = duet(four, "4*4", "4*4", 1)
+    four.remove_passage(id)
     expect propose(four.ann, id, anns_slur) is :adopted
     four.mark(id, 1, 1, violins)
     expect four.score(id).clashes().size == 3
@@ -44,7 +33,7 @@ test "the leader can lift a passage, rebow their own part unasked, and mark it a
 test "the leader can give a seat to another account, which then answers for that part" {
   play(() => {
     four = gathered()
-    id = duet(four)
+    id = duet(four, "4*4", "4*4", 1)
     _ = propose(four.ann, id, rebowing(:second_violin, 1, :slurred))
     four.ann.send(Server.seating.free_seat(four.id, four.seen_seat(:second_violin)))
     expect accept_oldest(seated(four.ann, four.id, "Ed", :second_violin), id) is :adopted

@@ -1,12 +1,13 @@
 // Nothing can be done to a shelved piece.
-import calls { Edit, Seen }
+import calls { Edit }
 import server/scenarios
 import ../share/change { rebowing }
 import ../share/rhythm { Bars }
 import ../share/score { between_violins, violins }
 import ../share/span { Span }
-import ./agreements { slurred_duet }
-import ./ensemble { Ensemble, accept_oldest, gathered, oldest_proposal, propose, type_in }
+import ./ensemble {
+  Ensemble, accept_oldest, gathered, oldest_proposal, propose, slurred_duet, type_in,
+}
 import ./history
 import ./inbox
 import ./main { play }
@@ -37,7 +38,7 @@ fn make(four: Ensemble, id: Str, attempt: Attempt) {
     :mark_passage => four.mark(id, 2, 2, violins)
     :edit_passage => _ =
       ann.send(Server.passages.update(id, passage.id, Edit.of(span, Span { ..span, last_bar: 1 })))
-    :remove_passage => ann.send(Server.passages.remove(id, Seen.of(passage)))
+    :remove_passage => four.remove_passage(id)
     :edit_piece =>
       _ = ann.send(Server.pieces.update(id, Edit.of(details, Details { title: "Duo" })))
     :retype => type_in(ann, id, "1 1")

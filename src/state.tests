@@ -17,7 +17,7 @@ const trio = Quartet {
 }
 
 // The violins share a passage, in which they clash on the third beat.
-fn duet() -> Piece {
+fn sample_piece() -> Piece {
   score = score_of(["4*4", "2 4 r4", "4*4"], [passage(0, 4, violins)])
   Piece { title: "Duet", bars: Bars {}, score }
 }
@@ -25,7 +25,7 @@ fn duet() -> Piece {
 fn sample_state() -> State {
   var sample = State {}
   sample.save_quartet("q", trio)
-  sample.save_piece("q", "p", duet())
+  sample.save_piece("q", "p", sample_piece())
   sample
 }
 
@@ -75,14 +75,14 @@ test "only the leader renames the quartet or hands over the lead" {
 }
 
 fn may_edit_piece(user_id: Str, make_edit: fn(edit Piece)) -> Bool {
-  var piece = duet()
+  var piece = sample_piece()
   make_edit(edit piece)
   is_allowed(user_id, current => current.save_piece("q", "p", piece))
 }
 
 test "a piece is never deleted, or moved to another quartet" {
   expect not is_allowed("ann", current => current.pieces.remove("p"))
-  expect not is_allowed("ann", current => current.save_piece("other", "p", duet()))
+  expect not is_allowed("ann", current => current.save_piece("other", "p", sample_piece()))
 }
 
 test "only a quartet's players change its music" {
@@ -94,7 +94,7 @@ test "only a quartet's players change its music" {
 test "nobody's part changes without their consent" {
   expect may_edit_piece("cy", piece => piece.score.parts[2] = part_of("1"))
   expect not may_edit_piece(each("ann", "bo"), piece => piece.score.parts[2] = part_of("1"))
-  expect not is_allowed("ann", current => current.save_piece("q", "new", duet()))
+  expect not is_allowed("ann", current => current.save_piece("q", "new", sample_piece()))
 }
 
 test "only the leader marks passages, and edits or shelves a piece" {
@@ -120,7 +120,7 @@ const ann = Player { seat: :first_violin, user_id: "ann" }
 const bo = Player { seat: :second_violin, user_id: "bo" }
 
 fn proposed(change: Change, accepted_by: List<Player>) -> Piece {
-  var piece = duet()
+  var piece = sample_piece()
   trace = change.trace(piece.score)
   piece.proposals = [
     Proposal { id: "1", by: ann, made_at: Moment.epoch(), comment: "", change, trace, accepted_by },
@@ -176,13 +176,13 @@ test "an acceptance doesn't cover more than was proposed" {
 
 test "a bowing only changes with the consent of those whose shared passages it affects" {
   expect broken_by_adopting("ann", proposed(anns_mark, [bo])) == ""
-  rebowed = Piece { ..duet(), score: anns_mark.rebow(duet().score) }
-  expect broken_by("ann", duet(), rebowed).contains("whose shared passages it affects")
+  rebowed = Piece { ..sample_piece(), score: anns_mark.rebow(sample_piece().score) }
+  expect broken_by("ann", sample_piece(), rebowed).contains("whose shared passages it affects")
 }
 
-// The duet, with the first violin's part replaced.
+// The sample piece, with the first violin's part replaced.
 fn with_first_violin(typed: Str, bows: [(Int, Bow)]) -> Piece {
-  var piece = duet()
+  var piece = sample_piece()
   piece.score.parts[0] = part_of(typed)
   for (index, bow) in bows { piece.score.parts[0].set_bow(index, bow) }
   piece
@@ -236,17 +236,21 @@ test "a difference is agreed by both of its players, and only reopened by one of
   expect broken_by_adopting(each("ann", "cy"), proposed(change, [ann]))
     .contains("by both of its players")
 
-  expect broken_by("bo", agreed_duet(), duet()) == ""
-  expect broken_by("cy", agreed_duet(), duet()).contains("only reopened by one of its players")
+  expect broken_by("bo", agreed_piece(), sample_piece()) == ""
+  expect broken_by("cy", agreed_piece(), sample_piece())
+    .contains("only reopened by one of its players")
 }
 
 // The violins have agreed to differ on the third beat.
-fn agreed_duet() -> Piece {
-  Piece { ..duet(), score: Change { differences: [between_violins(2)] }.adopted(duet().score) }
+fn agreed_piece() -> Piece {
+  Piece {
+    ..sample_piece(),
+    score: Change { differences: [between_violins(2)] }.adopted(sample_piece().score),
+  }
 }
 
 test "an agreement ends when its notes match or either goes, in a passage or out of one" {
-  var was = agreed_duet()
+  var was = agreed_piece()
   if each(false, true) { was.score.passages.clear() }
   var now = copy was
   now.score.parts[1] = part_of(each("4*4", "1", ""))
@@ -258,7 +262,7 @@ test "an agreement ends when its notes match or either goes, in a passage or out
 const ended_agreement = "Ended 1 agreed difference between Violin I and Violin II, at bar 1, beat 3"
 
 test "the history names each agreement that a retyping ends, in a passage or out of one" {
-  var was = agreed_duet()
+  var was = agreed_piece()
   if each(false, true) { was.score.passages.clear() }
   var now = copy was
   now.score.parts[1] = part_of(each("4*4", "1"))
@@ -268,11 +272,11 @@ test "the history names each agreement that a retyping ends, in a passage or out
 }
 
 test "an agreement whose notes are still opposed isn't lost with a retyping or its passage" {
-  var now = agreed_duet()
+  var now = agreed_piece()
   if each(false, true) { now.score.passages.clear() } else { now.score.parts[0] = part_of("4*3") }
-  expect broken_by("ann", agreed_duet(), now) == ""
+  expect broken_by("ann", agreed_piece(), now) == ""
   now.score.agreed.clear()
-  expect broken_by("ann", agreed_duet(), now).contains("only reopened by one of its players")
+  expect broken_by("ann", agreed_piece(), now).contains("only reopened by one of its players")
 }
 
 test "nobody accepts for someone else" {
@@ -316,13 +320,13 @@ test "a proposal is only declined by a player whom it asks, in their own name" {
 
 test "only its proposer withdraws a proposal, unless they've left, and nobody undoes a decline" {
   var was = each(cys_proposal(), declined_by(bo))
-  expect broken_by("cy", was, duet()) == ""
+  expect broken_by("cy", was, sample_piece()) == ""
   user_id = each("ann", "bo")
-  expect broken_by(user_id, was, duet()).contains("withdrawn by its proposer")
+  expect broken_by(user_id, was, sample_piece()).contains("withdrawn by its proposer")
   expect broken_by(user_id, declined_by(bo), cys_proposal()) != ""
 
   was.proposals[0].by.user_id = "the last player"
-  expect broken_by(user_id, was, duet()) == ""
+  expect broken_by(user_id, was, sample_piece()) == ""
 }
 
 test "an acceptance that has lapsed never counts again" {
@@ -349,7 +353,7 @@ test "the meter only changes while there's nothing in the score" {
 }
 
 test "a shelved piece can't be changed, even as it's brought back" {
-  open = Piece { ..proposed(anns_mark, [ann]), score: agreed_duet().score }
+  open = Piece { ..proposed(anns_mark, [ann]), score: agreed_piece().score }
   shelved = Piece { ..open, is_shelved: true }
   expect broken_by("ann", open, shelved) == "" and broken_by("ann", shelved, open) == ""
 
