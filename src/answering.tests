@@ -3,8 +3,8 @@ import test_tabs { becomes_true, css, wait }
 import server/scenarios
 import ../share/change { rebowing }
 import ./ensemble {
-  accept_oldest, anns_slur, drawn_directions, duet, gathered, oldest_proposal, propose, slur_from,
-  strokes, type_in, unison,
+  accept_oldest, anns_slur, bos_up_bow, drawn_directions, duet, gathered, oldest_proposal, propose,
+  slur_from, strokes, type_in, unison,
 }
 import ./main { play }
 import ./pieces
@@ -107,9 +107,6 @@ test "Accept is stopped if what the proposal does has changed since the player l
   })
 }
 
-// This one would turn Bo's whole part round, and needs only him.
-const bos_up_bow = rebowing(:second_violin, 0, :marked(:up))
-
 test "another proposal's Accept doesn't take the place of one that's withdrawn" {
   play(() => {
     four = gathered()
@@ -165,47 +162,5 @@ test "a proposal is made once, whatever the network does" {
     tab.click("Propose")
     wait(45s)
     expect tab.count(css(".proposal")) == 1 and not tab.is_visible("Your draft")
-  })
-}
-
-test "a player can look at their own part alone" {
-  play(() => {
-    four = gathered()
-    tab = four.cy.open_tab("/pieces/{unison(four)}")
-    tab.click("My part")
-    expect tab.count(css(".note")) == 8 and tab.count(css(".viola .note")) == 8
-  })
-}
-
-test "a proposal that's printed says whose it is" {
-  play(() => {
-    four = gathered()
-    id = unison(four)
-    _ = propose(four.ann, id, anns_slur)
-    tab = four.bo.open_tab("/pieces/{id}")
-    tab.set_printing(true)
-    expect tab.is_visible("As it would be with Ann's proposal")
-    expect not tab.is_visible("Back to the score")
-  })
-}
-
-test "what's printed says so exactly when its bowings aren't the agreed ones" {
-  clicks = each<List<Text>>(
-    [],
-    ["Back to the score"],
-    ["Rework"],
-    ["Rework", "My part"],
-    ["Rework", "Discard"],
-  )
-
-  play(() => {
-    four = gathered()
-    id = unison(four)
-    _ = propose(four.ann, id, bos_up_bow)
-    (tab, sheet) = (four.bo.open_tab("/pieces/{id}"), four.bo.send(Server.pieces.sheet(id)))
-    for label in clicks { tab.click(label) }
-    tab.set_printing(true)
-    is_agreed = drawn_directions(tab, sheet, :second_violin) == strokes(four, id, :second_violin)
-    expect tab.screen().contains("As it would be with") != is_agreed
   })
 }

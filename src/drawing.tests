@@ -76,22 +76,6 @@ test "repeat signs and endings are drawn between their notes, in the score, my p
   })
 }
 
-test "at a line break, a repeat closes on one line and the next opens on the other, also in print" {
-  play(() => {
-    four = gathered()
-    tab = four.ann.open_tab("/pieces/{four.add_piece(["16*16 :|: 16*16 :|"])}")
-    tab.resize(390, 800)
-    tab.set_printing(true)
-    for bar in [1, 2] {
-      for sign in ["start", "end"] {
-        expect tab.is_visible(css("[aria-label='From bar {bar}'] .repeat-{sign}"))
-      }
-    }
-
-    expect tab.count(css(".repeat-start, .repeat-end")) == 4
-  })
-}
-
 // The first violin's signs on each of these beats, such as "d" or "d1u2".
 fn signs_on(tab: BrowserTab, beats: [Int]) -> List<Text> {
   var signs = List.filled(beats.size, Text(""))

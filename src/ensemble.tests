@@ -103,6 +103,9 @@ pub fn Ensemble.remove_passage(self, piece_id: Str) {
 // Ann slurs her first two notes, which reverses the rest.
 pub const anns_slur = rebowing(:first_violin, 1, :slurred)
 
+// This one would turn Bo's whole part round.
+pub const bos_up_bow = rebowing(:second_violin, 0, :marked(:up))
+
 pub fn propose(player: TestClient, piece_id: Str, change: Change) -> Outcome {
   trace = change.trace(player.send(Server.pieces.sheet(piece_id)).score)
   player.send(Server.proposals.propose(piece_id, change, Seen.of(trace), ""))

@@ -1,9 +1,9 @@
 import test_tabs { css }
 import server/scenarios
-import ../share/change { rebowing, together }
-import ../share/score { between_violins, violins }
+import ../share/change { rebowing }
+import ../share/score { between_violins }
 import ../share/seats { Seat }
-import ./ensemble { accept_oldest, anns_slur, duet, gathered, oldest_proposal, propose, type_in }
+import ./ensemble { accept_oldest, anns_slur, duet, gathered, oldest_proposal, propose }
 import ./main { play }
 import ./proposals
 
@@ -39,30 +39,6 @@ test "the history tells a player who was away what happened, newest first" {
       "Bo typed the Violin II part",
       "Ann typed the Violin I part",
       "Ann added the piece",
-    ]
-  })
-}
-
-test "a retyping's line names each slur and mark that it took off, and none that it kept" {
-  play(() => {
-    four = gathered()
-    id = duet(four, "4*8", "4*8", 2)
-    bowings = violins.flat_map(seat => {
-      [rebowing(seat, 1, :slurred)] + [3, 4, 5, 6].map(at => rebowing(seat, at, :marked(:down)))
-    })
-
-    _ = propose(four.ann, id, together(bowings))
-    _ = accept_oldest(four.bo, id)
-    type_in(four.bo, id, "1 1")
-
-    tab = four.ann.open_tab("/pieces/{id}")
-    tab.click("History")
-    expect tab.texts(css(".history li:first-child p")) == [
-      "Bo retyped the Violin II part",
-      "Took off the slur from bar 1, beat 1 to bar 1, beat 2",
-      "Took off the down-bow at bar 1, beat 4",
-      "Took off the down-bow at bar 2, beat 2",
-      "Took off the down-bow at bar 2, beat 3",
     ]
   })
 }

@@ -1,9 +1,9 @@
 // What the piece's screen shows, read back from the page.
 import test_tabs { css }
 import server/scenarios
-import ../share/change { rebowing }
+import ../share/change
 import ../share/seats { Seat }
-import ./ensemble { drawn_directions, gathered, propose }
+import ./ensemble { drawn_directions, gathered, unison }
 import ./main { play }
 import ./pieces
 
@@ -78,21 +78,11 @@ test "a player types a part, is told of a slip as they go, and sees it in the sc
   })
 }
 
-test "retyping keeps the bowings that still fit, and says first what's lost and what will clash" {
+test "a player can look at their own part alone" {
   play(() => {
     four = gathered()
-    id = four.add_piece(["4*4", "", "", "4*4"])
-    _ = propose(four.di, id, rebowing(:cello, 0, :marked(:down)))
-    _ = propose(four.di, id, rebowing(:cello, 1, :marked(:up)))
-    four.mark(id, 1, 1, [:first_violin, :cello])
-    tab = four.di.open_tab("/pieces/{id}/my-part")
-    tab.type("Note lengths", "2 4 4")
-    expect tab.is_visible(
-      "3 notes in 1 bar. 1 note loses its slur or mark. This makes 2 new clashes."
-    )
-    tab.click("Save my part")
-    expect four.score(id).part(:cello).notes.map(it => it.bow)
-      == [:marked(:down), :alternating, :alternating]
-    expect tab.is_visible("2 clashes")
+    tab = four.cy.open_tab("/pieces/{unison(four)}")
+    tab.click("My part")
+    expect tab.count(css(".note")) == 8 and tab.count(css(".viola .note")) == 8
   })
 }

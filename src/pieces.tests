@@ -1,6 +1,6 @@
 import server/scenarios
 import ./account { joined }
-import ./ensemble { accept_oldest, anns_slur, duet, gathered, propose, strokes, type_in }
+import ./ensemble { gathered, type_in }
 import ./main { play }
 
 with scenarios
@@ -22,21 +22,6 @@ test "a part typed on an out-of-date screen doesn't replace a newer one" {
     id = four.add_piece(["4*4"])
     expect four.ann.send(Server.pieces.type_part(id, Edit.of("", "1"))) fails _
     expect four.score(id).parts[0].typed == "4*4"
-  })
-}
-
-test "retyping keeps the bowings that were agreed, and asks nobody" {
-  play(() => {
-    four = gathered()
-    id = duet(four, "4*4", "4*4", 1)
-    _ = propose(four.ann, id, anns_slur)
-    _ = accept_oldest(four.bo, id)
-    type_in(four.ann, id, "4 4  4 4 |")
-    expect strokes(four, id, :first_violin) == "ddud"
-    type_in(four.ann, id, "4 4 8 8 4")
-    expect strokes(four, id, :first_violin) == "ddudu"
-    type_in(four.ann, id, "8 8 4 8 8 4")
-    expect strokes(four, id, :first_violin) == "dududu"
   })
 }
 

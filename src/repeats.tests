@@ -144,29 +144,6 @@ test "an acceptance lapses when new signs give its proposal a second time" {
   })
 }
 
-test "new signs ask nobody, and the history names a slur that led into a second ending" {
-  play(() => {
-    four = gathered()
-    id = four.add_piece(["4*12", "4*12"])
-    for change in [
-      rebowing(:second_violin, 1, :marked(:down)),
-      rebowing(:second_violin, 8, :slurred),
-    ] {
-      _ = propose(four.bo, id, change)
-    }
-
-    four.mark(id, 1, 3, violins)
-    var notes = copy four.score(id).part(:second_violin).notes
-    type_in(four.bo, id, "4*8 :| 4*4")
-    expect four.score(id).part(:second_violin).notes == notes and latest_details(four, id) == []
-
-    type_in(four.bo, id, "4*4 [1 4*4 :| [2 4*4")
-    notes[8].bow = :alternating
-    expect four.score(id).part(:second_violin).notes == notes
-    expect latest_details(four, id) == ["Took off the slur from bar 2, beat 4 to bar 3, beat 1"]
-  })
-}
-
 test "a part whose signs are wrong is refused, and the saved part stays" {
   play(() => {
     four = gathered()

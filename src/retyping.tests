@@ -1,13 +1,15 @@
-// What a retyping says of the agreements that it ends, before the save and in the history.
+// Retyping a part: what it keeps, and what it says of the rest, before the save and in the history.
 import test_tabs { css }
 import server/scenarios { TestClient }
 import ../share/bowing { TypedPart }
-import ../share/change { Change }
+import ../share/change { Change, rebowing, together }
 import ../share/repeats as signs { Time }
-import ../share/score { beat, between_violins }
+import ../share/score { beat, between_violins, violins }
 import ../share/seats { Seat }
 import ../share/wording
-import ./ensemble { accept_oldest, anns_slur, duet, gathered, propose, slurred_duet }
+import ./ensemble {
+  accept_oldest, anns_slur, duet, gathered, latest_details, propose, slurred_duet, strokes, type_in,
+}
 import ./main { play }
 import ./proposals
 
@@ -24,6 +26,91 @@ fn retype(player: TestClient, id: Str, typed: TypedPart) -> (Text, List<Text>) {
   expect sentence.contains(" retyped the ")
   (warning, tab.texts(css(".history li:first-child p.muted")))
 }
+
+// ## Slurs and marks
+
+test "retyping keeps the bowings that were agreed, and asks nobody" {
+  play(() => {
+    four = gathered()
+    id = duet(four, "4*4", "4*4", 1)
+    _ = propose(four.ann, id, anns_slur)
+    _ = accept_oldest(four.bo, id)
+    type_in(four.ann, id, "4 4  4 4 |")
+    expect strokes(four, id, :first_violin) == "ddud"
+    type_in(four.ann, id, "4 4 8 8 4")
+    expect strokes(four, id, :first_violin) == "ddudu"
+    type_in(four.ann, id, "8 8 4 8 8 4")
+    expect strokes(four, id, :first_violin) == "dududu"
+  })
+}
+
+test "retyping keeps the bowings that still fit, and says first what's lost and what will clash" {
+  play(() => {
+    four = gathered()
+    id = four.add_piece(["4*4", "", "", "4*4"])
+    _ = propose(four.di, id, rebowing(:cello, 0, :marked(:down)))
+    _ = propose(four.di, id, rebowing(:cello, 1, :marked(:up)))
+    four.mark(id, 1, 1, [:first_violin, :cello])
+    tab = four.di.open_tab("/pieces/{id}/my-part")
+    tab.type("Note lengths", "2 4 4")
+    expect tab.is_visible(
+      "3 notes in 1 bar. 1 note loses its slur or mark. This makes 2 new clashes."
+    )
+    tab.click("Save my part")
+    expect four.score(id).part(:cello).notes.map(it => it.bow)
+      == [:marked(:down), :alternating, :alternating]
+    expect tab.is_visible("2 clashes")
+  })
+}
+
+test "a retyping's line names each slur and mark that it took off, and none that it kept" {
+  play(() => {
+    four = gathered()
+    id = duet(four, "4*8", "4*8", 2)
+    bowings = violins.flat_map(seat => {
+      [rebowing(seat, 1, :slurred)] + [3, 4, 5, 6].map(at => rebowing(seat, at, :marked(:down)))
+    })
+
+    _ = propose(four.ann, id, together(bowings))
+    _ = accept_oldest(four.bo, id)
+    type_in(four.bo, id, "1 1")
+
+    tab = four.ann.open_tab("/pieces/{id}")
+    tab.click("History")
+    expect tab.texts(css(".history li:first-child p")) == [
+      "Bo retyped the Violin II part",
+      "Took off the slur from bar 1, beat 1 to bar 1, beat 2",
+      "Took off the down-bow at bar 1, beat 4",
+      "Took off the down-bow at bar 2, beat 2",
+      "Took off the down-bow at bar 2, beat 3",
+    ]
+  })
+}
+
+test "new signs ask nobody, and the history names a slur that led into a second ending" {
+  play(() => {
+    four = gathered()
+    id = four.add_piece(["4*12", "4*12"])
+    for change in [
+      rebowing(:second_violin, 1, :marked(:down)),
+      rebowing(:second_violin, 8, :slurred),
+    ] {
+      _ = propose(four.bo, id, change)
+    }
+
+    four.mark(id, 1, 3, violins)
+    var notes = copy four.score(id).part(:second_violin).notes
+    type_in(four.bo, id, "4*8 :| 4*4")
+    expect four.score(id).part(:second_violin).notes == notes and latest_details(four, id) == []
+
+    type_in(four.bo, id, "4*4 [1 4*4 :| [2 4*4")
+    notes[8].bow = :alternating
+    expect four.score(id).part(:second_violin).notes == notes
+    expect latest_details(four, id) == ["Took off the slur from bar 2, beat 4 to bar 3, beat 1"]
+  })
+}
+
+// ## Agreements
 
 test "agreements whose notes go are counted first, and placed in the history" {
   play(() => {
