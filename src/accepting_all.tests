@@ -8,8 +8,8 @@ import ../share/score { beat, violins }
 import ../share/seats { Seat }
 import ../share/wording { read_back }
 import ./ensemble {
-  Ensemble, accept_oldest, anns_slur, gathered, oldest_proposal, propose, slur_from, strokes,
-  type_in,
+  Ensemble, accept_oldest, all_quarters, anns_slur, gathered, oldest_proposal, propose, slur_from,
+  strokes, type_in,
 }
 import ./history
 import ./main { play }
@@ -21,7 +21,7 @@ with scenarios, test_tabs
 // Bo shares bar 1 with Ann, bar 2 with Cy and both with Di. Ann's slur and Cy's up-bow need only
 // him. The third, which is Ann's up-bow in the cello part, needs Di too.
 fn with_proposals(four: Ensemble, count: Int) -> Text {
-  id = four.add_piece(["4*8", "4*8", "4*8", "4*8"])
+  id = four.add_piece(all_quarters)
   four.mark(id, 1, 1, violins)
   four.mark(id, 2, 2, [:second_violin, :viola])
   four.mark(id, 1, 2, [:second_violin, :cello])
@@ -216,7 +216,7 @@ const summed_up = "4 changes to slurs and marks, from bar 1, beat 1 to bar 2, be
 test "the question names four slurs in my part, which the card and the history sum up" {
   play(() => {
     four = gathered()
-    id = four.add_piece(["4*8", "4*8", "4*8", "4*8"])
+    id = four.add_piece(all_quarters)
     _ = propose(four.cy, id, four_slurs(:second_violin))
     _ = propose(four.ann, id, rebowing(:second_violin, 0, :marked(:down)))
     tab = four.bo.open_tab("/pieces/{id}")
@@ -270,7 +270,7 @@ test "the question names just the slurs and marks that then come or go in my par
     four = gathered()
     players = four.players()
     (me, other) = (players[Int(seat)], players[(Int(seat) + 1) % 4])
-    id = four.add_piece(["4*8", "4*8", "4*8", "4*8"])
+    id = four.add_piece(all_quarters)
     if was.any(bow => bow is not :alternating) { _ = propose(me, id, bowed(seat, was)) }
     _ = propose(other, id, bowed(seat, now))
     _ = propose(other, id, rebowing(seat, 0, :marked(:down)))
@@ -430,7 +430,7 @@ test "if two players accept all at once, each proposal is adopted once, by whoev
   is_bo_first = each(false, true)
   play(() => {
     four = gathered()
-    id = four.add_piece(["4*8", "4*8", "4*8", "4*8"])
+    id = four.add_piece(all_quarters)
     four.mark(id, 1, 1, violins + [:cello])
     four.mark(id, 2, 2, [:second_violin, :viola, :cello])
     _ = propose(four.ann, id, anns_slur)

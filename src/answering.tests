@@ -2,9 +2,10 @@
 import test_tabs { becomes_true, css, wait }
 import server/scenarios
 import ../share/change { rebowing }
+import ../share/score { violins }
 import ./ensemble {
-  accept_oldest, anns_slur, bos_up_bow, drawn_directions, duet, gathered, oldest_proposal, propose,
-  slur_from, strokes, type_in, unison,
+  accept_oldest, all_quarters, anns_slur, bos_up_bow, drawn_directions, duet, gathered, note,
+  oldest_proposal, propose, slur_from, strokes, type_in, unison,
 }
 import ./main { play }
 import ./pieces
@@ -84,6 +85,45 @@ test "a player who would rather match reworks the proposal" {
     expect strokes(four, id, :first_violin) == "ddud"
       and strokes(four, id, :second_violin) == "ddud"
     expect ann.is_visible("The score has moved on, and this no longer changes anything.")
+  })
+}
+
+test "Rework replaces the player's draft, Undo brings that back, and the proposal still waits" {
+  play(() => {
+    four = gathered()
+    id = four.add_piece(all_quarters)
+    four.mark(id, 1, 2, violins)
+    bo = four.bo.open_tab("/pieces/{id}")
+    bo.click(note(:second_violin, 4))
+    bo.click("Up-bow")
+    _ = propose(four.ann, id, anns_slur)
+    wait(5s)
+    bo.click("Review it")
+    bo.click("Rework")
+    expect bo.texts(css(".draft .edits li"))
+      == ["Violin I: slur from bar 1, beat 1 to bar 1, beat 2"]
+
+    bo.click("Undo")
+    expect bo.texts(css(".draft .edits li")) == ["Violin II: up-bow at bar 2, beat 1"]
+    expect bo.texts(css(".voters .badge")) == ["Ann accepted", "Bo to answer"]
+    expect oldest_proposal(four.bo, id).waiting_for == [:second_violin]
+  })
+}
+
+test "a proposal is drawn in all four parts, even for a player who has chosen their own" {
+  play(() => {
+    four = gathered()
+    id = four.add_piece(all_quarters)
+    four.mark(id, 1, 2, violins)
+    _ = propose(four.ann, id, anns_slur)
+    bo = four.bo.open_tab("/pieces/{id}")
+    bo.click("My part")
+    expect bo.count(css(".note")) == 32
+    expect bo.is_visible("As things stand, without the proposal:")
+    expect bo.texts(css(".passage-card .badge")) == ["No clashes"]
+
+    bo.click("Back to the score")
+    expect bo.count(css(".note")) == 8 and bo.count(css(".second_violin .note")) == 8
   })
 }
 

@@ -2,14 +2,16 @@
 import test_tabs { css, open_tab, wait }
 import server/scenarios
 import ../share/change { rebowing }
-import ../share/score { beat, between_violins }
+import ../share/score { beat, between_violins, violins }
 import ../share/seats { Seat }
 import ./ensemble {
-  accept_oldest, drawn_directions, duet, gathered, note, propose, slur_from, strokes, unison,
+  accept_oldest, all_quarters, drawn_directions, duet, gathered, note, propose, slur_from, strokes,
+  unison,
 }
 import ./main { play }
 import ./proposals
 import ./pieces
+import ./seating
 
 with scenarios, test_tabs
 
@@ -44,6 +46,20 @@ test "a drafted slur is traced to the end of the part, with its clashes and who 
   })
 }
 
+test "a draft says that it needs an empty seat, and so does its proposal" {
+  play(() => {
+    four = gathered()
+    id = four.add_piece(all_quarters)
+    four.mark(id, 1, 2, [:first_violin, :cello])
+    four.di.send(Server.seating.leave(four.id))
+    tab = four.ann.open_tab("/pieces/{id}")
+    slur_from(tab, :first_violin, 0)
+    expect tab.has_text(css(".asked"), "This needs a player for Cello to accept.")
+    tab.click("Propose")
+    expect tab.texts(css(".voters .badge")) == ["Ann accepted", "Cello (empty seat) to answer"]
+  })
+}
+
 test "a player bows their own unshared notes by keyboard, and that's saved at once" {
   play(() => {
     four = gathered()
@@ -54,6 +70,23 @@ test "a player bows their own unshared notes by keyboard, and that's saved at on
     expect tab.is_visible("This affects nobody else.")
     tab.click("Put it in my part")
     expect strokes(four, id, :cello) == "uduuudud" and not tab.is_visible("Your draft")
+  })
+}
+
+test "the down arrow passes over an empty part to the nearest note, and X takes a slur off" {
+  play(() => {
+    four = gathered()
+    tab = four.ann.open_tab("/pieces/{four.add_piece(["4*8", "", "2. 4 | 1"])}")
+    tab.click(note(:first_violin, 2))
+    for _ in 0..2 {
+      tab.press("down")
+      expect tab.texts(css(".toolbar > p")) == ["Viola, bar 1, beat 4"]
+    }
+
+    tab.press("s")
+    expect tab.texts(css(".draft .edits li")) == ["Viola: slur from bar 1, beat 4 to bar 2, beat 1"]
+    tab.press("x")
+    expect tab.count(css(".draft")) == 0
   })
 }
 
@@ -73,6 +106,24 @@ test "the others are drafted to match, and the proposal then makes no clash" {
     tab.click("Propose")
     _ = accept_oldest(four.bo, id)
     expect accept_oldest(four.cy, id) is :adopted and four.score(id).differences() == []
+  })
+}
+
+test "a draft that agrees to differ clears the clashes on its own screen, and on no other" {
+  play(() => {
+    four = gathered()
+    id = four.add_piece(["4*4", "2 4 4", "4*8", "4*8"])
+    four.mark(id, 1, 1, violins)
+    (ann, bo) = (four.ann.open_tab("/pieces/{id}"), four.bo.open_tab("/pieces/{id}"))
+    expect ann.texts(css(".passage-card .badge")) == ["2 clashes"]
+    ann.click("Agree to differ in Theme")
+    expect ann.is_visible("With your draft:")
+    expect ann.texts(css(".passage-card .badge")) == ["No clashes"]
+    expect ann.attribute(note(:first_violin, 2), "aria-label")
+      == "Violin I, bar 1, beat 3: down-bow, would agree to differ from Violin II"
+
+    wait(5s)
+    expect bo.texts(css(".passage-card .badge")) == ["2 clashes"]
   })
 }
 

@@ -57,9 +57,12 @@ pub fn Ensemble.add_piece(self, parts: [TypedPart]) -> Text {
   id
 }
 
+// Two bars of quarters for everyone.
+pub const all_quarters: List<TypedPart> = ["4*8", "4*8", "4*8", "4*8"]
+
 // Everyone has two bars of quarters. Ann shares the first with Bo, and the second with Cy.
 pub fn unison(four: Ensemble) -> Text {
-  id = four.add_piece(["4*8", "4*8", "4*8", "4*8"])
+  id = four.add_piece(all_quarters)
   four.mark(id, 1, 1, violins)
   four.mark(id, 2, 2, [:first_violin, :viola])
   id

@@ -1,9 +1,12 @@
 import test_tabs { css }
 import server/scenarios
 import ../share/change { rebowing }
-import ../share/score { between_violins }
+import ../share/score { between_violins, violins }
 import ../share/seats { Seat }
-import ./ensemble { accept_oldest, anns_slur, duet, gathered, oldest_proposal, propose }
+import ./ensemble {
+  accept_oldest, all_quarters, anns_slur, duet, gathered, oldest_proposal, propose, slur_from,
+  type_in,
+}
 import ./main { play }
 import ./proposals
 
@@ -52,5 +55,46 @@ test "an acceptance has one line, even if it's given again after someone else's"
     for player in [four.bo, four.cy, four.bo] { expect accept_oldest(player, id) is :waiting }
     expect four.di.send(Server.history.recent(id))[..3].map(it => it.sentence)
       == ["Cy accepted Ann's proposal", "Bo accepted Ann's proposal", "Ann proposed a change"]
+  })
+}
+
+test "the history tells of a withdrawal, a passage's change and removal, and a player's own slur" {
+  play(() => {
+    four = gathered()
+    id = four.add_piece(all_quarters)
+    four.mark(id, 1, 2, violins)
+    tab = four.ann.open_tab("/pieces/{id}")
+    slur_from(tab, :first_violin, 0)
+    for label in ["Propose", "Withdraw", "Edit Theme"] { tab.click(label) }
+    tab.type("Through bar", "1")
+    for label in ["Save", "Edit Theme", "Remove it"] { tab.click(label) }
+    slur_from(tab, :first_violin, 0)
+    tab.click("Put it in my part")
+
+    tab.click("History")
+    expect tab.texts(css(".history li:nth-child(-n + 4) p")) == [
+      "Ann changed their own bowing",
+      "Violin I: slur from bar 1, beat 1 to bar 1, beat 2",
+      "Ann removed the passage Theme",
+      "Violin I and Violin II, bar 1",
+      "Ann changed the passage Theme",
+      "Violin I and Violin II, bar 1",
+      "Ann withdrew Ann's proposal",
+    ]
+  })
+}
+
+test "the history shows its latest 100 lines" {
+  play(() => {
+    four = gathered()
+    id = four.add_piece(["4*8"])
+    for i in 0..99 {
+      type_in(four.ann, id, if i % 2 == 0 { "4*4" } else { "4*8" })
+    }
+
+    tab = four.ann.open_tab("/pieces/{id}")
+    tab.click("History")
+    expect tab.texts(css(".history p"))
+      == List.filled(99, Text("Ann retyped the Violin I part")) + ["Ann typed the Violin I part"]
   })
 }

@@ -8,7 +8,8 @@ import ../share/score { beat, between_violins, violins }
 import ../share/seats { Seat }
 import ../share/wording
 import ./ensemble {
-  accept_oldest, anns_slur, duet, gathered, latest_details, propose, slurred_duet, strokes, type_in,
+  accept_oldest, all_quarters, anns_slur, duet, gathered, latest_details, propose, slurred_duet,
+  strokes, type_in,
 }
 import ./main { play }
 import ./proposals
@@ -83,6 +84,21 @@ test "a retyping's line names each slur and mark that it took off, and none that
       "Took off the down-bow at bar 1, beat 4",
       "Took off the down-bow at bar 2, beat 2",
       "Took off the down-bow at bar 2, beat 3",
+    ]
+  })
+}
+
+test "the screen counts the notes that lose a slur or mark, and the history has a long slur once" {
+  play(() => {
+    four = gathered()
+    id = four.add_piece(all_quarters)
+    slur = [1, 2].map(at => rebowing(:cello, at, :slurred))
+    _ = propose(four.di, id, together(slur + [rebowing(:cello, 5, :marked(:up))]))
+    (warning, details) = retype(four.di, id, "1 1")
+    expect warning == "2 notes in 2 bars. 3 notes lose their slur or mark."
+    expect details == [
+      "Took off the slur from bar 1, beat 1 to bar 1, beat 3",
+      "Took off the up-bow at bar 2, beat 2",
     ]
   })
 }
