@@ -146,49 +146,6 @@ pub fn Part.stroke_around(self, index: Int) -> (Int, Int) {
   (first, last)
 }
 
-// Gives a retyped part the bowings of the notes that still start where they did, and no others. A
-// slur is only kept if it joins the same two notes, and doesn't lead into a second ending.
-pub fn Part.with_bowings_of(self, earlier: Part) -> Part {
-  claim has_same_rhythm(self, result)
-  claim every note in result.notes {
-    every direction: Direction {
-      (note.bow == :marked(direction)) == earlier.has_mark(note.start, direction)
-    }
-  }
-
-  claim every i in 1..result.notes.size {
-    (from, to) = (@notes[i - 1].start, @notes[i].start)
-    (result.notes[i].bow is :slurred)
-      == (earlier.has_slur(from, to) and not enters_second_ending(@repeats, from, to))
-  }
-
-  // Typing the same lengths and repeats another way loses nothing, and turns no stroke round.
-  claim if @starts() == earlier.starts() and @repeats == earlier.repeats {
-    result.played() == earlier.played()
-      and every i, note in earlier.notes { result.notes[i].bow == note.bow }
-  }
-
-  proof starts_rise(earlier)
-  var part = copy self
-  for i, note in @notes {
-    part.notes[i].bow = :alternating
-    j = earlier.index_at(note.start) else continue
-    bow = earlier.notes[j].bow
-    has_same_neighbor = i > 0 and j > 0 and @notes[i - 1].start == earlier.notes[j - 1].start
-    if bow is not :slurred or (has_same_neighbor and @can_slur_onto(i)) { part.notes[i].bow = bow }
-  }
-
-  prove if @starts() == earlier.starts() and @repeats == earlier.repeats {
-    part.played() == earlier.played()
-  } by {
-    prove every i, note in earlier.notes { @notes[i].start == note.start }
-    prove every i, note in earlier.notes { part.notes[i].bow == note.bow }
-    same_bows_same_strokes(part, earlier)
-  }
-
-  part
-}
-
 pub fn Part.starts(self) -> List<Int> { @notes.map(note => note.start) }
 
 pub fn Part.has_mark(self, start: Int, direction: Direction) -> Bool {
@@ -215,16 +172,4 @@ pub proof fn starts_rise(part: Part) {
   claim every i, note in part.notes {
     every j in 0..i { part.notes[j].start < note.start }
   }
-}
-
-proof fn same_bows_same_strokes(a: Part, b: Part) {
-  require a.notes.size == b.notes.size and a.repeats == b.repeats
-  require every i, note in a.notes {
-    note.start == b.notes[i].start and note.bow == b.notes[i].bow
-  }
-
-  claim a.played() == b.played()
-
-  prove a.starts() == b.starts()
-  prove every i in 0..a.turns().size { a.played()[i].direction == b.played()[i].direction }
 }

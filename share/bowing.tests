@@ -1,5 +1,5 @@
 // A part with a note at each of these ticks.
-fn part_at(starts: [Int], bows: [Bow]) -> Part {
+pub fn part_at(starts: [Int], bows: [Bow]) -> Part {
   var notes = List<Note>()
   for i, start in starts {
     bow = bows.get(i) else :alternating
@@ -28,20 +28,6 @@ test "a stroke runs from the note that starts a slur to the last that's under it
   part = part_at(six, [:alternating, :marked(:down), :slurred, :slurred])
   expect part.stroke_around(each(1, 2, 3)) == (1, 3)
   expect part.stroke_around(0) == (0, 0) and part.stroke_around(5) == (5, 5)
-}
-
-test "retyping keeps the marks on notes that haven't moved, and the slurs between them" {
-  earlier = part_at([0, 2, 4, 6], [:marked(:up), :slurred, :marked(:up), :slurred])
-  retyped = part_at([0, 1, 2, 4, 6], []).with_bowings_of(earlier)
-  expect retyped.notes.map(note => note.bow)
-    == [:marked(:up), :alternating, :alternating, :marked(:up), :slurred]
-}
-
-test "retyping doesn't stretch a slur over a note that's gone, or keep one from the start" {
-  earlier = part_at([0, 2, 4], [:alternating, :slurred, :slurred])
-  expect directions(part_at([0, 4], []).with_bowings_of(earlier)) == "du"
-  expect directions(part_at([2, 4], []).with_bowings_of(earlier)) == "dd"
-  expect part_at([], []).with_bowings_of(earlier) == Part {}
 }
 
 test "a part can't be read back with two notes at one moment, or with a slur onto its first" {

@@ -207,45 +207,6 @@ fn edit_at(seat: Seat, part: Part, index: Int, now: Bow) -> Edit {
   Edit { seat, start: note.start, was: note.bow, now, slur_from }
 }
 
-// The slurs and marks that a retyping took off, each as the edit that would write it again.
-pub fn lost_bowings(seat: Seat, before: Part, after: Part) -> List<Edit> {
-  claim every from: Int {
-    every to: Int {
-      result.has(Edit { seat, start: to, was: :alternating, now: :slurred, slur_from: from })
-        == (before.has_slur(from, to) and not after.has_slur(from, to))
-    }
-  }
-
-  claim every start: Int {
-    every direction: Direction {
-      result.has(Edit { seat, start, was: :alternating, now: :marked(direction) })
-        == (before.has_mark(start, direction) and not after.has_mark(start, direction))
-    }
-  }
-
-  kept = Set.of(bowings_in(seat, after))
-  bowings_in(seat, before).filter(it => not kept.has(it))
-}
-
-fn bowings_in(seat: Seat, part: Part) -> List<Edit> {
-  claim every it: Edit {
-    result.has(it) == any i, note in part.notes {
-      note.bow is not :alternating and it == writing(seat, part, i)
-    }
-  }
-
-  var bowings = List<Edit>()
-  for i, note in part.notes {
-    if note.bow is not :alternating { bowings.push(writing(seat, part, i)) }
-  }
-
-  bowings
-}
-
-fn writing(seat: Seat, part: Part, index: Int) -> Edit {
-  Edit { ..edit_at(seat, part, index, part.notes[index].bow), was: :alternating }
-}
-
 fn reversals_between(before: Score, after: Score) -> List<Reversal> {
   proved require every seat: Seat { has_same_rhythm(before.part(seat), after.part(seat)) }
   claim every it: Reversal {

@@ -146,15 +146,6 @@ pub fn Score.drop_ended_agreements(edit self) {
   @agreed.retain_all(Set.of(@opposed()))
 }
 
-// The agreements that a save ends, whether or not a passage covers them.
-pub fn lost_agreements(before: Score, after: Score) -> List<Difference> {
-  claim every place: Difference {
-    result.has(place) == (before.agreed.has(place) and not after.agreed.has(place))
-  }
-
-  before.agreed.keys().filter(it => not after.agreed.has(it))
-}
-
 // Agreeing to differ on one time hides nothing on the other.
 pub proof fn agreement_keeps_to_its_time(score: Score, place: Difference, other: Time) {
   require other != place.time and score.differs_at(Difference { ..place, time: other })

@@ -2,6 +2,7 @@
 import ./bowing { Bow, Direction }
 import ./change { Edit, Trace }
 import ./repeats { Time }
+import ./retyping { Bowing }
 import ./rhythm { Bars }
 import ./score { Difference, Passage, Score }
 import ./seats { Seat }
@@ -129,8 +130,17 @@ pub fn edits(trace: Trace, bars: Bars, in_full: Seat? = none) -> List<Text> {
 }
 
 // What a retyping took off. These are never summed up, so that each can be proposed again.
-pub fn losses(lost: [Edit], bars: Bars) -> List<Text> {
-  steps_in(lost).map(step => "Took off the {step.kind.phrase} {extent([step.from, step.to], bars)}")
+pub fn losses(lost: [Bowing], bars: Bars) -> List<Text> {
+  var steps = List<Step>()
+  for bowing in lost {
+    match bowing {
+      :slur(from, to) => add_stretch(edit steps, :slur, from, to)
+      :mark(start, direction) =>
+        steps.push(Step { kind: marking(direction), from: start, to: start })
+    }
+  }
+
+  steps.map(step => "Took off the {step.kind.phrase} {extent([step.from, step.to], bars)}")
 }
 
 table StepKind | phrase: Str {
@@ -149,12 +159,7 @@ fn steps_in(edited: [Edit]) -> List<Step> {
   var steps = List<Step>()
   for it in edited {
     if it.slur_from is some(from) {
-      kind: StepKind = if it.now is :slurred { :slur } else { :unslur }
-      if steps.find_last_where(step => step.kind == kind and step.to == from) is some(index) {
-        steps[index].to = it.start
-      } else {
-        steps.push(Step { kind, from, to: it.start })
-      }
+      add_stretch(edit steps, if it.now is :slurred { :slur } else { :unslur }, from, it.start)
     }
 
     if mark_step(it.was, it.now) is some(kind) {
@@ -166,9 +171,20 @@ fn steps_in(edited: [Edit]) -> List<Step> {
   steps
 }
 
-table mark_step(was: Bow, now: Bow) -> StepKind? {
-  _          | :marked(:down) => :down_bow
-  _          | :marked(:up)   => :up_bow
-  :marked(_) | _              => :unmark
-  _          | _              => none
+// A slur over several notes is one step, so a stretch that goes on from another is joined to it.
+fn add_stretch(edit steps: List<Step>, kind: StepKind, from: Int, to: Int) {
+  if steps.find_last_where(step => step.kind == kind and step.to == from) is some(index) {
+    steps[index].to = to
+  } else {
+    steps.push(Step { kind, from, to })
+  }
+}
+
+fn mark_step(was: Bow, now: Bow) -> StepKind? {
+  if now is :marked(direction) { return marking(direction) }
+  if was is :marked(_) { :unmark } else { none }
+}
+
+fn marking(direction: Direction) -> StepKind {
+  if direction is :down { :down_bow } else { :up_bow }
 }

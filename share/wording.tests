@@ -1,6 +1,7 @@
 import ./bowing { Bow, Part }
-import ./change { Change, Rebowing, lost_bowings }
+import ./change { Change, Rebowing }
 import ./notation { part_of }
+import ./retyping { lost_bowings, with_kept_bowings }
 import ./score { beat, between_violins, score_of, second_time }
 
 fn described(rebowings: [(Int, Bow)], in_full: Seat? = none) -> List<Text> {
@@ -130,7 +131,7 @@ test "the words name every slur and mark that comes or goes, and no other" (
 }
 
 fn losses_in_retyping(earlier: Part, typed: Str, bars: Bars = Bars {}) -> List<Text> {
-  losses(lost_bowings(:cello, earlier, part_of(typed).with_bowings_of(earlier)), bars)
+  losses(lost_bowings(earlier, with_kept_bowings(part_of(typed), earlier)), bars)
 }
 
 test "a retyping's losses are named exactly, and a slur that's cut only by the stretch that it lost" {
@@ -149,9 +150,8 @@ test "new signs keep every slur and mark, except a slur into a second ending, wh
   var part = part_of("4*12")
   part.set_bow(1, :marked(:down))
   part.set_bow(8, :slurred)
-  expect part_of(each("4*8 :| 4*4", "4*8 |: 4*4 :|", "4*8 [1 4*2 :| [2 4*2"))
-      .with_bowings_of(part).notes
-    == part.notes
+  typed = part_of(each("4*8 :| 4*4", "4*8 |: 4*4 :|", "4*8 [1 4*2 :| [2 4*2"))
+  expect with_kept_bowings(typed, part).notes == part.notes
   expect losses_in_retyping(part, "4*4 [1 4*4 :| [2 4*4")
     == ["Took off the slur from bar 2, beat 4 to bar 3, beat 1"]
 }

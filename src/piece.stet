@@ -2,6 +2,7 @@
 import server/store
 import ../share/bowing { Part }
 import ../share/change { Change, Trace }
+import ../share/retyping
 import ../share/rhythm { Bars }
 import ../share/score { Difference, Score }
 import ../share/seats { Seat }
@@ -175,10 +176,7 @@ pub fn Piece.retype(edit self, typed: Part, player: Player, quartet: Quartet) {
   proved require typed.typed != @score.part(player.seat).typed
   claim Update { quartet, seat: player.seat, was: old self, now: self }.is_fair()
 
-  var score = copy @score
-  score.parts[Int(player.seat)] = typed.with_bowings_of(@score.part(player.seat))
-  score.drop_ended_agreements()
-  @set_score(score)
+  @set_score(retyping.retyped(@score, player.seat, typed))
   spec update = Update { quartet, seat: player.seat, was: old self, now: self }
   proof rules.retyping_needs_no_consent(update, typed)
 }

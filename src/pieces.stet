@@ -2,10 +2,10 @@
 import calls { Edit }
 import server/backend { Tx, User }
 import ../share/bowing { TypedPart }
-import ../share/change { lost_bowings }
 import ../share/notation
+import ../share/retyping { lost_agreements, lost_bowings }
 import ../share/rhythm { BarNumber, Bars, Meter }
-import ../share/score { Score, lost_agreements }
+import ../share/score { Score }
 import ../share/seats { Seat }
 import ../share/wording
 import ./access
@@ -139,7 +139,7 @@ export mutation type_part(
   db.save_piece(viewer.quartet_id(), id, piece)
   verb = if earlier.end() == 0 { "typed" } else { "retyped" }
   seat = viewer.player.seat
-  details = wording.losses(lost_bowings(seat, earlier, piece.score.part(seat)), piece.bars)
+  details = wording.losses(lost_bowings(earlier, piece.score.part(seat)), piece.bars)
     + wording.ended_agreements(lost_agreements(saved.score, piece.score), piece.bars)
   history.record(edit db, edit tx, viewer, id, "{verb} the {seat.title} part", details: details)
   typed

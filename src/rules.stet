@@ -3,9 +3,10 @@
 part proofs/rules
 
 import ../share/bowing { Direction, Part, Played, has_same_rhythm }
-import ../share/change { Change, Reversal, is_reversal, lost_bowings }
+import ../share/change { Change, Reversal, is_reversal }
 import ../share/repeats { enters_second_ending }
-import ../share/score { Difference, Passage, Score, lost_agreements }
+import ../share/retyping { lost_agreements, lost_bowings, with_kept_bowings }
+import ../share/score { Difference, Passage, Score }
 import ../share/seats { Seat }
 import ../share/wording
 import ./piece { Comment, Decline, Piece, Proposal }
@@ -98,7 +99,7 @@ pub fn Update.retypes_only_lengths(self) -> Bool {
 pub fn Update.retyping_losses(self) -> List<Text> {
   (was, now) = (@was.score.part(@seat), @now.score.part(@seat))
   if was.typed == now.typed { return [] }
-  wording.losses(lost_bowings(@seat, was, now), @now.bars)
+  wording.losses(lost_bowings(was, now), @now.bars)
     + wording.ended_agreements(lost_agreements(@was.score, @now.score), @now.bars)
 }
 

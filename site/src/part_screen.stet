@@ -1,9 +1,10 @@
 // Where a player types their note lengths, and sees them drawn among the other parts.
 import editing { Draft }
 import router
-import ../../share/bowing { Part, TypedPart }
+import ../../share/bowing { TypedPart }
 import ../../share/notation
-import ../../share/score { Difference, Score, lost_agreements }
+import ../../share/retyping
+import ../../share/score { Difference, Score }
 import ../../share/seats { Seat }
 import ../../share/wording
 import ../../src/pieces { Sheet }
@@ -17,7 +18,7 @@ view PartScreen(id: Text) at "/pieces/{id}/my-part" in Shell {
   live saved = @sheet.score.part(@sheet.my_seat)
   var draft = Draft.of(@saved.typed)
   live reading = notation.read_part(@draft.value() else "", @sheet.bars)
-  live score = with_my_part(@sheet, @reading.part.with_bowings_of(@saved))
+  live score = retyping.retyped(@sheet.score, @sheet.my_seat, @reading.part)
 
   <title>"Your part in {@sheet.details.title}"</title>
   <main class="workbench">
@@ -71,24 +72,17 @@ view PartScreen(id: Text) at "/pieces/{id}/my-part" in Shell {
   </main>
 }
 
-fn with_my_part(sheet: Sheet, take part: Part) -> Score {
-  var score = copy sheet.score
-  score.parts[Int(sheet.my_seat)] = part
-  score.drop_ended_agreements()
-  score
-}
-
 // Says what saving would do, beyond the notes themselves.
 fn summary(sheet: Sheet, score: Score) -> Text {
   (earlier, part) = (sheet.score.part(sheet.my_seat), score.part(sheet.my_seat))
   bars = part.end().ceil_div(sheet.bars.meter.bar_ticks())
   var text = "{part.notes.size.with_noun("note", "notes")} in {bars.with_noun("bar", "bars")}."
-  lost = bowed_notes(earlier) - bowed_notes(part)
+  lost = retyping.lost_bowings(earlier, part).size
   if lost > 0 {
     text += " {lost.with_noun("note loses its", "notes lose their")} slur or mark."
   }
 
-  ended = lost_agreements(sheet.score, score)
+  ended = retyping.lost_agreements(sheet.score, score)
   if not ended.is_empty() { text += " This ends {with_whom(ended, sheet.my_seat)}." }
 
   known = Set.of(sheet.score.clashes())
@@ -109,8 +103,6 @@ fn with_whom(agreements: [Difference], my_seat: Seat) -> Text {
   shares = others.map(seat => "{agreements.count(it => it.involves(seat))} with {seat.title}")
   "{total}: {wording.listed(shares)}"
 }
-
-fn bowed_notes(part: Part) -> Int { part.notes.count(note => note.bow is not :alternating) }
 
 // Parts often share a rhythm, so one that's been typed is a head start.
 view CopyButtons(sheet: Sheet, on.choose: TypedPart) {

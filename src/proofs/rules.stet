@@ -232,7 +232,7 @@ proof fn same_strokes_within(passage: Passage, was: [Played], now: [Played]) {
 pub proof fn retyping_needs_no_consent(update: Update, typed: Part) {
   require typed.typed != update.was.score.part(update.seat).typed
   require update.now.score.part(update.seat)
-    == typed.with_bowings_of(update.was.score.part(update.seat))
+    == with_kept_bowings(typed, update.was.score.part(update.seat))
   require every seat: Seat {
     seat == update.seat or update.now.score.part(seat) == update.was.score.part(seat)
   }
