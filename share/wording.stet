@@ -1,6 +1,6 @@
 // How the app puts places, changes and clashes into words.
 import ./bowing { Bow, Direction }
-import ./change { Edit, Trace }
+import ./change { Trace }
 import ./repeats { Time }
 import ./retyping { Bowing }
 import ./rhythm { Bars }
@@ -9,9 +9,9 @@ import ./seats { Seat }
 import ./span { Span }
 
 // Such as "Ann, Bo and Cy".
-pub fn listed(items: [Text]) -> Text {
+pub fn listed(items: [Text], before_last: Str = " and ") -> Text {
   last = items.last() else return ""
-  if items.size == 1 { last } else { "{items[..items.size - 1].join(", ")} and {last}" }
+  if items.size == 1 { last } else { "{items[..items.size - 1].join(", ")}{before_last}{last}" }
 }
 
 fn seat_titles(seats: [Seat]) -> Text {
@@ -62,28 +62,37 @@ fn on_time(time: Time) -> Str {
 // A sentence for each two players and each time, such as "Viola and Cello clash on 1 note, at bar
 // 2, beat 1."
 pub fn differences(all: [Difference], verb: Str, bars: Bars) -> List<Text> {
-  ticks_by_pair(all).map((pair, ticks) => {
-    count = ticks.size.with_noun("note", "notes")
-    "{pair.0.title} and {pair.1.title} {verb} on {count}{on_time(pair.2)}, {extent(ticks, bars)}."
+  groups_of(all, bars).map(it => {
+    "{it.players} {verb} on {it.count.with_noun("note", "notes")}{it.time_and_place}."
   })
 }
 
 // What a retyping ended, for each two players and each time.
 pub fn ended_agreements(ended: [Difference], bars: Bars) -> List<Text> {
-  ticks_by_pair(ended).map((pair, ticks) => {
-    count = ticks.size.with_noun("agreed difference", "agreed differences")
-    players = "{pair.0.title} and {pair.1.title}"
-    "Ended {count} between {players}{on_time(pair.2)}, {extent(ticks, bars)}"
+  groups_of(ended, bars).map(it => {
+    count = it.count.with_noun("agreed difference", "agreed differences")
+    "Ended {count} between {it.players}{it.time_and_place}"
   })
 }
 
-fn ticks_by_pair(all: [Difference]) -> Map<(Seat, Seat, Time), List<Int>> {
-  var ticks = Map<(Seat, Seat, Time), List<Int>>()
+// The differences between two players on one time, as the pieces of a sentence.
+data Group {
+  players: Text,  // Such as "Viola and Cello".
+  count: Int,
+  time_and_place: Text,  // Such as " the second time, at bar 2, beat 1".
+}
+
+fn groups_of(all: [Difference], bars: Bars) -> List<Group> {
+  var grouped = Map<(Seat, Seat, Time), List<Int>>()
   for it in all.sorted_by(it => (Int(it.upper), Int(it.lower), Int(it.time), it.tick)) {
-    ticks.get_or_insert((it.upper, it.lower, it.time), []).push(it.tick)
+    grouped.get_or_insert((it.upper, it.lower, it.time), []).push(it.tick)
   }
 
-  ticks
+  grouped.map(((upper, lower, time), ticks) => Group {
+    players: "{upper.title} and {lower.title}",
+    count: ticks.size,
+    time_and_place: "{on_time(time)}, {extent(ticks, bars)}",
+  })
 }
 
 // A sentence for each part and each time that has strokes reversed.
@@ -102,30 +111,45 @@ pub fn reversals(trace: Trace, bars: Bars) -> List<Text> {
 }
 
 // All that a change asks for. It's worded from the trace alone, since that's what a player accepts.
-pub fn change(trace: Trace, bars: Bars, in_full: Seat? = none) -> List<Text> {
-  edits(trace, bars, in_full: in_full) + differences(trace.kept_clashes, "agree to differ", bars)
+pub fn change(trace: Trace, bars: Bars) -> List<Text> {
+  edits(trace, bars) + kept_clashes(trace, bars)
+}
+
+// The same for a player who has only the words to go by, so their own part is given in full.
+pub fn change_for(reader: Seat, trace: Trace, bars: Bars) -> List<Text> {
+  sentences = Seat.all.flat_map(seat => {
+    if seat == reader { part_in_full(trace, seat, bars) } else { part_in_brief(trace, seat, bars) }
+  })
+
+  sentences + kept_clashes(trace, bars)
+}
+
+fn kept_clashes(trace: Trace, bars: Bars) -> List<Text> {
+  differences(trace.kept_clashes, "agree to differ", bars)
+}
+
+// What a change writes in each part.
+pub fn edits(trace: Trace, bars: Bars) -> List<Text> {
+  Seat.all.flat_map(seat => part_in_brief(trace, seat, bars))
 }
 
 const most_edits_spelled_out = 3
 
-// What a change writes in each part. The part `in_full` has every slur and mark named that comes
-// or goes, for a player who has only the words to go by.
-pub fn edits(trace: Trace, bars: Bars, in_full: Seat? = none) -> List<Text> {
-  Seat.all.flat_map(seat => {
-    steps = steps_in(trace.edits.filter(it => it.seat == seat))
-    if seat != in_full and steps.size > most_edits_spelled_out {
-      place = extent(steps.flat_map(step => [step.from, step.to]).sorted(), bars)
-      return ["{seat.title}: {steps.size} changes to slurs and marks, {place}"]
-    }
+fn part_in_brief(trace: Trace, seat: Seat, bars: Bars) -> List<Text> {
+  steps = steps_in(trace, seat)
+  if steps.size <= most_edits_spelled_out {
+    return steps.map(step => "{seat.title}: {step.words(bars)}")
+  }
 
-    steps.map(step => {
-      sentence = "{seat.title}: {step.kind.phrase} {extent([step.from, step.to], bars)}"
-      if seat == in_full and step.replaced is some(direction) {
-        "{sentence}, in place of the {direction.name}-bow"
-      } else {
-        sentence
-      }
-    })
+  place = extent(steps.flat_map(step => [step.from, step.to]).sorted(), bars)
+  ["{seat.title}: {steps.size} changes to slurs and marks, {place}"]
+}
+
+// Names every slur and mark that comes or goes, including a mark that another replaces.
+fn part_in_full(trace: Trace, seat: Seat, bars: Bars) -> List<Text> {
+  steps_in(trace, seat).map(step => {
+    replacing = step.replaced.map(direction => ", in place of the {direction.name}-bow") else ""
+    "{seat.title}: {step.words(bars)}{replacing}"
   })
 }
 
@@ -140,7 +164,7 @@ pub fn losses(lost: [Bowing], bars: Bars) -> List<Text> {
     }
   }
 
-  steps.map(step => "Took off the {step.kind.phrase} {extent([step.from, step.to], bars)}")
+  steps.map(step => "Took off the {step.words(bars)}")
 }
 
 table StepKind | phrase: Str {
@@ -154,10 +178,13 @@ table StepKind | phrase: Str {
 // One slur or mark, as a player would count them. `replaced` is a mark that gives way to this one.
 data Step { kind: StepKind, from: Int, to: Int, replaced: Direction? = none }
 
+// Such as "up-bow at bar 2, beat 1".
+fn Step.words(self, bars: Bars) -> Text { "{@kind.phrase} {extent([@from, @to], bars)}" }
+
 // An edit can be two steps, since a slur and a mark take each other's place.
-fn steps_in(edited: [Edit]) -> List<Step> {
+fn steps_in(trace: Trace, seat: Seat) -> List<Step> {
   var steps = List<Step>()
-  for it in edited {
+  for it in trace.edits.filter(it => it.seat == seat) {
     if it.slur_from is some(from) {
       add_stretch(edit steps, if it.now is :slurred { :slur } else { :unslur }, from, it.start)
     }

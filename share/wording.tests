@@ -1,23 +1,18 @@
 import ./bowing { Bow, Part }
-import ./change { Change, Rebowing }
+import ./change { Change, Rebowing, rebowing, together }
 import ./notation { part_of }
 import ./retyping { lost_bowings, with_kept_bowings }
 import ./score { beat, between_violins, score_of, second_time }
 
-fn described(rebowings: [(Int, Bow)], in_full: Seat? = none) -> List<Text> {
+// Rebows these beats of a part that has a slur onto beat 9 and an up-bow on beat 12.
+fn traced(bows: [(Int, Bow)]) -> Trace {
   var score = score_of(["4*16"], [])
   score.parts[0].set_bow(9, :slurred)
   score.parts[0].set_bow(12, :marked(:up))
-  change = Change {
-    rebowings: rebowings.map(((beats, bow)) => Rebowing {
-      seat: :first_violin,
-      start: beats * beat,
-      bow,
-    }),
-  }
-
-  edits(change.trace(score), Bars {}, in_full: in_full)
+  together(bows.map(((beats, bow)) => rebowing(:first_violin, beats, bow))).trace(score)
 }
+
+fn described(bows: [(Int, Bow)]) -> List<Text> { edits(traced(bows), Bars {}) }
 
 test "a list reads as a sentence" {
   expect listed([]) == "" and listed(["Ann"]) == "Ann"
@@ -86,7 +81,7 @@ test "a mark that breaks a slur says so, and so does a slur that takes a mark of
 
 test "a mark that another replaces is named only in the part that's given in full" {
   expect described([(12, :marked(:down))]) == ["Violin I: down-bow at bar 4, beat 1"]
-  expect described([(12, :marked(:down))], in_full: :first_violin)
+  expect change_for(:first_violin, traced([(12, :marked(:down))]), Bars {})
     == ["Violin I: down-bow at bar 4, beat 1, in place of the up-bow"]
 }
 

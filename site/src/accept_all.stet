@@ -2,6 +2,7 @@
 import calls { Seen }
 import widgets/dialog
 import widgets/toasts
+import ../../share/wording
 import ../../src/piece { Outcome }
 import ../../src/pieces { Sheet }
 import ../../src/proposals { ShownProposal, Terms }
@@ -46,7 +47,7 @@ pub view AcceptAllDialog(sheet: Sheet, offered: List<ShownProposal>, on.close) {
       for proposal in offered key proposal.terms.id {
         <article class="card stack">
           <h3>"{proposal.name} proposes"</h3>
-          <Edits trace={proposal.terms.trace} bars={sheet.bars} in_full={sheet.my_seat}/>
+          <Edits sentences={wording.change_for(sheet.my_seat, proposal.terms.trace, sheet.bars)}/>
           if not proposal.comment.is_blank() { <p class="comment">"“{proposal.comment}”"</p> }
           <Consequences trace={proposal.terms.trace} bars={sheet.bars}/>
           <p class="meaning">{meaning_for_me(sheet, proposal.terms.trace)}</p>
@@ -93,10 +94,6 @@ fn summary(fates: [Fate]) -> Text {
     "{count} {if count == 1 { fate.one } else { fate.many }}"
   })
 
-  last = clauses.last() else return ""
-  if clauses.size == 1 {
-    "{last}."
-  } else {
-    "{clauses[..clauses.size - 1].join(", ")}, and {last}."
-  }
+  // These are whole clauses, and one has an "and" of its own, so a comma goes before the last.
+  "{wording.listed(clauses, before_last: ", and ")}."
 }

@@ -32,7 +32,7 @@ pub view DraftCard(sheet: Sheet, edit pencil: Pencil, on.proposed: Change) {
 
   <form id="draft" class="card draft" aria-label="Your draft" on.submit={await propose(form)}>
     <h2>"Your draft"</h2>
-    <Edits trace={@trace} bars={sheet.bars}/>
+    <Edits sentences={wording.change(@trace, sheet.bars)}/>
     <Consequences trace={@trace} bars={sheet.bars}/>
     <p class="asked">
       if @trace.is_empty() {

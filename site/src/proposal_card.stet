@@ -29,7 +29,7 @@ pub view ProposalCard(sheet: Sheet, proposal: ShownProposal, is_drawn: Bool, on.
       <RelativeTime class="muted" at={proposal.made_at} is_past={true}/>
       if proposal.may_accept { <span class="badge warning end">"Needs you"</span> }
     </header>
-    <Edits trace={@trace} bars={sheet.bars}/>
+    <Edits sentences={wording.change(@trace, sheet.bars)}/>
     if not proposal.comment.is_blank() { <p class="comment">"“{proposal.comment}”"</p> }
     if is_drawn { <Consequences trace={@trace} bars={sheet.bars}/> }
     <Standing sheet={sheet} proposal={proposal}/>

@@ -1,12 +1,11 @@
 // A change and its consequences in words, to go with the drawing.
 import ../../share/change { Trace }
 import ../../share/rhythm { Bars }
-import ../../share/seats { Seat }
 import ../../share/wording
 
-pub view Edits(trace: Trace, bars: Bars, in_full: Seat? = none) {
+pub view Edits(sentences: List<Text>) {
   <ul class="edits">
-    for sentence in wording.change(trace, bars, in_full: in_full) { <li>{sentence}</li> }
+    for sentence in sentences { <li>{sentence}</li> }
   </ul>
 }
 
