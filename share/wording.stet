@@ -1,4 +1,9 @@
 // How the app puts places, changes and clashes into words.
+//
+// An edit here can break the proofs of `State.rules`, even if it changes no word, since the prover
+// reads this code wherever a mutation words its line in the history. A plain `stet prove` may still
+// pass on what it remembers. So check with `stet prove --thorough --fresh`, and commit what that
+// saves in proofs/. If a mutation then fails, give it `prove` steps, as `proposals.propose` has.
 import ./bowing { Bow, Direction }
 import ./change { Trace }
 import ./repeats { Time }

@@ -144,7 +144,7 @@ pub fn Piece.accept(edit self, index: Int, player: Player, quartet: Quartet) -> 
   _ = @proposals.remove(index)
   @set_score(proposal.change.adopted(@score))
   spec update = Update { quartet, seat: player.seat, was: old self, now: self }
-  prove every seat in trace.asked { update.consents(seat) }
+  prove every seat in trace.asked { update.has_consent_of_spec(seat) }
   proof rules.adopting_needs_only_those_asked(update, offer.change)
   prove update.forges_no_acceptance()
   prove every i, earlier in old @proposals {
@@ -153,7 +153,7 @@ pub fn Piece.accept(edit self, index: Int, player: Player, quartet: Quartet) -> 
       or (@proposals[kept].id == earlier.id and @proposals[kept].decline == earlier.decline)
   }
 
-  prove update.do_proposals_stay()
+  prove update.removes_proposals_fairly_spec()
   :adopted
 }
 

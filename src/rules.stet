@@ -1,5 +1,12 @@
-// What `State.rules` asks of each change. These are written from NOTES.md, apart from the
-// mutations that they check, so that one slip can't break both.
+// The checks that `State.rules` makes on each save, in the same groups as in state.stet.
+//
+// They're written from NOTES.md, apart from the mutations, so that a slip in a mutation breaks a
+// rule. Both do call the music in share/, so a slip there could get past them, and that code has
+// claims of its own. The exception is wording.stet, which is only tested (see `retyping_losses`).
+//
+// Where a check `x` claims to equal `x_spec`, that's its meaning, which proofs/rules.stet states
+// for the prover. The check is what runs. Keep both, so that a slip in either fails that claim. The
+// proofs read the other checks as they are.
 part proofs/rules
 
 import ../share/bowing { Direction, Part, Played, has_same_rhythm }
@@ -11,6 +18,8 @@ import ../share/seats { Seat }
 import ../share/wording
 import ./piece { Comment, Decline, Piece, Proposal }
 import ./quartet { Player, Quartet }
+
+// ## Seats
 
 // People take an empty seat by themselves, and lose one only by leaving or to the leader.
 pub fn seats_change_fairly(was: Quartet?, now: Quartet?, user_id: Str) -> Bool {
@@ -37,13 +46,15 @@ pub fn only_leader_directs(was: Quartet?, now: Quartet?, user_id: Str) -> Bool {
   before.is_led_by(user_id) or (now?.name == before.name and now?.leader == before.leader)
 }
 
+// ## Consent
+
 // A piece before and after a change that the player in `seat` made. A new piece was an empty one.
 pub data Update { quartet: Quartet, seat: Seat, was: Piece, now: Piece }
 
 // A player consents by making the change, or by having accepted a proposal that gives exactly this
 // score, with the consequences that they were shown.
 fn Update.has_consent_of(self, seat: Seat) -> Bool {
-  claim result == @consents(seat)
+  claim result == @has_consent_of_spec(seat)
 
   if seat == @seat { return true }
   user_id = @quartet.occupant(seat) else return false
@@ -56,13 +67,13 @@ fn Update.has_consent_of(self, seat: Seat) -> Bool {
 }
 
 pub fn Update.has_consent_for_parts(self) -> Bool {
-  claim result == @are_parts_consented()
+  claim result == @has_consent_for_parts_spec()
 
   Seat.all.all(seat => @now.score.part(seat) == @was.score.part(seat) or @has_consent_of(seat))
 }
 
 pub fn Update.has_consent_for_passages(self) -> Bool {
-  claim result == @are_passages_consented()
+  claim result == @has_consent_for_passages_spec()
 
   affected =
     @was.score.passages.filter(passage => passage.seats.any(seat => @reverses(seat, passage)))
@@ -94,15 +105,6 @@ pub fn Update.retypes_only_lengths(self) -> Bool {
   })
 }
 
-// What the history has to say of this change, if it's a retyping that took off slurs or marks, or
-// ended agreements.
-pub fn Update.retyping_losses(self) -> List<Text> {
-  (was, now) = (@was.score.part(@seat), @now.score.part(@seat))
-  if was.typed == now.typed { return [] }
-  wording.losses(lost_bowings(was, now), @now.bars)
-    + wording.ended_agreements(lost_agreements(@was.score, @now.score), @now.bars)
-}
-
 fn carries_bowings(was: Part, now: Part) -> Bool {
   (now.notes.all(note => {
     Direction.all.all(direction => {
@@ -116,8 +118,10 @@ fn carries_bowings(was: Part, now: Part) -> Bool {
     }
 }
 
+// ## Agreements
+
 pub fn Update.keeps_agreements_mutual(self) -> Bool {
-  claim result == @are_agreements_consented()
+  claim result == @keeps_agreements_mutual_spec()
 
   (was, now) = (@was.score.agreed, @now.score.agreed)
   parties = Seat.all.filter(seat => now.any(it => it.involves(seat) and not was.has(it)))
@@ -127,7 +131,7 @@ pub fn Update.keeps_agreements_mutual(self) -> Bool {
 // While its notes are opposed, an agreement only goes if one of its players does nothing but reopen
 // it.
 pub fn Update.keeps_standing_agreements(self) -> Bool {
-  claim result == @do_agreements_stand()
+  claim result == @keeps_standing_agreements_spec()
 
   (was, now) = (@was.score, @now.score)
   is_reopening = now.parts == was.parts and now.passages == was.passages
@@ -139,12 +143,14 @@ pub fn Update.keeps_standing_agreements(self) -> Bool {
 // An agreement that outlived its difference would hide the next one at that moment. So whenever a
 // part changes or something is agreed, every agreement has to be about two notes that are opposed.
 pub fn Update.leaves_no_stale_agreement(self) -> Bool {
-  claim result == @are_agreements_current()
+  claim result == @leaves_no_stale_agreement_spec()
 
   (was, now) = (@was.score, @now.score)
   (now.parts == was.parts and was.agreed.has_all(now.agreed))
     or Set.of(now.opposed()).has_all(now.agreed)
 }
+
+// ## Proposals
 
 // Another player's acceptance can only be carried over, and only to the very same terms.
 pub fn Update.forges_no_acceptance(self) -> Bool {
@@ -164,7 +170,7 @@ pub fn Update.forges_no_acceptance(self) -> Bool {
 
 // A new decline is by a player whom the proposal asks, in their own name, whoever leads.
 pub fn Update.declines_only_when_asked(self) -> Bool {
-  claim result == @are_declines_asked_for()
+  claim result == @declines_only_when_asked_spec()
 
   @now.proposals.all(proposal => {
     decline = proposal.decline else return true
@@ -179,7 +185,7 @@ pub fn Update.declines_only_when_asked(self) -> Bool {
 // A proposal stays, with any decline, until it's adopted or its proposer withdraws it. Once they
 // have left, anyone may.
 pub fn Update.removes_proposals_fairly(self) -> Bool {
-  claim result == @do_proposals_stay()
+  claim result == @removes_proposals_fairly_spec()
 
   @was.proposals.all(earlier => {
     stays = @now.proposals.any(it => {
@@ -194,18 +200,22 @@ pub fn Update.removes_proposals_fairly(self) -> Bool {
 }
 
 fn Update.may_answer(self, proposal: Proposal) -> Bool {
+  claim result == @may_answer_spec(proposal)
+
   proposal.decline is none and proposal.change.trace(@was.score).asked.has(@seat)
 }
 
 // A player whose acceptance has lapsed may have agreed to something else since. So an acceptance
 // only outlasts a change to the score if it stood until then.
 pub fn Update.revives_no_acceptance(self) -> Bool {
-  claim result == @do_lapses_last()
+  claim result == @revives_no_acceptance_spec()
 
   @now.score == @was.score or @now.proposals.all(proposal => {
     proposal.accepted_by.is_empty() or proposal.trace == proposal.change.trace(@was.score)
   })
 }
+
+// ## What's left to the leader
 
 pub fn Update.leaves_the_rest_to_the_leader(self) -> Bool {
   @seat == @quartet.leader
@@ -223,4 +233,17 @@ pub fn Update.moves_no_bar_line(self) -> Bool {
   Score { parts, passages, agreed: _ } = @was.score  // A new field won't compile until it's here.
   is_blank = parts.all(part => part.end() <= 0) and passages.is_empty()
   is_blank or @now.bars.meter == @was.bars.meter
+}
+
+// ## A retyping's line in the history
+
+// What the history has to say of this change, if it's a retyping that took off slurs or marks, or
+// ended agreements. It's worked out from the two saved pieces, apart from `pieces.type_part`. The
+// two lists are proved to be exact, but that mutation words them with the same functions, so a slip
+// in the wording would pass this check. Only the tests would catch it.
+pub fn Update.retyping_losses(self) -> List<Text> {
+  (was, now) = (@was.score.part(@seat), @now.score.part(@seat))
+  if was.typed == now.typed { return [] }
+  wording.losses(lost_bowings(was, now), @now.bars)
+    + wording.ended_agreements(lost_agreements(@was.score, @now.score), @now.bars)
 }

@@ -1,4 +1,5 @@
 // What the rules about a piece mean, and why the ways of changing one keep them. Nothing here runs.
+// Each `x_spec` is the meaning of the check `x` in rules.stet, which claims to equal it.
 part of rules
 
 // ## What the rules mean
@@ -7,22 +8,22 @@ part of rules
 pub spec fn Update.is_fair(self) -> Bool {
   @is_score_consented()
     and @forges_no_acceptance()
-    and @are_declines_asked_for()
-    and @do_proposals_stay()
-    and @do_lapses_last()
+    and @declines_only_when_asked_spec()
+    and @removes_proposals_fairly_spec()
+    and @revives_no_acceptance_spec()
     and @leaves_the_rest_to_the_leader()
 }
 
 pub spec fn Update.is_score_consented(self) -> Bool {
-  @are_parts_consented()
-    and @are_passages_consented()
-    and @are_agreements_consented()
-    and @do_agreements_stand()
-    and @are_agreements_current()
+  @has_consent_for_parts_spec()
+    and @has_consent_for_passages_spec()
+    and @keeps_agreements_mutual_spec()
+    and @keeps_standing_agreements_spec()
+    and @leaves_no_stale_agreement_spec()
     and @retypes_only_lengths()
 }
 
-pub spec fn Update.consents(self, seat: Seat) -> Bool {
+pub spec fn Update.has_consent_of_spec(self, seat: Seat) -> Bool {
   opaque
 
   seat == @seat or any proposal in @was.proposals {
@@ -35,34 +36,34 @@ pub spec fn Update.consents(self, seat: Seat) -> Bool {
   }
 }
 
-pub spec fn Update.are_parts_consented(self) -> Bool {
+pub spec fn Update.has_consent_for_parts_spec(self) -> Bool {
   opaque
 
   every seat: Seat {
-    @now.score.part(seat) == @was.score.part(seat) or @consents(seat)
+    @now.score.part(seat) == @was.score.part(seat) or @has_consent_of_spec(seat)
   }
 }
 
-pub spec fn Update.are_passages_consented(self) -> Bool {
+pub spec fn Update.has_consent_for_passages_spec(self) -> Bool {
   opaque
 
   every seat: Seat {
     every passage in @was.score.passages {
       plays_in_it = any note in @was.score.part(seat).notes { passage.covers(seat, note.start) }
       is_affected = any other in passage.seats { @reverses(other, passage) }
-      if plays_in_it and is_affected { @consents(seat) }
+      if plays_in_it and is_affected { @has_consent_of_spec(seat) }
     }
   }
 }
 
-pub spec fn Update.are_agreements_consented(self) -> Bool {
+pub spec fn Update.keeps_agreements_mutual_spec(self) -> Bool {
   opaque
 
   (was, now) = (@was.score.agreed, @now.score.agreed)
-  every it in now { was.has(it) or (@consents(it.upper) and @consents(it.lower)) }
+  every it in now { was.has(it) or (@has_consent_of_spec(it.upper) and @has_consent_of_spec(it.lower)) }
 }
 
-pub spec fn Update.do_agreements_stand(self) -> Bool {
+pub spec fn Update.keeps_standing_agreements_spec(self) -> Bool {
   opaque
 
   (was, now) = (@was.score, @now.score)
@@ -74,7 +75,7 @@ pub spec fn Update.do_agreements_stand(self) -> Bool {
   }
 }
 
-pub spec fn Update.are_agreements_current(self) -> Bool {
+pub spec fn Update.leaves_no_stale_agreement_spec(self) -> Bool {
   opaque
 
   (was, now) = (@was.score, @now.score)
@@ -82,7 +83,7 @@ pub spec fn Update.are_agreements_current(self) -> Bool {
     or every it in now.agreed { now.is_opposed_at(it) }
 }
 
-pub spec fn Update.are_declines_asked_for(self) -> Bool {
+pub spec fn Update.declines_only_when_asked_spec(self) -> Bool {
   opaque
 
   every proposal in @now.proposals {
@@ -90,13 +91,13 @@ pub spec fn Update.are_declines_asked_for(self) -> Bool {
       any earlier in @was.proposals {
         earlier.id == proposal.id
           and (earlier.decline == proposal.decline
-            or (decline.by.seat == @seat and @quartet.seats(decline.by) and @is_asked_by(earlier)))
+            or (decline.by.seat == @seat and @quartet.seats(decline.by) and @may_answer_spec(earlier)))
       }
     }
   }
 }
 
-pub spec fn Update.do_proposals_stay(self) -> Bool {
+pub spec fn Update.removes_proposals_fairly_spec(self) -> Bool {
   opaque
 
   every earlier in @was.proposals {
@@ -107,15 +108,15 @@ pub spec fn Update.do_proposals_stay(self) -> Bool {
     stays
       or earlier.by.seat == @seat
       or not @quartet.seats(earlier.by)
-      or (@is_asked_by(earlier) and @now.score == earlier.change.adopted(@was.score))
+      or (@may_answer_spec(earlier) and @now.score == earlier.change.adopted(@was.score))
   }
 }
 
-spec fn Update.is_asked_by(self, proposal: Proposal) -> Bool {
+spec fn Update.may_answer_spec(self, proposal: Proposal) -> Bool {
   proposal.decline is none and proposal.change.trace(@was.score).asked.has(@seat)
 }
 
-pub spec fn Update.do_lapses_last(self) -> Bool {
+pub spec fn Update.revives_no_acceptance_spec(self) -> Bool {
   @now.score == @was.score or every proposal in @now.proposals {
     proposal.accepted_by.is_empty() or proposal.trace == proposal.change.trace(@was.score)
   }
@@ -131,7 +132,7 @@ pub proof fn agreement_has_lasted(update: Update, place: Difference) {
   require update.now.score.agreed.has(place)
   claim update.now.score.is_opposed_at(place)
   claim update.was.score.agreed.has(place)
-    or (update.consents(place.upper) and update.consents(place.lower))
+    or (update.has_consent_of_spec(place.upper) and update.has_consent_of_spec(place.lower))
 }
 
 // An agreement ends only by something that one of its two players does or accepts.
@@ -139,8 +140,8 @@ pub proof fn agreement_ends_by_its_own_player(update: Update, place: Difference)
   require update.is_score_consented()
   require update.was.score.agreed.has(place) and update.was.score.is_opposed_at(place)
   claim update.now.score.agreed.has(place)
-    or update.consents(place.upper)
-    or update.consents(place.lower)
+    or update.has_consent_of_spec(place.upper)
+    or update.has_consent_of_spec(place.lower)
 }
 
 // ## Why they're kept
@@ -153,19 +154,19 @@ pub proof fn same_score_needs_no_consent(update: Update) {
 // The players whom a trace asks are all the players whom the rules protect.
 pub proof fn adopting_needs_only_those_asked(update: Update, change: Change) {
   require identical(update.now.score, change.adopted(update.was.score))
-  require every seat in change.trace(update.was.score).asked { update.consents(seat) }
+  require every seat in change.trace(update.was.score).asked { update.has_consent_of_spec(seat) }
   claim update.is_score_consented()
 
   trace = change.trace(update.was.score)
-  prove update.are_parts_consented()
+  prove update.has_consent_for_parts_spec()
   prove update.retypes_only_lengths()
   prove every it in trace.agreements() { trace.asked.has(it.upper) and trace.asked.has(it.lower) }
   prove every it in update.now.score.agreed {
     update.was.score.agreed.has(it) or trace.agreements().has(it)
   }
 
-  prove every it in trace.agreements() { update.consents(it.upper) and update.consents(it.lower) }
-  prove update.are_agreements_consented()
+  prove every it in trace.agreements() { update.has_consent_of_spec(it.upper) and update.has_consent_of_spec(it.lower) }
+  prove update.keeps_agreements_mutual_spec()
   prove every passage in update.was.score.passages {
     every seat in passage.seats {
       if update.reverses(seat, passage) {
@@ -182,7 +183,7 @@ pub proof fn adopting_needs_only_those_asked(update: Update, change: Change) {
     )
   }
 
-  prove update.are_passages_consented()
+  prove update.has_consent_for_passages_spec()
 }
 
 proof fn reversal_is_listed(
@@ -254,7 +255,7 @@ pub proof fn retyping_needs_no_consent(update: Update, typed: Part) {
 pub proof fn declining_is_fair(update: Update, index: Int, player: Player, reason: Comment) {
   spec (was, now) = (update.was.proposals, update.now.proposals)
 
-  require 0 <= index < was.size and update.is_asked_by(was[index])
+  require 0 <= index < was.size and update.may_answer_spec(was[index])
   require player.seat == update.seat and update.quartet.seats(player)
   require now.size == was.size and every i, it in was {
     now[i]
@@ -262,7 +263,7 @@ pub proof fn declining_is_fair(update: Update, index: Int, player: Player, reaso
   }
 
   claim update.forges_no_acceptance()
-  claim update.are_declines_asked_for() and update.do_proposals_stay()
+  claim update.declines_only_when_asked_spec() and update.removes_proposals_fairly_spec()
 }
 
 // A proposal that nobody has accepted gives no consent, so it may as well not have been there.
@@ -270,11 +271,11 @@ pub proof fn new_proposal_gives_no_consent(update: Update, offered: Piece, propo
   require proposal.accepted_by.is_empty()
   require offered.proposals == update.was.proposals + [proposal]
   require identical(offered, Piece { ..update.was, proposals: offered.proposals })
-  require Update { ..update, was: offered }.is_fair() and update.are_declines_asked_for()
+  require Update { ..update, was: offered }.is_fair() and update.declines_only_when_asked_spec()
   claim update.is_fair()
 
   prove every seat: Seat {
-    if Update { ..update, was: offered }.consents(seat) { update.consents(seat) }
+    if Update { ..update, was: offered }.has_consent_of_spec(seat) { update.has_consent_of_spec(seat) }
   }
 
   prove every seat: Seat {
