@@ -1,7 +1,6 @@
 // What the piece's screen shows, read back from the page.
 import test_tabs { css }
 import server/scenarios
-import ../share/change
 import ../share/seats { Seat }
 import ./ensemble { drawn_directions, gathered, unison }
 import ./main { play }

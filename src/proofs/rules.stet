@@ -60,7 +60,9 @@ pub spec fn Update.keeps_agreements_mutual_spec(self) -> Bool {
   opaque
 
   (was, now) = (@was.score.agreed, @now.score.agreed)
-  every it in now { was.has(it) or (@has_consent_of_spec(it.upper) and @has_consent_of_spec(it.lower)) }
+  every it in now {
+    was.has(it) or (@has_consent_of_spec(it.upper) and @has_consent_of_spec(it.lower))
+  }
 }
 
 pub spec fn Update.keeps_standing_agreements_spec(self) -> Bool {
@@ -91,7 +93,9 @@ pub spec fn Update.declines_only_when_asked_spec(self) -> Bool {
       any earlier in @was.proposals {
         earlier.id == proposal.id
           and (earlier.decline == proposal.decline
-            or (decline.by.seat == @seat and @quartet.seats(decline.by) and @may_answer_spec(earlier)))
+            or (decline.by.seat == @seat
+              and @quartet.seats(decline.by)
+              and @may_answer_spec(earlier)))
       }
     }
   }
@@ -165,7 +169,10 @@ pub proof fn adopting_needs_only_those_asked(update: Update, change: Change) {
     update.was.score.agreed.has(it) or trace.agreements().has(it)
   }
 
-  prove every it in trace.agreements() { update.has_consent_of_spec(it.upper) and update.has_consent_of_spec(it.lower) }
+  prove every it in trace.agreements() {
+    update.has_consent_of_spec(it.upper) and update.has_consent_of_spec(it.lower)
+  }
+
   prove update.keeps_agreements_mutual_spec()
   prove every passage in update.was.score.passages {
     every seat in passage.seats {
@@ -275,7 +282,9 @@ pub proof fn new_proposal_gives_no_consent(update: Update, offered: Piece, propo
   claim update.is_fair()
 
   prove every seat: Seat {
-    if Update { ..update, was: offered }.has_consent_of_spec(seat) { update.has_consent_of_spec(seat) }
+    if Update { ..update, was: offered }.has_consent_of_spec(seat) {
+      update.has_consent_of_spec(seat)
+    }
   }
 
   prove every seat: Seat {
