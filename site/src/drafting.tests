@@ -1,7 +1,4 @@
-import ../../share/bowing { directions, empty_part }
-import ../../share/change { rebowing }
-import ../../share/notation { part_of }
-import ../../share/score { beat, between_violins, passage, score_of, second_time, violins }
+import ../../share/score { beat, score_of }
 
 fn first_violin_at(beats: Int) -> Spot { Spot { seat: :first_violin, start: beats * beat } }
 
@@ -18,248 +15,4 @@ test "a slur grows a note at a time, takes its mark on its first note, and comes
   remove_slur(edit draft, score, first_violin_at(2))
   toggle_mark(edit draft, score, first_violin_at(1), :down)
   expect draft == Change {}
-}
-
-test "a follower copies a slur, and gets a mark only where its rhythm needs one" {
-  score = score_of(["4*6", "4 4 8 8 4*3"], [passage(0, 6, violins)])
-  var draft = rebowing(:first_violin, 1, :slurred)
-  follow(edit draft, score, score.passages[0], :first_violin)
-  followed = drafted_part(draft, score, :second_violin)
-  expect directions(followed) == "dduddud"
-  expect followed.notes
-      .filter(note => note.bow is not :alternating)
-      .map(note => (note.start / beat, note.bow))
-    == [(1, :slurred), (3, :marked(:down))]
-}
-
-test "following keeps a difference that was agreed" {
-  var score = score_of(["4*4", "2 4 4"], [passage(0, 4, violins)])
-  score.agreed.add(between_violins(2))
-  var draft = Change {}
-  follow(edit draft, score, score.passages[0], :first_violin)
-  expect draft.rebow(score).differences() == [between_violins(2)]
-}
-
-test "following keeps a difference that the same draft asks to agree" {
-  score = score_of(["4*4", "2 4 4"], [passage(0, 4, violins)])
-  var draft = Change {}
-  agree_to_differ(edit draft, [between_violins(2)])
-  follow(edit draft, score, score.passages[0], :first_violin)
-  expect draft.adopted(score).differences() == [between_violins(2)]
-}
-
-// Each slur or mark that Match drafts, by its part and its beat.
-fn matching(score: Score, model: Seat) -> List<(Seat, Int, Bow)> {
-  var draft = Change {}
-  follow(edit draft, score, score.passages[0], model)
-  expect draft.rebow(score).clashes() == []
-  draft.rebowings.map(it => (it.seat, it.start / beat, it.bow))
-}
-
-test "matching either violin marks the one whose strokes come out backward the second time" {
-  score = score_of(["4*4 | 2 4 4 :|", "4*4 | 2 2 :|"], [passage(0, 8, violins)])
-  expect matching(score, each(Seat.first_violin, Seat.second_violin))
-    == [(:first_violin, 0, :marked(:down))]
-}
-
-test "the model isn't marked if the others can follow both of its times" {
-  var score = score_of(["4*8 :|", "4*8 :|"], [passage(0, 8, violins)])
-  score.parts[0].set_bow(7, :slurred)
-  expect matching(score, :first_violin) == [(:second_violin, 7, :slurred)]
-}
-
-test "a player who matched the model follows the mark that it gets" {
-  score = score_of(["4*3 :|", "4 2 :|", "4*3 :|"], [passage(0, 3, Seat.all)])
-  expect matching(score, :first_violin)
-    == [(:viola, 0, :marked(:down)), (:first_violin, 0, :marked(:down))]
-}
-
-test "a model's slur into a repeat is kept, unless no other mark would do" {
-  var score = score_of(["4 |: 4*4 :|", "r4 |: 4 2~4 :|"], [passage(1, 2, violins)])
-  score.parts[0].set_bow(1, :slurred)
-  score.parts[0].set_bow(4, :slurred)
-  expect matching(score, :first_violin) == [(:first_violin, 3, :marked(:up))]
-  score.parts[0].set_bow(3, :marked(:down))
-  expect matching(score, :first_violin)
-    == [(:second_violin, 1, :marked(:up)), (:first_violin, 0, :marked(:up))]
-  score.parts[0].set_bow(0, :marked(:down))
-  expect matching(score, :first_violin) == [(:first_violin, 1, :marked(:down))]
-}
-
-test "following keeps a difference that's agreed on one time, unless the other would then clash" {
-  var score = score_of(["4*8 :| 4", "4*8 :| 4"], [passage(0, 9, violins)])
-  score.parts[0].set_bow(7, :slurred)
-  score.parts[0].set_bow(8, :marked(:up))
-  score.agreed = Set.of(score.clashes().filter(it => it.tick < 8 * beat))
-  expect score.agreed == Set.of(second_time([0, 1, 2, 3, 4, 5, 6]) + [between_violins(7)])
-  expect matching(score, :second_violin) == [(:first_violin, 8, :alternating)]
-
-  score.agreed = Set.of(second_time([0, 1, 2, 3]))
-  expect matching(score, :second_violin)
-    == [(:first_violin, 7, :alternating), (:first_violin, 8, :alternating)]
-}
-
-test "an agreement that Match has to give up costs none in another repeat" {
-  var score = score_of(["4*3 :|: 4 4 :|", "4 2 :|: 4 4 :|"], [passage(0, 5, violins)])
-  score.parts[0].set_bow(3, :marked(:up))
-  score.agreed = Set.of(second_time([0, 1]) + [between_violins(3)])
-  var draft = Change {}
-  follow(edit draft, score, score.passages[0], :second_violin)
-  expect draft.rebow(score).differences() == second_time([0, 1])
-}
-
-type Pattern = Int where 0 <= it < 5
-
-// `signs` go before the beats that have their indexes.
-fn part_from(beats: [(Pattern, Bow)], signs: List<Text> = []) -> Part {
-  patterns = ["4", "8 8", "8t*3", "r8 8", "r4"]
-  var part = part_of(
-    List
-      .filled_by(min(beats.size, 40), i => "{signs.get(i) else ""} {patterns[beats[i].0]}")
-      .join(" ")
-  )
-  for i in 1..part.notes.size {
-    bow = beats[i % beats.size].1
-    if bow is not :slurred or part.can_slur_onto(i) { part.set_bow(i, bow) }
-  }
-
-  part
-}
-
-test "following leaves no clash with the model, and changes no bowing outside the passage" (
-  upper: List<(Pattern, Bow)>,
-  lower: List<(Pattern, Bow)>,
-) {
-  shared = passage(2, 12, violins)
-  score = Score {
-    parts: [part_from(upper), part_from(lower), empty_part, empty_part],
-    passages: [shared],
-  }
-
-  model = each(Seat.first_violin, Seat.second_violin)
-  var draft = Change {}
-  follow(edit draft, score, shared, model)
-  expect draft.rebow(score).clashes() == []
-  expect draft.rebowings.all(it => it.seat != model and shared.covers(it.seat, it.start))
-}
-
-type Beat = Int where 0 <= it < 8
-
-// Four parts of eight beats. At each of `agreed_beats`, the two seats beside it agreed to differ.
-// The draft asks to agree the clashes at `kept_beats`.
-data Sample {
-  parts: [[(Pattern, Bow); 8]; 4],
-  left_out: Seat?,
-  agreed_beats: [(Beat, Seat, Seat); 12],
-  drafted: [(Seat, Beat, Bow); 2],
-  kept_beats: List<Beat>,
-}
-
-fn Sample.score(self) -> Score {
-  var score = Score {
-    passages: [passage(1, 6, Seat.all.filter(it => it != @left_out)), passage(4, 8, Seat.all)],
-  }
-
-  for row, beats in @parts { score.parts[row] = part_from(beats) }
-  for (at, a, b) in @agreed_beats {
-    if a != b { score.agreed.add(Difference.between(a, b, at * beat)) }
-  }
-
-  score
-}
-
-test "in a quartet, following settles the model's clashes, and keeps each chosen difference" (
-  sample: Sample,
-  model: Seat,
-) {
-  score = sample.score()
-  shared = score.passages[0]
-  var draft = Change {
-    rebowings: sample.drafted.map(((seat, at, bow)) => Rebowing { seat, start: at * beat, bow }),
-    differences: score.clashes().filter(it => sample.kept_beats.any(at => at * beat == it.tick)),
-  }
-
-  var before = draft.rebow(score)
-  before.agreed.extend(draft.trace(score).kept_clashes)
-  follow(edit draft, score, shared, model)
-  after = draft.rebow(score)
-  expect after.differences().filter(it => shared.holds(it) and it.involves(model))
-    == before.agreed_differences().filter(it => shared.holds(it) and it.involves(model))
-
-  // Only a player who clashed with the model is rebowed, and only in the passage.
-  clashes = before.clashes().filter(it => shared.holds(it) and it.involves(model))
-  for seat in Seat.all {
-    is_follower = seat != model and clashes.any(it => it.involves(seat))
-    for i, note in before.part(seat).notes {
-      expect after.part(seat).notes[i] == note or (is_follower and shared.covers(seat, note.start))
-    }
-  }
-}
-
-const forms: List<List<Text>> = [
-  [],
-  ["", "", "", "", "", "", "", ":|"],
-  ["", "", "|:", "", "", ":|"],
-  ["", "|:", "", ":|:", ":|:", "", "", ":|"],
-  ["", "|:", "", "", "[1", ":| [2"],
-]
-
-type Form = Int where 0 <= it < 5
-
-// A mark brings the two times into step, so here few notes have one.
-fn with_repeats(sample: Sample, chosen: [Form], marked: Beat) -> Score {
-  var score = Score { passages: sample.score().passages }
-  for row, beats in sample.parts {
-    bowed = List.filled_by(
-      8,
-      i => (
-        beats[i].0,
-        if beats[i].1 is :marked(_) and i != marked { Bow.alternating } else { beats[i].1 },
-      ),
-    )
-    score.parts[row] = part_from(bowed, signs: forms[chosen[row]])
-  }
-
-  score.agreed = Set.of(score.differences().filter(it => {
-    sample.agreed_beats.any(((at, a, b)) => {
-      it.tick == at * beat and it.involves(a) and (it.time is :first) == (Int(b) < 2)
-    })
-  }))
-
-  score
-}
-
-test "with repeats, following settles the model's clashes on both times, and only adds marks to it" (
-  sample: Sample,
-  common: Form,
-  cello: Form,
-  marked: Beat,
-) {
-  score = with_repeats(sample, [common, common, common, cello], marked)
-  (shared, model) = (score.passages[0], each(Seat.first_violin, Seat.cello))
-  if not shared.seats.has(model) { return }
-  var draft = Change {}
-  follow(edit draft, score, shared, model)
-  after = draft.rebow(score)
-  expect not after.clashes().any(it => shared.holds(it) and it.involves(model))
-
-  led = directions_in(score.part(model))
-  turns_round = led.any((key, direction) => {
-    shared.covers(model, key.0) and direction != led.get((key.0, Time.first))
-  })
-
-  for it in draft.trace(score).edits {
-    if it.seat == model {
-      expect turns_round and it.now is :marked(_) and it.was is not :marked(_)
-    } else {
-      expect shared.covers(it.seat, it.start)
-    }
-  }
-
-  // A difference on a note that the model plays once can always be kept.
-  for it in score.agreed {
-    if shared.holds(it) and it.involves(model) and not led.has((it.tick, Time.second)) {
-      expect after.differences().has(it)
-    }
-  }
 }

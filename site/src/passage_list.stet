@@ -9,6 +9,7 @@ import ../../src/proposals
 import ./bowing_editor { Pencil }
 import ./drafting
 import ./drawing/picture { tint_of }
+import ./matching
 import ./passage_dialog { NewPassageDialog, PassageDialog }
 
 // It counts the clashes that there would be with the player's draft, as the drawing does.
@@ -122,17 +123,17 @@ view Remedies(
   live to_agree = clashes.filter(clash => @standing.has(clash))
 
   <div class="row remedies">
-    for model in Seat.all if clashes.any(clash => clash.involves(model)) {
+    for matched in Seat.all if clashes.any(clash => clash.involves(matched)) {
       <button
         class="small"
-        aria-label="Match {model.title} in {passage.name}"
-        data-tip="Draft the bowings that make the others match {model.title} here"
+        aria-label="Match {matched.title} in {passage.name}"
+        data-tip="Draft the bowings that make the others match {matched.title} here"
         on.click={
-          @pencil.write(draft => drafting.follow(edit draft, sheet.score, passage, model))
+          @pencil.write(draft => matching.draft_match(edit draft, sheet.score, passage, matched))
           on.draft()
         }
       >
-        "Match {model.title}"
+        "Match {matched.title}"
       </button>
     }
     if not @to_agree.is_empty() {
