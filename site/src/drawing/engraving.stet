@@ -1,8 +1,8 @@
 // Engraves one part's rhythm along one line of the score.
 import /share/bowing { Part }
 import /share/rhythm { Meter }
-import ./glyphs { line_y }
-import ./spacing { Symbol, System }
+import ./glyphs { staff_line_y }
+import ./spacing { Line, Symbol }
 
 pub data TupletNumber { x: F64, notes: Int }
 
@@ -14,13 +14,13 @@ pub data Engraving {
   tuplets: List<TupletNumber> = [],
 }
 
-pub fn engrave(part: Part, meter: Meter, system: System) -> Engraving {
-  symbols = spacing.symbols_of(part).filter(symbol => system.has(symbol.tick))
+pub fn engrave(part: Part, meter: Meter, line: Line) -> Engraving {
+  symbols = spacing.symbols_of(part).filter(symbol => line.has(symbol.tick))
   var engraving = Engraving {}
-  for symbol in symbols { engraving.add_symbol(symbol, system.x_of(symbol.tick)) }
-  for group in beamed_groups(symbols, meter) { engraving.add_beams(group, system) }
-  for group in tuplet_groups(symbols) { engraving.add_tuplet(group, system) }
-  engraving.add_ties(part, system)
+  for symbol in symbols { engraving.add_symbol(symbol, line.x_of(symbol.tick)) }
+  for group in beamed_groups(symbols, meter) { engraving.add_beams(group, line) }
+  for group in tuplet_groups(symbols) { engraving.add_tuplet(group, line) }
+  engraving.add_ties(part, line)
   engraving
 }
 
@@ -34,7 +34,7 @@ fn Engraving.add_symbol(edit self, symbol: Symbol, x: F64) {
   }
 
   for i in 0..symbol.length.dots.count {
-    @solid += glyphs.dot(x + 10.0 + 4.5 * F64(i), line_y - 4.0)
+    @solid += glyphs.dot(x + 10.0 + 4.5 * F64(i), staff_line_y - 4.0)
   }
 }
 
@@ -57,14 +57,14 @@ fn beamed_groups(symbols: [Symbol], meter: Meter) -> List<List<Symbol>> {
   groups
 }
 
-fn Engraving.add_beams(edit self, group: [Symbol], system: System) {
+fn Engraving.add_beams(edit self, group: [Symbol], line: Line) {
   for i, symbol in group {
-    x = system.x_of(symbol.tick)
+    x = line.x_of(symbol.tick)
     for level in 1..=symbol.length.value.flags {
       if group.size == 1 {
         @solid += glyphs.flag(x, level)
       } else if group.get(i + 1) is some(next) and next.length.value.flags >= level {
-        @solid += glyphs.beam(x, system.x_of(next.tick), level)
+        @solid += glyphs.beam(x, line.x_of(next.tick), level)
       } else if i == 0 or group[i - 1].length.value.flags < level {
         @solid += glyphs.beam(x, if i == 0 { x + 8.0 } else { x - 8.0 }, level)
       }
@@ -87,19 +87,19 @@ fn tuplet_groups(symbols: [Symbol]) -> List<List<Symbol>> {
   groups
 }
 
-fn Engraving.add_tuplet(edit self, group: [Symbol], system: System) {
-  (from, to) = (system.x_of(group[0].tick) - 8.0, system.x_of(group[group.size - 1].tick) + 2.0)
+fn Engraving.add_tuplet(edit self, group: [Symbol], line: Line) {
+  (from, to) = (line.x_of(group[0].tick) - 8.0, line.x_of(group[group.size - 1].tick) + 2.0)
   @lines += glyphs.bracket(from, to)
   @tuplets.push(TupletNumber { x: (from + to) / 2.0, notes: group[0].length.tuplet.notes })
 }
 
-fn Engraving.add_ties(edit self, part: Part, system: System) {
+fn Engraving.add_ties(edit self, part: Part, line: Line) {
   for note in part.notes {
     var tick = note.start
     for length in note.lengths[..note.lengths.size - 1] {
       next = tick + length.ticks()
-      if system.has(tick) or system.has(next) {
-        @solid += glyphs.arc(system.x_of(tick) + 4.0, system.x_of(next) - 4.0, line_y - 6.0, 5.0)
+      if line.has(tick) or line.has(next) {
+        @solid += glyphs.arc(line.x_of(tick) + 4.0, line.x_of(next) - 4.0, staff_line_y - 6.0, 5.0)
       }
 
       tick = next

@@ -7,7 +7,7 @@ import /share/rhythm { Value }
 pub const ending_y = -16.0
 pub const upper_sign_y = -9.0  // The first time's, if a note has two.
 pub const sign_y = 14.0
-pub const line_y = 42.0
+pub const staff_line_y = 42.0
 pub const stem_y = 66.0
 pub const tuplet_y = 75.0
 pub const staff_height = 84.0
@@ -25,13 +25,13 @@ pub fn bow_sign(direction: Direction, x: F64, y: F64 = sign_y) -> Text {
 }
 
 pub fn head(x: F64) -> Text {
-  "{move_to(x - 5.0, line_y + 2.0)}a5.4 3.8 -22 1 1 10 -4a5.4 3.8 -22 1 1 -10 4z"
+  "{move_to(x - 5.0, staff_line_y + 2.0)}a5.4 3.8 -22 1 1 10 -4a5.4 3.8 -22 1 1 -10 4z"
 }
 
 // A stem is on the left of its head.
 pub fn stem_x(x: F64) -> F64 { x - 5.0 }
 
-pub fn stem(x: F64) -> Text { "{move_to(stem_x(x), line_y + 1.0)}V{stem_y}" }
+pub fn stem(x: F64) -> Text { "{move_to(stem_x(x), staff_line_y + 1.0)}V{stem_y}" }
 
 // Flags and beams are counted from 1, at the end of the stem.
 fn level_y(level: Int) -> F64 { stem_y - 4.6 * F64(level - 1) }
@@ -49,18 +49,18 @@ pub fn dot(x: F64, y: F64) -> Text { "{move_to(x - 1.4, y)}a1.4 1.4 0 1 1 0 .01z
 
 pub fn rest(value: Value, x: F64) -> Text {
   match value {
-    :whole => "{move_to(x - 5.0, line_y)}h10v4.5h-10z"
-    :half => "{move_to(x - 5.0, line_y)}v-4.5h10v4.5z"
-    :quarter => "{move_to(x - 2.0, line_y - 12.0)}l5.5 6.5q-5 4 .5 10q-7 -2 -4 6q-7 -9 2 -7.5l-5 -5.5q5 -3.5 1 -9.5z"
+    :whole => "{move_to(x - 5.0, staff_line_y)}h10v4.5h-10z"
+    :half => "{move_to(x - 5.0, staff_line_y)}v-4.5h10v4.5z"
+    :quarter => "{move_to(x - 2.0, staff_line_y - 12.0)}l5.5 6.5q-5 4 .5 10q-7 -2 -4 6q-7 -9 2 -7.5l-5 -5.5q5 -3.5 1 -9.5z"
     else => flagged_rest(value.flags, x)
   }
 }
 
 fn flagged_rest(flags: Int, x: F64) -> Text {
   height = 9.0 + 5.0 * F64(flags)
-  var path = "{move_to(x + 4.0, line_y - 7.0)}l{-height / 4.0} {height}z"
+  var path = "{move_to(x + 4.0, staff_line_y - 7.0)}l{-height / 4.0} {height}z"
   for i in 0..flags {
-    tip = move_to(x + 4.0 - 1.25 * F64(i), line_y - 7.0 + 5.0 * F64(i))
+    tip = move_to(x + 4.0 - 1.25 * F64(i), staff_line_y - 7.0 + 5.0 * F64(i))
     path += "{tip}q-3 4 -6 2.5a1.7 1.7 0 1 1 1 -.5q2.5 .5 5 -2z"
   }
 
@@ -83,8 +83,8 @@ pub fn bracket(from: F64, to: F64) -> Text {
 // A thick line at `x`, with a thin one and two dots on its right if `side` is 1, or its left if -1.
 pub fn repeat_sign(x: F64, side: F64) -> Text {
   lines =
-    "{move_to(x - 1.2, line_y - 14.0)}h2.4v28h-2.4z{move_to(x + 4.5 * side, line_y - 14.0)}v28z"
-  lines + dot(x + 8.5 * side, line_y - 4.0) + dot(x + 8.5 * side, line_y + 4.0)
+    "{move_to(x - 1.2, staff_line_y - 14.0)}h2.4v28h-2.4z{move_to(x + 4.5 * side, staff_line_y - 14.0)}v28z"
+  lines + dot(x + 8.5 * side, staff_line_y - 4.0) + dot(x + 8.5 * side, staff_line_y + 4.0)
 }
 
 // An ending's bracket. It has no hook at an end that runs on.

@@ -2,9 +2,9 @@
 import /share/repeats { repeat_at }
 import /share/score { Difference, Passage, Score }
 import /share/seats { Seat }
-import ./glyphs { line_y, repeat_headroom, sign_y, staff_height, upper_sign_y }
+import ./glyphs { repeat_headroom, sign_y, staff_height, staff_line_y, upper_sign_y }
 import ./picture { Link, Picture, Spot, tint_of }
-import ./spacing { System, margin }
+import ./spacing { Line, margin }
 import ./staff_view { StaffView }
 
 const lane_height = 19.0
@@ -32,8 +32,8 @@ pub view ScoreView(
   live passages =
     picture.score.passages.filter(passage => seats.any(seat => passage.seats.has(seat)))
   live end = max(picture.score.end(), picture.score.passages.map(it => it.end).max() else 0)
-  live systems =
-    spacing.systems(@parts, @passages, @meter, @end.ceil_div(@meter.bar_ticks()), width)
+  live lines =
+    spacing.break_into_lines(@parts, @passages, @meter, @end.ceil_div(@meter.bar_ticks()), width)
   live staves = Staves {
     seats,
     headroom: if @parts.all(part => part.repeats.is_empty()) { 0.0 } else { repeat_headroom },
@@ -42,15 +42,15 @@ pub view ScoreView(
   live notes = seats.map(seat => picture.notes(seat))
 
   <div class="score" class.editable={is_editable}>
-    for system in @systems {
-      labels = place_labels(@passages, system)
+    for line in @lines {
+      labels = place_labels(@passages, line)
       top = lane_height * F64((labels.map(it => it.lane).max() else -1) + 1) + 14.0
       <div class="line">
         <svg
           role="group"
-          aria-label="From bar {picture.bars.number_at(system.start)}"
-          viewBox="0 {-top} {system.width} {top + @staves.pitch() * F64(seats.size)}"
-          style.min-width="{if system.width > width { system.width * least_scale } else { 0.0 }}px"
+          aria-label="From bar {picture.bars.number_at(line.start)}"
+          viewBox="0 {-top} {line.width} {top + @staves.pitch() * F64(seats.size)}"
+          style.min-width="{if line.width > width { line.width * least_scale } else { 0.0 }}px"
         >
           for label in labels key label.passage.id {
             <PassageBand
@@ -59,25 +59,25 @@ pub view ScoreView(
               tint={tint_of(label.passage, picture.score)}
             />
           }
-          <BarLines system={system} picture={picture} staves={@staves}/>
+          <BarLines line={line} picture={picture} staves={@staves}/>
           for row, seat in seats key seat {
             <StaffView
               seat={seat}
               part={@parts[row]}
               notes={@notes[row]}
               bars={picture.bars}
-              system={system}
+              line={line}
               top={@staves.top_of(row)}
               selected={selected}
               is_editable={is_editable}
               on.pick={on.pick(value)}
             />
           }
-          for link in picture.links if system.has(link.difference.tick) {
+          for link in picture.links if line.has(link.difference.tick) {
             <LinkLine
               link={link}
               score={picture.score}
-              x={system.x_of(link.difference.tick)}
+              x={line.x_of(link.difference.tick)}
               staves={@staves}
             />
           }
@@ -94,14 +94,14 @@ fn Label.right(self) -> F64 {
   max(@to, @from + 12.0 + 6.2 * F64(@passage.name.char_count()))
 }
 
-fn place_labels(passages: [Passage], system: System) -> List<Label> {
+fn place_labels(passages: [Passage], line: Line) -> List<Label> {
   var labels = List<Label>()
   for passage in passages.sorted_by(it => it.start) {
-    if passage.end <= system.start or passage.start >= system.end { continue }
-    from = system.edge_at(passage.start)
+    if passage.end <= line.start or passage.start >= line.end { continue }
+    from = line.edge_at(passage.start)
     var lane = 0
     while labels.any(other => other.lane == lane and other.right() > from) { lane += 1 }
-    labels.push(Label { passage, from, to: system.edge_at(passage.end), lane })
+    labels.push(Label { passage, from, to: line.edge_at(passage.end), lane })
   }
 
   labels
@@ -125,18 +125,18 @@ view PassageBand(label: Label, staves: Staves, tint: Int) {
   </g>
 }
 
-view BarLines(system: System, picture: Picture, staves: Staves) {
-  live top = staves.top_of(0) + line_y - 14.0
-  live bottom = staves.top_of(staves.seats.size - 1) + line_y + 14.0
+view BarLines(line: Line, picture: Picture, staves: Staves) {
+  live top = staves.top_of(0) + staff_line_y - 14.0
+  live bottom = staves.top_of(staves.seats.size - 1) + staff_line_y + 14.0
 
   <g class="bars">
-    for line in system.bar_lines key line.tick {
-      <path d="M{line.x} {@top}V{@bottom}"/>
-      <text x={line.x + 2.0} y="-3">"{picture.bars.number_at(line.tick)}"</text>
+    for bar in line.bar_lines key bar.tick {
+      <path d="M{bar.x} {@top}V{@bottom}"/>
+      <text x={bar.x + 2.0} y="-3">"{picture.bars.number_at(bar.tick)}"</text>
     }
-    <path d="M{system.right} {@top}V{@bottom}"/>
+    <path d="M{line.right} {@top}V{@bottom}"/>
     for row in 0..staves.seats.size {
-      <path d="M{margin} {staves.top_of(row) + line_y}H{system.right}"/>
+      <path d="M{margin} {staves.top_of(row) + staff_line_y}H{line.right}"/>
     }
   </g>
 }

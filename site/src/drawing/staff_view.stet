@@ -4,29 +4,29 @@ import /share/repeats { Repeat, Time }
 import /share/rhythm { Bars, Meter }
 import /share/seats { Seat }
 import ./engraving
-import ./glyphs { ending_y, line_y, sign_y, staff_height, tuplet_y, upper_sign_y }
+import ./glyphs { ending_y, sign_y, staff_height, staff_line_y, tuplet_y, upper_sign_y }
 import ./picture { DrawnNote, Playing, Spot, runs }
-import ./spacing { System }
+import ./spacing { Line }
 
 pub view StaffView(
   seat: Seat,
   part: Part,
   notes: List<DrawnNote>,
   bars: Bars,
-  system: System,
+  line: Line,
   top: F64,
   selected: Spot?,
   is_editable: Bool,
   on.pick: Spot,
 ) {
-  live engraved = engraving.engrave(part, bars.meter, system)
+  live engraved = engraving.engrave(part, bars.meter, line)
 
   <g class="staff {seat.name}" transform="translate(0 {top})">
-    <text class="seat-name" x="0" y={line_y + 4.0}>{seat.short}</text>
+    <text class="seat-name" x="0" y={staff_line_y + 4.0}>{seat.short}</text>
     for (first, last) in runs(notes, note => note.has_two_signs() and note.playings[0].is_reversed)
         key first {
       <Ribbon
-        system={system}
+        line={line}
         from={notes[first].spot.start}
         to={notes[last].spot.start}
         y={upper_sign_y}
@@ -34,7 +34,7 @@ pub view StaffView(
     }
     for (first, last) in runs(notes, note => note.playings.last()?.is_reversed == true) key first {
       <Ribbon
-        system={system}
+        line={line}
         from={notes[first].spot.start}
         to={notes[last].spot.start}
         y={sign_y}
@@ -43,22 +43,22 @@ pub view StaffView(
     <path class="solid" d={@engraved.solid}/>
     <path class="lines" d={@engraved.lines}/>
     <path class="hollow" d={@engraved.hollow}/>
-    <Repeats repeats={part.repeats} meter={bars.meter} system={system}/>
+    <Repeats repeats={part.repeats} meter={bars.meter} line={line}/>
     for i, tuplet in @engraved.tuplets key i {
       <text class="tuplet" x={tuplet.x} y={tuplet_y + 4.0}>"{tuplet.notes}"</text>
     }
     for (first, last) in runs(notes, note => note.bow is :slurred) key first {
       <Slur
-        system={system}
+        line={line}
         from={notes[max(0, first - 1)].spot.start}
         to={notes[last].spot.start}
         is_edited={notes[first..=last].any(note => note.is_edited)}
       />
     }
-    for i, note in notes if system.has(note.spot.start) {
+    for i, note in notes if line.has(note.spot.start) {
       <NoteView
         note={note}
-        x={system.x_of(note.spot.start)}
+        x={line.x_of(note.spot.start)}
         class.selected={selected == note.spot}
         aria-label={note.describe(bars)}
         role={if is_editable { "button" } else { "img" }}
@@ -77,54 +77,54 @@ pub view StaffView(
 }
 
 // At a line break, a closing sign ends one line and an opening sign begins the next.
-view Repeats(repeats: List<Repeat>, meter: Meter, system: System) {
+view Repeats(repeats: List<Repeat>, meter: Meter, line: Line) {
   for i, repeat in repeats key repeat.start {
-    if system.has(repeat.start) {
-      <path class="solid repeat-start" d={glyphs.repeat_sign(system.line_at(repeat.start), 1.0)}/>
+    if line.has(repeat.start) {
+      <path class="solid repeat-start" d={glyphs.repeat_sign(line.sign_at(repeat.start), 1.0)}/>
     }
-    if system.has(repeat.end - 1) {
-      <path class="solid repeat-end" d={glyphs.repeat_sign(system.line_at(repeat.end), -1.0)}/>
+    if line.has(repeat.end - 1) {
+      <path class="solid repeat-end" d={glyphs.repeat_sign(line.sign_at(repeat.end), -1.0)}/>
     }
     if repeat.first_ending is some(from) {
       // Nothing closes a second ending, so its bracket stops with its first bar.
       bar_end = (repeat.end / meter.bar_ticks() + 1) * meter.bar_ticks()
       until = min(bar_end, repeats.get(i + 1)?.start else bar_end)
-      <Ending system={system} number={1} from={from} until={repeat.end}/>
-      <Ending system={system} number={2} from={repeat.end} until={until}/>
+      <Ending line={line} number={1} from={from} until={repeat.end}/>
+      <Ending line={line} number={2} from={repeat.end} until={until}/>
     }
   }
 }
 
-view Ending(system: System, number: Int, from: Int, until: Int) {
-  if until <= system.start or from >= system.end { return }
+view Ending(line: Line, number: Int, from: Int, until: Int) {
+  if until <= line.start or from >= line.end { return }
 
-  (left, right) = (system.line_at(from) + 2.0, system.line_at(until) - 2.0)
+  (left, right) = (line.sign_at(from) + 2.0, line.sign_at(until) - 2.0)
 
   <g class="ending">
     <path
       class="lines"
-      d={glyphs.ending(left, right, system.has(from), number == 1 and until <= system.end)}
+      d={glyphs.ending(left, right, line.has(from), number == 1 and until <= line.end)}
     />
-    if system.has(from) {
+    if line.has(from) {
       <text x={left + 4.0} y={ending_y + 12.0}>"{number}."</text>
     }
   </g>
 }
 
 // Marks the strokes that a change reverses.
-view Ribbon(system: System, from: Int, to: Int, y: F64) {
-  if to < system.start or from >= system.end { return }
+view Ribbon(line: Line, from: Int, to: Int, y: F64) {
+  if to < line.start or from >= line.end { return }
 
-  left = max(spacing.margin, system.x_of(from) - 12.0)
-  right = min(system.right, system.x_of(to) + 12.0)
+  left = max(spacing.margin, line.x_of(from) - 12.0)
+  right = min(line.right, line.x_of(to) + 12.0)
 
   <rect class="ribbon" x={left} y={y - 11.0} width={right - left} height="22" rx="11"/>
 }
 
-view Slur(system: System, from: Int, to: Int, is_edited: Bool) {
-  if to < system.start or from >= system.end { return }
+view Slur(line: Line, from: Int, to: Int, is_edited: Bool) {
+  if to < line.start or from >= line.end { return }
 
-  curve = glyphs.arc(system.x_of(from), system.x_of(to), line_y - 8.0, 10.0)
+  curve = glyphs.arc(line.x_of(from), line.x_of(to), staff_line_y - 8.0, 10.0)
 
   <path class="slur" class.edited={is_edited} d={curve}/>
 }
