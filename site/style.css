@@ -163,6 +163,9 @@ a.tile:hover { border-color: var(--primary) }
 
   /* Each line shrinks to fit a sheet. The padding is for a browser that rounds the sheet's width up. */
   .paper { padding: 1rem 2px; border: 0; background: none }
+
+  /* US Letter is the shorter sheet. Its 11in, less two margins of .5in, less 1.5in for the title and
+     the caption above the first line, leaves 8.5in. */
   .score svg { min-width: 0 !important; max-height: 8.5in }
 }
 
