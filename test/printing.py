@@ -41,7 +41,11 @@ class Browser:
     """One tab of Chromium, which takes its commands on descriptor 3 and answers on 4."""
 
     def __init__(self, program):
-        flags = ["--headless", "--no-sandbox", "--remote-debugging-pipe", f"--user-data-dir={os.getcwd()}/profile"]
+        flags = ["--headless", "--remote-debugging-pipe", f"--user-data-dir={os.getcwd()}/profile"]
+        # Chromium won't start with its sandbox as root, or in some containers. Without it, a page that
+        # exploited Chromium would get your permissions, so this tab only opens the server under test.
+        if os.geteuid() == 0 or os.environ.get("STET_NO_BROWSER_SANDBOX") == "1":
+            flags.append("--no-sandbox")
         self.process = subprocess.Popen(["sh", "-c", 'exec "$@" 3<&0 4>&1 >chromium.log 2>&1', "sh", program, *flags],
                                         stdin=subprocess.PIPE, stdout=subprocess.PIPE)
         self.sent, self.unread, self.session = 0, b"", {}

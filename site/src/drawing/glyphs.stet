@@ -82,8 +82,7 @@ pub fn bracket(from: F64, to: F64) -> Text {
 
 // A thick line at `x`, with a thin one and two dots on its right if `side` is 1, or its left if -1.
 pub fn repeat_sign(x: F64, side: F64) -> Text {
-  lines =
-    "{move_to(x - 1.2, staff_line_y - 14.0)}h2.4v28h-2.4z{move_to(x + 4.5 * side, staff_line_y - 14.0)}v28z"
+  lines = "{move_to(x - 1.2, staff_line_y - 14.0)}h2.4v28h-2.4z{move_to(x + 4.5 * side, staff_line_y - 14.0)}v28z"
   lines + dot(x + 8.5 * side, staff_line_y - 4.0) + dot(x + 8.5 * side, staff_line_y + 4.0)
 }
 

@@ -33,12 +33,7 @@ pub view StaffView(
       />
     }
     for (first, last) in runs(notes, note => note.playings.last()?.is_reversed == true) key first {
-      <Ribbon
-        line={line}
-        from={notes[first].spot.start}
-        to={notes[last].spot.start}
-        y={sign_y}
-      />
+      <Ribbon line={line} from={notes[first].spot.start} to={notes[last].spot.start} y={sign_y}/>
     }
     <path class="solid" d={@engraved.solid}/>
     <path class="lines" d={@engraved.lines}/>
