@@ -145,7 +145,7 @@ test "the limits count what's written" {
   expect mistake_in("|: 1*64 :| 1") == "A part can have up to 64 bars."
 }
 
-// The ticket's grammar, with n for some music.
+// The grammar of repeat signs, with n for some music.
 fn is_well_formed(words: [Str]) -> Bool {
   var text = words.join("").replace("4", "n")
   while text.contains("nn") { text = text.replace("nn", "n") }
