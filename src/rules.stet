@@ -1,8 +1,8 @@
 // The checks that `State.rules` makes on each save, in the same groups as in state.stet.
 //
-// They're written from NOTES.md, apart from the mutations, so that a slip in a mutation breaks a
-// rule. Both do call the music in share/, so a slip there could get past them, and that code has
-// claims of its own. The exception is wording.stet, which is only tested (see `retyping_losses`).
+// They're written from the rules in NOTES.md and README.md, apart from the mutations, so that a
+// slip in a mutation is caught. But both call the code in share/, where one slip could fool both.
+// The music there has claims of its own. The wording is only tested, as `retyping_losses` says.
 //
 // Where a check `x` claims to equal `x_spec`, that's its meaning, which proofs/rules.stet states
 // for the prover. The check is what runs. Keep both, so that a slip in either fails that claim. The
