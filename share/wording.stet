@@ -2,8 +2,8 @@
 //
 // An edit here can break the proofs of `State.rules`, even if it changes no word, since the prover
 // reads this code wherever a mutation words its line in the history. A plain `stet prove` may still
-// pass on what it remembers. So check with `stet prove --thorough --fresh`, and commit what that
-// saves in proofs/. If a mutation then fails, give it `prove` steps, as `proposals.propose` has.
+// pass on what it remembers. So check with `stet prove --thorough --fresh`, and commit any
+// change in proofs/. If a mutation then fails, give it `prove` steps, as `proposals.propose` has.
 import ./bowing { Bow, Direction }
 import ./change { Trace }
 import ./repeats { Time }
